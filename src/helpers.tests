@@ -1,0 +1,20 @@
+import time { Date }
+import ./calendar { Calendar, Period }
+
+pub fn day(text: Str) -> Date { Date.parse(text) else panic("a test has a bad date") }
+
+pub fn period(first: Str, last: Str) -> Period { Period { first: day(first), last: day(last) } }
+
+pub fn days_after(start: Str, count: Int) -> Date {
+  day(start).plus_days(count) else panic("a test's date is out of range")
+}
+
+// Four weeks of Tuesdays and Thursdays from Monday 11 January, of which the second is a holiday.
+pub fn spring() -> Calendar {
+  Calendar {
+    term: period("2027-01-11", "2027-02-05"),
+    weekdays: [:tuesday, :thursday],
+    holidays: [period("2027-01-18", "2027-01-22")],
+    last_deadline: day("2027-02-05"),
+  }
+}
