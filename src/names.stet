@@ -1,0 +1,94 @@
+// Splits a file's path into words, numbers, weeks and dates, and rewrites the weeks and dates.
+import scan
+import time { Date }
+import unicode
+
+// A word is in lower case. A number keeps its digits, since it may be too long for an Int.
+pub type Token = word(Text) | number(Text) | week(Int) | date(Date)
+
+// Where a token is in its text. For a week, that's only the digits.
+data Span { token: Token, start: Size, end: Size }
+
+const digits = ascii_set("0123456789")
+const capitals = ascii_set_where(c => c is 'A'..='Z')
+const week_words: List<Text> = ["week", "wk", "w"]
+
+pub fn tokens(name: Str) -> List<Token> { spans(name).map(span => span.token) }
+
+fn spans(name: Str) -> List<Span> {
+  var scanner = scan.new(name), found = List<Span>()
+  while not scanner.is_at_end() {
+    start = scanner.offset()
+    var token = eat_token(edit scanner, name[start..]) else continue
+    if token is :number(number)
+        and number.to_int() is some(week)
+        and week < 100
+        and found.last()?.token is some(:word(word))
+        and week_words.has(word) {
+      token = :week(week)
+      _ = found.pop()
+    }
+
+    found.push(Span { token, start, end: scanner.offset() })
+  }
+
+  found
+}
+
+// Moves past the next token, or past one character of punctuation. `rest` is what's left to scan.
+fn eat_token(edit scanner: scan.Scanner, rest: Str) -> Token? {
+  if leading_date(rest) is some((date, written)) {
+    _ = scanner.eat(written)
+    return :date(date)
+  }
+
+  number = scanner.eat_while(digits)
+  if not number.is_empty() { return :number(number) }
+
+  // A capital after a small letter starts a new word, as in HomeworkSolutions.
+  start = scanner.offset()
+  scanner.skip_while(capitals)
+  _ = scanner.eat_chars_while(c => c is 'a'..='z' or (Int(c) > 127 and unicode.is_letter(c)))
+  word = scanner.text_since(start)
+  if not word.is_empty() { return :word(word.lower_ascii()) }
+
+  _ = scanner.next()
+  none
+}
+
+// Reads 2026-10-05, 2026_10_05, 2026.10.05 or 20261005, and returns its text too.
+fn leading_date(text: Str) -> (Date, Str)? {
+  separator = date_separator(text)
+  written = try text.slice(0, 8 + 2 * separator.size)
+  if text.get(written.size) is some(next) and next.is_digit() { return none }
+
+  joined = if separator.is_empty() { "{written}" } else { written.replace(separator, "") }
+  number = try Int.of(try joined.parse_digits(10))
+  date = try Date.of(number / 10_000, number / 100 % 100, number % 100)
+  if date.year >= 1900 and date_like(written, date) == written { (date, written) } else { none }
+}
+
+fn date_separator(text: Str) -> Str {
+  if text.slice(4, 5) is some(separator) and separator is "-" | "_" | "." { separator } else { "" }
+}
+
+fn date_like(written: Str, date: Date) -> Text { "{date}".replace("-", date_separator(written)) }
+
+// Gives every week in the path a new number, and replaces the dates that have moved. Each keeps the
+// style that it was written in.
+pub fn rename(path: Str, week: Int, moved: Map<Date, Date>) -> Text {
+  var renamed = "", copied = 0
+  for span in spans(path) {
+    written = path[span.start..span.end]
+    renamed.add(path[copied..span.start])
+    renamed.add(match span.token {
+      :week(_) => week.zero_pad(written.size)
+      :date(date) => date_like(written, moved.get(date) else date)
+      :word(_) | :number(_) => "{written}"
+    })
+
+    copied = span.end
+  }
+
+  renamed + path[copied..]
+}
