@@ -1,0 +1,120 @@
+// What the words in a file's name mean. README.md lists them for the user.
+import time { Date }
+import ./names
+
+pub type Meaning =
+  | lecture
+  | slides
+  | reading
+  | assignment(kind: Text)
+  | solution
+  | solution_of_assignment  // A word such as "key", which means nothing in a lecture's title.
+  | deadline
+  | optional
+  | negation
+  | exam
+  | submission
+  | marking  // A word for students' work, which may also be in a lecture's title.
+  | harmless
+  | unknown
+
+table meaning_of(word: Str, has_number: Bool) -> Meaning {
+  "lecture" or "lectures" or "lect" or "lec" | _            => :lecture
+  "l"                                       | true          => :lecture
+  "slides" or "class" or "session"          | _             => :slides
+  "reading" or "readings" or "handout" or "handouts" | _    => :reading
+  "hw" or "homework" or "homeworks"         | _             => :assignment("hw")
+  "assignment" or "assignments" or "assign" | _             => :assignment("assignment")
+  "a"                                       | true          => :assignment("assignment")
+  "pset" or "psets" or "problemset" or "problems" | _       => :assignment("pset")
+  "ps"                                      | true          => :assignment("pset")
+  "exercise" or "exercises"                 | _             => :assignment("exercise")
+  "ex"                                      | true          => :assignment("exercise")
+  "worksheet" or "worksheets"               | _             => :assignment("sheet")
+  "sheet"                                   | true          => :assignment("sheet")
+  "coursework" or "cw"                      | _             => :assignment("coursework")
+  "lab" or "labs"                           | _             => :assignment("lab")
+  "project" or "projects"                   | _             => :assignment("project")
+  "essay" or "essays"                       | _             => :assignment("essay")
+  "solution" or "solutions" or "soln" or "solns" | _        => :solution
+  "sol" or "sols" or "answer" or "answers" or "ans" | _     => :solution
+  "answerkey" or "markscheme"               | _             => :solution
+  "key" or "model" or "worked" or "solved"  | _             => :solution_of_assignment
+  "due" or "deadline" or "late"             | _             => :deadline
+  "extension" or "extended" or "resit"      | _             => :deadline
+  "optional"                                | _             => :optional
+  "not" or "non"                            | _             => :negation
+  "exam" or "exams" or "midterm" or "quiz" or "quizzes" | _ => :exam
+  "submission" or "submissions" or "submitted" | _          => :submission
+  "handin" or "handins" or "assignsubmission" | _           => :submission
+  "turnitin" or "gradebook" or "roster"     | _             => :submission
+  "student" or "students" or "feedback"     | _             => :marking
+  "marked" or "marks" or "marking"          | _             => :marking
+  "graded" or "grades" or "grading"         | _             => :marking
+  "notes" or "sheet" or "sheets" or "questions" | _         => :harmless
+  "brief" or "instructions" or "hints" or "readme" | _      => :harmless
+  "starter" or "template" or "code" or "data" or "tar" | _  => :harmless
+  "materials" or "and" or "to" or "for" or "with" | _       => :harmless
+  "part" or "v" or "q" or "unit"            | true          => :harmless
+  _                                         | _             => :unknown
+}
+
+// A word and the number that follows it, as in hw3.
+pub data Word { text: Text, meaning: Meaning, number: Int? }
+
+// What one name in a path says, whether it's a folder's or the file's.
+pub data Name {
+  words: List<Word> = [],
+  week: Int? = none,
+  dates: List<Date> = [],
+  deadlines: List<Date> = [],
+}
+
+pub fn read_path(path: Str) -> List<Name> { without_extension(path).split('/').map(read_name) }
+
+// An extension says nothing about a file's place in the course, unless it's one like .sol.
+fn without_extension(path: Str) -> Str {
+  (stem, some(extension)) = path.cut_last('.') else return path
+  is_extension = 1 <= extension.size <= 5 and extension[0].is_letter() and not extension.has('/')
+  if is_extension and meaning_of(extension.lower_ascii(), false) is not :solution {
+    stem
+  } else {
+    path
+  }
+}
+
+fn read_name(text: Str) -> Name {
+  tokens = names.tokens(text)
+  var name = Name {}, previous = ""  // This is the word just before the token, if there's one.
+  for token in tokens {
+    follows_due = meaning_of(previous, false) is :deadline
+    match token {
+      :word("on" | "by" | "date") if follows_due => continue
+      :word("set" | "sets") if previous == "problem" => name.replace_last_word("problemset", none)
+      :word(word) =>
+        name.words.push(Word { text: word, meaning: meaning_of(word, false), number: none })
+      :number(digits) if previous != "" and digits.size <= 2 =>
+        name.replace_last_word(previous, digits.to_int())
+      :number(digits) => name.words.push(Word { text: digits, meaning: :unknown, number: none })
+      :week(week) => name.week = name.week else week
+      :date(date) if follows_due => name.deadlines.push(date)
+      :date(date) => name.dates.push(date)
+    }
+
+    previous = if token is :word(_) { name.words[name.words.size - 1].text } else { "" }
+  }
+
+  name
+}
+
+fn Name.replace_last_word(edit self, text: Str, number: Int?) {
+  @words[@words.size - 1] = Word { text, meaning: meaning_of(text, number is not none), number }
+}
+
+pub fn Name.says(self, meaning: Meaning) -> Bool { @words.any(word => word.meaning == meaning) }
+
+// The words after "lecture" are its title, so lecture-assignment-statements isn't an assignment.
+pub fn Name.is_lecture(self) -> Bool {
+  first = @words.first_where(word => word.meaning is :lecture | :assignment(_) | :solution | :exam)
+  first?.meaning is some(:lecture)
+}

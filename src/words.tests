@@ -1,0 +1,36 @@
+import ./helpers { day }
+
+fn meanings(path: Str) -> List<Meaning> {
+  read_path(path).flat_map(name => name.words.map(word => word.meaning))
+}
+
+test "a date after a word for a deadline is one" {
+  name = read_name("week2-2026-10-05-hw1-due-by-2026-10-12-late-2026-10-14")
+  expect name.week == 2
+  expect name.dates == [day("2026-10-05")]
+  expect name.deadlines == [day("2026-10-12"), day("2026-10-14")]
+}
+
+test "an assignment's name may be spelled in several ways" {
+  word = read_name(each("Problem Set 03", "ProblemSet3", "pset-3", "PS3")).words[0]
+  expect word.meaning == :assignment("pset") and word.number == 3
+}
+
+test "an abbreviation only counts with a number" {
+  expect meanings("a-l-ps") == [:unknown, :unknown, :unknown]
+  expect meanings("A1-L02") == [:assignment("assignment"), :lecture]
+}
+
+test "a long or spare number is an unknown word, since it may be a student's" {
+  expect meanings(each("hw-4711", "hw1-07")) == [:assignment("hw"), :unknown]
+}
+
+test "an extension is ignored unless it marks a solution" {
+  expect meanings("hw1.key") == [:assignment("hw")]
+  expect meanings("hw1.sol") == [:assignment("hw"), :solution]
+}
+
+test "the first telling word decides whether a name is a lecture's" {
+  expect read_name("lecture-assignment-statements").is_lecture()
+  expect not read_name("hw1-on-lecture-3").is_lecture()
+}
