@@ -89,7 +89,7 @@ fn read_name(text: Str) -> Name {
   for token in tokens {
     follows_due = meaning_of(previous, false) is :deadline
     match token {
-      :word("on" | "by" | "date") if follows_due => continue
+      :word("on" | "by" | "to" | "until" | "date") if follows_due => continue
       :word("set" | "sets") if previous == "problem" => name.replace_last_word("problemset", none)
       :word(word) =>
         name.words.push(Word { text: word, meaning: meaning_of(word, false), number: none })

@@ -1,0 +1,104 @@
+// Works out from a file's path what part it plays in the course.
+import time { Date }
+import ./words { Name, Word }
+
+pub type Role =
+  | lecture
+  | material  // This goes with a lecture, but doesn't show that there was one.
+  | sheet     // This is handed out as part of an assignment.
+  | solution
+  | other
+
+pub data Label {
+  role: Role,
+  week: Int?,
+  date: Date?,
+  deadlines: List<Date>,
+  // The day of the lecture that this file is from. A solution that was shown in one has it too.
+  taught_on: Date?,
+  lecture_number: Int?,
+  is_optional: Bool,
+  // These name an assignment, as "hw" and 3 do.
+  kind: Text?,
+  number: Int?,
+}
+
+pub fn Label.of(path: Str) -> Label {
+  names = words.read_path(path)
+  all_words = names.flat_map(name => name.words)
+  dates = names.flat_map(name => name.dates)
+  role = role_of(names)
+  assignment = assignment_word(all_words)
+  Label {
+    role,
+    week: names.filter_map(name => name.week).first(),
+    // A lecture's title may have a date in it, and an assignment's folder has its first date.
+    date: if role is :sheet | :solution { dates.last() } else { dates.first() },
+    deadlines: names.flat_map(name => name.deadlines),
+    taught_on: if role is :lecture {
+      dates.first()
+    } else {
+      names.filter(name => name.is_lecture()).flat_map(name => name.dates).first()
+    },
+    lecture_number: all_words
+      .filter(word => word.meaning is :lecture)
+      .filter_map(word => word.number)
+      .first(),
+    is_optional: is_marked_optional(all_words),
+    kind: if assignment?.meaning is some(:assignment(kind)) { kind } else { none },
+    number: assignment?.number,
+  }
+}
+
+fn role_of(names: [Name]) -> Role {
+  has_week = names.any(name => name.week is not none)
+  has_date = names.any(name => not name.dates.is_empty())
+  if names.any(
+    name => name.says(:exam) and not name.is_lecture() and not mentions_assignment(name)
+  ) {
+    :other
+  } else if is_solution(names) {
+    :solution
+  } else if names.any(is_sheet) {
+    :sheet
+  } else if has_date and names.any(name => name.says(:reading) and not name.is_lecture()) {
+    :material
+  } else if has_date and (has_week or names.any(name => name.is_lecture() or name.says(:slides))) {
+    :lecture
+  } else if has_week or names.any(name => name.is_lecture()) {
+    :material
+  } else {
+    :other
+  }
+}
+
+fn mentions_assignment(name: Name) -> Bool {
+  name.words.any(word => word.meaning is :assignment(_))
+}
+
+fn is_sheet(name: Name) -> Bool {
+  not name.deadlines.is_empty() or (mentions_assignment(name) and not name.is_lecture())
+}
+
+// In lecture-series-solutions, the word is part of a title. In lecture-solutions and
+// lecture-hw1-solutions it isn't.
+fn is_solution(names: [Name]) -> Bool {
+  if names.any(mentions_assignment) {
+    names.any(name => name.says(:solution) or name.says(:solution_of_assignment))
+  } else {
+    names.any(name => name.says(:solution) and not (name.is_lecture() and name.says(:unknown)))
+  }
+}
+
+// The first numbered word names the assignment, so assignments/hw1/exercise2.pdf is part of hw1.
+fn assignment_word(all_words: [Word]) -> Word? {
+  named = all_words.filter(word => word.meaning is :assignment(_))
+  named.first_where(word => word.number is not none)
+    else all_words.first_where(word => word.meaning is :solution and word.number is not none)
+    else named.last()
+}
+
+fn is_marked_optional(all_words: [Word]) -> Bool {
+  at = all_words.find_last_where(word => word.meaning is :optional) else return false
+  at == 0 or all_words[at - 1].meaning is not :negation
+}
