@@ -18,3 +18,8 @@ pub fn spring() -> Calendar {
     last_deadline: day("2027-02-05"),
   }
 }
+
+// The calendar above, followed by more lines.
+pub fn spring_text(more: Str = "") -> Text {
+  "term 2027-01-11 to 2027-02-05\ndays Tue Thu\nholiday 2027-01-18 to 2027-01-22\n{more}"
+}

@@ -1,0 +1,89 @@
+// Chooses which of the old folder's files may be copied.
+import ./label { Label }
+import ./ownership { OwnFile }
+import ./setup { Choices }
+
+// A folder's path ends in a slash. A special file is a link, a pipe or a device.
+pub data Entry { path: Text, is_special: Bool = false }
+
+// Where a file was kept last term, which isn't part of its name.
+pub table Shelf | prefix: Str {
+  top           | ""
+  private       | "private/"
+  public        | "public/"
+  student       | "student/"
+}
+
+pub data File { shelf: Shelf, own: OwnFile, label: Label, is_included: Bool }
+
+pub fn File.source(self) -> Text { "{@shelf.prefix}{@own.path}" }
+
+// Something to tell the lecturer about a file, a lecture or an assignment.
+pub data Remark { subject: Text, text: Text }
+
+pub data Selection {
+  files: List<File> = [],
+  left_out: List<Remark> = [],
+  problems: List<Remark> = [],  // Each of these stops the copy.
+}
+
+// In a folder that we didn't make, student/ may well hold the students' own work.
+pub data Selector { choices: Choices, was_rolled_over: Bool }
+
+type Verdict = accept(File) | enter | leave_out(Text) | ask(Text)
+
+pub fn Selector.should_enter(self, folder: Str) -> Bool {
+  @judge(Entry { path: "{folder}/" }) is :enter
+}
+
+pub fn Selector.select(self, entries: [Entry]) -> Selection {
+  var selection = Selection {}
+  for entry in entries {
+    match @judge(entry) {
+      :accept(file) => selection.files.push(file)
+      :enter => {}
+      :leave_out(text) => selection.left_out.push(Remark { subject: entry.path, text })
+      :ask(text) => selection.problems.push(Remark { subject: entry.path, text })
+    }
+  }
+
+  selection
+}
+
+fn Selector.judge(self, entry: Entry) -> Verdict {
+  shelf = @shelf_of(entry.path)
+  path = entry.path.trim_prefix(shelf.prefix)
+  own = OwnFile.of(path) else return :leave_out("students' work")
+  if @choices.excluded.any(pattern => pattern.covers(entry.path)) { return :leave_out("excluded") }
+  if path.split('/').any(name => name.starts_with(".")) { return :leave_out("hidden") }
+  if entry.is_special { return :leave_out("a link or a special file") }
+  if entry.path.ends_with("/") { return :enter }
+
+  label = Label.of(path)
+  is_included = @choices.included.any(pattern => pattern.covers(entry.path))
+  if not is_included {
+    if label.role is :other and label.week is none {
+      return :leave_out("not a lecture or an assignment; include it if you want it")
+    }
+
+    if ownership.doubtful_word(path) is some(word) {
+      return :ask("\"{word}\" might mark a student's work or a solution; include or exclude it")
+    }
+  }
+
+  // The schedule has a line for each file, and has to give its path back exactly.
+  if path != path.trim() or path.bytes.any(byte => byte < ' ' or byte == 0x7f) {
+    return :ask("it has a control character, or a space at one end; rename or exclude it")
+  }
+
+  :accept(File { shelf, own, label, is_included })
+}
+
+fn Selector.shelf_of(self, path: Str) -> Shelf {
+  match path.cut('/') {
+    ("private", some(_)) => :private
+    ("public", some(_)) => :public
+    ("student", some(_)) if @was_rolled_over => :student
+    else => :top
+  }
+}

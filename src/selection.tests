@@ -1,0 +1,43 @@
+import ./helpers { spring_text }
+import ./setup
+
+fn selector(lines: Str, was_rolled_over: Bool = false) -> Selector {
+  Selector { choices: setup.parse(spring_text(lines)).choices, was_rolled_over }
+}
+
+fn verdict(path: Str, lines: Str = "") -> Verdict { selector(lines).judge(Entry { path }) }
+
+test "students' work can't be included, and its folder isn't entered" {
+  lines = each("", "include *", "include submissions/hw1.pdf")
+  expect verdict("submissions/hw1.pdf", lines) is :leave_out("students' work")
+  expect not selector(lines).should_enter("hw1/submissions")
+  expect selector(lines).should_enter("hw1")
+}
+
+test "a file that's in doubt needs a choice, and excluding it wins" {
+  expect verdict("hw1-trees.pdf") is :ask(_)
+  expect verdict("hw1-trees.pdf", "include *trees*") is :accept(_)
+  expect verdict("hw1-trees.pdf", "exclude hw1*\ninclude *trees*") is :leave_out("excluded")
+}
+
+test "other files are only copied if they're included" {
+  expect verdict("syllabus.pdf") is :leave_out(_)
+  expect verdict("syllabus.pdf", "include syllabus.pdf") is :accept(_)
+}
+
+test "hidden files and links are left out" {
+  expect verdict("hw1/.git/", "include *") is :leave_out("hidden")
+  expect selector("include *").judge(Entry { path: "hw1.pdf", is_special: true }) is :leave_out(_)
+}
+
+test "a name that can't go on a line of the schedule is refused" {
+  expect verdict(each("hw1\n.pdf", " hw1.pdf", "hw1 "), "include *") is :ask(_)
+}
+
+test "student/ holds the lecturer's files only if we made it" {
+  entry = Entry { path: "student/hw1.pdf" }
+  expect selector("").judge(entry) is :leave_out("students' work")
+  expect selector("", was_rolled_over: true).judge(entry) is :accept(file)
+    and file.own.path == "hw1.pdf"
+    and file.source() == entry.path
+}
