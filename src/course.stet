@@ -1,0 +1,182 @@
+// Infers last term's sequence of lectures and assignments from the names of its files.
+import time { Date }
+import ./label { Label }
+import ./selection { File, Remark }
+import ./setup { Choices }
+
+pub data Lecture { date: Date, week: Int?, is_optional: Bool, files: List<File> }
+
+pub data Assignment {
+  kind: Text,
+  number: Int?,
+  week: Int?,
+  handed_out: Date,
+  files: List<File>,  // Its sheets, and then its solutions.
+}
+
+// Returns the deadlines that any of its files name, earliest first.
+pub fn Assignment.deadlines(self) -> List<Date> {
+  Set.of(@files.flat_map(file => file.label.deadlines)).keys().sorted()
+}
+
+pub data Course {
+  lectures: List<Lecture>,
+  assignments: List<Assignment> = [],
+  held: List<File> = [],  // These were included, but have no place in the sequence.
+  problems: List<Remark>,
+}
+
+pub fn infer(files: [File], choices: Choices) -> Course {
+  var course = Course { lectures: find_lectures(files, choices), problems: week_conflicts(files) }
+  for date in choices.optional + choices.required {
+    if not course.lectures.any(lecture => lecture.date == date) {
+      course.report("{date}", "the calendar marks a lecture on this day, but none was found")
+    }
+  }
+
+  sheets = files.filter(file => file.label.role is :sheet)
+  for _, group in sheets.group_by(file => assignment_key(file.label)) {
+    course.add_assignment(group)
+  }
+
+  course.assignments.sort_by(assignment => assignment.handed_out)
+
+  for file in files {
+    match file.label.role {
+      :lecture | :sheet => {}
+      :material => course.add_material(file)
+      :solution => course.add_solution(file)
+      :other => course.add_unplaced(file, "it may be an exam")
+    }
+  }
+
+  course
+}
+
+fn find_lectures(files: [File], choices: Choices) -> List<Lecture> {
+  var lectures = List<Lecture>()
+  for taught_on, group in files.group_by(file => file.label.taught_on) {
+    date = taught_on else continue
+
+    // One optional extra mustn't make the whole lecture optional.
+    is_marked = group.all(file => file.label.is_optional) or choices.optional.has(date)
+    lectures.push(Lecture {
+      date,
+      week: group.filter_map(file => file.label.week).first(),
+      is_optional: is_marked and not choices.required.has(date),
+      files: group.filter(file => file.label.role is :lecture),
+    })
+  }
+
+  lectures.sorted_by(lecture => lecture.date)
+}
+
+// A mistyped date would reorder the lectures, so their weeks have to tell the same story.
+fn week_conflicts(files: [File]) -> List<Remark> {
+  dated = files
+    .filter_map(file => (try file.label.taught_on, try file.label.week, file.source()))
+    .sorted()
+  var conflicts = List<Remark>()
+  for at in 1..dated.size {
+    (earlier_date, earlier_week, earlier_path) = dated[at - 1]
+    (date, week, path) = dated[at]
+    if week < earlier_week or (date == earlier_date and week != earlier_week) {
+      text = "its week and date disagree with {earlier_path}; rename or exclude one"
+      conflicts.push(Remark { subject: path, text })
+    }
+  }
+
+  conflicts
+}
+
+fn Course.add_material(edit self, file: File) {
+  if @lecture_for(file.label) is some(at) {
+    @lectures[at].files.push(file)
+  } else {
+    @add_unplaced(file, "no lecture with a date such as 2026-10-05 matches it")
+  }
+}
+
+fn Course.lecture_for(self, label: Label) -> Size? {
+  if label.date is some(date) {
+    return @lectures.find_last_where(lecture => lecture.date <= date)
+  }
+
+  if label.lecture_number is some(number) {
+    return @lectures.find_where(
+      lecture => lecture.files.any(file => file.label.lecture_number == number)
+    )
+  }
+
+  // A week's notes shouldn't be dropped along with its optional lecture.
+  week = try label.week
+  @lectures.find_where(lecture => lecture.week == week and not lecture.is_optional)
+    else @lectures.find_where(lecture => lecture.week == week)
+}
+
+const unnamed_kind = "assignment"
+
+// An assignment with no number is known by its week.
+fn assignment_key(label: Label) -> (Text, Int?, Int?) {
+  (label.kind else unnamed_kind, label.number, if label.number is none { label.week } else { none })
+}
+
+fn Course.add_assignment(edit self, sheets: [File]) {
+  week = sheets.filter_map(file => file.label.week).min()
+  due = sheets.flat_map(file => file.label.deadlines).min()
+  named_date = sheets.filter_map(file => file.label.date).min()
+  handed_out = named_date else @guess_hand_out(week, due) else {
+    for file in sheets {
+      @add_unplaced(file, "nothing says when it was handed out or due")
+    }
+
+    return
+  }
+
+  if due is some(deadline) and deadline < handed_out {
+    @report(sheets[0].source(), "it was due before it was handed out; rename or exclude it")
+  }
+
+  (kind, number, _) = assignment_key(sheets[0].label)
+  @assignments.push(Assignment { kind, number, week, handed_out, files: copy sheets })
+}
+
+// That's the first lecture of its week, or else a week before it was due.
+fn Course.guess_hand_out(self, week: Int?, due: Date?) -> Date? {
+  lecture_day = @lectures.first_where(lecture => week is not none and lecture.week == week)?.date
+  deadline = due else return lecture_day
+  if lecture_day is some(day) and day < deadline { day } else { deadline.plus_days(-7) }
+}
+
+fn Course.add_solution(edit self, file: File) {
+  var matches = List<Size>()
+  for at, assignment in @assignments {
+    if may_solve(file.label, assignment) { matches.push(at) }
+  }
+
+  match matches {
+    [at] => @assignments[at].files.push(file)
+    [] => @add_unplaced(file, "no assignment matches this solution")
+    else => @add_unplaced(file, "several assignments match this solution")
+  }
+}
+
+fn may_solve(solution: Label, assignment: Assignment) -> Bool {
+  if solution.kind is some(kind) and kind != assignment.kind { return false }
+  if solution.number is not none { return solution.number == assignment.number }
+  if solution.week is not none {
+    solution.week == assignment.week
+  } else {
+    solution.kind is not none
+  }
+}
+
+fn Course.add_unplaced(edit self, file: File, reason: Str) {
+  if file.is_included {
+    @held.push(file)
+  } else {
+    @report(file.source(), "{reason}; rename or exclude it, or include it to keep it private")
+  }
+}
+
+fn Course.report(edit self, subject: Str, text: Str) { @problems.push(Remark { subject, text }) }

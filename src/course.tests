@@ -1,0 +1,73 @@
+import ./helpers { day, spring_text }
+import ./selection { Entry, Selector }
+
+fn course_of(paths: [Str], lines: Str = "") -> Course {
+  choices = setup.parse(spring_text(lines)).choices
+  selected = Selector { choices, was_rolled_over: false }.select(paths.map(path => Entry { path }))
+  expect selected.problems.is_empty()
+  infer(selected.files, choices)
+}
+
+test "lectures are in order of date, and gather their material" {
+  course = course_of([
+    "week10-2026-12-07-lecture2.pdf", "week9-2026-11-30-lecture1.pdf", "week9-2026-11-30-demo.py",
+    "lecture2-code.zip", "week9/notes.pdf", "week9-2026-12-01-reading.pdf",
+  ])
+  expect course.lectures.map(lecture => (lecture.date, lecture.files.size))
+    == [(day("2026-11-30"), 4), (day("2026-12-07"), 2)]
+  expect course.problems.is_empty()
+}
+
+test "a lecture is optional if all of its own files say so, or the calendar does" {
+  marked = "week1-2026-10-05-optional.pdf"
+  plain = "week1-2026-10-05.pdf"
+  expect course_of([marked, "week1-notes.pdf"]).lectures[0].is_optional
+  expect not course_of([marked, plain]).lectures[0].is_optional
+  expect course_of([plain], "optional 2026-10-05").lectures[0].is_optional
+  expect not course_of([marked], "required 2026-10-05").lectures[0].is_optional
+  expect course_of([marked], "required 2026-10-06").problems.size == 1
+}
+
+test "a week's material goes with its required lecture" {
+  course = course_of(["week1-2026-10-05-optional.pdf", "week1-2026-10-07.pdf", "week1-notes.pdf"])
+  expect course.lectures.map(lecture => lecture.files.size) == [1, 2]
+}
+
+test "dates that contradict each other are a problem" {
+  expect course_of(["week1-2026-10-05.pdf", "week2-2025-10-12.pdf"]).problems.size == 1
+  expect course_of(["week1-2026-10-05.pdf", "week2-2026-10-05.pdf"]).problems.size == 1
+  expect course_of(["2026-10-12-hw1-due-2026-10-05.pdf"]).problems.size == 1
+}
+
+test "an assignment has the deadlines of all its files" {
+  course = course_of([
+    "hw1-solution-resit-2026-10-30.pdf", "hw1-late-2026-10-14.pdf", "hw1-due-2026-10-12.pdf",
+    "hw1-code-due-2026-10-12.zip", "hw10-due-2026-12-01.pdf", "lab1-due-2026-12-02.pdf",
+  ])
+  expect course.assignments.size == 3
+  expect course.assignments[0].deadlines().map(date => Int(date.day)) == [12, 14, 30]
+}
+
+test "an undated assignment was handed out in its week, or a week before it was due" {
+  (path, handed_out) = each(
+    ("week1-hw1.pdf", "2026-10-05"),
+    ("week1-hw1-due-2026-10-30.pdf", "2026-10-05"),
+    ("week1-hw1-due-2026-10-05.pdf", "2026-09-28"),
+    ("hw1-due-2026-10-30.pdf", "2026-10-23"),
+  )
+  expect course_of(["week1-2026-10-05.pdf", path]).assignments[0].handed_out == day(handed_out)
+}
+
+test "a solution finds its assignment by number or by week" {
+  solution = each("solution2.pdf", "week1-hw2-answers.pdf", "week2-solutions.pdf")
+  course = course_of(["week1-2026-10-05-hw1.pdf", "week2-2026-10-12-hw2.pdf", solution])
+  expect course.assignments.map(assignment => assignment.files.size) == [1, 2]
+}
+
+test "a file that can't be placed is a problem, or is held if it's included" {
+  path = each("solution1.pdf", "hw2-key.pdf", "hw3.pdf", "lecture7.pdf", "week2-midterm.pdf")
+  paths = ["2026-10-05-hw1.pdf", "2026-10-05-lab1.pdf", path]
+  expect course_of(paths).problems.map(problem => problem.subject) == [path]
+  included = course_of(paths, "include *")
+  expect included.problems.is_empty() and included.held.map(file => file.source()) == [path]
+}

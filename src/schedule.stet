@@ -1,0 +1,140 @@
+// The schedule says when each file moves to the student folder. The lecturer may edit it.
+import time { Date }
+import ./label { Label }
+import ./lines { Mistake, cut_word, parse_date }
+
+pub type Timing =
+  | release(on: Date)
+  | sheet(assignment: Text, on: Date)
+  | solution(assignment: Text, not_before: Date)
+  | hold
+
+pub data Item { path: Text, timing: Timing }
+pub data Deadline { assignment: Text, date: Date }
+pub data Schedule { items: List<Item> = [], deadlines: List<Deadline> = [] }
+
+pub fn Schedule.is_due(self, item: Item, today: Date) -> Bool {
+  // Nobody who can still hand in an assignment sees its solution.
+  claim if result and item.timing is :solution(assignment, _) { @is_closed(assignment, today) }
+
+  // A file waits for its day, and nothing else keeps it back.
+  claim result == match item.timing {
+    :release(day) | :sheet(_, day) => day <= today
+    :solution(assignment, day) => day <= today and @is_closed(assignment, today)
+    :hold => false
+  }
+
+  @release_date(item) is some(date) and date <= today
+}
+
+pub spec fn Schedule.is_closed(self, assignment: Str, today: Date) -> Bool {
+  (any deadline in @deadlines { deadline.assignment == assignment })
+    and every deadline in @deadlines {
+      if deadline.assignment == assignment { deadline.date < today }
+    }
+}
+
+// Returns none for a file that's held, as a solution is until its assignment has a deadline.
+pub fn Schedule.release_date(self, item: Item) -> Date? {
+  match item.timing {
+    :release(day) | :sheet(_, day) => day
+    :solution(assignment, day) => {
+      last = try @last_deadline(assignment)
+      if day > last { day } else { last.plus_days(1) }
+    }
+    :hold => none
+  }
+}
+
+pub fn Schedule.last_deadline(self, assignment: Str) -> Date? {
+  @deadlines
+    .filter(deadline => deadline.assignment == assignment)
+    .map(deadline => deadline.date)
+    .max()
+}
+
+pub fn Schedule.assignments(self) -> Set<Text> {
+  var names = Set<Text>()
+  for item in @items {
+    if item.timing is :sheet(name, _) | :solution(name, _) { names.add(name) }
+  }
+
+  names
+}
+
+const header = """
+  # When each file moves from private/ to student/. You can edit this.
+  #   release DATE PATH              moves a file on that day
+  #   sheet ASSIGNMENT DATE PATH     does the same for part of an assignment
+  #   solution ASSIGNMENT DATE PATH  also waits until all of its deadlines have passed
+  #   deadline ASSIGNMENT DATE       lasts to the end of that day
+  #   hold PATH                      keeps a file private
+
+  """
+
+pub fn Schedule.text(self) -> Text {
+  var text = "{header}\n"
+  for item in @items { text.add(item.line()) }
+  text.add("\n")
+  for deadline in @deadlines { text.add(deadline.line()) }
+  text
+}
+
+fn Item.line(self) -> Text {
+  match @timing {
+    :release(day) => "release {day} {@path}\n"
+    :sheet(assignment, day) => "sheet {assignment} {day} {@path}\n"
+    :solution(assignment, day) => "solution {assignment} {day} {@path}\n"
+    :hold => "hold {@path}\n"
+  }
+}
+
+pub fn Deadline.line(self) -> Text { "deadline {@assignment} {@date}\n" }
+
+// A slip in an edit could let a solution out early, so any mistake fails the whole schedule.
+pub fn parse(text: Str) -> Schedule {
+  var schedule = Schedule {}, paths = Set<Text>()
+  lines.each_line(text, (keyword, rest) => {
+    if keyword == "deadline" {
+      (assignment, date) = cut_word(lines.without_comment(rest))
+      schedule.deadlines.push(Deadline { assignment, date: parse_date(date) })
+    } else {
+      item = parse_item(keyword, rest)
+      if not paths.add(item.path) { fail Mistake { message: "{item.path} is listed twice" } }
+      schedule.items.push(item)
+    }
+  })
+
+  assignments = schedule.assignments()
+  for deadline in schedule.deadlines {
+    if not assignments.has(deadline.assignment) {
+      fail Mistake { message: "{deadline.assignment} has a deadline, but no sheet or solution" }
+    }
+  }
+
+  schedule
+}
+
+fn parse_item(keyword: Str, fields: Str) -> Item {
+  (first, after_first) = cut_word(fields)
+  (second, after_second) = cut_word(after_first)
+  item = match keyword {
+    "hold" => Item { path: fields, timing: :hold }
+    "release" => Item { path: after_first, timing: :release(parse_date(first)) }
+    "sheet" => Item { path: after_second, timing: :sheet(first, parse_date(second)) }
+    "solution" => Item { path: after_second, timing: :solution(first, parse_date(second)) }
+    else => fail Mistake {
+      message: "expected release, sheet, solution, deadline or hold, not \"{keyword}\"",
+    }
+  }
+
+  if item.path.split('/').any(name => name is "" | "." | "..") {
+    fail Mistake { message: "expected the path of a file inside private/" }
+  }
+
+  if item.timing is :release(_) | :sheet(_, _) and Label.of(item.path).role is :solution {
+    fail Mistake { message: "{item.path} is named like a solution, so it needs a solution line" }
+  }
+
+  item
+}
