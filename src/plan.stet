@@ -1,0 +1,171 @@
+// Puts last term's course into the new calendar, giving each file its new name and its day.
+import time { Date }
+import ./calendar { Calendar }
+import ./course { Assignment, Course, Lecture }
+import ./fit { Place }
+import ./names
+import ./schedule { Deadline, Item, Schedule, Timing }
+import ./selection { File, Remark }
+import ./timing { Move }
+
+pub data FileCopy { file: File, item: Item }
+pub data PlannedLecture { was: Lecture, place: Place, copies: List<FileCopy> }
+
+pub data PlannedAssignment {
+  was: Assignment,
+  name: Text,
+  handed_out: Date,
+  deadlines: List<Date>,
+  copies: List<FileCopy>,
+}
+
+pub data Plan {
+  calendar: Calendar,
+  lectures: List<PlannedLecture>,
+  assignments: List<PlannedAssignment>,
+  held: List<FileCopy>,
+}
+
+pub fn Plan.new(last_term: Course, calendar: Calendar) -> Plan {
+  places = fit.place_lectures(last_term.lectures.map(lecture => lecture.is_optional), calendar)
+  var lectures = List<PlannedLecture>(), moves = List<Move>()
+  for at, lecture in last_term.lectures {
+    place = places[at]
+    lectures.push(PlannedLecture {
+      was: lecture,
+      place,
+      copies: lecture_copies(lecture, place, calendar),
+    })
+
+    moves.push(Move { from: lecture.date, to: if place is :on(day) { day } else { none } })
+  }
+
+  Plan {
+    calendar,
+    lectures,
+    assignments: last_term.assignments.map(
+      assignment => plan_assignment(assignment, moves, calendar)
+    ),
+    held: last_term.held.map(file => FileCopy {
+      file,
+      item: Item { path: file.own.path, timing: :hold },
+    }),
+  }
+}
+
+fn lecture_copies(lecture: Lecture, place: Place, calendar: Calendar) -> List<FileCopy> {
+  :on(day) = place else return []
+  lecture.files.map(file => {
+    moved = Map.of_pairs([(file.label.date else lecture.date, day)])
+    path = names.rename(file.own.path, calendar.week_of(day), moved)
+    FileCopy { file, item: Item { path, timing: :release(day) } }
+  })
+}
+
+fn plan_assignment(was: Assignment, lectures: [Move], calendar: Calendar) -> PlannedAssignment {
+  moved = move_milestones(was, lectures, calendar)
+  handed_out = new_date(moved, was.handed_out)
+  var planned = PlannedAssignment {
+    was,
+    name: if was.number is some(number) { "{was.kind}{number}" } else { "{was.kind}-{handed_out}" },
+    handed_out,
+    deadlines: was.deadlines().map(deadline => new_date(moved, deadline)),
+    copies: [],
+  }
+
+  planned.copies = was.files.map(file => planned.copy_of(file, moved, calendar))
+  planned
+}
+
+// Maps each of an assignment's old dates to its new one.
+fn move_milestones(
+  assignment: Assignment,
+  lectures: [Move],
+  calendar: Calendar,
+) -> Map<Date, Date> {
+  // An earlier date than the assignment's can only say when a solution was written.
+  file_dates = assignment.files
+    .filter_map(file => file.label.date)
+    .filter(date => date > assignment.handed_out)
+  var milestones = file_dates + assignment.deadlines() + [assignment.handed_out]
+  milestones.sort()
+  milestones.dedup()
+
+  var moved = Map<Date, Date>()
+  for at, date in timing.move_dates(milestones, lectures, calendar) { moved[milestones[at]] = date }
+  moved
+}
+
+fn new_date(moved: Map<Date, Date>, milestone: Date) -> Date {
+  moved.get(milestone) else panic("every milestone is moved")
+}
+
+fn PlannedAssignment.copy_of(
+  self,
+  file: File,
+  take moved: Map<Date, Date>,
+  calendar: Calendar,
+) -> FileCopy {
+  label = file.label
+  old_day = label.date else @was.handed_out
+  wanted = if old_day > @was.handed_out { new_date(moved, old_day) } else { @handed_out }
+  day = if label.role is :solution { timing.solution_date(wanted, @deadlines) } else { wanted }
+  when: Timing = if label.role is :solution { :solution(@name, day) } else { :sheet(@name, day) }
+
+  // A date or a week that the file shared with its assignment is still shared, so that they stay in
+  // one folder. Any other says when the file is released.
+  if old_day != @was.handed_out and not label.deadlines.has(old_day) { moved[old_day] = day }
+  week = calendar.week_of(if label.week == @was.week { @handed_out } else { day })
+  FileCopy { file, item: Item { path: names.rename(file.own.path, week, moved), timing: when } }
+}
+
+pub fn Plan.copies(self) -> List<FileCopy> {
+  @lectures.flat_map(lecture => lecture.copies)
+    + @assignments.flat_map(assignment => assignment.copies)
+    + @held
+}
+
+pub fn Plan.schedule(self) -> Schedule {
+  deadlines = @assignments.flat_map(assignment => {
+    assignment.deadlines.map(date => Deadline { assignment: assignment.name, date })
+  })
+
+  Schedule { items: @copies().map(each => each.item), deadlines }
+}
+
+// Returns what doesn't fit, and so stops the copy.
+pub fn Plan.misfits(self) -> List<Remark> {
+  var misfits = List<Remark>()
+  for lecture in @lectures {
+    if lecture.place is :no_room {
+      text = "no teaching day is left for it; add a day, or mark a lecture optional"
+      misfits.push(Remark { subject: "lecture of {lecture.was.date}", text })
+    }
+  }
+
+  limit = @calendar.last_deadline
+  for assignment in @assignments {
+    end = assignment.deadlines.max() else assignment.handed_out
+    if end > limit {
+      text = "it would run until {end}, past {limit}; set a later last-deadline, or exclude it"
+      misfits.push(Remark { subject: assignment.name, text })
+    }
+  }
+
+  misfits + clashes(@copies())
+}
+
+fn clashes(copies: [FileCopy]) -> List<Remark> {
+  var found = List<Remark>()
+  for path, group in copies.group_by(each => each.item.path) {
+    if group.size > 1 {
+      sources = group.map(each => each.file.source()).join(" and ")
+      found.push(Remark {
+        subject: path,
+        text: "{sources} would share this name; rename or exclude one",
+      })
+    }
+  }
+
+  found
+}

@@ -1,0 +1,132 @@
+import ./helpers { day, days_after, spring_text }
+import ./selection { Entry, Selector }
+import ./setup
+
+fn plan_for(paths: [Text], calendar_text: Str) -> Plan {
+  given = setup.parse(calendar_text)
+  selector = Selector { choices: given.choices, was_rolled_over: false }
+  selected = selector.select(paths.map(path => Entry { path }))
+  last_term = course.infer(selected.files, given.choices)
+  expect selected.problems + last_term.problems == []
+  Plan(last_term, given.calendar)
+}
+
+const weekly: List<Text> = ["week1-2026-10-05.pdf", "week2-2026-10-12.pdf", "week3-2026-10-19.pdf"]
+
+test "each file gets its new name and its day" {
+  paths = weekly + [
+    "week2/2026-10-12-hw1-due-2026-10-20.pdf",
+    "week2/2026-10-12-hw1-key.pdf",
+    "week3/2026-10-20-hw1-solution.pdf",
+    "2026-08-01-hw1-answers.pdf",
+    "syllabus.pdf",
+  ]
+  expect plan_for(paths, spring_text("include syllabus.pdf")).schedule() == schedule.parse("""
+    release 2027-01-12 week1-2027-01-12.pdf
+    release 2027-01-14 week1-2027-01-14.pdf
+    release 2027-01-26 week3-2027-01-26.pdf
+    sheet hw1 2027-01-14 week1/2027-01-14-hw1-due-2027-01-27.pdf
+    solution hw1 2027-01-28 week1/2027-01-14-hw1-key.pdf
+    solution hw1 2027-01-28 week3/2027-01-28-hw1-solution.pdf
+    solution hw1 2027-01-28 2027-01-28-hw1-answers.pdf
+    hold syllabus.pdf
+    deadline hw1 2027-01-27
+    """)
+}
+
+fn misfits_of(paths: [Text], lines: Str = "") -> List<Text> {
+  plan_for(paths, spring_text(lines)).misfits().map(misfit => misfit.subject)
+}
+
+test "a required lecture with no day doesn't fit" {
+  expect misfits_of(weekly, "holiday 2027-01-25 to 2027-02-05") == ["lecture of 2026-10-19"]
+}
+
+test "an assignment doesn't fit if its last deadline is too late" {
+  paths = weekly + ["2026-10-19-hw1-due-2026-10-26-late-2026-11-02.pdf"]
+  expect misfits_of(paths, each("", "last-deadline 2027-02-08")) == ["hw1"]
+  expect misfits_of(paths, "last-deadline 2027-02-09") == []
+}
+
+test "two files can't take the same name" {
+  expect misfits_of(weekly + ["week1/notes.pdf", "week2/notes.pdf"]) == ["week1/notes.pdf"]
+}
+
+type Days = Int where 0 <= it <= 20
+data OldHomework { set_after: Days, due_after: Days, late_after: Days, solved_after: Days }
+data OldLecture { gap: Days, is_optional: Bool, homework: OldHomework? }
+type OldLectures = List<OldLecture> where it.size <= 12
+
+fn autumn(days: Int) -> Date { days_after("2026-01-05", days) }
+
+// This goes from the old names to the saved schedule, and judges by the generated facts alone.
+test "any course keeps the spec's rules in any calendar" (
+  lectures: OldLectures,
+  weekday: calendar.Weekday,
+  holidays: [(Days, Days); 2],
+) {
+  var paths = List<Text>(), taught = List<Int>()
+  for n, lecture in lectures {
+    taught.push((taught.last() else 0) + lecture.gap + 1)
+    paths.push(
+      "lecture{n}-{autumn(taught[n])}{if lecture.is_optional { "-optional" } else { "" }}.pdf"
+    )
+    homework = lecture.homework else continue
+    set = taught[n] + homework.set_after
+    due = set + homework.due_after
+    paths.push("hw{n}-{autumn(set)}-due-{autumn(due)}-late-{autumn(due + homework.late_after)}.pdf")
+    paths.push("solution{n}-{autumn(set + homework.solved_after)}.pdf")
+  }
+
+  var text = "term 2027-01-11 to 2027-02-21\ndays Tue {weekday.name}\n", open_days = List<Date>()
+  for (first, length) in holidays {
+    text += "holiday {days_after("2027-01-11", first)} to {days_after("2027-01-11", first + length)}\n"
+  }
+
+  for n in 0..42 {
+    is_holiday = holidays.any(((first, length)) => first <= n <= first + length)
+    if (n % 7 == 1 or n % 7 == Int(weekday)) and not is_holiday {
+      open_days.push(days_after("2027-01-11", n))
+    }
+  }
+
+  planned = plan_for(paths.sorted(), text + "last-deadline 2030-01-01")
+  fits = lectures.count(lecture => not lecture.is_optional) <= open_days.size
+  expect planned.misfits().is_empty() == fits
+  if not fits { return }
+
+  saved = schedule.parse(planned.schedule().text())
+  var given = List<(Int, Date)>()
+  for n, lecture in lectures {
+    if saved.item_named("lecture{n}-") is some(item) {
+      date = try saved.release_date(item)
+      expect item.path.contains("{date}")
+      given.push((taught[n], date))
+    } else {
+      expect lecture.is_optional
+    }
+  }
+
+  expect given.map(each => each.1) == open_days.first_items(lectures.size)
+
+  for n, lecture in lectures {
+    homework = lecture.homework else continue
+    deadlines = saved.deadlines.filter(each => each.assignment == "hw{n}").map(each => each.date)
+    set = try saved.release_date(try saved.item_named("hw{n}-"))
+    (due, late) = (try deadlines.min(), try deadlines.max())
+    expect saved.item_named("hw{n}-{set}-due-{due}-late-{late}.pdf") is not none
+    expect time.days_between(set, due) >= homework.due_after
+    expect time.days_between(due, late) >= homework.late_after
+    for (was, date) in given {
+      if was <= taught[n] + homework.set_after { expect date <= set }
+      if was <= taught[n] + homework.set_after + homework.due_after { expect date <= due }
+    }
+
+    solution = try saved.item_named("solution{n}-")
+    expect not saved.is_due(solution, late) and saved.is_due(solution, day("2030-01-01"))
+  }
+}
+
+fn Schedule.item_named(self, start: Str) -> Item? {
+  @items.first_where(item => item.path.starts_with(start))
+}
