@@ -1,0 +1,86 @@
+// A whole rollover: the plan, and all that the lecturer should know before it's carried out.
+import time { Date }
+import ./course { Assignment }
+import ./plan { Plan }
+import ./selection { Entry, Remark, Selection }
+import ./setup { Setup }
+
+pub data Proposal {
+  plan: Plan,
+  left_out: List<Remark>,
+  warnings: List<Remark>,
+  problems: List<Remark>,  // Each of these stops the copy.
+}
+
+pub fn Proposal.new(entries: [Entry], selected: Selection, given: Setup) -> Proposal {
+  last_term = course.infer(selected.files, given.choices)
+  planned = Plan(last_term, given.calendar)
+  var problems = selected.problems + last_term.problems + planned.misfits()
+  if last_term.lectures.is_empty() {
+    text = "none were found; one is named like week01-2026-10-05-intro.pdf"
+    problems.push(Remark { subject: "lectures", text })
+  }
+
+  Proposal {
+    left_out: dropped_files(planned) + selected.left_out,
+    warnings: assignment_warnings(planned) + unused_lines(entries, given),
+    plan: planned,
+    problems,
+  }
+}
+
+fn dropped_files(planned: Plan) -> List<Remark> {
+  planned.lectures
+    .filter(lecture => lecture.place is :dropped)
+    .flat_map(lecture => lecture.was.files)
+    .map(file => Remark { subject: file.source(), text: "its optional lecture no longer fits" })
+}
+
+fn assignment_warnings(planned: Plan) -> List<Remark> {
+  var warnings = List<Remark>()
+  for assignment in planned.assignments {
+    if assignment.deadlines.is_empty() {
+      text = "it has no deadline, so any solution stays private until you give it one"
+      warnings.push(Remark { subject: assignment.name, text })
+    }
+  }
+
+  // A dropped lecture is likely to be missed by work that was under way, or was the next due.
+  for lecture in planned.lectures.filter(each => each.place is :dropped) {
+    date = lecture.was.date
+    later = planned.assignments.filter(assignment => cutoff(assignment.was) >= date)
+    next_cutoff = later.map(assignment => cutoff(assignment.was)).min()
+    for assignment in later {
+      if assignment.was.handed_out <= date or cutoff(assignment.was) == next_cutoff {
+        text = "it may ask about the dropped lecture of {date}"
+        warnings.push(Remark { subject: assignment.name, text })
+      }
+    }
+  }
+
+  warnings
+}
+
+// Returns the last day whose lecture the assignment may depend on.
+fn cutoff(assignment: Assignment) -> Date {
+  assignment.deadlines().first() else assignment.handed_out
+}
+
+// A line of the calendar that does nothing is probably mistyped.
+fn unused_lines(entries: [Entry], given: Setup) -> List<Remark> {
+  var warnings = List<Remark>()
+  for pattern in given.choices.included + given.choices.excluded {
+    if not entries.any(entry => pattern.covers(entry.path)) {
+      warnings.push(Remark { subject: pattern.text, text: "this pattern matches nothing" })
+    }
+  }
+
+  term = given.calendar.term
+  for holiday in given.calendar.holidays {
+    if holiday.last < term.first or holiday.first > max(term.last, given.calendar.last_deadline) {
+      warnings.push(Remark { subject: "{holiday.first}", text: "this holiday is outside the term" })
+    }
+  }
+
+  warnings
+}

@@ -1,0 +1,37 @@
+import ./helpers { spring_text }
+import ./selection { Selector }
+
+fn proposal_for(paths: [Str], lines: Str = "") -> Proposal {
+  given = setup.parse(spring_text(lines))
+  entries = paths.map(path => Entry { path })
+  Proposal(
+    entries,
+    Selector { choices: given.choices, was_rolled_over: false }.select(entries),
+    given,
+  )
+}
+
+fn subjects(remarks: [Remark]) -> List<Text> { remarks.map(remark => remark.subject) }
+
+test "a dropped lecture's files are listed, and so is the work that may miss it" {
+  paths: List<Str> = [
+    "week1-2026-10-05.pdf", "week2-2026-10-12-optional.pdf", "2026-10-05-hw1-due-2026-10-09.pdf",
+    "2026-10-06-project1-due-2026-10-30.pdf", "2026-10-13-hw2-due-2026-10-16.pdf",
+    "2026-10-19-hw3-due-2026-10-23.pdf",
+  ]
+  proposed = proposal_for(paths, "holiday 2027-01-13 to 2027-02-05\nlast-deadline 2027-06-01")
+  expect subjects(proposed.left_out) == ["week2-2026-10-12-optional.pdf"]
+  expect subjects(proposed.warnings) == ["project1", "hw2"]
+  expect proposed.problems.is_empty()
+}
+
+test "a missing deadline and calendar lines that do nothing are pointed out" {
+  proposed =
+    proposal_for(["week1-2026-10-05.pdf", "week1-hw1.pdf"], "exclude alcie\nholiday 2026-01-14")
+  expect subjects(proposed.warnings) == ["hw1", "alcie", "2026-01-14"]
+}
+
+test "problems from every stage are gathered" {
+  proposed = proposal_for(["hw1-alice.pdf", "hw2.pdf", "2026-01-01-hw3-due-2026-12-01.pdf"])
+  expect subjects(proposed.problems) == ["hw1-alice.pdf", "hw2.pdf", "hw3", "lectures"]
+}
