@@ -4,6 +4,12 @@ import time { Date }
 // What's wrong with a file, in words for the person who wrote it.
 pub data Mistake { message: Text }
 
+pub Mistake is Shown {
+  fn text(self) -> Text { @message }
+}
+
+pub fn Mistake.in_file(self, name: Str) -> Mistake { Mistake { message: "{name}: {@message}" } }
+
 // Passes on each line's keyword and the rest of it, skipping blank lines and comments.
 pub fn each_line(text: Str, handle: fn(Str, Str) fails Mistake) {
   for at, line in text.trim_prefix("\u{feff}").lines() {

@@ -73,7 +73,7 @@ fn plan_assignment(was: Assignment, lectures: [Move], calendar: Calendar) -> Pla
     copies: [],
   }
 
-  planned.copies = was.files.map(file => planned.copy_of(file, moved, calendar))
+  planned.copies = was.files.map(file => planned.copy_of(file, copy moved, calendar))
   planned
 }
 

@@ -3,6 +3,8 @@ import time { Date }
 import ./label { Label }
 import ./lines { Mistake, cut_word, parse_date }
 
+pub const file_name = "schedule.txt"
+
 pub type Timing =
   | release(on: Date)
   | sheet(assignment: Text, on: Date)

@@ -1,0 +1,65 @@
+// Lays out what the commands print.
+import printf
+import time { Date }
+import zone
+import ./plan { FileCopy, Plan, PlannedAssignment, PlannedLecture }
+import ./proposal { Proposal }
+import ./selection { Remark }
+
+pub fn preview(proposed: Proposal) -> Text {
+  planned = proposed.plan
+  [
+    section("Lectures", planned.lectures.flat_map(lecture_lines)),
+    section("Assignments", planned.assignments.flat_map(assignment_lines)),
+    section("Copied, but kept private", planned.held.map(each => each.item.path)),
+    section("Spare teaching days", spare_days(planned).map(with_weekday)),
+    section("Not copied", proposed.left_out.map(remark_line)),
+    section("To check", proposed.warnings.map(remark_line)),
+    section("To settle before copying", proposed.problems.map(remark_line)),
+  ].join("")
+}
+
+fn section(title: Str, lines: [Text]) -> Text {
+  if lines.is_empty() { return "" }
+  "{title}\n{lines.map(line => "  {printf.replace_control_chars(line)}\n").join("")}\n"
+}
+
+fn lecture_lines(lecture: PlannedLecture) -> List<Text> {
+  place = match lecture.place {
+    :on(day) => with_weekday(day)
+    :dropped => "dropped"
+    :no_room => "no room"
+  }
+
+  mark = if lecture.was.is_optional { " (optional)" } else { "" }
+  ["{with_weekday(lecture.was.date)} -> {place}{mark}"] + lecture.copies.map(copy_line)
+}
+
+fn assignment_lines(assignment: PlannedAssignment) -> List<Text> {
+  var heading = "{assignment.name}: out {with_weekday(assignment.handed_out)}"
+  for at, deadline in assignment.deadlines {
+    heading += ", {if at == 0 { "due" } else { "then" }} {with_weekday(deadline)}"
+  }
+
+  [heading] + assignment.copies.map(each => copy_line(each) + release_note(each, assignment))
+}
+
+fn release_note(each: FileCopy, assignment: PlannedAssignment) -> Text {
+  match each.item.timing {
+    :solution(_, _) if assignment.deadlines.is_empty() => " (solution, kept private)"
+    :solution(_, day) => " (solution, out {with_weekday(day)})"
+    :sheet(_, day) if day != assignment.handed_out => " (out {with_weekday(day)})"
+    else => ""
+  }
+}
+
+fn copy_line(each: FileCopy) -> Text { "  {each.file.source()} -> {each.item.path}" }
+
+fn remark_line(remark: Remark) -> Text { "{remark.subject}: {remark.text}" }
+
+fn spare_days(planned: Plan) -> List<Date> {
+  used = planned.lectures.count(lecture => lecture.place is :on(_))
+  copy planned.calendar.teaching_days()[used..]
+}
+
+fn with_weekday(date: Date) -> Text { "{zone.format("%a", date.start_of_day())} {date}" }
