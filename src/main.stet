@@ -4,6 +4,7 @@ import cli
 import io
 import system
 import ./lines { Mistake }
+import ./new_folder
 import ./old_folder
 import ./proposal { Proposal }
 import ./report
@@ -11,7 +12,8 @@ import ./setup
 
 // Copies last term's course into a new calendar, and releases its files as they fall due.
 type Command =
-  | preview(from: cli.File, calendar: cli.File)  // show what would be copied, and what won't fit
+  | preview(from: cli.File, calendar: cli.File)               // show what would be copied
+  | create(from: cli.File, calendar: cli.File, to: cli.File)  // copy it to a new folder
 
 Command is cli.Cli
 
@@ -23,14 +25,35 @@ fn main() -> u8 {
 fn run(command: Command) -> u8 {
   match command {
     :preview(from, calendar) => preview(from.path(), calendar)
+    :create(from, calendar, to) => create(from.path(), calendar, to)
   }
 }
 
 fn preview(from: Path, calendar: cli.File) -> u8 {
+  claim never uses files except [files.read]
+
   proposed = show_proposal(io.Folder.open_to_read(from), calendar) else return 1
-  Console.print("Ready to copy {proposed.plan.copies().size.with_noun("file", "files")}.")
+  Console.print("Ready to copy {file_count(proposed)}.")
   0
 }
+
+fn create(from: Path, calendar: cli.File, to: cli.File) -> u8 {
+  if io.is_within(to.path(), from) {
+    fail Mistake { message: "{to.text()}: the new folder can't be inside the old one" }
+  }
+
+  if io.exists(to.path()) and not io.list_names(to.path()).is_empty() {
+    fail Mistake { message: "{to.text()}: this folder already has something in it" }
+  }
+
+  source = io.Folder.open_to_read(from)
+  proposed = show_proposal(source, calendar) else return 1
+  new_folder.create(to.path(), source, proposed.plan)
+  Console.print("Copied {file_count(proposed)}. They stay private until they're released.")
+  0
+}
+
+fn file_count(proposed: Proposal) -> Text { proposed.plan.copies().size.with_noun("file", "files") }
 
 // Prints the proposal, and returns it if nothing stands in its way.
 fn show_proposal(source: io.Folder, calendar: cli.File) -> Proposal? {

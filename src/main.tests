@@ -1,5 +1,5 @@
 // These tests run the real main on a simulated machine, with the course in example/.
-import server/scenarios { CommandResult, run_command, write_file }
+import server/scenarios { CommandResult, read_file, run_command, write_file }
 
 const example = embed "../example/"
 
@@ -15,7 +15,7 @@ fn with_course(scene: fn()) {
 }
 
 fn add_line(path: Str, line: Str) {
-  write_file(path, "{scenarios.read_file(path) else panic("no such file")}{line}\n")
+  write_file(path, "{read_file(path) else panic("no such file")}{line}\n")
 }
 
 const example_preview: [u8] = embed "../test/preview.out"
@@ -46,4 +46,58 @@ test "input that can't be read" with scenarios {
     expect run_command("preview autumn spring.txt")
       == CommandResult { exit_code: 2, stderr: message }
   })
+}
+
+const create_spring = "create autumn spring.txt spring"
+
+fn files_in(folder: Str) -> List<Text> {
+  paths = scenarios.main_host().edit_disk(disk => disk.files.keys())
+  paths.filter_map(path => "{try path.strip_prefix("{folder}/")}").sorted()
+}
+
+test "the copies are private, and the old folder stays as it was" with scenarios {
+  with_course(() => {
+    before = files_in("autumn")
+    expect run_command(create_spring).exit_code == 0
+    expect files_in("spring/private").size == 7 and files_in("spring/student").is_empty()
+    expect read_file("spring/private/week3-2027-01-26-trees.md")
+      == "autumn/week2-2026-10-12-trees.md"
+    expect files_in("autumn") == before
+    for path in before { expect read_file("autumn/{path}") == "autumn/{path}" }
+  })
+}
+
+test "students' work isn't copied, even if everything is included" with scenarios {
+  with_course(() => {
+    add_line("spring.txt", "include *")
+    for path in ["submissions/hw1.md", "hw1-bob-marked.md", "grades.csv", "student/hw1.md"] {
+      write_file("autumn/{path}", "a student's words")
+    }
+
+    expect run_command(create_spring).exit_code == 0
+    expect files_in("spring/private").size == 7
+    for path in files_in("spring") { expect read_file("spring/{path}") != "a student's words" }
+  })
+}
+
+test "nothing is copied until a doubtful file is settled" with scenarios {
+  with_course(() => {
+    write_file("autumn/hw1-bob.md", "")
+    expect run_command(create_spring).exit_code == 1 and files_in("spring").is_empty()
+    add_line("spring.txt", "exclude *bob*")
+    expect run_command(create_spring).exit_code == 0 and files_in("spring/private").size == 7
+  })
+}
+
+test "the new folder can't be one in use, or inside the old one" with scenarios {
+  with_course(() => {
+    write_file("spring/mine", "mine")
+    expect run_command(create_spring).stderr.contains("already has something in it")
+    expect files_in("spring") == ["mine"]
+    expect run_command("create autumn spring.txt autumn/next").stderr.contains("inside the old")
+  })
+}
+
+test "whatever fails, the new folder is whole or missing" with scenarios {
+  with_course(() => scenarios.check_all_or_nothing(create_spring))
 }
