@@ -2,18 +2,23 @@
 // couldn't do its job.
 import cli
 import io
+import printf
 import system
+import time { Date }
+import zone
 import ./lines { Mistake }
 import ./new_folder
 import ./old_folder
 import ./proposal { Proposal }
 import ./report
 import ./setup
+import ./term_folder { TermFolder }
 
 // Copies last term's course into a new calendar, and releases its files as they fall due.
 type Command =
-  | preview(from: cli.File, calendar: cli.File)               // show what would be copied
+  | preview(from: cli.File, calendar: cli.File)  // show what would be copied
   | create(from: cli.File, calendar: cli.File, to: cli.File)  // copy it to a new folder
+  | release(folder: cli.File)  // give students the files that are due
 
 Command is cli.Cli
 
@@ -26,6 +31,7 @@ fn run(command: Command) -> u8 {
   match command {
     :preview(from, calendar) => preview(from.path(), calendar)
     :create(from, calendar, to) => create(from.path(), calendar, to)
+    :release(folder) => release(TermFolder.open(folder.path()))
   }
 }
 
@@ -70,3 +76,16 @@ fn show_proposal(source: io.Folder, calendar: cli.File) -> Proposal? {
   )
   none
 }
+
+fn release(term: TermFolder) -> u8 {
+  outcome = term.release_due(today())
+  for path in outcome.released {
+    Console.print("released {printf.replace_control_chars(path)}")
+  }
+
+  for failure in outcome.failures { io.print_error("rollover: not released: {failure}") }
+  if outcome.failures.is_empty() { 0 } else { 1 }
+}
+
+// No option overrides this, since a mistyped date would release every solution.
+fn today() -> Date { zone.local(system.time_zone()).to_local(Clock.now()).date }

@@ -1,4 +1,5 @@
 // These tests run the real main on a simulated machine, with the course in example/.
+import sim
 import server/scenarios { CommandResult, read_file, run_command, write_file }
 
 const example = embed "../example/"
@@ -100,4 +101,81 @@ test "the new folder can't be one in use, or inside the old one" with scenarios 
 
 test "whatever fails, the new folder is whole or missing" with scenarios {
   with_course(() => scenarios.check_all_or_nothing(create_spring))
+}
+
+// Sets the machine's clock, in UTC.
+fn set_time(text: Str) {
+  wanted = time.parse("{text}:00Z") else panic("a test has a bad time")
+  scenarios.move_clock(wanted - scenarios.main_host().run_function(() => Clock.now()))
+}
+
+fn with_spring(at: Str, scene: fn()) {
+  with_course(() => {
+    expect run_command(create_spring).exit_code == 0
+    set_time(at)
+    scene()
+  })
+}
+
+const solution_released = "released hw1-solution.md\n"
+
+test "files move as they fall due, and only once" with scenarios {
+  with_spring("2027-01-11T23:58", () => {
+    expect run_command("release spring") == CommandResult {}
+    set_time("2027-01-12T00:01")
+    expect run_command("release spring")
+      == CommandResult { stdout: "released week1-2027-01-12-intro.md\n" }
+    expect run_command("release spring") == CommandResult {}
+
+    set_time("2027-01-29T23:58")
+    expect run_command("release spring").exit_code == 0
+    expect files_in("spring/private") == ["hw1-solution.md", "syllabus.md"]
+    set_time("2027-01-30T00:01")
+    expect run_command("release spring") == CommandResult { stdout: solution_released }
+    expect read_file("spring/student/hw1-solution.md") == "autumn/hw1-solution.md"
+  })
+}
+
+test "a deadline lasts until local midnight" with scenarios {
+  with_spring("2027-01-30T07:58", () => {
+    expect run_command("TZ=PST8 release spring").exit_code == 0
+    expect run_command("TZ=Nowhere/Land release spring").exit_code == 2
+    set_time("2027-01-30T08:01")
+    expect run_command("TZ=PST8 release spring").stdout == solution_released
+  })
+}
+
+test "a mistake in the schedule stops every release" with scenarios {
+  with_spring("2027-02-01T09:00", () => {
+    add_line("spring/schedule.txt", "deadline hw01 2027-02-03")
+    expect run_command("release spring").exit_code == 2
+    expect files_in("spring/student").is_empty()
+  })
+}
+
+test "a file that can't be moved is reported, and the rest go ahead" with scenarios {
+  with_spring("2027-02-01T09:00", () => {
+    write_file("spring/student/week1-2027-01-12-intro.md", "corrected")
+    write_file("spring/private/extras/hw2-solution.md", "")
+    add_line("spring/schedule.txt", "release 2027-01-01 extras\nrelease 2027-01-01 gone.md")
+    ran = run_command("release spring")
+    expect ran.exit_code == 1 and ran.stderr.lines().size == 3 and ran.stdout.lines().size == 5
+    expect read_file("spring/student/week1-2027-01-12-intro.md") == "corrected"
+    expect files_in("spring/private")
+      == ["extras/hw2-solution.md", "syllabus.md", "week1-2027-01-12-intro.md"]
+  })
+}
+
+test "a release that's cut short loses nothing, and the next one finishes it" with scenarios {
+  with_spring("2027-01-29T09:00", () => {
+    contents =
+      Map.of(files_in("spring/private"), path => (path, read_file("spring/private/{path}")))
+    simulate(() => { _ = run_command("release spring") })
+    expect run_command("release spring").exit_code == 0
+    expect files_in("spring/private") == ["hw1-solution.md", "syllabus.md"]
+    expect files_in("spring/student").size == 5
+    for path in files_in("spring/student") {
+      expect read_file("spring/student/{path}") == try contents.get(path)
+    }
+  })
 }

@@ -1,0 +1,77 @@
+// The new folder during its term, when files move from private/ to student/.
+import io
+import time { Date }
+import ./lines { Mistake }
+import ./schedule { Item, Schedule }
+
+// Runs take turns, so the schedule can't gain a deadline while a release is going by it.
+pub type TermFolder { folder: io.Folder, _lock: io.Lock, pub readonly schedule: Schedule }
+
+pub fn TermFolder.open(path: Path) -> TermFolder {
+  folder = io.Folder.open_to_edit(path)
+  lock = folder.lock()
+  saved = schedule.parse(folder.read_text(schedule.file_name)) catch Mistake(e) {
+    fail e.in_file(folder.name_of(schedule.file_name))
+  }
+
+  TermFolder { folder, _lock: lock, schedule: saved }
+}
+
+pub data Outcome { released: List<Text> = [], failures: List<io.Error> = [] }
+
+// Moves each file that's due. One that can't be moved doesn't hold up the rest.
+pub fn TermFolder.release_due(self, today: Date) -> Outcome {
+  // A file only moves once it's due.
+  claim before move_to_students(_, item) { @schedule.is_due(item, today) }
+
+  // A solution never moves while any deadline of its assignment is still to pass.
+  claim before move_to_students(_, item) {
+    if item.timing is :solution(assignment, _) { @schedule.is_closed(assignment, today) }
+  }
+
+  claim never uses files except [move_to_students]
+
+  var outcome = Outcome {}
+  for item in @schedule.items {
+    if not @schedule.is_due(item, today) { continue }
+    has_moved = move_to_students(@folder, item) catch e {
+      outcome.failures.push(e)
+      continue
+    }
+
+    if has_moved { outcome.released.push(item.path) }
+  }
+
+  outcome
+}
+
+// Returns false if an earlier run has moved it. Where a file is says whether it has been released,
+// so there's no other record for a crash to leave out of step.
+fn move_to_students(folder: io.Folder, item: Item) -> Bool {
+  from = "private/{item.path}"
+  to = "student/{item.path}"
+  found = folder.stat(from) else {
+    if not folder.exists(to) { fail folder.error(from, :missing) }
+
+    // The run that moved it may have ended before the move reached the disk.
+    folder.sync(parent_of(to))
+    if folder.exists(parent_of(from)) { folder.sync(parent_of(from)) }
+    return false
+  }
+
+  // A folder or a link could carry a solution out with it.
+  if found.kind is not :file { fail folder.error(from, :not_file) }
+
+  folder.make_folders(parent_of(to))
+  if folder.stat(to) is some(there) and there.is_same_file(found) {
+    // A move that was cut short has left the one file with both names.
+    folder.sync(parent_of(to))
+    folder.remove(from)
+  } else {
+    folder.rename_new(from, to)
+  }
+
+  true
+}
+
+fn parent_of(path: Str) -> Str { path.cut_last('/').0 }
