@@ -11,6 +11,7 @@ import ./new_folder
 import ./old_folder
 import ./proposal { Proposal }
 import ./report
+import ./schedule { Deadline }
 import ./setup
 import ./term_folder { TermFolder }
 
@@ -19,6 +20,7 @@ type Command =
   | preview(from: cli.File, calendar: cli.File)  // show what would be copied
   | create(from: cli.File, calendar: cli.File, to: cli.File)  // copy it to a new folder
   | release(folder: cli.File)  // give students the files that are due
+  | extend(folder: cli.File, assignment: Text, date: Date)  // add a later deadline
 
 Command is cli.Cli
 
@@ -31,7 +33,8 @@ fn run(command: Command) -> u8 {
   match command {
     :preview(from, calendar) => preview(from.path(), calendar)
     :create(from, calendar, to) => create(from.path(), calendar, to)
-    :release(folder) => release(TermFolder.open(folder.path()))
+    :release(folder) => release(folder.path())
+    :extend(folder, assignment, date) => extend(folder.path(), Deadline { assignment, date })
   }
 }
 
@@ -77,14 +80,21 @@ fn show_proposal(source: io.Folder, calendar: cli.File) -> Proposal? {
   none
 }
 
-fn release(term: TermFolder) -> u8 {
-  outcome = term.release_due(today())
+fn release(folder: Path) -> u8 {
+  outcome = TermFolder.open(folder).release_due(today())
   for path in outcome.released {
     Console.print("released {printf.replace_control_chars(path)}")
   }
 
   for failure in outcome.failures { io.print_error("rollover: not released: {failure}") }
   if outcome.failures.is_empty() { 0 } else { 1 }
+}
+
+fn extend(folder: Path, deadline: Deadline) -> u8 {
+  var term = TermFolder.open(folder)
+  term.extend(deadline)
+  Console.print("Solutions to {deadline.assignment} stay private until {deadline.date} is over.")
+  0
 }
 
 // No option overrides this, since a mistyped date would release every solution.

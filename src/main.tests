@@ -179,3 +179,35 @@ test "a release that's cut short loses nothing, and the next one finishes it" wi
     }
   })
 }
+
+const extend_hw1 = "extend spring hw1 2027-02-03"
+
+test "an extension holds the solution back" with scenarios {
+  with_spring("2027-02-03T12:00", () => {
+    expect run_command(extend_hw1).exit_code == 0
+    expect not run_command("release spring").stdout.contains(solution_released)
+    set_time("2027-02-04T00:01")
+    expect run_command("release spring").stdout == solution_released
+  })
+}
+
+test "an extension that would do no good is refused" with scenarios {
+  with_spring("2027-02-01T12:00", () => {
+    before = read_file("spring/schedule.txt")
+    expect run_command("extend spring hw2 2027-02-03").stderr.ends_with("the schedule has: hw1\n")
+    expect run_command("extend spring hw1 2026-02-03").stderr.ends_with("until 2027-01-29\n")
+    expect run_command("release spring").exit_code == 0
+    expect run_command(extend_hw1).stderr.contains("students already have hw1-solution.md")
+    expect read_file("spring/schedule.txt") == before
+  })
+}
+
+test "whatever fails, an extension is saved whole or not at all" with scenarios {
+  with_spring("2027-01-29T12:00", () => scenarios.check_all_or_nothing(extend_hw1))
+}
+
+test "two commands at once act as if one ran after the other" with scenarios {
+  first = each("release spring", extend_hw1)
+  second = each("release spring", "extend spring hw1 2027-02-04")
+  with_spring("2027-02-01T12:00", () => scenarios.check_concurrent(first, second))
+}

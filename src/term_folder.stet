@@ -2,7 +2,7 @@
 import io
 import time { Date }
 import ./lines { Mistake }
-import ./schedule { Item, Schedule }
+import ./schedule { Deadline, Item, Schedule }
 
 // Runs take turns, so the schedule can't gain a deadline while a release is going by it.
 pub type TermFolder { folder: io.Folder, _lock: io.Lock, pub readonly schedule: Schedule }
@@ -75,3 +75,29 @@ fn move_to_students(folder: io.Folder, item: Item) -> Bool {
 }
 
 fn parent_of(path: Str) -> Str { path.cut_last('/').0 }
+
+// Adds a later deadline, keeping the rest of the schedule's text as the lecturer left it.
+pub fn TermFolder.extend(edit self, deadline: Deadline) {
+  name = deadline.assignment
+  if not @schedule.assignments().has(name) {
+    known = @schedule.assignments().keys().join(", ")
+    fail Mistake { message: "there's no assignment {name}; the schedule has: {known}" }
+  }
+
+  if @schedule.last_deadline(name) is some(last) and last > deadline.date {
+    fail Mistake { message: "{name} already runs until {last}" }
+  }
+
+  for item in @schedule.items {
+    if item.timing is :solution(solved, _)
+        and solved == name
+        and @folder.exists("student/{item.path}") {
+      fail Mistake { message: "students already have {item.path}; move it back to private/ first" }
+    }
+  }
+
+  var text = @folder.read_text(schedule.file_name)
+  if not @schedule.deadlines.has(deadline) { text = "{text.trim_end()}\n{deadline.line()}" }
+  @folder.save(schedule.file_name, text)
+  @schedule.deadlines.push(deadline)
+}
