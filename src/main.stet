@@ -19,6 +19,7 @@ import ./term_folder { TermFolder }
 type Command =
   | preview(from: cli.File, calendar: cli.File)  // show what would be copied
   | create(from: cli.File, calendar: cli.File, to: cli.File)  // copy it to a new folder
+  | status(folder: cli.File)  // show when each file is due
   | release(folder: cli.File)  // give students the files that are due
   | extend(folder: cli.File, assignment: Text, date: Date)  // add a later deadline
 
@@ -33,6 +34,7 @@ fn run(command: Command) -> u8 {
   match command {
     :preview(from, calendar) => preview(from.path(), calendar)
     :create(from, calendar, to) => create(from.path(), calendar, to)
+    :status(folder) => status(folder.path())
     :release(folder) => release(folder.path())
     :extend(folder, assignment, date) => extend(folder.path(), Deadline { assignment, date })
   }
@@ -78,6 +80,12 @@ fn show_proposal(source: io.Folder, calendar: cli.File) -> Proposal? {
     "Not ready to copy: {proposed.problems.size.with_noun("thing", "things")} to settle."
   )
   none
+}
+
+fn status(folder: Path) -> u8 {
+  rows = TermFolder.open(folder).status(today())
+  io.write_stdout(report.status_table(rows))
+  if rows.any(row => row.state.needs_attention) { 1 } else { 0 }
 }
 
 fn release(folder: Path) -> u8 {

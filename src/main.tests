@@ -211,3 +211,22 @@ test "two commands at once act as if one ran after the other" with scenarios {
   second = each("release spring", "extend spring hw1 2027-02-04")
   with_spring("2027-02-01T12:00", () => scenarios.check_concurrent(first, second))
 }
+
+test "status shows what a release would do, without doing it" with scenarios {
+  with_spring("2027-01-12T12:00", () => {
+    expect run_command("release spring").exit_code == 0
+    set_time("2027-01-14T12:00")
+    stdout = """
+      released  Tue 2027-01-12  week1-2027-01-12-intro.md
+      due       Thu 2027-01-14  week1-2027-01-14-lists.md
+      due       Thu 2027-01-14  week1-2027-01-14-hw1-due-2027-01-27-late-2027-01-29.md
+      waiting   Tue 2027-01-26  week3-2027-01-26-trees.md
+      waiting   Thu 2027-01-28  week3-2027-01-28-graphs.md
+      waiting   Sat 2027-01-30  hw1-solution.md
+      held                      syllabus.md
+
+      """
+    expect run_command("status spring") == CommandResult { stdout }
+    expect files_in("spring/student").size == 1
+  })
+}

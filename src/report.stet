@@ -1,10 +1,12 @@
 // Lays out what the commands print.
 import printf
 import time { Date }
+import unicode
 import zone
 import ./plan { FileCopy, Plan, PlannedAssignment, PlannedLecture }
 import ./proposal { Proposal }
 import ./selection { Remark }
+import ./status { Row }
 
 pub fn preview(proposed: Proposal) -> Text {
   planned = proposed.plan
@@ -60,6 +62,15 @@ fn remark_line(remark: Remark) -> Text { "{remark.subject}: {remark.text}" }
 fn spare_days(planned: Plan) -> List<Date> {
   used = planned.lectures.count(lecture => lecture.place is :on(_))
   copy planned.calendar.teaching_days()[used..]
+}
+
+pub fn status_table(rows: [Row]) -> Text {
+  cells = rows.map(row => {
+    columns: List<Text> = [row.state.name, row.date.map(with_weekday) else "", row.path]
+    columns
+  })
+
+  unicode.format_table(cells, [])
 }
 
 fn with_weekday(date: Date) -> Text { "{zone.format("%a", date.start_of_day())} {date}" }

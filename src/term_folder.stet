@@ -3,6 +3,7 @@ import io
 import time { Date }
 import ./lines { Mistake }
 import ./schedule { Deadline, Item, Schedule }
+import ./status
 
 // Runs take turns, so the schedule can't gain a deadline while a release is going by it.
 pub type TermFolder { folder: io.Folder, _lock: io.Lock, pub readonly schedule: Schedule }
@@ -15,6 +16,16 @@ pub fn TermFolder.open(path: Path) -> TermFolder {
   }
 
   TermFolder { folder, _lock: lock, schedule: saved }
+}
+
+pub fn TermFolder.status(self, today: Date) -> List<status.Row> {
+  status.rows(@schedule, @files_in("private"), @files_in("student"), today)
+}
+
+fn TermFolder.files_in(self, name: Str) -> Set<Text> {
+  if not @folder.exists(name) { return Set() }
+  entries = @folder.walk(name, enter: _ => true)
+  Set.of(entries.filter(entry => entry.stat.kind is not :folder).map(entry => entry.name))
 }
 
 pub data Outcome { released: List<Text> = [], failures: List<io.Error> = [] }
