@@ -230,3 +230,21 @@ test "status shows what a release would do, without doing it" with scenarios {
     expect files_in("spring/student").size == 1
   })
 }
+
+test "a folder that was rolled over can be rolled over again" with scenarios {
+  with_spring("2027-01-26T12:00", () => {
+    expect run_command("release spring").exit_code == 0
+    write_file("spring/student/submissions/hw1.md", "")
+    write_file("next.txt", "term 2027-10-04 to 2027-10-29\ndays Mon\ninclude syllabus.md")
+    expect run_command("create spring next.txt next").exit_code == 0
+    expect files_in("next/private") == [
+      "hw1-solution.md",
+      "syllabus.md",
+      "week1-2027-10-04-intro.md",
+      "week2-2027-10-11-hw1-due-2027-10-25-late-2027-10-27.md",
+      "week2-2027-10-11-lists.md",
+      "week3-2027-10-18-trees.md",
+      "week4-2027-10-25-graphs.md",
+    ]
+  })
+}

@@ -1,6 +1,7 @@
 #!/bin/sh
 # Tests the output and exit codes of the built program, $PROGRAM. It runs in an empty folder.
 set -eu
+umask 022
 
 # Runs a command, saves what it prints in the files out and err, and checks its exit code.
 expect_exit() {
@@ -18,11 +19,58 @@ expect_text() {
   grep -qF -- "$2" "$1" || { echo "expected '$2' in $1, but got: $(cat "$1")"; exit 1; }
 }
 
-mkdir old
+expect_mode() {
+  ls -ld "$1" > out
+  expect_text out "$2"
+}
+
+# The new term is in the past, so all of it is due.
+mkdir -p old/submissions old/hw1 'old/Week 2'
 echo intro > old/week1-2019-10-07-intro.md
-printf 'term 2020-01-13 to 2020-03-20\ndays Tue\n' > calendar
+chmod 600 old/week1-2019-10-07-intro.md
+head -c 50000000 /dev/urandom > 'old/Week 2/2019-10-14 Gödel.mp4'
+echo sheet > old/hw1/due-2019-10-15.md
+echo starter > old/hw1/starter.sh
+chmod 755 old/hw1/starter.sh
+echo solution > old/hw1/solution.md
+echo alice > old/submissions/alice.md
+ln -s ../submissions/alice.md old/hw1/answers.md
+mkfifo old/hw1/data
+printf 'term 2020-01-13 to 2020-03-20\ndays Tue Thu\n' > calendar
+
 expect_exit 0 "$PROGRAM" preview old calendar
 expect_text out week1-2020-01-14-intro.md
+expect_text out 'hw1/answers.md: a link'
+
+expect_exit 0 "$PROGRAM" create old calendar new
+expect_mode new/private drwx------
+expect_exit 0 "$PROGRAM" extend new hw1 9999-01-01
+expect_exit 0 "$PROGRAM" release new
+cmp 'old/Week 2/2019-10-14 Gödel.mp4' 'new/student/Week 1/2020-01-16 Gödel.mp4'
+expect_mode new/student drwxr-xr-x
+expect_mode new/student/week1-2020-01-14-intro.md -rw-r--r--
+expect_mode new/student/hw1/starter.sh -rwxr-xr-x
+test "$(ls new/private/hw1)" = solution.md
+test ! -e new/student/hw1/answers.md
+expect_exit 0 "$PROGRAM" status new
+
+# A far larger course than a real one: 336 lectures and 84 assignments, in 1,176 files.
+mkdir large
+number=0
+for month in $(seq -w 1 12); do
+  for day in $(seq -w 1 28); do
+    for kind in pdf tex py; do : > "large/lecture-2018-$month-$day.$kind"; done
+  done
+  for day in $(seq -w 1 4 28); do
+    number=$((number + 1))
+    : > "large/hw$number-due-2018-$month-$day.pdf"
+    : > "large/hw$number-solution.pdf"
+  done
+done
+printf 'term 2020-01-13 to 2022-01-13\ndays Mon Tue Wed Thu Fri\n' > calendar
+expect_exit 0 "$PROGRAM" create large calendar larger
+expect_exit 0 "$PROGRAM" release larger
+test "$(ls larger/student | wc -l)" -eq 1176
 
 expect_exit 0 "$PROGRAM" --help
 expect_text out usage
