@@ -155,6 +155,7 @@ fn Course.add_solution(edit self, file: File) {
   }
 
   match matches {
+    [_] if file.label.names_several => @add_unplaced(file, "it solves several assignments")
     [at] => @assignments[at].files.push(file)
     [] => @add_unplaced(file, "no assignment matches this solution")
     else => @add_unplaced(file, "several assignments match this solution")

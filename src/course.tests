@@ -71,3 +71,10 @@ test "a file that can't be placed is a problem, or is held if it's included" {
   included = course_of(paths, "include *")
   expect included.problems.is_empty() and included.held.map(file => file.source()) == [path]
 }
+
+test "a solution to several assignments isn't released with the first" {
+  sheets: List<Str> = ["2026-10-05-hw1.pdf", "2026-10-12-hw2.pdf"]
+  path = each("hw1-hw2-key.pdf", "hw1-2-key.pdf", "solutions1-and-2.pdf", "hw1-lab1-key.pdf")
+  expect course_of(sheets + [path], "include *").held.size == 1
+  expect course_of(sheets + ["hw1/hw1-exercise2-key.pdf"]).assignments[0].files.size == 2
+}

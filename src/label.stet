@@ -21,6 +21,7 @@ pub data Label {
   // These name an assignment, as "hw" and 3 do.
   kind: Text?,
   number: Int?,
+  names_several: Bool,
 }
 
 pub fn Label.of(path: Str) -> Label {
@@ -47,6 +48,7 @@ pub fn Label.of(path: Str) -> Label {
     is_optional: is_marked_optional(all_words),
     kind: if assignment?.meaning is some(:assignment(kind)) { kind } else { none },
     number: assignment?.number,
+    names_several: names_several_assignments(all_words),
   }
 }
 
@@ -96,6 +98,25 @@ fn assignment_word(all_words: [Word]) -> Word? {
   named.first_where(word => word.number is not none)
     else all_words.first_where(word => word.meaning is :solution and word.number is not none)
     else named.last()
+}
+
+// That's true of hw1-hw2, hw1-lab1, hw1-2 and hw1-to-3, but hw1-exercise2 is just part of hw1.
+fn names_several_assignments(all_words: [Word]) -> Bool {
+  first = assignment_word(all_words) else return false
+  for at, word in all_words {
+    if word.number is none or word.meaning is not :assignment(_) | :solution { continue }
+    if all_words.get(at + 1) is some(next) and continues_list(next) { return true }
+
+    is_part = word.meaning is :assignment("exercise") | :solution and word.meaning != first.meaning
+    if not is_part and (word.meaning, word.number) != (first.meaning, first.number) { return true }
+  }
+
+  false
+}
+
+fn continues_list(word: Word) -> Bool {
+  (word.text.size <= 2 and word.text.to_int() is not none)
+    or (word.text is "and" | "to" and word.number is not none)
 }
 
 fn is_marked_optional(all_words: [Word]) -> Bool {
