@@ -45,7 +45,7 @@ pub fn Label.of(path: Str) -> Label {
       .filter(word => word.meaning is :lecture)
       .filter_map(word => word.number)
       .first(),
-    is_optional: is_marked_optional(all_words),
+    is_optional: names.any(is_marked_optional),
     kind: if assignment?.meaning is some(:assignment(kind)) { kind } else { none },
     number: assignment?.number,
     names_several: names_several_assignments(all_words),
@@ -119,7 +119,10 @@ fn continues_list(word: Word) -> Bool {
     or (word.text is "and" | "to" and word.number is not none)
 }
 
-fn is_marked_optional(all_words: [Word]) -> Bool {
-  at = all_words.find_last_where(word => word.meaning is :optional) else return false
-  at == 0 or all_words[at - 1].meaning is not :negation
+// The word has to begin or end the title, and can't be about some part of the lecture.
+fn is_marked_optional(name: Name) -> Bool {
+  title = name.words.filter(word => word.meaning is not :lecture | :slides)
+  is_at_an_end =
+    title.first()?.meaning is some(:optional) or title.last()?.meaning is some(:optional)
+  is_at_an_end and not title.any(word => word.meaning is :negation | :reading | :assignment(_))
 }

@@ -53,6 +53,8 @@ test "exams and undated files have no place in the sequence" {
 
 test "the optional mark" {
   expect Label.of("week03-2026-10-05-history (Optional).pdf").is_optional
+  expect Label.of("week03-2026-10-05-lecture5-optional-history.pdf").is_optional
+  expect not Label.of(each("lecture-with-optional-proof.pdf", "optional-reading.pdf")).is_optional
   expect not Label.of(each("week03-non-optional.pdf", "week03-optionals.pdf")).is_optional
 }
 
