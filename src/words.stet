@@ -10,6 +10,7 @@ pub type Meaning =
   | solution
   | solution_of_assignment  // A word such as "key", which means nothing in a lecture's title.
   | deadline
+  | late  // This marks a deadline too, but only in an assignment's path.
   | optional
   | negation
   | exam
@@ -40,8 +41,8 @@ table meaning_of(word: Str, has_number: Bool) -> Meaning {
   "sol" or "sols" or "answer" or "answers" or "ans" | _     => :solution
   "answerkey" or "markscheme"               | _             => :solution
   "key" or "model" or "worked" or "solved"  | _             => :solution_of_assignment
-  "due" or "deadline" or "late"             | _             => :deadline
-  "extension" or "extended" or "resit"      | _             => :deadline
+  "due" or "deadline"                       | _             => :deadline
+  "late" or "extension" or "extended" or "resit" | _        => :late
   "optional"                                | _             => :optional
   "not" or "non"                            | _             => :negation
   "exam" or "exams" or "midterm" or "quiz" or "quizzes" | _ => :exam
@@ -70,7 +71,18 @@ pub data Name {
   deadlines: List<Date> = [],
 }
 
-pub fn read_path(path: Str) -> List<Name> { without_extension(path).split('/').map(read_name) }
+pub fn read_path(path: Str) -> List<Name> {
+  var found = without_extension(path).split('/').map(read_name)
+
+  // Nothing is due in lecture-field-extension-2026-10-05.
+  if not found.any(
+    name => name.words.any(word => word.meaning is :assignment(_) | :solution | :deadline)
+  ) {
+    for edit name in found { name.dates.append(replace(edit name.deadlines, [])) }
+  }
+
+  found
+}
 
 // An extension says nothing about a file's place in the course, unless it's one like .sol.
 fn without_extension(path: Str) -> Str {
@@ -87,9 +99,9 @@ fn read_name(text: Str) -> Name {
   tokens = names.tokens(text)
   var name = Name {}, previous = ""  // This is the word just before the token, if there's one.
   for token in tokens {
-    follows_due = meaning_of(previous, false) is :deadline
+    follows_due = meaning_of(previous, false) is :deadline | :late
     match token {
-      :word("on" | "by" | "to" | "until" | "date") if follows_due => continue
+      :word("on" | "by" | "to" | "until" | "and" | "date") if follows_due => continue
       :word("set" | "sets") if previous == "problem" => name.replace_last_word("problemset", none)
       :word(word) =>
         name.words.push(Word { text: word, meaning: meaning_of(word, false), number: none })
@@ -97,7 +109,10 @@ fn read_name(text: Str) -> Name {
         name.replace_last_word(previous, digits.to_int())
       :number(digits) => name.words.push(Word { text: digits, meaning: :unknown, number: none })
       :week(week) => name.week = name.week else week
-      :date(date) if follows_due => name.deadlines.push(date)
+      :date(date) if follows_due => {
+        name.deadlines.push(date)
+        continue  // Another deadline may follow.
+      }
       :date(date) => name.dates.push(date)
     }
 

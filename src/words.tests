@@ -34,3 +34,12 @@ test "the first telling word decides whether a name is a lecture's" {
   expect read_name("lecture-assignment-statements").is_lecture()
   expect not read_name("hw1-on-lecture-3").is_lecture()
 }
+
+test "every date in a run after that word is a deadline" {
+  expect read_name("hw1-due-2026-10-12-2026-10-14-and-2026-10-19").deadlines.size == 3
+}
+
+test "a lecture's title may end in a word for lateness" {
+  expect read_path("lecture-field-extension-2026-10-05.pdf")[0].dates == [day("2026-10-05")]
+  expect read_path("hw1/extension-2026-10-05.pdf")[1].deadlines == [day("2026-10-05")]
+}
