@@ -14,10 +14,19 @@ pub fn OwnFile.of(path: Str) -> OwnFile? {
 }
 
 pub fn is_students_work(path: Str) -> Bool {
-  is_coursework = Label.of(path).role is :sheet | :solution
+  // A folder such as "Week 4 Feedback control/" may hold lectures, so its files are judged singly.
+  role = Label.of(path).role
+  may_be_lecture = role is :lecture or (role is :material and path.ends_with("/"))
   words.read_path(path).any(name => {
-    name.says(:submission) or (name.says(:marking) and (is_coursework or not may_have_title(name)))
+    name.says(:submission)
+      or (name.says(:marking) and not (may_be_lecture and may_have_title(name)))
   })
+}
+
+// Returns whether students' work is named so like a lecture that it may really be one.
+pub fn resembles_lecture(path: Str) -> Bool {
+  last_name = words.read_path(path.trim_suffix("/")).last() else return false
+  Label.of(path).role is :lecture and may_have_title(last_name)
 }
 
 fn may_have_title(name: Name) -> Bool {

@@ -7,6 +7,8 @@ test "students' work" {
     "week03-2026-10-05-hw1-graded.pdf",
     "hw1/Alice Ng_4711_assignsubmission_file_/solution.pdf",
     "grades.csv",
+    "week03-grades.csv",
+    "week03-marked/bob.pdf",
   )
   expect OwnFile.of(path) is none
 }

@@ -1,5 +1,5 @@
 // Chooses which of the old folder's files may be copied.
-import ./label { Label }
+import ./label { Label, Role }
 import ./ownership { OwnFile }
 import ./setup { Choices }
 
@@ -53,8 +53,12 @@ pub fn Selector.select(self, entries: [Entry]) -> Selection {
 fn Selector.judge(self, entry: Entry) -> Verdict {
   shelf = @shelf_of(entry.path)
   path = entry.path.trim_prefix(shelf.prefix)
-  own = OwnFile.of(path) else return :leave_out("students' work")
   if @choices.excluded.any(pattern => pattern.covers(entry.path)) { return :leave_out("excluded") }
+  own = OwnFile.of(path) else {
+    if not ownership.resembles_lecture(path) { return :leave_out("students' work") }
+    return :ask("it's named like both a lecture and students' work; rename or exclude it")
+  }
+
   if path.split('/').any(name => name.starts_with(".")) { return :leave_out("hidden") }
   if entry.is_special { return :leave_out("a link or a special file") }
   if entry.path.ends_with("/") { return :enter }
@@ -67,7 +71,10 @@ fn Selector.judge(self, entry: Entry) -> Verdict {
     }
 
     if ownership.doubtful_word(path) is some(word) {
-      return :ask("\"{word}\" might mark a student's work or a solution; include or exclude it")
+      return :ask(
+        "\"{word}\" leaves a doubt; include it if it's your own {noun_for(label.role)}, "
+          + "or else rename or exclude it"
+      )
     }
   }
 
@@ -77,6 +84,14 @@ fn Selector.judge(self, entry: Entry) -> Verdict {
   }
 
   :accept(File { shelf, own, label, is_included })
+}
+
+table noun_for(role: Role) -> Str {
+  :lecture  => "lecture"
+  :material => "extra for a lecture"
+  :sheet    => "assignment"
+  :solution => "solution"
+  :other    => "file"
 }
 
 fn Selector.shelf_of(self, path: Str) -> Shelf {

@@ -41,3 +41,10 @@ test "student/ holds the lecturer's files only if we made it" {
     and file.own.path == "hw1.pdf"
     and file.source() == entry.path
 }
+
+test "a lecture whose title looks like students' work is neither copied nor quietly lost" {
+  path = each("2026-10-19-lecture-paper-submission.pdf", "week5-2026-10-19-paper-submission/")
+  expect verdict(path, each("", "include *")) is :ask(_)
+  expect verdict(path, "exclude *paper*") is :leave_out(_)
+  expect verdict("week5-2026-10-19/submissions/") is :leave_out("students' work")
+}
