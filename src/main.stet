@@ -59,7 +59,10 @@ fn create(from: Path, calendar: cli.File, to: cli.File) -> u8 {
 
   source = io.Folder.open_to_read(from)
   proposed = show_proposal(source, calendar) else return 1
-  new_folder.create(to.path(), source, proposed.plan)
+  new_folder.create(to.path(), source, proposed.plan) catch e {
+    fail Mistake { message: "couldn't create {to.text()}: {e}" }
+  }
+
   Console.print("Copied {file_count(proposed)}. They stay private until they're released.")
   0
 }

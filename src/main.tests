@@ -90,12 +90,14 @@ test "nothing is copied until a doubtful file is settled" with scenarios {
   })
 }
 
-test "the new folder can't be one in use, or inside the old one" with scenarios {
+test "the new folder can't be in use, inside the old one or inside a missing one" with scenarios {
   with_course(() => {
     write_file("spring/mine", "mine")
     expect run_command(create_spring).stderr.contains("already has something in it")
     expect files_in("spring") == ["mine"]
     expect run_command("create autumn spring.txt autumn/next").stderr.contains("inside the old")
+    expect run_command("create autumn spring.txt no/such").stderr
+      == "rollover: couldn't create no/such: no such file or folder\n"
   })
 }
 
