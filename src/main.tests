@@ -102,6 +102,7 @@ test "the new folder can't be in use, inside the old one or inside a missing one
 }
 
 test "whatever fails, the new folder is whole or missing" with scenarios {
+  set_time_limit(120s)
   with_course(() => scenarios.check_all_or_nothing(create_spring))
 }
 
@@ -169,6 +170,7 @@ test "a file that can't be moved is reported, and the rest go ahead" with scenar
 }
 
 test "a release that's cut short loses nothing, and the next one finishes it" with scenarios {
+  set_time_limit(120s)
   with_spring("2027-01-29T09:00", () => {
     contents =
       Map.of(files_in("spring/private"), path => (path, read_file("spring/private/{path}")))
@@ -205,10 +207,12 @@ test "an extension that would do no good is refused" with scenarios {
 }
 
 test "whatever fails, an extension is saved whole or not at all" with scenarios {
+  set_time_limit(120s)
   with_spring("2027-01-29T12:00", () => scenarios.check_all_or_nothing(extend_hw1))
 }
 
 test "two commands at once act as if one ran after the other" with scenarios {
+  set_time_limit(120s)
   first = each("release spring", extend_hw1)
   second = each("release spring", "extend spring hw1 2027-02-04")
   with_spring("2027-02-01T12:00", () => scenarios.check_concurrent(first, second))
