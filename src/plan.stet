@@ -27,9 +27,19 @@ pub data Plan {
 }
 
 pub fn Plan.new(last_term: Course, calendar: Calendar) -> Plan {
+  // Every lecture is accounted for, and none is dropped or put on a holiday by a mix-up here.
+  claim if succeeds { result.lectures.size == last_term.lectures.size }
+  claim if succeeds {
+    every i, lecture in result.lectures {
+      is_allowed(lecture.place, last_term.lectures[i], calendar)
+    }
+  }
+
   places = fit.place_lectures(last_term.lectures.map(lecture => lecture.is_optional), calendar)
   var lectures = List<PlannedLecture>(), moves = List<Move>()
   for at, lecture in last_term.lectures {
+    invariant every i, planned in lectures { planned.place == places[i] }
+
     place = places[at]
     lectures.push(PlannedLecture {
       was: lecture,
@@ -50,6 +60,14 @@ pub fn Plan.new(last_term: Course, calendar: Calendar) -> Plan {
       file,
       item: Item { path: file.own.path, timing: :hold },
     }),
+  }
+}
+
+spec fn is_allowed(place: Place, lecture: Lecture, calendar: Calendar) -> Bool {
+  match place {
+    :on(day) => calendar.may_teach_on(day)
+    :dropped => lecture.is_optional
+    :no_room => true
   }
 }
 
