@@ -3,8 +3,9 @@
 ## Open questions
 - **How is students' work told from the lecturer's?** The spec gives only names. A file whose name
   might be a student's stops the copy until the lecturer includes or excludes it.
-- **Which lectures does an assignment depend on?** Taken to be all that came before its first
-  deadline last term.
+- **Which lectures does an assignment depend on?** Taken to be all that had been given by its
+  deadline last term. If one is dropped, the assignment stays, and the preview warns if it was under
+  way or the next due.
 - **What is a "last deadline"?** Taken to be the latest of the due date, any late deadlines and any
   extensions. It lasts all day, so a solution comes out the next day at the earliest.
 
@@ -16,3 +17,29 @@
 5. Nobody sees a solution until its assignment's last deadline has passed.
 6. Former students' work is never copied.
 7. None of my files is lost or overwritten, even if a run is cut short.
+
+## Other rules
+- Lectures take the teaching days in turn, so spare days come last. The latest optional ones go first.
+- Files with one date are one lecture. It's optional only if each of their titles begins or ends with
+  that word, or the calendar says so.
+- A required lecture with no day, an assignment that runs past `last-deadline`, two copies with one
+  name, and lectures whose weeks and dates disagree all stop the copy.
+- Weeks run from Monday, and a week of holidays has a number. Every week in a path is rewritten.
+- Each date of an assignment stays as many days after its lecture as it was, or more to keep the gap
+  from its previous date. It then moves past holidays, and past weekends unless it was on one. But
+  work is handed out by the next lecture.
+- An assignment with no date of its own was handed out at its week's first lecture, or else a week
+  before it was due. One with no number is known by its week, and is named for its new date.
+- A solution is matched by kind and number, or else by week. One that matches no assignment or several
+  has to be included or excluded, as does an exam that's named by week. If included, it's held.
+- A solution whose assignment has no deadline is held until `extend` or the schedule gives it one.
+- `exclude` beats `include`. Hidden files, links and special files are never copied.
+- A leading private/ or public/ is dropped from an old path. So is student/, but only beside a valid
+  schedule.txt. Anywhere else it counts as students' work.
+- The new folder has to be missing or empty. Only its owner can enter private/, and the copies in it
+  are as readable as the umask allows.
+- Days go by the machine's clock and time zone, and a file is due from the start of its day.
+- Any mistake in schedule.txt stops every release. A file that's missing, or whose name is taken in
+  student/, is reported and doesn't stop the others. A released file is never taken back.
+- `extend` refuses a date before the last deadline, or an assignment whose solution is already out.
+  It renames nothing.

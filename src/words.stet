@@ -1,4 +1,4 @@
-// What the words in a file's name mean. README.md lists them for the user.
+// What the words in a file's name mean.
 import time { Date }
 import ./names
 
