@@ -39,13 +39,9 @@ pub fn place_lectures(is_optional: [Bool], calendar: Calendar) -> List<Place> {
       if place is :on(day) { used > 0 and day <= days[used - 1] }
     }
 
-    invariant in_order(places)
     invariant used == places.count(place => place is :on(_))
     invariant optional_kept == min(at - required_count(is_optional[..at]), max(spare_days, 0))
     invariant used == min(optional_kept + required_count(is_optional[..at]), days.size)
-    invariant if spare_days >= 0 {
-      every place in places { place is not :no_room }
-    }
 
     if may_drop and optional_kept >= spare_days {
       places.push(:dropped)

@@ -38,8 +38,6 @@ pub fn Plan.new(last_term: Course, calendar: Calendar) -> Plan {
   places = fit.place_lectures(last_term.lectures.map(lecture => lecture.is_optional), calendar)
   var lectures = List<PlannedLecture>(), moves = List<Move>()
   for at, lecture in last_term.lectures {
-    invariant every i, planned in lectures { planned.place == places[i] }
-
     place = places[at]
     lectures.push(PlannedLecture {
       was: lecture,

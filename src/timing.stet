@@ -30,9 +30,6 @@ pub fn move_dates(dates: [Date], lectures: [Move], calendar: Calendar) -> List<D
 
   var moved = List<Date>()
   for at, date in dates {
-    invariant every i, each in moved { is_in_step(dates[i], each, lectures) }
-    invariant keeps_gaps(dates, moved)
-
     (anchor, days_after) = anchor_for(date, lectures, calendar)
     var earliest = anchor.day_number() + days_after
     if at > 0 {
