@@ -64,7 +64,8 @@ If a lecture's title has a word such as "project" or "reading", put "lecture" be
   assignment a deadline, and all of them have passed.
 - A file that has been recognized as students' work can't be part of a plan.
 
-The rest is only tested. That includes reading names, and so recognizing students' work, solutions
-and optional lectures; renaming; reading the calendar and the clock; writing and reading the
-schedule; and surviving crashes, disk faults and two runs at once. A student's file that's named just
-like one of yours can't be recognized, so read the preview, and keep `include` patterns narrow.
+The rest is only tested. That includes reading names, and so recognizing students' work, solutions,
+deadlines and optional lectures; carrying the new dates into the names and the schedule; reading the
+calendar, the schedule and the clock; and surviving crashes, disk faults and two runs at once. A
+student's file that's named just like one of yours can't be recognized, so read the preview, and keep
+`include` patterns narrow.
