@@ -254,3 +254,152 @@ test "a folder that was rolled over can be rolled over again" with scenarios {
     ]
   })
 }
+
+// As in with_course, each old file holds its own path.
+fn with_files(paths: [Str], calendar: Str, scene: fn()) {
+  scenarios.run(main, autostart: false, scene: () => {
+    for path in paths { write_file("old/{path}", path) }
+    write_file("new.txt", calendar)
+    scene()
+  })
+}
+
+// Both teaching days of the new term are in week 1.
+fn expect_preview(paths: [Str], more_lines: Str = "", exit_code: u8 = 0, output: Str) {
+  with_files(paths, "term 2027-01-11 to 2027-01-15\ndays Tue Thu\n{more_lines}", () => {
+    expect run_command("preview old new.txt") == CommandResult { exit_code, stdout: "{output}\n" }
+  })
+}
+
+test "weeks 9 and 10 become one folder, with no leading zero" with scenarios {
+  paths: List<Str> = ["Week 9/2026-11-23 sorting.pdf", "Week 10/2026-11-30 graphs.pdf"]
+  expect_preview(paths, output: """
+    Lectures
+      Mon 2026-11-23 -> Tue 2027-01-12
+        Week 9/2026-11-23 sorting.pdf -> Week 1/2027-01-12 sorting.pdf
+      Mon 2026-11-30 -> Thu 2027-01-14
+        Week 10/2026-11-30 graphs.pdf -> Week 1/2027-01-14 graphs.pdf
+
+    Ready to copy 2 files.
+    """)
+}
+
+test "each spelling of a week has its own padding" with scenarios {
+  paths: List<Str> = [
+    "Week 9/week09-2026-11-23-sorting.pdf",
+    "Week 10/week10-2026-11-30-graphs.pdf",
+  ]
+  expect_preview(paths, output: """
+    Lectures
+      Mon 2026-11-23 -> Tue 2027-01-12
+        Week 9/week09-2026-11-23-sorting.pdf -> Week 1/week01-2027-01-12-sorting.pdf
+      Mon 2026-11-30 -> Thu 2027-01-14
+        Week 10/week10-2026-11-30-graphs.pdf -> Week 1/week01-2027-01-14-graphs.pdf
+
+    Ready to copy 2 files.
+    """)
+}
+
+test "a dropped lecture's leading zero counts" with scenarios {
+  paths: List<Str> = [
+    "wk1-2026-09-28-intro.pdf", "wk02-2026-10-05-history-optional.pdf",
+    "wk10-2026-11-30-graphs.pdf",
+  ]
+  expect_preview(paths, output: """
+    Lectures
+      Mon 2026-09-28 -> Tue 2027-01-12
+        wk1-2026-09-28-intro.pdf -> wk01-2027-01-12-intro.pdf
+      Mon 2026-10-05 -> dropped (optional)
+      Mon 2026-11-30 -> Thu 2027-01-14
+        wk10-2026-11-30-graphs.pdf -> wk01-2027-01-14-graphs.pdf
+
+    Not copied
+      wk02-2026-10-05-history-optional.pdf: its optional lecture no longer fits
+
+    Ready to copy 2 files.
+    """)
+}
+
+test "week 0, an excluded file and a held one cause no padding" with scenarios {
+  paths: List<Str> = [
+    "week0-2026-09-21-intro.pdf", "week10-2026-11-30-graphs.pdf", "week03-2026-10-12-draft.pdf",
+    "week07-midterm.pdf",
+  ]
+  expect_preview(paths, "exclude *-draft.pdf\ninclude week07-midterm.pdf\n", output: """
+    Lectures
+      Mon 2026-09-21 -> Tue 2027-01-12
+        week0-2026-09-21-intro.pdf -> week1-2027-01-12-intro.pdf
+      Mon 2026-11-30 -> Thu 2027-01-14
+        week10-2026-11-30-graphs.pdf -> week1-2027-01-14-graphs.pdf
+
+    Copied, but kept private
+      week07-midterm.pdf
+
+    Not copied
+      week03-2026-10-12-draft.pdf: excluded
+
+    Ready to copy 3 files.
+    """)
+}
+
+test "files from weeks 9 and 10 that would share a name stop the copy" with scenarios {
+  paths: List<Str> = [
+    "Week 9/2026-11-23 sorting.pdf",
+    "Week 9/notes.pdf",
+    "Week 10/2026-11-30 graphs.pdf",
+    "Week 10/notes.pdf",
+  ]
+  expect_preview(paths, exit_code: 1, output: """
+    Lectures
+      Mon 2026-11-23 -> Tue 2027-01-12
+        Week 9/2026-11-23 sorting.pdf -> Week 1/2027-01-12 sorting.pdf
+        Week 9/notes.pdf -> Week 1/notes.pdf
+      Mon 2026-11-30 -> Thu 2027-01-14
+        Week 10/2026-11-30 graphs.pdf -> Week 1/2027-01-14 graphs.pdf
+        Week 10/notes.pdf -> Week 1/notes.pdf
+
+    To settle before copying
+      Week 1/notes.pdf: Week 9/notes.pdf and Week 10/notes.pdf would share this name; rename or exclude one
+
+    Not ready to copy: 1 thing to settle.
+    """)
+}
+
+test "the preview, the copies and the schedule write weeks alike" with scenarios {
+  paths: List<Str> = [
+    "Week 9/2019-11-25 sorting.pdf",
+    "Week 10/2019-12-02 graphs.pdf",
+    "Week 10/hw1 due 2019-12-09.pdf",
+    "Week 11/hw1 solution.pdf",
+  ]
+  calendar = "term 2020-01-13 to 2020-01-17\ndays Tue Thu\nlast-deadline 2020-01-31\n"
+  with_files(paths, calendar, () => {
+    created = """
+      Lectures
+        Mon 2019-11-25 -> Tue 2020-01-14
+          Week 9/2019-11-25 sorting.pdf -> Week 1/2020-01-14 sorting.pdf
+        Mon 2019-12-02 -> Thu 2020-01-16
+          Week 10/2019-12-02 graphs.pdf -> Week 1/2020-01-16 graphs.pdf
+
+      Assignments
+        hw1: out Thu 2020-01-16, due Thu 2020-01-23
+          Week 10/hw1 due 2019-12-09.pdf -> Week 1/hw1 due 2020-01-23.pdf
+          Week 11/hw1 solution.pdf -> Week 2/hw1 solution.pdf (solution, out Fri 2020-01-24)
+
+      Copied 4 files. They stay private until they're released.
+
+      """
+    expect run_command("create old new.txt spring") == CommandResult { stdout: created }
+
+    set_time("2027-01-08T12:00")
+    released = """
+      released Week 1/2020-01-14 sorting.pdf
+      released Week 1/2020-01-16 graphs.pdf
+      released Week 1/hw1 due 2020-01-23.pdf
+      released Week 2/hw1 solution.pdf
+
+      """
+    expect run_command("release spring") == CommandResult { stdout: released }
+    expect read_file("spring/student/Week 2/hw1 solution.pdf") == "Week 11/hw1 solution.pdf"
+  })
+}
