@@ -17,6 +17,8 @@
 5. Nobody sees a solution until its assignment's last deadline has passed.
 6. Former students' work is never copied.
 7. None of my files is lost or overwritten, even if a run is cut short.
+8. Among the renamed copies, one week with one spelling is always written one way.
+9. If none of my weeks had a leading zero, none of the copies' weeks has one.
 
 ## Other rules
 - Lectures take the teaching days in turn, so spare days come last. The latest optional ones go first.
@@ -25,6 +27,11 @@
 - A required lecture with no day, an assignment that runs past `last-deadline`, two copies with one
   name, and lectures whose weeks and dates disagree all stop the copy.
 - Weeks run from Monday, and a week of holidays has a number. Every week in a path is rewritten.
+- A week's spelling is its word and whatever comes before its number, exactly as written. A lone 0
+  isn't a leading zero.
+- Files that are left out, are students' work or are "copied, but kept private" have no say in how
+  weeks are padded, and the last keep their names. Nor has a file that's in doubt or has no place,
+  until it's settled. A lecture with no room and a solution with no deadline do count.
 - Each date of an assignment stays as many days after its lecture as it was, or more to keep the gap
   from its previous date. It then moves past holidays, and past weekends unless it was on one. But
   work is handed out by the next lecture.

@@ -41,6 +41,11 @@ Only `term` and `days` are needed. `include` and `exclude` take a path or a patt
 Folders' names count too. A week is `week03`, `Week 3`, `wk3` or `w3`. A date is `2026-10-05`,
 `2026_10_05`, `2026.10.05` or `20261005`. src/words.stet has all the words.
 
+Each spelling of a week (`Week 3`, `week3`, `week-3` and `W3` all differ) is written one way in all
+the renamed copies. If it ever had a leading zero in the path of a lecture (even a dropped one), an
+extra, an assignment or a solution, it's padded to the length of the longest such number, and
+otherwise it isn't padded.
+
 | A name like | Is |
 |-|-|
 | `week3-2026-10-19-graphs.pdf`, `lectures/2026-10-19.pdf` | a lecture |
@@ -65,7 +70,7 @@ If a lecture's title has a word such as "project" or "reading", put "lecture" be
 - A file that has been recognized as students' work can't be part of a plan.
 
 The rest is only tested. That includes reading names, and so recognizing students' work, solutions,
-deadlines and optional lectures; carrying the new dates into the names and the schedule; reading the
-calendar, the schedule and the clock; and surviving crashes, disk faults and two runs at once. A
-student's file that's named just like one of yours can't be recognized, so read the preview, and keep
-`include` patterns narrow.
+deadlines and optional lectures; carrying the new dates into the names and the schedule; numbering
+and padding the weeks; reading the calendar, the schedule and the clock; and surviving crashes, disk
+faults and two runs at once. A student's file that's named just like one of yours can't be
+recognized, so read the preview, and keep `include` patterns narrow.

@@ -26,6 +26,12 @@ pub data Course {
   problems: List<Remark>,
 }
 
+// Returns the files of its lectures and assignments, which leaves out those that are held.
+pub fn Course.placed_files(self) -> List<File> {
+  @lectures.flat_map(lecture => lecture.files)
+    + @assignments.flat_map(assignment => assignment.files)
+}
+
 pub fn infer(files: [File], choices: Choices) -> Course {
   var course = Course { lectures: find_lectures(files, choices), problems: week_conflicts(files) }
   for date in choices.optional + choices.required {

@@ -6,7 +6,7 @@ import unicode
 // A word is in lower case. A number keeps its digits, since it may be too long for an Int.
 pub type Token = word(Text) | number(Text) | week(Int) | date(Date)
 
-// Where a token is in its text. For a week, that's only the digits.
+// Where a token is in its text. A week runs from its word to its last digit.
 data Span { token: Token, start: Size, end: Size }
 
 const digits = ascii_set("0123456789")
@@ -18,14 +18,16 @@ pub fn tokens(name: Str) -> List<Token> { spans(name).map(span => span.token) }
 fn spans(name: Str) -> List<Span> {
   var scanner = scan.new(name), found = List<Span>()
   while not scanner.is_at_end() {
-    start = scanner.offset()
+    var start = scanner.offset()
     var token = eat_token(edit scanner, name[start..]) else continue
     if token is :number(number)
         and number.to_int() is some(week)
         and week < 100
-        and found.last()?.token is some(:word(word))
+        and found.last() is some(previous)
+        and previous.token is :word(word)
         and week_words.has(word) {
       token = :week(week)
+      start = previous.start
       _ = found.pop()
     }
 
@@ -74,15 +76,44 @@ fn date_separator(text: Str) -> Str {
 
 fn date_like(written: Str, date: Date) -> Text { "{date}".replace("-", date_separator(written)) }
 
-// Gives every week in the path a new number, and replaces the dates that have moved. Each keeps the
-// style that it was written in.
-pub fn rename(path: Str, week: Int, moved: Map<Date, Date>) -> Text {
+// Splits "Week 03" into its spelling, "Week ", and its digits.
+fn split_week(written: Str) -> (Str, Str) {
+  at = written.find_in(digits) else panic("a week has a number")
+  (written[..at], written[at..])
+}
+
+// How a course pads its weeks. One path can't tell us, since a week such as 10 looks the same
+// either way. A spelling that never has a leading zero has no entry.
+pub type Padding { width_by_spelling: Map<Text, Size> }
+
+pub fn Padding.of(paths: [Text]) -> Padding {
+  var width_by_spelling = Map<Text, Size>()
+  for path in paths {
+    for span in spans(path).filter(each => each.token is :week(_)) {
+      (spelling, number) = split_week(path[span.start..span.end])
+      if number.starts_with("0") and number != "0" {
+        edit width = width_by_spelling.get_or_insert(spelling, 0)
+        width = max(width, number.size)
+      }
+    }
+  }
+
+  Padding { width_by_spelling }
+}
+
+fn Padding.write_week(self, spelling: Str, week: Int) -> Text {
+  "{spelling}{week.zero_pad(@width_by_spelling.get(spelling) else 0)}"
+}
+
+// Gives every week in the path a new number, and replaces the dates that have moved. A week keeps
+// its spelling, and a date its separators.
+pub fn rename(path: Str, week: Int, padding: Padding, moved: Map<Date, Date>) -> Text {
   var renamed = "", copied = 0
   for span in spans(path) {
     written = path[span.start..span.end]
     renamed.add(path[copied..span.start])
     renamed.add(match span.token {
-      :week(_) => week.zero_pad(written.size)
+      :week(_) => padding.write_week(split_week(written).0, week)
       :date(date) => date_like(written, moved.get(date) else date)
       :word(_) | :number(_) => "{written}"
     })

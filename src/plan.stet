@@ -3,7 +3,7 @@ import time { Date }
 import ./calendar { Calendar }
 import ./course { Assignment, Course, Lecture }
 import ./fit { Place }
-import ./names
+import ./names { Padding }
 import ./schedule { Deadline, Item, Schedule, Timing }
 import ./selection { File, Remark }
 import ./timing { Move }
@@ -35,6 +35,7 @@ pub fn Plan.new(last_term: Course, calendar: Calendar) -> Plan {
     }
   }
 
+  padding = Padding.of(last_term.placed_files().map(file => file.own.path))
   places = fit.place_lectures(last_term.lectures.map(lecture => lecture.is_optional), calendar)
   var lectures = List<PlannedLecture>(), moves = List<Move>()
   for at, lecture in last_term.lectures {
@@ -42,7 +43,7 @@ pub fn Plan.new(last_term: Course, calendar: Calendar) -> Plan {
     lectures.push(PlannedLecture {
       was: lecture,
       place,
-      copies: lecture_copies(lecture, place, calendar),
+      copies: lecture_copies(lecture, place, calendar, padding),
     })
 
     moves.push(Move { from: lecture.date, to: if place is :on(day) { day } else { none } })
@@ -52,7 +53,7 @@ pub fn Plan.new(last_term: Course, calendar: Calendar) -> Plan {
     calendar,
     lectures,
     assignments: last_term.assignments.map(
-      assignment => plan_assignment(assignment, moves, calendar)
+      assignment => plan_assignment(assignment, moves, calendar, padding)
     ),
     held: last_term.held.map(file => FileCopy {
       file,
@@ -69,16 +70,26 @@ spec fn is_allowed(place: Place, lecture: Lecture, calendar: Calendar) -> Bool {
   }
 }
 
-fn lecture_copies(lecture: Lecture, place: Place, calendar: Calendar) -> List<FileCopy> {
+fn lecture_copies(
+  lecture: Lecture,
+  place: Place,
+  calendar: Calendar,
+  padding: Padding,
+) -> List<FileCopy> {
   :on(day) = place else return []
   lecture.files.map(file => {
     moved = Map.of_pairs([(file.label.date else lecture.date, day)])
-    path = names.rename(file.own.path, calendar.week_of(day), moved)
+    path = names.rename(file.own.path, calendar.week_of(day), padding, moved)
     FileCopy { file, item: Item { path, timing: :release(day) } }
   })
 }
 
-fn plan_assignment(was: Assignment, lectures: [Move], calendar: Calendar) -> PlannedAssignment {
+fn plan_assignment(
+  was: Assignment,
+  lectures: [Move],
+  calendar: Calendar,
+  padding: Padding,
+) -> PlannedAssignment {
   moved = move_milestones(was, lectures, calendar)
   handed_out = new_date(moved, was.handed_out)
   var planned = PlannedAssignment {
@@ -89,7 +100,7 @@ fn plan_assignment(was: Assignment, lectures: [Move], calendar: Calendar) -> Pla
     copies: [],
   }
 
-  planned.copies = was.files.map(file => planned.copy_of(file, copy moved, calendar))
+  planned.copies = was.files.map(file => planned.copy_of(file, copy moved, calendar, padding))
   planned
 }
 
@@ -121,6 +132,7 @@ fn PlannedAssignment.copy_of(
   file: File,
   take moved: Map<Date, Date>,
   calendar: Calendar,
+  padding: Padding,
 ) -> FileCopy {
   label = file.label
   old_day = label.date else @was.handed_out
@@ -132,7 +144,8 @@ fn PlannedAssignment.copy_of(
   // one folder. Any other says when the file is released.
   if old_day != @was.handed_out and not label.deadlines.has(old_day) { moved[old_day] = day }
   week = calendar.week_of(if label.week == @was.week { @handed_out } else { day })
-  FileCopy { file, item: Item { path: names.rename(file.own.path, week, moved), timing: when } }
+  path = names.rename(file.own.path, week, padding, moved)
+  FileCopy { file, item: Item { path, timing: when } }
 }
 
 pub fn Plan.copies(self) -> List<FileCopy> {
