@@ -40,6 +40,9 @@
 - A solution is matched by kind and number, or else by week. One that matches no assignment or several
   has to be included or excluded, as does an exam that's named by week. If included, it's held.
 - A solution whose assignment has no deadline is held until `extend` or the schedule gives it one.
+- Two known words that run together are read apart if one means a solution or students' work, as in
+  `HWSolutions`. So is any word that ends in one for a submission, such as `resubmitted`. An
+  extension only counts if it's such a word, as `.sol` and `.marks` are. `.key` is taken for slides.
 - `exclude` beats `include`. Hidden files, links and special files are never copied.
 - A leading private/ or public/ is dropped from an old path. So is student/, but only beside a valid
   schedule.txt. Anywhere else it counts as students' work.

@@ -42,3 +42,37 @@ test "the lecturer's plain files are in no doubt" {
 test "anything in a submissions folder is students' work" (above: Text, below: Text) {
   expect is_students_work("{above}/Submissions/{below}")
 }
+
+const telling_words: List<Text> = [
+  "submission", "submissions", "submitted", "handin", "handins", "assignsubmission", "turnitin",
+  "gradebook", "roster", "student", "students", "feedback", "marked", "marks", "marking", "graded",
+  "grades", "grading",
+]
+
+test "each word for students' work is seen, however it's written and wherever it is" {
+  for word in telling_words {
+    for written in [word, word.upper_ascii(), word[..1].upper_ascii() + word[1..]] {
+      for shape in [
+        "*",
+        "*.csv",
+        "*/",
+        "*/week1-2026-10-05-lecture.pdf",
+        "hw1/* 2026/zoë/main.py",
+        "hw1*.pdf",
+        "hw1_bob_*_v2.tar.gz",
+        "Zoë (*).docx",
+        "hw1–*–bob.pdf",
+        "solutions/*/hw1.pdf",
+        "hw1.*",
+        "week2-2026-10-12-HW*.zip",
+        "week2-2026-10-12-*lab2.zip",
+      ] {
+        expect OwnFile.of(shape.replace("*", written))?.path == none
+      }
+    }
+  }
+}
+
+test "a word that ends in a submission is one, even beside a week and a date" {
+  expect is_students_work("week2-2026-10-12-{each("resubmissions", "CSHandins")}.zip")
+}

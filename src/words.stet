@@ -63,6 +63,10 @@ table meaning_of(word: Str, has_number: Bool) -> Meaning {
 // A word and the number that follows it, as in hw3.
 pub data Word { text: Text, meaning: Meaning, number: Int? }
 
+fn Word.new(text: Str, number: Int? = none) -> Word {
+  Word { text, meaning: meaning_of(text, number is not none), number }
+}
+
 // What one name in a path says, whether it's a folder's or the file's.
 pub data Name {
   words: List<Word> = [],
@@ -84,11 +88,11 @@ pub fn read_path(path: Str) -> List<Name> {
   found
 }
 
-// An extension says nothing about a file's place in the course, unless it's one like .sol.
+// An extension says nothing about a file's place in the course, unless it's like .sol or .marks.
 fn without_extension(path: Str) -> Str {
   (stem, some(extension)) = path.cut_last('.') else return path
   is_extension = 1 <= extension.size <= 5 and extension[0].is_letter() and not extension.has('/')
-  if is_extension and meaning_of(extension.lower_ascii(), false) is not :solution {
+  if is_extension and meaning_of(extension.lower_ascii(), false) is not :solution | :marking {
     stem
   } else {
     path
@@ -103,11 +107,10 @@ fn read_name(text: Str) -> Name {
     match token {
       :word("on" | "by" | "to" | "until" | "and" | "date") if follows_due => continue
       :word("set" | "sets") if previous == "problem" => name.replace_last_word("problemset", none)
-      :word(word) =>
-        name.words.push(Word { text: word, meaning: meaning_of(word, false), number: none })
+      :word(word) => name.add_word(word)
       :number(digits) if previous != "" and digits.size <= 2 =>
         name.replace_last_word(previous, digits.to_int())
-      :number(digits) => name.words.push(Word { text: digits, meaning: :unknown, number: none })
+      :number(digits) => name.words.push(Word(digits))
       :week(week) => name.week = name.week else week
       :date(date) if follows_due => {
         name.deadlines.push(date)
@@ -122,8 +125,38 @@ fn read_name(text: Str) -> Name {
   name
 }
 
+fn Name.add_word(edit self, text: Str) {
+  word = Word(text)
+  if word.meaning is :unknown and split_compound(text) is some((first, second)) {
+    @words.push(Word(first))
+    @words.push(Word(second))
+  } else {
+    @words.push(word)
+  }
+}
+
+// HWSolutions and resubmissions would otherwise pass for a lecture's title. Except before a word
+// for a submission, both halves have to be known, so that resolution and benchmarks stay whole.
+fn split_compound(text: Str) -> (Str, Str)? {
+  for at in 2..text.size - 1 {
+    second = text.slice(at, text.size) else continue
+    ending = meaning_of(second, false)
+    if ending is :unknown { continue }
+
+    match (meaning_of(text[..at], false), ending) {
+      (_, :submission) => return (text[..at], second)
+      (:unknown, _) => {}
+      (:solution | :submission | :marking, _) | (_, :solution | :marking) =>
+        return (text[..at], second)
+      else => {}
+    }
+  }
+
+  none
+}
+
 fn Name.replace_last_word(edit self, text: Str, number: Int?) {
-  @words[@words.size - 1] = Word { text, meaning: meaning_of(text, number is not none), number }
+  @words[@words.size - 1] = Word(text, number)
 }
 
 pub fn Name.says(self, meaning: Meaning) -> Bool { @words.any(word => word.meaning == meaning) }

@@ -43,3 +43,14 @@ test "a lecture's title may end in a word for lateness" {
   expect read_path("lecture-field-extension-2026-10-05.pdf")[0].dates == [day("2026-10-05")]
   expect read_path("hw1/extension-2026-10-05.pdf")[1].deadlines == [day("2026-10-05")]
 }
+
+test "a solution or students' work is seen in words that run together" {
+  expect meanings(each("HWSolutions", "hwsols")) == [:assignment("hw"), :solution]
+  expect meanings("answerslab2") == [:solution, :assignment("lab")]
+  expect meanings("resubmitted") == [:unknown, :submission]
+}
+
+test "an ordinary word isn't split for having such a word in it" {
+  word = each("resolution", "benchmarks", "means", "solar", "handing", "rostering", "datasheet")
+  expect meanings(word) == [:unknown]
+}
