@@ -39,6 +39,9 @@
   before it was due. One with no number is known by its week, and is named for its new date.
 - A solution is matched by kind and number, or else by week. One that matches no assignment or several
   has to be included or excluded, as does an exam that's named by week. If included, it's held.
+- A file that names several assignments stops the copy if its deadline is later than the one that
+  any of their solutions would wait for. Its numbers count as a range, so `hw1-3` includes hw2.
+- An assignment stops the copy if any of its files has it due before it was handed out.
 - A solution whose assignment has no deadline is held until `extend` or the schedule gives it one.
 - Two known words that run together are read apart if one means a solution or students' work, as in
   `HWSolutions`. So is any word that ends in one for a submission, such as `resubmitted`. An

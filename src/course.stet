@@ -56,6 +56,8 @@ pub fn infer(files: [File], choices: Choices) -> Course {
     }
   }
 
+  course.problems += early_deadlines(course.assignments)
+    + missed_deadlines(files, course.assignments)
   course
 }
 
@@ -139,10 +141,6 @@ fn Course.add_assignment(edit self, sheets: [File]) {
     return
   }
 
-  if due is some(deadline) and deadline < handed_out {
-    @report(sheets[0].source(), "it was due before it was handed out; rename or exclude it")
-  }
-
   (kind, number, _) = assignment_key(sheets[0].label)
   @assignments.push(Assignment { kind, number, week, handed_out, files: copy sheets })
 }
@@ -176,6 +174,35 @@ fn may_solve(solution: Label, assignment: Assignment) -> Bool {
   } else {
     solution.kind is not none
   }
+}
+
+fn early_deadlines(assignments: [Assignment]) -> List<Remark> {
+  text = "it was due before it was handed out; rename or exclude it"
+  assignments
+    .filter(assignment => assignment.deadlines().any(date => date < assignment.handed_out))
+    .map(assignment => Remark { subject: assignment.files[0].source(), text })
+}
+
+// A file such as hw1-hw2-resit-2026-10-30 belongs to one assignment at most, so the others'
+// solutions wouldn't wait for its deadline.
+fn missed_deadlines(files: [File], assignments: [Assignment]) -> List<Remark> {
+  var missed = List<Remark>()
+  for file in files.filter(each => each.label.names_several) {
+    deadline = file.label.deadlines.max() else continue
+    for assignment in assignments {
+      if assignment.number is some(number)
+          and assignment.deadlines().last() is some(last)
+          and last < deadline
+          and assignment.files.any(each => each.label.role is :solution)
+          and label.may_cover(file.own.path, assignment.kind, number) {
+        text = "the solution to {assignment.kind}{number} wouldn't wait for this deadline; "
+          + "put it in that assignment's name too, or else rename or exclude this"
+        missed.push(Remark { subject: file.source(), text })
+      }
+    }
+  }
+
+  missed
 }
 
 fn Course.add_unplaced(edit self, file: File, reason: Str) {

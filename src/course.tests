@@ -78,3 +78,25 @@ test "a solution to several assignments isn't released with the first" {
   expect course_of(sheets + [path], "include *").held.size == 1
   expect course_of(sheets + ["hw1/hw1-exercise2-key.pdf"]).assignments[0].files.size == 2
 }
+
+test "a deadline for several assignments can't be missed by one whose solution would be out" {
+  paths: List<Str> = ["hw1-due-2026-10-12.pdf", "hw2-due-2026-10-19.pdf", "hw2-solution.pdf"]
+  several = each("hw1-hw2", "hw1-2", "hw1-and-2", "hw1-to-3", "hw1-hw2-key", "solutions1-and-2")
+  late = "{several}-resit-2026-10-20.pdf"
+  expect course_of(paths + [late], "include *").problems.map(problem => problem.subject) == [late]
+  expect course_of(paths + ["{several}-resit-2026-10-19.pdf"], "include *").problems.is_empty()
+}
+
+test "a deadline for several assignments is no problem if it leaves no solution out early" {
+  paths: List<Str> = [
+    "hw1-hw2-hw3-due-2026-10-30.pdf", "hw1-key.pdf", "hw2-due-2026-10-19.pdf", "hw3-2026-10-12.pdf",
+    "hw3-key.pdf", "hw4-due-2026-10-19.pdf", "hw4-key.pdf", "lab2-due-2026-10-19.pdf",
+    "lab2-key.pdf",
+  ]
+  expect course_of(paths).problems.is_empty()
+}
+
+test "a solution's name can't make its assignment due before it was handed out" {
+  course = course_of(["2026-10-12-hw1.pdf", "hw1-solution-due-2026-10-05.pdf"])
+  expect course.problems.map(problem => problem.subject) == ["2026-10-12-hw1.pdf"]
+}
