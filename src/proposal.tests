@@ -1,9 +1,15 @@
+import ./drawn_course { Draw, DrawnCourse }
+import ./expectations
 import ./helpers { spring_text }
+import ./schedule
 import ./selection { Selector }
 
 fn proposal_for(paths: [Str], lines: Str = "") -> Proposal {
-  given = setup.parse(spring_text(lines))
-  entries = paths.map(path => Entry { path })
+  propose(paths.map(path => Entry { path }), spring_text(lines))
+}
+
+fn propose(entries: [Entry], calendar_text: Str) -> Proposal {
+  given = setup.parse(calendar_text)
   Proposal(
     entries,
     Selector { choices: given.choices, was_rolled_over: false }.select(entries),
@@ -34,4 +40,16 @@ test "a missing deadline and calendar lines that do nothing are pointed out" {
 test "problems from every stage are gathered" {
   proposed = proposal_for(["hw1-alice.pdf", "hw2.pdf", "2026-01-01-hw3-due-2026-12-01.pdf"])
   expect subjects(proposed.problems) == ["hw1-alice.pdf", "hw2.pdf", "hw3", "lectures"]
+}
+
+test "a course that's named in any style keeps the rules" (draw: Draw) {
+  drawn = DrawnCourse(draw)
+  proposed = propose(drawn.paths.sorted().map(path => Entry { path }), drawn.calendar_text())
+  shortfall = max(-expectations.spare_days(drawn), 0)
+  problems = subjects(proposed.problems)
+  expect problems.count(subject => subject.starts_with("lecture of ")) == shortfall
+  expect problems.filter(subject => not subject.starts_with("lecture of ")) == drawn.lookalikes()
+  if shortfall == 0 {
+    expectations.expect_rules(drawn, schedule.parse(proposed.plan.schedule().text()))
+  }
 }
