@@ -49,12 +49,15 @@ pub fn Plan.new(last_term: Course, calendar: Calendar) -> Plan {
     moves.push(Move { from: lecture.date, to: if place is :on(day) { day } else { none } })
   }
 
+  var assignments = List<PlannedAssignment>()
+  for assignment in last_term.assignments {
+    assignments.push(plan_assignment(assignment, assignments, moves, calendar, padding))
+  }
+
   Plan {
     calendar,
     lectures,
-    assignments: last_term.assignments.map(
-      assignment => plan_assignment(assignment, moves, calendar, padding)
-    ),
+    assignments,
     held: last_term.held.map(file => FileCopy {
       file,
       item: Item { path: file.own.path, timing: :hold },
@@ -86,6 +89,7 @@ fn lecture_copies(
 
 fn plan_assignment(
   was: Assignment,
+  earlier: [PlannedAssignment],
   lectures: [Move],
   calendar: Calendar,
   padding: Padding,
@@ -94,7 +98,7 @@ fn plan_assignment(
   handed_out = new_date(moved, was.handed_out)
   var planned = PlannedAssignment {
     was,
-    name: if was.number is some(number) { "{was.kind}{number}" } else { "{was.kind}-{handed_out}" },
+    name: free_name(was, handed_out, earlier),
     handed_out,
     deadlines: was.deadlines().map(deadline => new_date(moved, deadline)),
     copies: [],
@@ -102,6 +106,18 @@ fn plan_assignment(
 
   planned.copies = was.files.map(file => planned.copy_of(file, copy moved, calendar, padding))
   planned
+}
+
+// The schedule ties a solution to its deadlines by this name, so no two assignments may share one.
+fn free_name(was: Assignment, handed_out: Date, earlier: [PlannedAssignment]) -> Text {
+  wanted = if was.number is some(number) { "{was.kind}{number}" } else { "{was.kind}-{handed_out}" }
+  var name = copy wanted, count = 1
+  while earlier.any(other => other.name == name) {
+    count += 1
+    name = "{wanted}-{count}"
+  }
+
+  name
 }
 
 // Maps each of an assignment's old dates to its new one.

@@ -52,6 +52,17 @@ test "two files can't take the same name" {
   expect misfits_of(weekly + ["week1/notes.pdf", "week2/notes.pdf"]) == ["week1/notes.pdf"]
 }
 
+test "assignments with no number keep their own deadlines, even if they now share a day" {
+  paths = weekly + [
+    "week1-2026-10-09-lab.pdf", "week1-lab-key.pdf", "week2-2026-10-12-lab-due-2026-10-19.pdf",
+    "week2-lab-answers.pdf",
+  ]
+  saved = plan_for(paths, spring_text()).schedule()
+  expect saved.assignments().keys() == ["lab-2027-01-14", "lab-2027-01-14-2"]
+  expect saved.release_date(try saved.item_named("week1-lab-key")) is none
+  expect saved.release_date(try saved.item_named("week1-lab-answers")) == day("2027-01-27")
+}
+
 type Days = Int where 0 <= it <= 20
 data OldHomework { set_after: Days, due_after: Days, late_after: Days, solved_after: Days }
 data OldLecture { gap: Days, is_optional: Bool, homework: OldHomework? }
