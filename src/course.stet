@@ -33,6 +33,13 @@ pub fn Course.placed_files(self) -> List<File> {
 }
 
 pub fn infer(files: [File], choices: Choices) -> Course {
+  claim in_order(result.lectures)
+
+  // A lecture is only optional if the lecturer has marked it so.
+  claim every lecture in result.lectures {
+    if lecture.is_optional { is_marked_optional(lecture.date, files, choices) }
+  }
+
   var course = Course { lectures: find_lectures(files, choices), problems: week_conflicts(files) }
   for date in choices.optional + choices.required {
     if not course.lectures.any(lecture => lecture.date == date) {
@@ -61,9 +68,31 @@ pub fn infer(files: [File], choices: Choices) -> Course {
   course
 }
 
+pub spec fn in_order(lectures: [Lecture]) -> Bool {
+  every i in 0..lectures.size {
+    every j in 0..i { lectures[j].date < lectures[i].date }
+  }
+}
+
+pub spec fn is_marked_optional(date: Date, files: [File], choices: Choices) -> Bool {
+  not choices.required.has(date)
+    and (choices.optional.has(date) or every file in files {
+      if file.label.taught_on == date { file.label.is_optional }
+    })
+}
+
 fn find_lectures(files: [File], choices: Choices) -> List<Lecture> {
+  claim in_order(result)
+  claim every lecture in result {
+    if lecture.is_optional { is_marked_optional(lecture.date, files, choices) }
+  }
+
+  files_by_day = files.group_by(file => file.label.taught_on)
   var lectures = List<Lecture>()
-  for taught_on, group in files.group_by(file => file.label.taught_on) {
+  for taught_on, group in files_by_day {
+    invariant every lecture in lectures { not _rest.has(lecture.date) }
+    invariant lectures.all_distinct(lecture => lecture.date)
+
     date = taught_on else continue
 
     // One optional extra mustn't make the whole lecture optional.

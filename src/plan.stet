@@ -9,7 +9,19 @@ import ./selection { File, Remark }
 import ./timing { Move }
 
 pub data FileCopy { file: File, item: Item }
-pub data PlannedLecture { was: Lecture, place: Place, copies: List<FileCopy> }
+
+pub type PlannedLecture {
+  pub readonly was: Lecture,
+  pub readonly place: Place,
+  pub readonly copies: List<FileCopy>,
+}
+  // Only an optional lecture is dropped.
+  claim if @place is :dropped { @was.is_optional }
+  // If it has a day, each of its files is copied, and is released on that day.
+  claim @copies.size == if @place is :on(_) { @was.files.size } else { 0 }
+  claim every i, each in @copies {
+    @was.files.get(i) == each.file and @place is :on(day) and each.item.timing == :release(day)
+  }
 
 pub data PlannedAssignment {
   was: Assignment,
@@ -19,20 +31,33 @@ pub data PlannedAssignment {
   copies: List<FileCopy>,
 }
 
-pub data Plan {
-  calendar: Calendar,
-  lectures: List<PlannedLecture>,
-  assignments: List<PlannedAssignment>,
-  held: List<FileCopy>,
+pub type Plan {
+  pub readonly calendar: Calendar,
+  pub readonly lectures: List<PlannedLecture>,
+  pub readonly assignments: List<PlannedAssignment>,
+  pub readonly held: List<FileCopy>,
 }
+  // Of any two lectures that have days, the one that was given first still is.
+  claim every first in @lectures {
+    every second in @lectures {
+      if first.was.date < second.was.date and first.place is :on(a) and second.place is :on(b) {
+        a < b
+      }
+    }
+  }
+  // No lecture lands on a holiday, outside the term or on the wrong day of the week.
+  claim every lecture in @lectures {
+    if lecture.place is :on(day) { @calendar.may_teach_on(day) }
+  }
 
 pub fn Plan.new(last_term: Course, calendar: Calendar) -> Plan {
-  // Every lecture is accounted for, and none is dropped or put on a holiday by a mix-up here.
+  proved require course.in_order(last_term.lectures)
+  claim if succeeds { result.calendar == calendar }
+
+  // Every lecture is accounted for.
   claim if succeeds { result.lectures.size == last_term.lectures.size }
   claim if succeeds {
-    every i, lecture in result.lectures {
-      is_allowed(lecture.place, last_term.lectures[i], calendar)
-    }
+    every i, lecture in result.lectures { lecture.was == last_term.lectures[i] }
   }
 
   padding = Padding.of(last_term.placed_files().map(file => file.own.path))
@@ -62,14 +87,6 @@ pub fn Plan.new(last_term: Course, calendar: Calendar) -> Plan {
       file,
       item: Item { path: file.own.path, timing: :hold },
     }),
-  }
-}
-
-spec fn is_allowed(place: Place, lecture: Lecture, calendar: Calendar) -> Bool {
-  match place {
-    :on(day) => calendar.may_teach_on(day)
-    :dropped => lecture.is_optional
-    :no_room => true
   }
 }
 
