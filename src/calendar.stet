@@ -35,9 +35,11 @@ pub fn Calendar.teaching_days(self) -> List<Date> {
 }
 
 pub spec fn Calendar.may_teach_on(self, day: Date) -> Bool {
-  @term.first <= day <= @term.last
-    and @weekdays.has(weekday_of(day))
-    and every holiday in @holidays { day < holiday.first or day > holiday.last }
+  @term.first <= day <= @term.last and @weekdays.has(weekday_of(day)) and @is_open(day)
+}
+
+pub spec fn Calendar.is_open(self, day: Date) -> Bool {
+  every holiday in @holidays { day < holiday.first or day > holiday.last }
 }
 
 // Weeks run from Monday, and the term starts in week 1. A week of holidays has a number too.

@@ -16,7 +16,17 @@ pub data Assignment {
 
 // Returns the deadlines that any of its files name, earliest first.
 pub fn Assignment.deadlines(self) -> List<Date> {
+  claim every date in result { @has_deadline(date) }
+  claim every file in @files {
+    every date in file.label.deadlines { result.has(date) }
+  }
+
   Set.of(@files.flat_map(file => file.label.deadlines)).keys().sorted()
+}
+
+pub spec fn Assignment.has_deadline(self, date: Date) -> Bool {
+  opaque
+  any file in @files { file.label.deadlines.has(date) }
 }
 
 pub data Course {

@@ -1,5 +1,5 @@
 // Puts last term's course into the new calendar, giving each file its new name and its day.
-import time { Date }
+import time { Date, days_between }
 import ./calendar { Calendar }
 import ./course { Assignment, Course, Lecture }
 import ./fit { Place }
@@ -23,12 +23,31 @@ pub type PlannedLecture {
     @was.files.get(i) == each.file and @place is :on(day) and each.item.timing == :release(day)
   }
 
-pub data PlannedAssignment {
-  was: Assignment,
-  name: Text,
-  handed_out: Date,
-  deadlines: List<Date>,
-  copies: List<FileCopy>,
+pub type PlannedAssignment {
+  pub readonly was: Assignment,
+  pub readonly name: Text,
+  pub readonly moved: Map<Date, Date>,  // This maps each of its old dates to the new one.
+  pub readonly handed_out: Date,
+  pub readonly deadlines: List<Date>,
+  pub readonly copies: List<FileCopy>,
+}
+  claim @moved.get(@was.handed_out) == @handed_out
+  // It has every deadline that any of its files named, and no other.
+  claim every file in @was.files {
+    every date in file.label.deadlines { @moved.get(date) is some(new) and @deadlines.has(new) }
+  }
+  claim every new in @deadlines {
+    any date: Date { @was.has_deadline(date) and @moved.get(date) == new }
+  }
+  // Students have at least as long between any two of its dates as they had.
+  claim keeps_gaps(@moved)
+
+spec fn keeps_gaps(moved: Map<Date, Date>) -> Bool {
+  every start, new_start in moved {
+    every end, new_end in moved {
+      if start <= end { days_between(new_start, new_end) >= days_between(start, end) }
+    }
+  }
 }
 
 pub type Plan {
@@ -49,15 +68,32 @@ pub type Plan {
   claim every lecture in @lectures {
     if lecture.place is :on(day) { @calendar.may_teach_on(day) }
   }
+  // Nothing is handed out or due on a holiday, or before a lecture that it used to follow.
+  claim every assignment in @assignments {
+    every date, new in assignment.moved {
+      @calendar.is_open(new) and follows_lectures(date, new, @lectures)
+    }
+  }
+
+spec fn follows_lectures(date: Date, new: Date, lectures: [PlannedLecture]) -> Bool {
+  every lecture in lectures {
+    if lecture.was.date <= date and lecture.place is :on(day) { days_between(day, new) >= 0 }
+  }
+}
 
 pub fn Plan.new(last_term: Course, calendar: Calendar) -> Plan {
   proved require course.in_order(last_term.lectures)
   claim if succeeds { result.calendar == calendar }
 
-  // Every lecture is accounted for.
+  // Every lecture and assignment is accounted for.
   claim if succeeds { result.lectures.size == last_term.lectures.size }
   claim if succeeds {
     every i, lecture in result.lectures { lecture.was == last_term.lectures[i] }
+  }
+
+  claim if succeeds { result.assignments.size == last_term.assignments.size }
+  claim if succeeds {
+    every i, assignment in result.assignments { assignment.was == last_term.assignments[i] }
   }
 
   padding = Padding.of(last_term.placed_files().map(file => file.own.path))
@@ -111,17 +147,22 @@ fn plan_assignment(
   calendar: Calendar,
   padding: Padding,
 ) -> PlannedAssignment {
+  claim if succeeds {
+    result.was == was and is_well_timed(result.moved, lectures, calendar)
+  }
+
   moved = move_milestones(was, lectures, calendar)
   handed_out = new_date(moved, was.handed_out)
   var planned = PlannedAssignment {
     was,
     name: free_name(was, handed_out, earlier),
+    moved,
     handed_out,
     deadlines: was.deadlines().map(deadline => new_date(moved, deadline)),
     copies: [],
   }
 
-  planned.copies = was.files.map(file => planned.copy_of(file, copy moved, calendar, padding))
+  planned.copies = was.files.map(file => planned.copy_of(file, calendar, padding))
   planned
 }
 
@@ -143,6 +184,10 @@ fn move_milestones(
   lectures: [Move],
   calendar: Calendar,
 ) -> Map<Date, Date> {
+  claim if succeeds {
+    keeps_gaps(result) and is_well_timed(result, lectures, calendar)
+  }
+
   // An earlier date than the assignment's can only say when a solution was written.
   file_dates = assignment.files
     .filter_map(file => file.label.date)
@@ -151,30 +196,39 @@ fn move_milestones(
   milestones.sort()
   milestones.dedup()
 
+  new_dates = timing.move_dates(milestones, lectures, calendar)
   var moved = Map<Date, Date>()
-  for at, date in timing.move_dates(milestones, lectures, calendar) { moved[milestones[at]] = date }
+  for at, date in new_dates {
+    invariant every from, to in moved {
+      any i in 0..at { milestones[i] == from and new_dates[i] == to }
+    }
+
+    moved[milestones[at]] = date
+  }
+
   moved
+}
+
+spec fn is_well_timed(moved: Map<Date, Date>, lectures: [Move], calendar: Calendar) -> Bool {
+  every date, new in moved {
+    calendar.is_open(new) and timing.is_in_step(date, new, lectures)
+  }
 }
 
 fn new_date(moved: Map<Date, Date>, milestone: Date) -> Date {
   moved.get(milestone) else panic("every milestone is moved")
 }
 
-fn PlannedAssignment.copy_of(
-  self,
-  file: File,
-  take moved: Map<Date, Date>,
-  calendar: Calendar,
-  padding: Padding,
-) -> FileCopy {
+fn PlannedAssignment.copy_of(self, file: File, calendar: Calendar, padding: Padding) -> FileCopy {
   label = file.label
   old_day = label.date else @was.handed_out
-  wanted = if old_day > @was.handed_out { new_date(moved, old_day) } else { @handed_out }
+  wanted = if old_day > @was.handed_out { new_date(@moved, old_day) } else { @handed_out }
   day = if label.role is :solution { timing.solution_date(wanted, @deadlines) } else { wanted }
   when: Timing = if label.role is :solution { :solution(@name, day) } else { :sheet(@name, day) }
 
   // A date or a week that the file shared with its assignment is still shared, so that they stay in
   // one folder. Any other says when the file is released.
+  var moved = copy @moved
   if old_day != @was.handed_out and not label.deadlines.has(old_day) { moved[old_day] = day }
   week = calendar.week_of(if label.week == @was.week { @handed_out } else { day })
   path = names.rename(file.own.path, week, padding, moved)

@@ -25,7 +25,7 @@ pub fn move_dates(dates: [Date], lectures: [Move], calendar: Calendar) -> List<D
 
   // Nothing is handed out or due on a holiday.
   claim if succeeds {
-    every moved in result { not calendar.is_holiday(moved) }
+    every moved in result { calendar.is_open(moved) }
   }
 
   var moved = List<Date>()
@@ -45,15 +45,17 @@ pub fn move_dates(dates: [Date], lectures: [Move], calendar: Calendar) -> List<D
   moved
 }
 
-spec fn is_in_step(date: Date, moved: Date, lectures: [Move]) -> Bool {
+pub spec fn is_in_step(date: Date, moved: Date, lectures: [Move]) -> Bool {
   every lecture in lectures {
     if lecture.from <= date and lecture.to is some(given) { days_between(given, moved) >= 0 }
   }
 }
 
 spec fn keeps_gaps(dates: [Date], moved: [Date]) -> Bool {
-  moved.size <= dates.size and every i in 1..moved.size {
-    days_between(moved[i - 1], moved[i]) >= days_between(dates[i - 1], dates[i])
+  moved.size <= dates.size and every i in 0..moved.size {
+    every j in 0..i {
+      days_between(moved[j], moved[i]) >= days_between(dates[j], dates[i])
+    }
   }
 }
 
@@ -83,7 +85,7 @@ fn is_weekend(date: Date) -> Bool { weekday_of(date) is :saturday | :sunday }
 
 fn first_open_day(day_number: Int, calendar: Calendar, allows_weekend: Bool) -> Date {
   claim if succeeds {
-    result.day_number() >= day_number and not calendar.is_holiday(result)
+    result.day_number() >= day_number and calendar.is_open(result)
   }
 
   var number = day_number
