@@ -4,7 +4,17 @@ import ./label { Label }
 import ./selection { File, Remark }
 import ./setup { Choices }
 
-pub data Lecture { date: Date, week: Int?, is_optional: Bool, files: List<File> }
+pub type Lecture {
+  pub readonly date: Date,
+  pub readonly week: Int?,
+  pub readonly is_optional: Bool,
+  pub readonly files: List<File>,
+}
+  // A solution doesn't go out with a lecture, even if it was shown in one.
+  claim every file in @files { file.label.role is :lecture | :material }
+  claim every file in @files {
+    if file.label.role is :lecture { file.label.taught_on == @date }
+  }
 
 pub data Assignment {
   kind: Text,
@@ -137,6 +147,8 @@ fn week_conflicts(files: [File]) -> List<Remark> {
 }
 
 fn Course.add_material(edit self, file: File) {
+  proved require file.label.role is :material
+
   if @lecture_for(file.label) is some(at) {
     @lectures[at].files.push(file)
   } else {

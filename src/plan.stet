@@ -41,6 +41,30 @@ pub type PlannedAssignment {
   }
   // Students have at least as long between any two of its dates as they had.
   claim keeps_gaps(@moved)
+  claim every each in @copies { @is_timed_right(each) }
+
+// A solution is tied to its own deadlines. A sheet goes out on the new date of its old day.
+spec fn PlannedAssignment.is_timed_right(self, each: FileCopy) -> Bool {
+  if each.file.label.role is :solution {
+    each.item.timing is :solution(name, day) and name == @name and @deadlines.all(due => due < day)
+  } else {
+    each.item.timing is :sheet(name, day)
+      and name == @name
+      and @moved.get(sheet_day(each.file, @was)) == day
+  }
+}
+
+pub spec fn PlannedAssignment.copies_every_file(self) -> Bool {
+  @copies.size == @was.files.size and every i, file in @was.files { @copies[i].file == file }
+}
+
+spec fn sheet_day(sheet: File, assignment: Assignment) -> Date {
+  if sheet.label.date is some(date) and date > assignment.handed_out {
+    date
+  } else {
+    assignment.handed_out
+  }
+}
 
 spec fn keeps_gaps(moved: Map<Date, Date>) -> Bool {
   every start, new_start in moved {
@@ -69,15 +93,17 @@ pub type Plan {
     if lecture.place is :on(day) { @calendar.may_teach_on(day) }
   }
   // Nothing is handed out or due on a holiday, or before a lecture that it used to follow.
-  claim every assignment in @assignments {
-    every date, new in assignment.moved {
-      @calendar.is_open(new) and follows_lectures(date, new, @lectures)
-    }
-  }
+  claim every assignment in @assignments { is_in_step(assignment.moved, @lectures, @calendar) }
+  claim every assignment in @assignments { assignment.copies_every_file() }
+  claim @assignments.all_distinct(assignment => assignment.name)
+  claim every each in @held { each.item.timing is :hold }
 
-spec fn follows_lectures(date: Date, new: Date, lectures: [PlannedLecture]) -> Bool {
-  every lecture in lectures {
-    if lecture.was.date <= date and lecture.place is :on(day) { days_between(day, new) >= 0 }
+spec fn is_in_step(moved: Map<Date, Date>, lectures: [PlannedLecture], calendar: Calendar) -> Bool {
+  opaque
+  every date, new in moved {
+    calendar.is_open(new) and every lecture in lectures {
+      if lecture.was.date <= date and lecture.place is :on(day) { days_between(day, new) >= 0 }
+    }
   }
 }
 
@@ -98,7 +124,7 @@ pub fn Plan.new(last_term: Course, calendar: Calendar) -> Plan {
 
   padding = Padding.of(last_term.placed_files().map(file => file.own.path))
   places = fit.place_lectures(last_term.lectures.map(lecture => lecture.is_optional), calendar)
-  var lectures = List<PlannedLecture>(), moves = List<Move>()
+  var lectures = List<PlannedLecture>()
   for at, lecture in last_term.lectures {
     place = places[at]
     lectures.push(PlannedLecture {
@@ -106,13 +132,11 @@ pub fn Plan.new(last_term: Course, calendar: Calendar) -> Plan {
       place,
       copies: lecture_copies(lecture, place, calendar, padding),
     })
-
-    moves.push(Move { from: lecture.date, to: if place is :on(day) { day } else { none } })
   }
 
   var assignments = List<PlannedAssignment>()
   for assignment in last_term.assignments {
-    assignments.push(plan_assignment(assignment, assignments, moves, calendar, padding))
+    assignments.push(plan_assignment(assignment, assignments, lectures, calendar, padding))
   }
 
   Plan {
@@ -143,13 +167,16 @@ fn lecture_copies(
 fn plan_assignment(
   was: Assignment,
   earlier: [PlannedAssignment],
-  lectures: [Move],
+  lectures: [PlannedLecture],
   calendar: Calendar,
   padding: Padding,
 ) -> PlannedAssignment {
   claim if succeeds {
-    result.was == was and is_well_timed(result.moved, lectures, calendar)
+    result.was == was and is_in_step(result.moved, lectures, calendar)
   }
+
+  claim if succeeds { result.copies_every_file() }
+  claim if succeeds { earlier.all(other => other.name != result.name) }
 
   moved = move_milestones(was, lectures, calendar)
   handed_out = new_date(moved, was.handed_out)
@@ -162,7 +189,9 @@ fn plan_assignment(
     copies: [],
   }
 
-  planned.copies = was.files.map(file => planned.copy_of(file, calendar, padding))
+  var copies = List<FileCopy>()
+  for file in was.files { copies.push(planned.copy_of(file, calendar, padding)) }
+  planned.copies = copies
   planned
 }
 
@@ -181,11 +210,11 @@ fn free_name(was: Assignment, handed_out: Date, earlier: [PlannedAssignment]) ->
 // Maps each of an assignment's old dates to its new one.
 fn move_milestones(
   assignment: Assignment,
-  lectures: [Move],
+  lectures: [PlannedLecture],
   calendar: Calendar,
 ) -> Map<Date, Date> {
   claim if succeeds {
-    keeps_gaps(result) and is_well_timed(result, lectures, calendar)
+    keeps_gaps(result) and is_in_step(result, lectures, calendar)
   }
 
   // An earlier date than the assignment's can only say when a solution was written.
@@ -196,7 +225,12 @@ fn move_milestones(
   milestones.sort()
   milestones.dedup()
 
-  new_dates = timing.move_dates(milestones, lectures, calendar)
+  moves = lectures.map(lecture => Move {
+    from: lecture.was.date,
+    to: if lecture.place is :on(day) { day } else { none },
+  })
+
+  new_dates = timing.move_dates(milestones, moves, calendar)
   var moved = Map<Date, Date>()
   for at, date in new_dates {
     invariant every from, to in moved {
@@ -209,17 +243,13 @@ fn move_milestones(
   moved
 }
 
-spec fn is_well_timed(moved: Map<Date, Date>, lectures: [Move], calendar: Calendar) -> Bool {
-  every date, new in moved {
-    calendar.is_open(new) and timing.is_in_step(date, new, lectures)
-  }
-}
-
 fn new_date(moved: Map<Date, Date>, milestone: Date) -> Date {
   moved.get(milestone) else panic("every milestone is moved")
 }
 
 fn PlannedAssignment.copy_of(self, file: File, calendar: Calendar, padding: Padding) -> FileCopy {
+  claim if succeeds { result.file == file and @is_timed_right(result) }
+
   label = file.label
   old_day = label.date else @was.handed_out
   wanted = if old_day > @was.handed_out { new_date(@moved, old_day) } else { @handed_out }
@@ -236,17 +266,42 @@ fn PlannedAssignment.copy_of(self, file: File, calendar: Calendar, padding: Padd
 }
 
 pub fn Plan.copies(self) -> List<FileCopy> {
+  claim result == @all_copies()
+
   @lectures.flat_map(lecture => lecture.copies)
     + @assignments.flat_map(assignment => assignment.copies)
     + @held
 }
 
 pub fn Plan.schedule(self) -> Schedule {
+  claim @is_scheduled_by(result)
+
   deadlines = @assignments.flat_map(assignment => {
     assignment.deadlines.map(date => Deadline { assignment: assignment.name, date })
   })
 
   Schedule { items: @copies().map(each => each.item), deadlines }
+}
+
+// There's a line for each copy, and each assignment has all of its own deadlines and no others.
+pub spec fn Plan.is_scheduled_by(self, saved: Schedule) -> Bool {
+  saved.items == @all_copies().map(each => each.item)
+    and (every assignment in @assignments {
+      every date in assignment.deadlines {
+        saved.deadlines.has(Deadline { assignment: assignment.name, date })
+      }
+    })
+    and every line in saved.deadlines {
+      every assignment in @assignments {
+        if assignment.name == line.assignment { assignment.deadlines.has(line.date) }
+      }
+    }
+}
+
+pub spec fn Plan.all_copies(self) -> [FileCopy] {
+  @lectures.flat_map(lecture => lecture.copies)
+    + @assignments.flat_map(assignment => assignment.copies)
+    + @held
 }
 
 // Returns what doesn't fit, and so stops the copy.

@@ -45,7 +45,7 @@ pub fn move_dates(dates: [Date], lectures: [Move], calendar: Calendar) -> List<D
   moved
 }
 
-pub spec fn is_in_step(date: Date, moved: Date, lectures: [Move]) -> Bool {
+spec fn is_in_step(date: Date, moved: Date, lectures: [Move]) -> Bool {
   every lecture in lectures {
     if lecture.from <= date and lecture.to is some(given) { days_between(given, moved) >= 0 }
   }
