@@ -16,12 +16,33 @@ pub type Lecture {
     if file.label.role is :lecture { file.label.taught_on == @date }
   }
 
-pub data Assignment {
-  kind: Text,
-  number: Int?,
-  week: Int?,
-  handed_out: Date,
-  files: List<File>,  // Its sheets, and then its solutions.
+pub type Assignment {
+  pub readonly kind: Text,
+  pub readonly number: Int?,
+  pub readonly week: Int?,
+  pub readonly handed_out: Date,
+  pub readonly files: List<File>,  // Its sheets, and then its solutions.
+}
+  // It never has another assignment's sheet or solution.
+  claim every file in @files { @owns_sheet(file.label) or @fits_solution(file.label) }
+
+pub spec fn Assignment.owns_sheet(self, sheet: Label) -> Bool {
+  sheet.role is :sheet
+    and (sheet.kind else unnamed_kind) == @kind
+    and sheet.number == @number
+    and (@number is not none or sheet.week == @week)
+}
+
+// A solution's week may be when it came out, so that only counts if there's no number.
+pub spec fn Assignment.fits_solution(self, solution: Label) -> Bool {
+  solution.role is :solution
+    and not solution.names_several
+    and (solution.kind is none or solution.kind == @kind)
+    and match (solution.number, solution.week) {
+      (some(number), _) => number == @number
+      (none, some(week)) => week == @week
+      (none, none) => solution.kind is not none
+    }
 }
 
 // Returns the deadlines that any of its files name, earliest first.
@@ -60,6 +81,15 @@ pub fn infer(files: [File], choices: Choices) -> Course {
     if lecture.is_optional { is_marked_optional(lecture.date, files, choices) }
   }
 
+  // No file is lost on the way, unless the copy is stopped.
+  claim every file in files { result.accounts_for(file) }
+
+  // An assignment has all of its sheets, and so all of their deadlines.
+  claim have_their_sheets(result.assignments, files)
+
+  // A solution is only tied to an assignment if it could be no other's.
+  claim are_unambiguous(result.assignments)
+
   var course = Course { lectures: find_lectures(files, choices), problems: week_conflicts(files) }
   for date in choices.optional + choices.required {
     if not course.lectures.any(lecture => lecture.date == date) {
@@ -67,14 +97,15 @@ pub fn infer(files: [File], choices: Choices) -> Course {
     }
   }
 
-  sheets = files.filter(file => file.label.role is :sheet)
-  for _, group in sheets.group_by(file => assignment_key(file.label)) {
-    course.add_assignment(group)
-  }
+  course.add_assignments(files.filter(file => file.label.role is :sheet))
+  for at, file in files {
+    invariant every i, each in files {
+      if i < at or each.label.role is :lecture | :sheet { course.accounts_for(each) }
+    }
 
-  course.assignments.sort_by(assignment => assignment.handed_out)
+    invariant have_their_sheets(course.assignments, files)
+    invariant are_unambiguous(course.assignments)
 
-  for file in files {
     match file.label.role {
       :lecture | :sheet => {}
       :material => course.add_material(file)
@@ -86,6 +117,36 @@ pub fn infer(files: [File], choices: Choices) -> Course {
   course.problems += early_deadlines(course.assignments)
     + missed_deadlines(files, course.assignments)
   course
+}
+
+pub spec fn Course.accounts_for(self, file: File) -> Bool {
+  not @problems.is_empty()
+    or @held.has(file)
+    or (any lecture in @lectures { lecture.files.has(file) })
+    or any assignment in @assignments { assignment.files.has(file) }
+}
+
+spec fn Course.keeps_files_of(self, earlier: Course) -> Bool {
+  @problems.size >= earlier.problems.size
+    and earlier.held.all(file => @accounts_for(file))
+    and earlier.lectures.all(lecture => lecture.files.all(file => @accounts_for(file)))
+    and earlier.assignments.all(assignment => assignment.files.all(file => @accounts_for(file)))
+}
+
+pub spec fn have_their_sheets(assignments: [Assignment], files: [File]) -> Bool {
+  every assignment in assignments {
+    every file in files {
+      if assignment.owns_sheet(file.label) { assignment.files.has(file) }
+    }
+  }
+}
+
+spec fn are_unambiguous(assignments: [Assignment]) -> Bool {
+  every i, assignment in assignments {
+    every j, other in assignments {
+      i == j or every file in assignment.files { not other.fits_solution(file.label) }
+    }
+  }
 }
 
 pub spec fn in_order(lectures: [Lecture]) -> Bool {
@@ -107,11 +168,22 @@ fn find_lectures(files: [File], choices: Choices) -> List<Lecture> {
     if lecture.is_optional { is_marked_optional(lecture.date, files, choices) }
   }
 
+  claim every file in files {
+    if file.label.role is :lecture {
+      any lecture in result { lecture.files.has(file) }
+    }
+  }
+
   files_by_day = files.group_by(file => file.label.taught_on)
   var lectures = List<Lecture>()
   for taught_on, group in files_by_day {
     invariant every lecture in lectures { not _rest.has(lecture.date) }
     invariant lectures.all_distinct(lecture => lecture.date)
+    invariant every file in files {
+      if file.label.role is :lecture and file.label.taught_on is some(day) and not _rest.has(day) {
+        any lecture in lectures { lecture.files.has(file) }
+      }
+    }
 
     date = taught_on else continue
 
@@ -148,6 +220,7 @@ fn week_conflicts(files: [File]) -> List<Remark> {
 
 fn Course.add_material(edit self, file: File) {
   proved require file.label.role is :material
+  claim @accounts_for(file) and @keeps_files_of(old self)
 
   if @lecture_for(file.label) is some(at) {
     @lectures[at].files.push(file)
@@ -180,7 +253,36 @@ fn assignment_key(label: Label) -> (Text, Int?, Int?) {
   (label.kind else unnamed_kind, label.number, if label.number is none { label.week } else { none })
 }
 
+fn Course.add_assignments(edit self, sheets: [File]) {
+  proved require @assignments.is_empty() and sheets.all(file => file.label.role is :sheet)
+  claim @keeps_files_of(old self)
+  claim every file in sheets { @accounts_for(file) }
+  claim have_their_sheets(@assignments, sheets)
+  claim every assignment in @assignments { assignment.files.all(file => file.label.role is :sheet) }
+
+  groups = sheets.group_by(file => assignment_key(file.label))
+  for _, group in groups {
+    invariant every file in sheets { _rest.has(assignment_key(file.label)) or @accounts_for(file) }
+    invariant have_their_sheets(@assignments, sheets)
+
+    @add_assignment(group)
+  }
+
+  @assignments.sort_by(assignment => assignment.handed_out)
+}
+
 fn Course.add_assignment(edit self, sheets: [File]) {
+  proved require not sheets.is_empty()
+  proved require every file in sheets {
+    file.label.role is :sheet and assignment_key(file.label) == assignment_key(sheets[0].label)
+  }
+
+  claim @keeps_files_of(old self)
+  claim every file in sheets { @accounts_for(file) }
+  claim every assignment in @assignments {
+    (old @assignments).has(assignment) or assignment.files == sheets
+  }
+
   week = sheets.filter_map(file => file.label.week).min()
   due = sheets.flat_map(file => file.label.deadlines).min()
   named_date = sheets.filter_map(file => file.label.date).min()
@@ -204,8 +306,22 @@ fn Course.guess_hand_out(self, week: Int?, due: Date?) -> Date? {
 }
 
 fn Course.add_solution(edit self, file: File) {
+  proved require file.label.role is :solution
+  claim @accounts_for(file) and @keeps_files_of(old self)
+  claim if are_unambiguous(old @assignments) { are_unambiguous(@assignments) }
+  claim @assignments.size == old @assignments.size
+  claim every i, now in @assignments {
+    was = (old @assignments)[i]
+    (now.kind, now.number, now.week) == (was.kind, was.number, was.week)
+      and was.files.all(each => now.files.has(each))
+  }
+
   var matches = List<Size>()
   for at, assignment in @assignments {
+    invariant every i in 0..at {
+      if @assignments[i].fits_solution(file.label) { matches.has(i) }
+    }
+
     if may_solve(file.label, assignment) { matches.push(at) }
   }
 
@@ -257,6 +373,8 @@ fn missed_deadlines(files: [File], assignments: [Assignment]) -> List<Remark> {
 }
 
 fn Course.add_unplaced(edit self, file: File, reason: Str) {
+  claim @accounts_for(file) and @keeps_files_of(old self)
+
   if file.is_included {
     @held.push(file)
   } else {

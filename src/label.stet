@@ -25,6 +25,8 @@ pub data Label {
 }
 
 pub fn Label.of(path: Str) -> Label {
+  claim if result.role is :lecture { result.taught_on is not none }
+
   names = words.read_path(path)
   all_words = names.flat_map(name => name.words)
   dates = names.flat_map(name => name.dates)

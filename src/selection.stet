@@ -14,7 +14,14 @@ pub table Shelf | prefix: Str {
   student       | "student/"
 }
 
-pub data File { shelf: Shelf, own: OwnFile, label: Label, is_included: Bool }
+pub type File {
+  pub readonly shelf: Shelf,
+  pub readonly own: OwnFile,
+  pub readonly label: Label,
+  pub readonly is_included: Bool,
+}
+  claim @label == Label.of(@own.path)
+  claim if @label.role is :lecture { @label.taught_on is not none }
 
 pub fn File.source(self) -> Text { "{@shelf.prefix}{@own.path}" }
 
