@@ -25,6 +25,27 @@ type Command =
 
 Command is cli.Cli
 
+// Nothing is copied unless every required lecture has a day.
+claim before new_folder.create(_, _, planned) {
+  every lecture in planned.lectures { lecture.place is :on(_) or lecture.was.is_optional }
+}
+
+// Nor is anything copied while the preview has something to settle.
+claim before new_folder.create(_, _, planned) {
+  last old_folder.propose returned shown
+    and shown.problems.is_empty()
+    and identical(shown.plan, planned)
+}
+
+// There's no other way to change a file.
+claim never uses files except [
+  files.read,
+  new_folder.create,
+  TermFolder.open,
+  TermFolder.release_due,
+  TermFolder.extend,
+]
+
 fn main() -> u8 {
   command = cli.read<Command>("rollover") catch e { return cli.report(e) }
   run(command) catch e { io.report(2, "rollover: {system.unquoted_line("{e}")}") }

@@ -92,6 +92,15 @@ test "nothing is copied until a doubtful file is settled" with scenarios {
   })
 }
 
+test "nothing is copied until every required lecture has a day" with scenarios {
+  with_course(() => {
+    add_line("spring.txt", "holiday 2027-01-28")
+    expect run_command(create_spring).exit_code == 1 and files_in("spring").is_empty()
+    add_line("spring.txt", "optional 2026-10-19")
+    expect run_command(create_spring).exit_code == 0 and files_in("spring/private").size == 6
+  })
+}
+
 test "the new folder can't be in use, inside the old one or inside a missing one" with scenarios {
   with_course(() => {
     write_file("spring/mine", "mine")

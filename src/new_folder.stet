@@ -8,6 +8,14 @@ import ./schedule
 
 // The folder appears whole or not at all, and only takes the place of an empty one.
 pub fn create(to: Path, source: io.Folder, planned: Plan) {
+  proved require planned.fits()
+
+  // It copies all of the plan's files, and no others.
+  claim before add_copy(_, _, each) { planned.all_copies().has(each) }
+  claim if succeeds {
+    every wanted in planned.all_copies() { add_copy(each: wanted) returned _ }
+  }
+
   options = system.TreeOptions {
     max_total_bytes: system.no_limit,
     mode: 0o666,

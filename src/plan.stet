@@ -122,6 +122,8 @@ pub fn Plan.new(last_term: Course, calendar: Calendar) -> Plan {
     every i, assignment in result.assignments { assignment.was == last_term.assignments[i] }
   }
 
+  claim if succeeds { result.held.map(each => each.file) == last_term.held }
+
   padding = Padding.of(last_term.placed_files().map(file => file.own.path))
   places = fit.place_lectures(last_term.lectures.map(lecture => lecture.is_optional), calendar)
   var lectures = List<PlannedLecture>()
@@ -306,8 +308,12 @@ pub spec fn Plan.all_copies(self) -> [FileCopy] {
 
 // Returns what doesn't fit, and so stops the copy.
 pub fn Plan.misfits(self) -> List<Remark> {
+  claim result.is_empty() == @fits()
+
   var misfits = List<Remark>()
-  for lecture in @lectures {
+  for at, lecture in @lectures {
+    invariant misfits.is_empty() == @lectures[..at].all(each => each.place is not :no_room)
+
     if lecture.place is :no_room {
       text = "no teaching day is left for it; add a day, or mark a lecture optional"
       misfits.push(Remark { subject: "lecture of {lecture.was.date}", text })
@@ -315,7 +321,11 @@ pub fn Plan.misfits(self) -> List<Remark> {
   }
 
   limit = @calendar.last_deadline
-  for assignment in @assignments {
+  spec has_room = misfits.is_empty()
+  for at, assignment in @assignments {
+    invariant misfits.is_empty()
+      == (has_room and @assignments[..at].all(each => each.ends_by(limit)))
+
     end = assignment.deadlines.max() else assignment.handed_out
     if end > limit {
       text = "it would run until {end}, past {limit}; set a later last-deadline, or exclude it"
@@ -326,9 +336,24 @@ pub fn Plan.misfits(self) -> List<Remark> {
   misfits + clashes(@copies())
 }
 
+// No lecture is waiting for a day, no work runs on too long, and no copy would replace another.
+pub spec fn Plan.fits(self) -> Bool {
+  limit = @calendar.last_deadline
+  @lectures.all(lecture => lecture.place is not :no_room)
+    and @assignments.all(assignment => assignment.ends_by(limit))
+    and @all_copies().all_distinct(each => each.item.path)
+}
+
+spec fn PlannedAssignment.ends_by(self, limit: Date) -> Bool {
+  if @deadlines.is_empty() { @handed_out <= limit } else { @deadlines.all(date => date <= limit) }
+}
+
 fn clashes(copies: [FileCopy]) -> List<Remark> {
+  claim result.is_empty() == copies.all_distinct(each => each.item.path)
+
   var found = List<Remark>()
-  for path, group in copies.group_by(each => each.item.path) {
+  groups = copies.group_by(each => each.item.path)
+  for path, group in groups {
     if group.size > 1 {
       sources = group.map(each => each.file.source()).join(" and ")
       found.push(Remark {
@@ -338,5 +363,20 @@ fn clashes(copies: [FileCopy]) -> List<Remark> {
     }
   }
 
+  prove found.is_empty() == every _, group in groups { group.size <= 1 }
+  prove every i in 0..copies.size {
+    every j in 0..i {
+      if copies[j].item.path == copies[i].item.path { not found.is_empty() }
+    }
+  } by {
+    twice_is_several(copies, j, i, copies[i].item.path)
+  }
+
   found
+}
+
+proof fn twice_is_several(copies: [FileCopy], first: Int, second: Int, path: Text) {
+  require 0 <= first < second < copies.size
+  require copies[first].item.path == path and copies[second].item.path == path
+  claim copies.filter(each => each.item.path == path).size > 1
 }

@@ -2,17 +2,42 @@
 import time { Date }
 import ./course { Assignment }
 import ./plan { Plan }
-import ./selection { Entry, Remark, Selection }
+import ./selection { Entry, File, Remark, Selection }
 import ./setup { Setup }
 
-pub data Proposal {
-  plan: Plan,
-  left_out: List<Remark>,
-  warnings: List<Remark>,
-  problems: List<Remark>,  // Each of these stops the copy.
+pub type Proposal {
+  pub readonly plan: Plan,
+  pub readonly left_out: List<Remark>,
+  pub readonly warnings: List<Remark>,
+  pub readonly problems: List<Remark>,  // Each of these stops the copy.
 }
+  claim if @problems.is_empty() { @plan.fits() }
 
 pub fn Proposal.new(entries: [Entry], selected: Selection, given: Setup) -> Proposal {
+  claim if succeeds { result.plan.calendar == given.calendar }
+
+  // A file that's in doubt stops the copy.
+  claim if succeeds and result.problems.is_empty() { selected.problems.is_empty() }
+
+  // If nothing stops it, each file that was selected is copied, unless its lecture is dropped.
+  claim if succeeds and result.problems.is_empty() {
+    every file in selected.files { is_copied_or_dropped(file, result.plan) }
+  }
+
+  // Only a lecture that the lecturer marked optional is dropped.
+  claim if succeeds {
+    every lecture in result.plan.lectures {
+      if lecture.place is :dropped {
+        course.is_marked_optional(lecture.was.date, selected.files, given.choices)
+      }
+    }
+  }
+
+  // Each assignment has all of its sheets, and so all of their deadlines.
+  claim if succeeds {
+    course.have_their_sheets(result.plan.assignments.map(each => each.was), selected.files)
+  }
+
   last_term = course.infer(selected.files, given.choices)
   planned = Plan(last_term, given.calendar)
   var problems = selected.problems + last_term.problems + planned.misfits()
@@ -27,6 +52,11 @@ pub fn Proposal.new(entries: [Entry], selected: Selection, given: Setup) -> Prop
     plan: planned,
     problems,
   }
+}
+
+spec fn is_copied_or_dropped(file: File, planned: Plan) -> Bool {
+  planned.all_copies().any(each => each.file == file)
+    or planned.lectures.any(lecture => lecture.place is :dropped and lecture.was.files.has(file))
 }
 
 fn dropped_files(planned: Plan) -> List<Remark> {
