@@ -20,13 +20,17 @@ pub fn Schedule.is_due(self, item: Item, today: Date) -> Bool {
   claim if result and item.timing is :solution(assignment, _) { @is_closed(assignment, today) }
 
   // A file waits for its day, and nothing else keeps it back.
-  claim result == match item.timing {
+  claim result == @allows(item, today)
+
+  @release_date(item) is some(date) and date <= today
+}
+
+pub spec fn Schedule.allows(self, item: Item, today: Date) -> Bool {
+  match item.timing {
     :release(day) | :sheet(_, day) => day <= today
     :solution(assignment, day) => day <= today and @is_closed(assignment, today)
     :hold => false
   }
-
-  @release_date(item) is some(date) and date <= today
 }
 
 pub spec fn Schedule.is_closed(self, assignment: Str, today: Date) -> Bool {
@@ -79,6 +83,18 @@ pub fn Schedule.text(self) -> Text {
   for item in @items { text.add(item.line()) }
   text.add("\n")
   for deadline in @deadlines { text.add(deadline.line()) }
+  text
+}
+
+// Returns the text to save, having made sure that a later run will read this very schedule from it.
+pub fn Schedule.checked_text(self) -> Text {
+  claim if succeeds { parse(result) returns saved and saved == self }
+
+  text = @text()
+  if parse(text) != self {
+    fail Mistake { message: "its schedule wouldn't read back as it is" }
+  }
+
   text
 }
 

@@ -41,6 +41,12 @@ test "a schedule reads back as it was written" {
   expect parse(parse(sample).text()) == parse(sample)
 }
 
+test "a schedule that would read back as another isn't saved" {
+  expect parse(sample).checked_text() == parse(sample).text()
+  path = each(" exam.pdf", "exam.pdf\nrelease 2027-01-01 quiz.pdf")
+  expect Schedule { items: [Item { path, timing: :hold }] }.checked_text() fails Mistake { .. }
+}
+
 test "a slip that could release a solution early is refused" {
   expect mistake_in("deadline hw01 2027-02-01") == "hw01 has a deadline, but no sheet or solution"
   expect mistake_in("dedline hw1 2027-02-01").starts_with("line 9: expected release")
