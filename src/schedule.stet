@@ -111,8 +111,17 @@ pub fn Deadline.line(self) -> Text { "deadline {@assignment} {@date}\n" }
 
 // A slip in an edit could let a solution out early, so any mistake fails the whole schedule.
 pub fn parse(text: Str) -> Schedule {
+  claim if succeeds {
+    every item in result.items { item.guards_any_solution() }
+  }
+
+  claim if succeeds { result.items.all_distinct(item => item.path) }
+
   var schedule = Schedule {}, paths = Set<Text>()
   lines.each_line(text, (keyword, rest) => {
+    invariant every item in schedule.items { paths.has(item.path) and item.guards_any_solution() }
+    invariant schedule.items.all_distinct(item => item.path)
+
     if keyword == "deadline" {
       (assignment, date) = cut_word(lines.without_comment(rest))
       schedule.deadlines.push(Deadline { assignment, date: parse_date(date) })
@@ -133,7 +142,13 @@ pub fn parse(text: Str) -> Schedule {
   schedule
 }
 
+pub spec fn Item.guards_any_solution(self) -> Bool {
+  @timing is :solution(_, _) | :hold or Label.of(@path).role is not :solution
+}
+
 fn parse_item(keyword: Str, fields: Str) -> Item {
+  claim if succeeds { result.guards_any_solution() }
+
   (first, after_first) = cut_word(fields)
   (second, after_second) = cut_word(after_first)
   item = match keyword {

@@ -1,14 +1,19 @@
 // The new folder during its term, when files move from private/ to student/.
 import io
 import time { Date }
+import ./label { Label }
 import ./lines { Mistake }
 import ./schedule { Deadline, Item, Schedule }
 import ./status
 
 // Runs take turns, so the schedule can't gain a deadline while a release is going by it.
 pub type TermFolder { folder: io.Folder, _lock: io.Lock, pub readonly schedule: Schedule }
+  claim every item in @schedule.items { item.guards_any_solution() }
 
 pub fn TermFolder.open(path: Path) -> TermFolder {
+  claim before io.Folder.read_text(_, _) { io.Folder.lock returned _ }
+  claim never uses files except [files.read, io.Folder.open_to_edit, io.Folder.lock]
+
   folder = io.Folder.open_to_edit(path)
   lock = folder.lock()
   saved = schedule.parse(folder.read_text(schedule.file_name)) catch Mistake(e) {
@@ -40,6 +45,16 @@ pub fn TermFolder.release_due(self, today: Date) -> Outcome {
     if item.timing is :solution(assignment, _) { @schedule.is_closed(assignment, today) }
   }
 
+  // However the schedule was edited, that covers every file that's named like a solution.
+  claim before move_to_students(_, item) {
+    item.timing is :solution(_, _) or Label.of(item.path).role is not :solution
+  }
+
+  // It tries every file that's due.
+  claim every listed in @schedule.items {
+    if @schedule.allows(listed, today) { move_to_students(item: listed) called }
+  }
+
   claim never uses files except [move_to_students]
 
   var outcome = Outcome {}
@@ -59,6 +74,24 @@ pub fn TermFolder.release_due(self, today: Date) -> Outcome {
 // Returns false if an earlier run has moved it. Where a file is says whether it has been released,
 // so there's no other record for a crash to leave out of step.
 fn move_to_students(folder: io.Folder, item: Item) -> Bool {
+  // It moves only this file, and never in place of another.
+  claim before io.Folder.rename_new(_, from, to) {
+    from == "private/{item.path}" and to == "student/{item.path}"
+  }
+
+  // It only removes the private name of a file that it has just seen in student/ too.
+  claim before io.Folder.remove(_, path) {
+    path == "private/{item.path}" and has_both_names(path, "student/{item.path}")
+  }
+
+  claim never uses files except [
+    files.read,
+    io.Folder.sync,
+    io.Folder.make_folders,
+    io.Folder.rename_new,
+    io.Folder.remove,
+  ]
+
   from = "private/{item.path}"
   to = "student/{item.path}"
   found = folder.stat(from) else {
@@ -85,10 +118,21 @@ fn move_to_students(folder: io.Folder, item: Item) -> Bool {
   true
 }
 
+spec fn has_both_names(first: [u8], second: [u8]) -> Bool {
+  any io.Folder.stat(_, path) returned some(file) {
+    path.bytes == first and any io.Folder.stat(_, other_path) returned some(other) {
+      other_path.bytes == second and other.is_same_file(file)
+    }
+  }
+}
+
 fn parent_of(path: Str) -> Str { path.cut_last('/').0 }
 
 // Adds a later deadline, keeping the rest of the schedule's text as the lecturer left it.
 pub fn TermFolder.extend(edit self, deadline: Deadline) {
+  claim before io.Folder.save(_, path) { path == schedule.file_name }
+  claim never uses files except [files.read, io.Folder.save]
+
   name = deadline.assignment
   if not @schedule.assignments().has(name) {
     known = @schedule.assignments().keys().join(", ")
