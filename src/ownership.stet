@@ -5,6 +5,31 @@ import ./words { Name, Word }
 // A file that the lecturer may copy. Nothing in the calendar file can overrule this.
 pub type OwnFile { pub readonly path: Text }
   claim not is_students_work(@path)
+  claim shows_no_students_work(words.read_path(@path), is_folder: @path.ends_with("/"))
+
+// No name in the path has a word for work that was handed in. One for marked work is only allowed
+// where it could be part of a lecture's title, as in week4-2026-10-26-feedback-control.
+spec fn shows_no_students_work(names: [Name], is_folder: Bool) -> Bool {
+  every name in names {
+    every word in name.words {
+      not words.says_handed_in(word.text)
+        and if words.says_marked(word.text) {
+          (name.week is not none or not name.dates.is_empty() or says_lecture(name))
+            and (is_folder or names.any(each => not each.dates.is_empty()))
+            and names.all(each => not is_coursework(each))
+        } else {
+          true
+        }
+    }
+  }
+}
+
+spec fn says_lecture(name: Name) -> Bool { name.words.any(word => word.meaning is :lecture) }
+
+spec fn is_coursework(name: Name) -> Bool {
+  not name.deadlines.is_empty()
+    or (name.words.any(word => word.meaning is :assignment(_) | :exam) and not says_lecture(name))
+}
 
 pub fn OwnFile.of(path: Str) -> OwnFile? {
   claim (result is none) == is_students_work(path)
@@ -14,6 +39,8 @@ pub fn OwnFile.of(path: Str) -> OwnFile? {
 }
 
 pub fn is_students_work(path: Str) -> Bool {
+  claim result or shows_no_students_work(words.read_path(path), is_folder: path.ends_with("/"))
+
   // A folder such as "Week 4 Feedback control/" may hold lectures, so its files are judged singly.
   role = Label.of(path).role
   may_be_lecture = role is :lecture or (role is :material and path.ends_with("/"))

@@ -23,7 +23,13 @@ pub type File {
   claim @label == Label.of(@own.path)
   claim if @label.role is :lecture { @label.taught_on is not none }
 
-pub fn File.source(self) -> Text { "{@shelf.prefix}{@own.path}" }
+pub fn File.source(self) -> Text {
+  claim @is_at(result)
+
+  "{@shelf.prefix}{@own.path}"
+}
+
+spec fn File.is_at(self, path: Str) -> Bool { path.bytes == @shelf.prefix.bytes + @own.path.bytes }
 
 // Something to tell the lecturer about a file, a lecture or an assignment.
 pub data Remark { subject: Text, text: Text }
@@ -44,6 +50,14 @@ pub fn Selector.should_enter(self, folder: Str) -> Bool {
 }
 
 pub fn Selector.select(self, entries: [Entry]) -> Selection {
+  // What's copied is the very file whose name was judged, and never a link to someone else's.
+  claim every file in result.files {
+    any entry in entries { @may_copy(entry, file) }
+  }
+
+  // No file is passed over without a word.
+  claim every entry in entries { entry.path.ends_with("/") or result.mentions(entry.path) }
+
   var selection = Selection {}
   for entry in entries {
     match @judge(entry) {
@@ -57,7 +71,22 @@ pub fn Selector.select(self, entries: [Entry]) -> Selection {
   selection
 }
 
+spec fn Selector.may_copy(self, entry: Entry, file: File) -> Bool {
+  file.is_at(entry.path)
+    and not (entry.is_special or entry.path.ends_with("/"))
+    and (file.shelf is not :student or @was_rolled_over)
+}
+
+spec fn Selection.mentions(self, path: Str) -> Bool {
+  @files.any(file => file.is_at(path))
+    or @left_out.any(remark => remark.subject == path)
+    or @problems.any(remark => remark.subject == path)
+}
+
 fn Selector.judge(self, entry: Entry) -> Verdict {
+  claim if result is :accept(file) { @may_copy(entry, file) }
+  claim if result is :enter { entry.path.ends_with("/") }
+
   shelf = @shelf_of(entry.path)
   path = entry.path.trim_prefix(shelf.prefix)
   if @choices.excluded.any(pattern => pattern.covers(entry.path)) { return :leave_out("excluded") }

@@ -61,7 +61,21 @@ table meaning_of(word: Str, has_number: Bool) -> Meaning {
 }
 
 // A word and the number that follows it, as in hw3.
-pub data Word { text: Text, meaning: Meaning, number: Int? }
+pub type Word { pub readonly text: Text, pub readonly meaning: Meaning, pub readonly number: Int? }
+  claim if says_handed_in(@text) { @meaning is :submission }
+  claim if says_marked(@text) { @meaning is :submission | :marking }
+
+// These two lists are the least that has to be recognized as students' work. They're kept apart
+// from the table above, so that the proof fails if the table loses a word.
+pub spec fn says_handed_in(word: Str) -> Bool {
+  word is "submission" | "submissions" | "submitted" | "handin" | "handins" | "assignsubmission"
+    | "turnitin" | "gradebook" | "roster"
+}
+
+pub spec fn says_marked(word: Str) -> Bool {
+  word is "student" | "students" | "feedback" | "marked" | "marks" | "marking" | "graded" | "grades"
+    | "grading"
+}
 
 fn Word.new(text: Str, number: Int? = none) -> Word {
   Word { text, meaning: meaning_of(text, number is not none), number }
