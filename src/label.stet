@@ -27,6 +27,12 @@ pub data Label {
 pub fn Label.of(path: Str) -> Label {
   claim if result.role is :lecture { result.taught_on is not none }
 
+  // A path with words for both an assignment and a solution is never a sheet or a lecture.
+  claim if names_a_solution(words.read_path(path)) { result.role is :solution | :other }
+  claim if result.is_optional {
+    words.read_path(path).any(name => name.words.any(word => word.text == "optional"))
+  }
+
   names = words.read_path(path)
   all_words = names.flat_map(name => name.words)
   dates = names.flat_map(name => name.dates)
@@ -52,6 +58,11 @@ pub fn Label.of(path: Str) -> Label {
     number: assignment?.number,
     names_several: names_several_assignments(all_words),
   }
+}
+
+spec fn names_a_solution(names: [Name]) -> Bool {
+  names.any(name => name.words.any(word => word.meaning is :assignment(_)))
+    and names.any(name => name.words.any(word => words.says_solution(word.text)))
 }
 
 fn role_of(names: [Name]) -> Role {

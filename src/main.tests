@@ -248,6 +248,14 @@ test "status shows what a release would do, without doing it" with scenarios {
   })
 }
 
+test "status asks for attention if someone has put a solution out early" with scenarios {
+  with_spring("2027-01-29T12:00", () => {
+    write_file("spring/student/hw1-solution.md", "")
+    ran = run_command("status spring")
+    expect ran.exit_code == 1 and ran.stdout.contains("exposed  Sat 2027-01-30  hw1-solution.md")
+  })
+}
+
 test "a folder that was rolled over can be rolled over again" with scenarios {
   with_spring("2027-01-26T12:00", () => {
     expect run_command("release spring").exit_code == 0

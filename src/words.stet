@@ -64,9 +64,11 @@ table meaning_of(word: Str, has_number: Bool) -> Meaning {
 pub type Word { pub readonly text: Text, pub readonly meaning: Meaning, pub readonly number: Int? }
   claim if says_handed_in(@text) { @meaning is :submission }
   claim if says_marked(@text) { @meaning is :submission | :marking }
+  claim if says_solution(@text) { @meaning is :solution | :solution_of_assignment }
+  claim if @meaning is :optional { @text == "optional" }
 
-// These two lists are the least that has to be recognized as students' work. They're kept apart
-// from the table above, so that the proof fails if the table loses a word.
+// These three lists are the least that has to be recognized. They're kept apart from the table
+// above, so that the proof fails if the table loses a word.
 pub spec fn says_handed_in(word: Str) -> Bool {
   word is "submission" | "submissions" | "submitted" | "handin" | "handins" | "assignsubmission"
     | "turnitin" | "gradebook" | "roster"
@@ -75,6 +77,11 @@ pub spec fn says_handed_in(word: Str) -> Bool {
 pub spec fn says_marked(word: Str) -> Bool {
   word is "student" | "students" | "feedback" | "marked" | "marks" | "marking" | "graded" | "grades"
     | "grading"
+}
+
+pub spec fn says_solution(word: Str) -> Bool {
+  word is "solution" | "solutions" | "soln" | "solns" | "sol" | "sols" | "answer" | "answers"
+    | "ans" | "answerkey" | "markscheme" | "key" | "model" | "worked" | "solved"
 }
 
 fn Word.new(text: Str, number: Int? = none) -> Word {
