@@ -25,6 +25,9 @@ pub fn place_lectures(is_optional: [Bool], calendar: Calendar) -> List<Place> {
 
   // No lecture goes without a day while one is free.
   claim result.count(place => place is :on(_)) == min(result.size, calendar.teaching_days().size)
+  claim result.all(place => place is :on(_)) or every day: Date {
+    if calendar.may_teach_on(day) { result.has(:on(day)) }
+  }
 
   // A course is only turned away if its required lectures outnumber the days.
   claim if required_count(is_optional) <= calendar.teaching_days().size {
@@ -39,6 +42,7 @@ pub fn place_lectures(is_optional: [Bool], calendar: Calendar) -> List<Place> {
       if place is :on(day) { used > 0 and day <= days[used - 1] }
     }
 
+    invariant every i in 0..used { places.has(:on(days[i])) }
     invariant used == places.count(place => place is :on(_))
     invariant optional_kept == min(at - required_count(is_optional[..at]), max(spare_days, 0))
     invariant used == min(optional_kept + required_count(is_optional[..at]), days.size)

@@ -92,8 +92,13 @@ pub type Plan {
   claim every lecture in @lectures {
     if lecture.place is :on(day) { @calendar.may_teach_on(day) }
   }
+  // No lecture goes without a day while one is free.
+  claim @lectures.all(lecture => lecture.place is :on(_)) or every day: Date {
+    if @calendar.may_teach_on(day) { @lectures.any(lecture => lecture.place == :on(day)) }
+  }
   // Nothing is handed out or due on a holiday, or before a lecture that it used to follow.
   claim every assignment in @assignments { is_in_step(assignment.moved, @lectures, @calendar) }
+  // Each file of an assignment is copied, and no two assignments can be confused in the schedule.
   claim every assignment in @assignments { assignment.copies_every_file() }
   claim @assignments.all_distinct(assignment => assignment.name)
   claim every each in @held { each.item.timing is :hold }
@@ -251,6 +256,11 @@ fn new_date(moved: Map<Date, Date>, milestone: Date) -> Date {
 
 fn PlannedAssignment.copy_of(self, file: File, calendar: Calendar, padding: Padding) -> FileCopy {
   claim if succeeds { result.file == file and @is_timed_right(result) }
+
+  // The deadlines that students read in its name are those that the solution waits for.
+  claim before names.rename(_, _, _, dates) {
+    every deadline in file.label.deadlines { dates.get(deadline) == @moved.get(deadline) }
+  }
 
   label = file.label
   old_day = label.date else @was.handed_out
