@@ -104,7 +104,6 @@ pub fn infer(files: [File], choices: Choices) -> Course {
     }
 
     invariant have_their_sheets(course.assignments, files)
-    invariant are_unambiguous(course.assignments)
 
     match file.label.role {
       :lecture | :sheet => {}

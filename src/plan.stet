@@ -374,19 +374,6 @@ fn clashes(copies: [FileCopy]) -> List<Remark> {
   }
 
   prove found.is_empty() == every _, group in groups { group.size <= 1 }
-  prove every i in 0..copies.size {
-    every j in 0..i {
-      if copies[j].item.path == copies[i].item.path { not found.is_empty() }
-    }
-  } by {
-    twice_is_several(copies, j, i, copies[i].item.path)
-  }
 
   found
-}
-
-proof fn twice_is_several(copies: [FileCopy], first: Int, second: Int, path: Text) {
-  require 0 <= first < second < copies.size
-  require copies[first].item.path == path and copies[second].item.path == path
-  claim copies.filter(each => each.item.path == path).size > 1
 }

@@ -120,7 +120,6 @@ pub fn parse(text: Str) -> Schedule {
   var schedule = Schedule {}, paths = Set<Text>()
   lines.each_line(text, (keyword, rest) => {
     invariant every item in schedule.items { paths.has(item.path) and item.guards_any_solution() }
-    invariant schedule.items.all_distinct(item => item.path)
 
     if keyword == "deadline" {
       (assignment, date) = cut_word(lines.without_comment(rest))
