@@ -83,6 +83,17 @@ test "students' work isn't copied, even if everything is included" with scenario
   })
 }
 
+test "a schedule.txt of the lecturer's own doesn't make student/ theirs" with scenarios {
+  own_schedule = each("Week 1: introduction\n", "# To do\n", "")
+  with_course(() => {
+    write_file("autumn/schedule.txt", own_schedule)
+    write_file("autumn/student/hw1.md", "a student's words")
+    ran = run_command(create_spring)
+    expect ran.exit_code == 0 and ran.stdout.contains("student/: students' work")
+    expect files_in("spring/private").size == 7
+  })
+}
+
 test "nothing is copied until a doubtful file is settled" with scenarios {
   with_course(() => {
     write_file("autumn/hw1-bob.md", "")
@@ -203,6 +214,17 @@ test "an extension holds the solution back" with scenarios {
     expect not run_command("release spring").stdout.contains(solution_released)
     set_time("2027-02-04T00:01")
     expect run_command("release spring").stdout == solution_released
+  })
+}
+
+test "an extension isn't lost in a last line that has no line break" with scenarios {
+  last_line = each("# Ask about hw1", "hold notes.md")
+  with_spring("2027-02-03T12:00", () => {
+    text = read_file("spring/schedule.txt") else panic("there's no schedule")
+    write_file("spring/schedule.txt", text + last_line)
+    expect run_command(extend_hw1).exit_code == 0
+    expect run_command("release spring").exit_code == 0
+    expect files_in("spring/private") == ["hw1-solution.md", "syllabus.md"]
   })
 }
 

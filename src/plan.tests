@@ -34,6 +34,13 @@ test "each file gets its new name and its day" {
     """)
 }
 
+test "a later part of an assignment comes out later, and doesn't delay the first" {
+  paths = weekly + ["2026-10-05-hw1-due-2026-10-20.pdf", "2026-10-12-hw1-hints.pdf"]
+  saved = plan_for(paths, spring_text()).schedule()
+  expect saved.release_date(try saved.item_named("2027-01-12-hw1-due")) == day("2027-01-12")
+  expect saved.release_date(try saved.item_named("2027-01-25-hw1-hints")) == day("2027-01-25")
+}
+
 fn misfits_of(paths: [Text], lines: Str = "") -> List<Text> {
   plan_for(paths, spring_text(lines)).misfits().map(misfit => misfit.subject)
 }

@@ -18,6 +18,10 @@ test "a calendar, as a Windows editor may save it" {
   expect setup.calendar == spring() and setup.choices.optional == [day("2026-10-05")]
 }
 
+test "the teaching days may be on several lines" {
+  expect parse("term 2027-01-11\ndays Tue\ndays Thu").calendar.weekdays == [:tuesday, :thursday]
+}
+
 test "a mistake is reported with its line" {
   expect mistake_in("\nholliday 2027-01-18").starts_with("line 2: expected term, days")
   expect mistake_in("holiday 2027-02-30").ends_with("not \"2027-02-30\"")

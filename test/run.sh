@@ -54,6 +54,13 @@ test "$(ls new/private/hw1)" = solution.md
 test ! -e new/student/hw1/answers.md
 expect_exit 0 "$PROGRAM" status new
 
+# A link isn't released, since it could lead to a solution.
+ln -s ../private/hw1/solution.md new/private/link.md
+echo 'release 2020-01-14 link.md' >> new/schedule.txt
+expect_exit 1 "$PROGRAM" release new
+expect_text err link.md
+test ! -L new/student/link.md
+
 # A far larger course than a real one: 336 lectures and 84 assignments, in 1,176 files.
 mkdir large
 number=0
