@@ -7,7 +7,9 @@
   deadline last term. If one is dropped, the assignment stays, and the preview warns if it was under
   way or the next due.
 - **What is a "last deadline"?** Taken to be the latest of the due date, any late deadlines and any
-  extensions. It lasts all day, so a solution comes out the next day at the earliest.
+  extensions. It lasts all day, so a solution comes out the next day at the earliest. A deadline in
+  the name of a file that's left out, such as `hw1-late-submission-due-2026-10-30.pdf`, doesn't count.
+- **Is `hw1.key` an answer key, or Keynote slides?** Taken to be slides, so it goes out with the sheet.
 
 ## Rules that must always hold
 1. My lectures stay in the order that I gave them.
@@ -46,7 +48,7 @@
 - A solution whose assignment has no deadline is held until `extend` or the schedule gives it one.
 - Two known words that run together are read apart if one means a solution or students' work, as in
   `HWSolutions`. So is any word that ends in one for a submission, such as `resubmitted`. An
-  extension only counts if it's such a word, as `.sol` and `.marks` are. `.key` is taken for slides.
+  extension only counts if it's such a word, as `.sol` and `.marks` are.
 - `exclude` beats `include`. Hidden files, links and special files are never copied.
 - A leading private/ or public/ is dropped from an old path. So is student/, but only beside a valid
   schedule.txt. Anywhere else it counts as students' work.

@@ -61,16 +61,56 @@ If a lecture's title has a word such as "project" or "reading", put "lecture" be
 
 ## What's proved
 
-- Lectures keep their order, and only land on teaching days that are in term and aren't holidays.
-- Only optional lectures are dropped, and none is while a day is free.
-- An assignment's dates aren't holidays, get no closer together, and don't come before any remaining
-  lecture that they used to follow.
-- `release` moves a file that the schedule lists as a solution only if the schedule gives its
-  assignment a deadline, and all of them have passed.
-- A file that has been recognized as students' work can't be part of a plan.
+The proofs start from what has been read in each file's name and in the calendar. They end at the
+schedule that `create` writes (see src/promises.stet), and at the calls that copy or move a file.
 
-The rest is only tested. That includes reading names, and so recognizing students' work, solutions,
-deadlines and optional lectures; carrying the new dates into the names and the schedule; numbering
-and padding the weeks; reading the calendar, the schedule and the clock; and surviving crashes, disk
-faults and two runs at once. A student's file that's named just like one of yours can't be
-recognized, so read the preview, and keep `include` patterns narrow.
+**Lectures**
+- They keep their order, and only land on teaching days that are in term and aren't holidays. Each of
+  a lecture's files is scheduled for its day.
+- One is only dropped if the calendar or all of its own files mark it optional, the calendar doesn't
+  require it, and no teaching day is free.
+
+**Assignments and solutions**
+- An assignment has all the sheets with its kind and number (or week), and every deadline that they
+  or its solutions name.
+- Its dates aren't holidays, get no closer together, and don't come before any remaining lecture that
+  they used to follow. A solution may come out on a holiday.
+- A path with words for both an assignment and a solution is never taken for a sheet or a lecture.
+- A solution that's copied is either held, or tied to the only assignment that its name fits. It isn't
+  due until that has a deadline, and all of them have passed.
+- However you edit the schedule, `release` only moves a file that's named like a solution by a
+  `solution` line, once the assignment on that line has a deadline and all of them have passed. It
+  believes you about which assignment that is, and about its deadlines.
+
+**Students' work**
+- No file is copied whose path has a word such as `submission`, `handin` or `roster`, whatever you
+  include. Nor is one that was listed as a link.
+- The same goes for a word such as `student`, `marked`, `grades` or `feedback`, with two exceptions.
+  One is the student/ of a folder that was rolled over. The other is a word that could be in a dated
+  lecture's title, as in `week4-2026-10-26-feedback-control.pdf` or `week4-2026-10-26-grades.csv`.
+  That you're asked about such a file is only tested, and `include` does copy it.
+
+**Your files**
+- `create` copies nothing if a required lecture has no day, work runs past `last-deadline`, two copies
+  would share a name, or anything else has been found to settle.
+- If it succeeds, it has copied every file that was selected, except those of dropped lectures.
+- `release` tries every file that's due, and no other. It never renames one over another, and only
+  removes a name from private/ if it has just seen that same file in student/.
+
+**Checked on every run:** `create` reads its schedule's text back before it copies anything, and stops
+unless that gives the schedule that it planned.
+
+**Only tested:**
+- Splitting a name into words, weeks and dates, and the rest of what it means: which dates are
+  deadlines, which assignment it names, which lecture an extra goes with, and whether it's in doubt.
+- Noticing names that contradict each other, or a deadline that several assignments share.
+- Writing the new dates into the names, and numbering and padding the weeks.
+- Listing the old folder, telling whether it was rolled over, and copying each file's bytes.
+- Reading the calendar, an edited schedule and the clock, and what `extend` saves.
+- What `preview` and `status` print, and that a sound course is accepted.
+- Surviving crashes, disk faults and two runs at once.
+
+The tests include generated courses in many naming styles, which are created, extended and released.
+
+A student's file that's named just like one of yours can't be recognized, and nor can a solution
+that's named like a sheet. So read the preview, and keep `include` patterns narrow.

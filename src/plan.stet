@@ -257,7 +257,7 @@ fn new_date(moved: Map<Date, Date>, milestone: Date) -> Date {
 fn PlannedAssignment.copy_of(self, file: File, calendar: Calendar, padding: Padding) -> FileCopy {
   claim if succeeds { result.file == file and @is_timed_right(result) }
 
-  // The deadlines that students read in its name are those that the solution waits for.
+  // Its name is given the same new deadlines as the schedule, since students go by the name.
   claim before names.rename(_, _, _, dates) {
     every deadline in file.label.deadlines { dates.get(deadline) == @moved.get(deadline) }
   }
