@@ -92,7 +92,7 @@ schedule that `create` writes (see src/promises.stet), and at the calls that cop
 
 **Your files**
 - `create` copies nothing if a required lecture has no day, work runs past `last-deadline`, two copies
-  would share a name, or anything else has been found to settle.
+  would share a name, or anything else is on the list "to settle".
 - If it succeeds, it has copied every file that was selected, except those of dropped lectures.
 - `release` tries every file that's due, and no other. It never renames one over another, and only
   removes a name from private/ if it has just seen that same file in student/.

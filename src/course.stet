@@ -140,7 +140,7 @@ pub spec fn have_their_sheets(assignments: [Assignment], files: [File]) -> Bool 
   }
 }
 
-spec fn are_unambiguous(assignments: [Assignment]) -> Bool {
+pub spec fn are_unambiguous(assignments: [Assignment]) -> Bool {
   every i, assignment in assignments {
     every j, other in assignments {
       i == j or every file in assignment.files { not other.fits_solution(file.label) }

@@ -38,6 +38,11 @@ pub fn Proposal.new(entries: [Entry], selected: Selection, given: Setup) -> Prop
     course.have_their_sheets(result.plan.assignments.map(each => each.was), selected.files)
   }
 
+  // No solution is tied to one assignment if it could be another's.
+  claim if succeeds {
+    course.are_unambiguous(result.plan.assignments.map(each => each.was))
+  }
+
   last_term = course.infer(selected.files, given.choices)
   planned = Plan(last_term, given.calendar)
   var problems = selected.problems + last_term.problems + planned.misfits()
