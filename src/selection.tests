@@ -48,3 +48,8 @@ test "a lecture whose title looks like students' work is neither copied nor quie
   expect verdict(path, "exclude *paper*") is :leave_out(_)
   expect verdict("week5-2026-10-19/submissions/") is :leave_out("students' work")
 }
+
+test "a pattern doesn't vouch for marked work that has a week and a date" {
+  path = each("week4-2026-10-26-grades.csv", "week3-2026-10-19-marked/alice.pdf")
+  expect verdict(path, each("include *", "include week*")) is :ask(_)
+}
