@@ -2,6 +2,7 @@
 import ./label { Label, Role }
 import ./ownership { OwnFile }
 import ./setup { Choices }
+import ./words
 
 // A folder's path ends in a slash. A special file is a link, a pipe or a device.
 pub data Entry { path: Text, is_special: Bool = false }
@@ -75,6 +76,18 @@ spec fn Selector.may_copy(self, entry: Entry, file: File) -> Bool {
   file.is_at(entry.path)
     and not (entry.is_special or entry.path.ends_with("/"))
     and (file.shelf is not :student or @was_rolled_over)
+    and (@is_singled_out(entry.path) or not may_be_marked_work(file))
+}
+
+// The lecturer has written this very path, so a pattern can't have swept the file up unseen.
+spec fn Selector.is_singled_out(self, path: Str) -> Bool {
+  any pattern in @choices.included { pattern.text == path }
+}
+
+spec fn may_be_marked_work(file: File) -> Bool {
+  any name in words.read_path(file.own.path) {
+    any word in name.words { words.says_marked(word.text) }
+  }
 }
 
 spec fn Selection.mentions(self, path: Str) -> Bool {
