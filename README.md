@@ -55,6 +55,7 @@ otherwise it isn't padded.
 | `hw1-solution.pdf`, `solutions/hw1.pdf`, `hw1-key.pdf` | its solution |
 | `submissions/`, `marked/`, `hw1-feedback.pdf`, `grades.csv` | students' work, which no `include` will copy |
 | `hw1-trees.pdf`, `hw1/alice/main.py` | in doubt, until you `include` or `exclude` it |
+| `week4-2026-10-26-feedback-control.pdf` | in serious doubt: `include` needs its whole path, and a pattern won't do |
 | `syllabus.pdf` | left out, or copied and held if you `include` it |
 
 If a lecture's title has a word such as "project" or "reading", put "lecture" before the title.
@@ -88,7 +89,7 @@ schedule that `create` writes (see src/promises.stet), and at the calls that cop
 - The same goes for a word such as `student`, `marked`, `grades` or `feedback`, with two exceptions.
   One is the student/ of a folder that was rolled over. The other is a word that could be in a dated
   lecture's title, as in `week4-2026-10-26-feedback-control.pdf` or `week4-2026-10-26-grades.csv`.
-  That you're asked about such a file is only tested, and `include` does copy it.
+  Such a file is only copied if an `include` line gives its whole path.
 
 **Your files**
 - `create` copies nothing if a required lecture has no day, work runs past `last-deadline`, two copies

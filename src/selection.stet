@@ -1,4 +1,5 @@
 // Chooses which of the old folder's files may be copied.
+import ./doubts
 import ./label { Label, Role }
 import ./ownership { OwnFile }
 import ./setup { Choices }
@@ -76,18 +77,13 @@ spec fn Selector.may_copy(self, entry: Entry, file: File) -> Bool {
   file.is_at(entry.path)
     and not (entry.is_special or entry.path.ends_with("/"))
     and (file.shelf is not :student or @was_rolled_over)
-    and (@is_singled_out(entry.path) or not may_be_marked_work(file))
+    and (@is_singled_out(entry.path)
+      or not doubts.may_be_marked_work(words.read_path(file.own.path)))
 }
 
 // The lecturer has written this very path, so a pattern can't have swept the file up unseen.
 spec fn Selector.is_singled_out(self, path: Str) -> Bool {
   any pattern in @choices.included { pattern.text == path }
-}
-
-spec fn may_be_marked_work(file: File) -> Bool {
-  any name in words.read_path(file.own.path) {
-    any word in name.words { words.says_marked(word.text) }
-  }
 }
 
 spec fn Selection.mentions(self, path: Str) -> Bool {
@@ -114,17 +110,23 @@ fn Selector.judge(self, entry: Entry) -> Verdict {
 
   label = Label.of(path)
   is_included = @choices.included.any(pattern => pattern.covers(entry.path))
-  if not is_included {
-    if label.role is :other and label.week is none {
-      return :leave_out("not a lecture or an assignment; include it if you want it")
-    }
+  if not is_included and label.role is :other and label.week is none {
+    return :leave_out("not a lecture or an assignment; include it if you want it")
+  }
 
-    if ownership.doubtful_word(path) is some(word) {
-      return :ask(
-        "\"{word}\" leaves a doubt; include it if it's your own {noun_for(label.role)}, "
-          + "or else rename or exclude it"
-      )
-    }
+  if not @choices.included.any(pattern => pattern.text == entry.path)
+      and doubts.serious(path) is some(doubt) {
+    return :ask(
+      "{doubt}; rename or exclude it, or include its whole path if it's just your "
+        + noun_for(label.role)
+    )
+  }
+
+  if not is_included and ownership.doubtful_word(path) is some(word) {
+    return :ask(
+      "\"{word}\" leaves a doubt; include it if it's your own {noun_for(label.role)}, "
+        + "or else rename or exclude it"
+    )
   }
 
   // The schedule has a line for each file, and has to give its path back exactly.

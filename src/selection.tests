@@ -52,4 +52,5 @@ test "a lecture whose title looks like students' work is neither copied nor quie
 test "a pattern doesn't vouch for marked work that has a week and a date" {
   path = each("week4-2026-10-26-grades.csv", "week3-2026-10-19-marked/alice.pdf")
   expect verdict(path, each("include *", "include week*")) is :ask(_)
+  expect verdict(path, "include {path}") is :accept(_)
 }
