@@ -54,3 +54,22 @@ test "a pattern doesn't vouch for marked work that has a week and a date" {
   expect verdict(path, each("include *", "include week*")) is :ask(_)
   expect verdict(path, "include {path}") is :accept(_)
 }
+
+test "what may be an answer key isn't handed out without a question" {
+  path = each(
+    "week2/key.pdf",
+    "week2/questions-solved.pdf",
+    "questions-due-2026-10-20-key.pdf",
+    "week2-2026-10-12-sheet-key.pdf",
+    "lectures/2026-10-12/tutorial-key.pdf",
+    "week2-2026-10-12-lecture-trees-solutions.pdf",
+    "hw1.key",
+  )
+  expect verdict(path, each("", "include *")) is :ask(_)
+  expect verdict(path, "include {path}") is :accept(_)
+}
+
+test "a lecture's title may have such a word, and its slides may be in Keynote" {
+  title = each("public-key-ciphers.pdf", "lecture-data-model.pdf", "trees.key")
+  expect verdict("week2-2026-10-12-{title}") is :accept(_)
+}
