@@ -1,9 +1,10 @@
 // Finds the doubts about a file that are too costly for a pattern such as `include *` to settle.
+import ./label { Label, Role }
 import ./words { Name }
 
 // Returns what may be wrong with the file, in words for the lecturer.
 pub fn serious(path: Str) -> Text? {
-  claim if may_be_marked_work(words.read_path(path)) { result is not none }
+  claim if may_be_secret(words.read_path(path), Label.of(path).role) { result is not none }
 
   for name in words.read_path(path) {
     for word in name.words {
@@ -14,6 +15,9 @@ pub fn serious(path: Str) -> Text? {
   none
 }
 
-pub spec fn may_be_marked_work(names: [Name]) -> Bool {
+// It has a word for marked work, or it's to be handed out though it has a word for a solution.
+pub spec fn may_be_secret(names: [Name], role: Role) -> Bool {
   names.any(name => name.words.any(word => words.says_marked(word.text)))
+    or (role is :sheet | :material
+      and names.any(name => name.words.any(word => words.says_solution(word.text))))
 }

@@ -78,7 +78,7 @@ spec fn Selector.may_copy(self, entry: Entry, file: File) -> Bool {
     and not (entry.is_special or entry.path.ends_with("/"))
     and (file.shelf is not :student or @was_rolled_over)
     and (@is_singled_out(entry.path)
-      or not doubts.may_be_marked_work(words.read_path(file.own.path)))
+      or not doubts.may_be_secret(words.read_path(file.own.path), file.label.role))
 }
 
 // The lecturer has written this very path, so a pattern can't have swept the file up unseen.
