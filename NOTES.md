@@ -9,7 +9,6 @@
 - **What is a "last deadline"?** Taken to be the latest of the due date, any late deadlines and any
   extensions. It lasts all day, so a solution comes out the next day at the earliest. A deadline in
   the name of a file that's left out, such as `hw1-late-submission-due-2026-10-30.pdf`, doesn't count.
-- **Is `hw1.key` an answer key, or Keynote slides?** Taken to be slides, so it goes out with the sheet.
 
 ## Rules that must always hold
 1. My lectures stay in the order that I gave them.

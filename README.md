@@ -55,7 +55,7 @@ otherwise it isn't padded.
 | `hw1-solution.pdf`, `solutions/hw1.pdf`, `hw1-key.pdf` | its solution |
 | `submissions/`, `marked/`, `hw1-feedback.pdf`, `grades.csv` | students' work, which no `include` will copy |
 | `hw1-trees.pdf`, `hw1/alice/main.py` | in doubt, until you `include` or `exclude` it |
-| `week4-2026-10-26-feedback-control.pdf` | in serious doubt: `include` needs its whole path, and a pattern won't do |
+| `week4-2026-10-26-feedback-control.pdf`, `week2/key.pdf`, `hw1.key` | in serious doubt: `include` needs its whole path, and a pattern won't do |
 | `syllabus.pdf` | left out, or copied and held if you `include` it |
 
 If a lecture's title has a word such as "project" or "reading", put "lecture" before the title.
@@ -77,6 +77,8 @@ schedule that `create` writes (see src/promises.stet), and at the calls that cop
 - Its dates aren't holidays, get no closer together, and don't come before any remaining lecture that
   they used to follow. A solution may come out on a holiday.
 - A path with words for both an assignment and a solution is never taken for a sheet or a lecture.
+- A sheet or an extra with a word such as `key` or `solved` is only copied if an `include` line gives
+  its whole path.
 - A solution that's copied is either held, or tied to the only assignment that its name fits. It isn't
   due until that has a deadline, and all of them have passed.
 - However you edit the schedule, `release` only moves a file that's named like a solution by a

@@ -1,18 +1,49 @@
 // Finds the doubts about a file that are too costly for a pattern such as `include *` to settle.
 import ./label { Label, Role }
-import ./words { Name }
+import ./ownership
+import ./words { Meaning, Name, Word }
 
 // Returns what may be wrong with the file, in words for the lecturer.
 pub fn serious(path: Str) -> Text? {
   claim if may_be_secret(words.read_path(path), Label.of(path).role) { result is not none }
 
-  for name in words.read_path(path) {
+  names = words.read_path(path)
+  role = Label.of(path).role
+  if secret_word(names, role) is some(word) {
+    danger = if word.meaning is :marking | :submission { "students' work" } else { "a solution" }
+    return "\"{word.text}\" may mean {danger}"
+  }
+
+  if role is :sheet and path.lower_ascii().ends_with(".key") {
+    return "\".key\" may mean a solution"
+  }
+
+  none
+}
+
+fn secret_word(names: [Name], role: Role) -> Word? {
+  claim if may_be_secret(names, role) { result is not none }
+
+  for name in names {
     for word in name.words {
-      if word.meaning is :marking | :submission { return "\"{word.text}\" may mean students' work" }
+      if hints_at_secret(word.meaning, role, has_title(name)) { return word }
     }
   }
 
   none
+}
+
+table hints_at_secret(meaning: Meaning, role: Role, is_in_title: Bool) -> Bool {
+  :marking or :submission              | _                   | _    => true
+  _                                    | :solution or :other | _    => false
+  :solution_of_assignment              | :lecture            | true => false
+  :solution or :solution_of_assignment | _                   | _    => true
+  _                                    | _                   | _    => false
+}
+
+// That's true of 2026-10-12-public-key-ciphers, and not of 2026-10-12-sheet-key.
+fn has_title(name: Name) -> Bool {
+  name.is_lecture() or (ownership.may_have_title(name) and name.says(:unknown))
 }
 
 // It has a word for marked work, or it's to be handed out though it has a word for a solution.

@@ -56,7 +56,7 @@ pub fn resembles_lecture(path: Str) -> Bool {
   Label.of(path).role is :lecture and may_have_title(last_name)
 }
 
-fn may_have_title(name: Name) -> Bool {
+pub fn may_have_title(name: Name) -> Bool {
   name.week is not none or not name.dates.is_empty() or name.is_lecture()
 }
 
