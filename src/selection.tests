@@ -73,3 +73,12 @@ test "a lecture's title may have such a word, and its slides may be in Keynote" 
   title = each("public-key-ciphers.pdf", "lecture-data-model.pdf", "trees.key")
   expect verdict("week2-2026-10-12-{title}") is :accept(_)
 }
+
+test "capitals and hyphens don't turn students' work or a solution into a lecture" {
+  title = each("GradeBook", "hand-ins", "TAGrades", "MarkScheme", "HWKey", "samplesolutions")
+  expect not is_handed_out("week2-2026-10-12-{title}.zip")
+}
+
+fn is_handed_out(path: Str) -> Bool {
+  verdict(path, "include *") is :accept(file) and file.label.role is not :solution
+}
