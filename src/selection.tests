@@ -82,3 +82,28 @@ test "capitals and hyphens don't turn students' work or a solution into a lectur
 fn is_handed_out(path: Str) -> Bool {
   verdict(path, "include *") is :accept(file) and file.label.role is not :solution
 }
+
+const telling_terms: List<Text> = [
+  "grade book", "hand in", "hand ins", "handed in", "turn it in", "student work", "mark scheme",
+  "mark schemes", "answer key", "hw key", "lab solved", "model answers", "sample solutions",
+  "tutorial answers", "grades", "marks", "feedback", "solutions", "sols",
+]
+
+test "a telling term is seen however its parts are joined, and whatever comes before it" {
+  term = telling_terms[each(0..telling_terms.size)]
+  small = term.words().map(word => "{word}")
+  capitalized = small.map(word => word[..1].upper_ascii() + word[1..])
+  capitals = small.map(word => word.upper_ascii())
+  for joiner in ["", "-", "_", " "] {
+    for written in [
+      small.join(joiner),
+      capitals.join(joiner),
+      capitalized.join(joiner),
+      "CS{capitalized.join(joiner)}",
+      "Final{capitalized.join(joiner)}",
+    ] {
+      paths = ["week2-2026-10-12-{written}.zip", "hw1/{written}/a.pdf", "week2/{written}2.pdf"]
+      expect paths.filter(path => is_handed_out(path)) == []
+    }
+  }
+}
