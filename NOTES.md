@@ -46,8 +46,9 @@
 - An assignment stops the copy if any of its files has it due before it was handed out.
 - A solution whose assignment has no deadline is held until `extend` or the schedule gives it one.
 - Two known words that run together are read apart if one means a solution or students' work, as in
-  `HWSolutions`. So is any word that ends in one for a submission, such as `resubmitted`. An
-  extension only counts if it's such a word, as `.sol` and `.marks` are.
+  `hwsolutions`. So are `resubmitted`, `samplesolutions` and a word after initials, as in `TAGrades`.
+  `GradeBook`, `mark-scheme` and `hand in` are each one word. An extension only counts if it's such a
+  word, as `.sol` and `.marks` are.
 - `exclude` beats `include`. Hidden files, links and special files are never copied.
 - A leading private/ or public/ is dropped from an old path. So is student/, but only beside a valid
   schedule.txt. Anywhere else it counts as students' work.

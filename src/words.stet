@@ -39,7 +39,7 @@ table meaning_of(word: Str, has_number: Bool) -> Meaning {
   "essay" or "essays"                       | _             => :assignment("essay")
   "solution" or "solutions" or "soln" or "solns" | _        => :solution
   "sol" or "sols" or "answer" or "answers" or "ans" | _     => :solution
-  "answerkey" or "markscheme"               | _             => :solution
+  "answerkey" or "markscheme" or "markschemes" | _          => :solution
   "key" or "model" or "worked" or "solved"  | _             => :solution_of_assignment
   "due" or "deadline"                       | _             => :deadline
   "late" or "extension" or "extended" or "resit" | _        => :late
@@ -52,12 +52,25 @@ table meaning_of(word: Str, has_number: Bool) -> Meaning {
   "student" or "students" or "feedback"     | _             => :marking
   "marked" or "marks" or "marking"          | _             => :marking
   "graded" or "grades" or "grading"         | _             => :marking
+  "studentwork" or "hand-in" or "handedin"  | _             => :marking
   "notes" or "sheet" or "sheets" or "questions" | _         => :harmless
   "brief" or "instructions" or "hints" or "readme" | _      => :harmless
   "starter" or "template" or "code" or "data" or "tar" | _  => :harmless
   "materials" or "and" or "to" or "for" or "with" | _       => :harmless
   "part" or "v" or "q" or "unit"            | true          => :harmless
   _                                         | _             => :unknown
+}
+
+// These are one word, even if a capital or a hyphen parts them. A title may have "hand in" in it,
+// so that isn't taken as surely as "handin" is.
+table joined(first: Str, second: Str) -> Str? {
+  "problem"          | "set" or "sets"       => "problemset"
+  "mark"             | "scheme" or "schemes" => "markscheme"
+  "grade"            | "book"                => "gradebook"
+  "hand" or "handed" | "in" or "ins"         => "hand-in"
+  "turn"             | "it"                  => "turnit"
+  "turnit"           | "in"                  => "turnitin"
+  _                  | _                     => none
 }
 
 // A word and the number that follows it, as in hw3.
@@ -127,8 +140,8 @@ fn read_name(text: Str) -> Name {
     follows_due = meaning_of(previous, false) is :deadline | :late
     match token {
       :word("on" | "by" | "to" | "until" | "and" | "date") if follows_due => continue
-      :word("set" | "sets") if previous == "problem" => name.replace_last_word("problemset", none)
-      :word(word) => name.add_word(word)
+      :word(word) if joined(previous, word) is some(whole) => name.replace_last_word(whole, none)
+      :word(word) => name.add_word(word, written_name: text)
       :number(digits) if previous != "" and digits.size <= 2 =>
         name.replace_last_word(previous, digits.to_int())
       :number(digits) => name.words.push(Word(digits))
@@ -146,9 +159,10 @@ fn read_name(text: Str) -> Name {
   name
 }
 
-fn Name.add_word(edit self, text: Str) {
+fn Name.add_word(edit self, text: Str, written_name: Str) {
   word = Word(text)
-  if word.meaning is :unknown and split_compound(text) is some((first, second)) {
+  if word.meaning is :unknown
+      and (split_compound(text) else split_initials(text, written_name)) is some((first, second)) {
     @words.push(Word(first))
     @words.push(Word(second))
   } else {
@@ -156,8 +170,8 @@ fn Name.add_word(edit self, text: Str) {
   }
 }
 
-// HWSolutions and resubmissions would otherwise pass for a lecture's title. Except before a word
-// for a submission, both halves have to be known, so that resolution and benchmarks stay whole.
+// HWSolutions and resubmissions would otherwise pass for a lecture's title. With most endings, both
+// halves have to be known, so that upgrades and benchmarks stay whole.
 fn split_compound(text: Str) -> (Str, Str)? {
   for at in 2..text.size - 1 {
     second = text.slice(at, text.size) else continue
@@ -166,10 +180,30 @@ fn split_compound(text: Str) -> (Str, Str)? {
 
     match (meaning_of(text[..at], false), ending) {
       (_, :submission) => return (text[..at], second)
-      (:unknown, _) => {}
+      (:unknown, _) => if ends_in_solution(text[..at], second) { return (text[..at], second) }
+      (:assignment(_), :solution_of_assignment) => return (text[..at], second)
       (:solution | :submission | :marking, _) | (_, :solution | :marking) =>
         return (text[..at], second)
       else => {}
+    }
+  }
+
+  none
+}
+
+// That's true of samplesolutions, and not of resolutions.
+fn ends_in_solution(start: Str, ending: Str) -> Bool {
+  ending is "solution" | "solutions" | "answers"
+    and not (start.ends_with("re") or start.ends_with("dis") or start == "ab")
+}
+
+// Splits TAGrades into "ta" and "grades". Only the name as it was written shows where.
+fn split_initials(text: Str, written_name: Str) -> (Str, Str)? {
+  if not text.is_ascii() { return none }
+  for at in 2..text.size - 1 {
+    is_plural = text[at + 1..] == "s"
+    if not is_plural and written_name.contains(text[..at + 1].upper_ascii() + text[at + 1..]) {
+      return (text[..at], text[at..])
     }
   }
 

@@ -54,3 +54,8 @@ test "an ordinary word isn't split for having such a word in it" {
   word = each("resolution", "benchmarks", "means", "solar", "handing", "rostering", "datasheet")
   expect meanings(word) == [:unknown]
 }
+
+test "initials don't break up a plural or a known word" {
+  expect meanings(each("PDFs", "superresolution", "dissolution")) == [:unknown]
+  expect meanings("LABsolutions") == [:assignment("lab"), :solution]
+}
