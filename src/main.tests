@@ -519,3 +519,31 @@ fn try_extension(edit model: schedule.Schedule, which: Int, date: Date, released
     == if is_refused { 2 } else { 0 }
   if not is_refused { model.deadlines.push(Deadline { assignment, date }) }
 }
+
+const mondays = "term 2027-01-11 to 2027-03-19\ndays Mon\n"
+
+test "a part that's handed out after the last deadline holds the solutions back" with scenarios {
+  paths: List<Str> = [
+    "week1-2026-10-05.pdf", "2026-10-05-hw1-due-2026-10-13.pdf", "2026-10-19-hw1-part2.pdf",
+    "hw1-part2-solution.pdf",
+  ]
+  with_files(paths, mondays, () => {
+    created = run_command("create old new.txt spring")
+    set_time("2027-02-02T12:00")
+    expect run_command("release spring").exit_code == 0
+    expect files_in("spring/private") == ["hw1-part2-solution.pdf"]
+    expect created.stdout.contains("(solution, kept private)")
+    expect created.stdout.contains("hw1: part of it is handed out after its last deadline")
+
+    expect run_command("extend spring hw1 2027-02-01").exit_code == 0
+    expect run_command("release spring").stdout == "released hw1-part2-solution.pdf\n"
+  })
+}
+
+test "a first deadline with last year's date is refused" with scenarios {
+  with_files(["week1-2026-10-05.pdf", "week1-hw1.pdf", "hw1-solution.pdf"], mondays, () => {
+    expect run_command("create old new.txt spring").exit_code == 0
+    expect run_command("extend spring hw1 2026-01-20").stderr
+      == "rollover: hw1 isn't all handed out until 2027-01-11\n"
+  })
+}
