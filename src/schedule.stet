@@ -33,10 +33,16 @@ pub spec fn Schedule.allows(self, item: Item, today: Date) -> Bool {
   }
 }
 
+// Its deadlines have passed, and each of its sheets was out by one of them.
 pub spec fn Schedule.is_closed(self, assignment: Str, today: Date) -> Bool {
   (any deadline in @deadlines { deadline.assignment == assignment })
     and every deadline in @deadlines {
       if deadline.assignment == assignment { deadline.date < today }
+    }
+    and every item in @items {
+      if item.timing is :sheet(name, day) and name == assignment {
+        any deadline in @deadlines { deadline.assignment == assignment and day <= deadline.date }
+      }
     }
 }
 
