@@ -44,7 +44,8 @@
 - A file that names several assignments stops the copy if its deadline is later than the one that
   any of their solutions would wait for. Its numbers count as a range, so `hw1-3` includes hw2.
 - An assignment stops the copy if any of its files has it due before it was handed out.
-- A solution whose assignment has no deadline is held until `extend` or the schedule gives it one.
+- A solution is held if its assignment has no deadline, or a sheet that comes after the last one,
+  until `extend` or the schedule gives it a deadline that follows them all.
 - Two known words that run together are read apart if one means a solution or students' work, as in
   `hwsolutions`. So are `resubmitted`, `samplesolutions` and a word after initials, as in `TAGrades`.
   `GradeBook`, `mark-scheme` and `hand in` are each one word. An extension only counts if it's such a
@@ -57,5 +58,5 @@
 - Days go by the machine's clock and time zone, and a file is due from the start of its day.
 - Any mistake in schedule.txt stops every release. A file that's missing, or whose name is taken in
   student/, is reported and doesn't stop the others. A released file is never taken back.
-- `extend` refuses a date before the last deadline, or an assignment whose solution is already out.
-  It renames nothing.
+- `extend` refuses a date before the last deadline or the last sheet, and an assignment whose solution
+  is already out. It renames nothing.

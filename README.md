@@ -80,7 +80,7 @@ schedule that `create` writes (see src/promises.stet), and at the calls that cop
 - A sheet or an extra with a word such as `key` or `solved` is only copied if an `include` line gives
   its whole path.
 - A solution that's copied is either held, or tied to the only assignment that its name fits. It isn't
-  due until that has a deadline, and all of them have passed.
+  due until all of that one's deadlines have passed, and one of them came after all its sheets were out.
 - However you edit the schedule, `release` only moves a file that's named like a solution by a
   `solution` line, once the assignment on that line has a deadline and all of them have passed. It
   believes you about which assignment that is, and about its deadlines.

@@ -515,6 +515,9 @@ fn try_extension(edit model: schedule.Schedule, which: Int, date: Date, released
 
   is_refused = released.has(solution.path)
     or model.deadlines.any(deadline => deadline.assignment == assignment and deadline.date > date)
+    or model.items.any(
+      item => item.timing is :sheet(name, day) and name == assignment and day > date
+    )
   expect run_command("extend spring {assignment} {date}").exit_code
     == if is_refused { 2 } else { 0 }
   if not is_refused { model.deadlines.push(Deadline { assignment, date }) }

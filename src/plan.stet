@@ -54,6 +54,12 @@ spec fn PlannedAssignment.is_timed_right(self, each: FileCopy) -> Bool {
   }
 }
 
+// Returns whether a deadline follows all of its sheets. Until one does, its solutions are held.
+pub fn PlannedAssignment.has_final_deadline(self) -> Bool {
+  last = @deadlines.max() else return false
+  not @copies.any(each => each.item.timing is :sheet(_, day) and day > last)
+}
+
 pub spec fn PlannedAssignment.copies_every_file(self) -> Bool {
   @copies.size == @was.files.size and every i, file in @was.files { @copies[i].file == file }
 }

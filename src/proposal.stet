@@ -77,6 +77,10 @@ fn assignment_warnings(planned: Plan) -> List<Remark> {
     if assignment.deadlines.is_empty() {
       text = "it has no deadline, so any solution stays private until you give it one"
       warnings.push(Remark { subject: assignment.name, text })
+    } else if not assignment.has_final_deadline() {
+      text = "part of it is handed out after its last deadline, "
+        + "so any solution stays private until you give it a later one"
+      warnings.push(Remark { subject: assignment.name, text })
     }
   }
 

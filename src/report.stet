@@ -48,7 +48,7 @@ fn assignment_lines(assignment: PlannedAssignment) -> List<Text> {
 
 fn release_note(each: FileCopy, assignment: PlannedAssignment) -> Text {
   match each.item.timing {
-    :solution(_, _) if assignment.deadlines.is_empty() => " (solution, kept private)"
+    :solution(_, _) if not assignment.has_final_deadline() => " (solution, kept private)"
     :solution(_, day) => " (solution, out {with_weekday(day)})"
     :sheet(_, day) if day != assignment.handed_out => " (out {with_weekday(day)})"
     else => ""

@@ -46,12 +46,13 @@ pub spec fn Schedule.is_closed(self, assignment: Str, today: Date) -> Bool {
     }
 }
 
-// Returns none for a file that's held, as a solution is until its assignment has a deadline.
+// Returns none for a file that's held, as a solution is until a deadline follows all of its sheets.
 pub fn Schedule.release_date(self, item: Item) -> Date? {
   match item.timing {
     :release(day) | :sheet(_, day) => day
     :solution(assignment, day) => {
       last = try @last_deadline(assignment)
+      if @last_hand_out(assignment) is some(handed_out) and handed_out > last { return none }
       if day > last { day } else { last.plus_days(1) }
     }
     :hold => none
@@ -63,6 +64,29 @@ pub fn Schedule.last_deadline(self, assignment: Str) -> Date? {
     .filter(deadline => deadline.assignment == assignment)
     .map(deadline => deadline.date)
     .max()
+}
+
+pub fn Schedule.last_hand_out(self, assignment: Str) -> Date? {
+  claim every item in @items {
+    if item.timing is :sheet(name, day) and name == assignment {
+      result is some(last) and day <= last
+    }
+  }
+
+  claim if result is some(last) {
+    any item in @items {
+      item.timing is :sheet(name, day) and name == assignment and day == last
+    }
+  }
+
+  var last: Date? = none
+  for item in @items {
+    if item.timing is :sheet(name, day) and name == assignment and day >= (last else day) {
+      last = day
+    }
+  }
+
+  last
 }
 
 pub fn Schedule.assignments(self) -> Set<Text> {

@@ -143,6 +143,10 @@ pub fn TermFolder.extend(edit self, deadline: Deadline) {
     fail Mistake { message: "{name} already runs until {last}" }
   }
 
+  if @schedule.last_hand_out(name) is some(handed_out) and handed_out > deadline.date {
+    fail Mistake { message: "{name} isn't all handed out until {handed_out}" }
+  }
+
   for item in @schedule.items {
     if item.timing is :solution(solved, _)
         and solved == name
