@@ -272,3 +272,27 @@ test "a course with no leading zeros gets none" (files: WeeklyFiles, term_weeks:
 
   for new in new_weeks(unpadded, term_weeks) { expect not new.digits.starts_with("0") }
 }
+
+test "dated hints don't delay a sheet that has no date" {
+  (sheet, handed_out) = each(
+    ("week1-hw1-due-2026-10-20.pdf", "2027-01-11"),
+    ("week1-hw1.pdf", "2027-01-11"),
+    ("hw1-due-2026-10-20.pdf", "2027-01-19"),
+  )
+  planned = plan_for(weekly + [sheet, "2026-10-19-hw1-hints.pdf"], same_weeks)
+  expect planned.item_for(sheet).timing == :sheet("hw1", day(handed_out))
+}
+
+test "a sheet from a later week isn't moved to its assignment's first" {
+  later = "week3/exercise1-due-2026-10-23.pdf"
+  planned = plan_for(weekly + ["week1/exercise1-due-2026-10-09.pdf", later], same_weeks)
+  expect planned.item_for(later).path == "week3/exercise1-due-2027-01-29.pdf"
+  expect planned.item_for(later).timing == :sheet("exercise1", day("2027-01-25"))
+}
+
+// Like `weekly`, this has a lecture every Monday.
+const same_weeks = "term 2027-01-11 to 2027-03-19\ndays Mon"
+
+fn Plan.item_for(self, source: Str) -> Item {
+  @copies().first_where(each => each.file.source() == source)?.item else panic("{source} is lost")
+}
