@@ -296,3 +296,35 @@ const same_weeks = "term 2027-01-11 to 2027-03-19\ndays Mon"
 fn Plan.item_for(self, source: Str) -> Item {
   @copies().first_where(each => each.file.source() == source)?.item else panic("{source} is lost")
 }
+
+type SheetWeek = Int where 1 <= it <= 5  // The last two have no lecture.
+type SheetNaming = by_week | by_date | by_both
+data SheetDraw { week: SheetWeek, naming: SheetNaming }
+type SheetDraws = List<SheetDraw> where it.size <= 5
+
+test "in a calendar like last term's, each sheet keeps its week" (
+  first: SheetNaming,
+  has_deadline: Bool,
+  others: SheetDraws,
+) {
+  sheets = [SheetDraw { week: 1, naming: first }] + others
+  var paths = List<Text>()
+  for n, sheet in sheets {
+    date = days_after("2026-10-06", 7 * (sheet.week - 1))
+    start = match sheet.naming {
+      :by_week => "week{sheet.week}"
+      :by_date => "{date}"
+      :by_both => "week{sheet.week}-{date}"
+    }
+
+    due = if n == 0 and has_deadline { "-due-2026-11-20" } else { "" }
+    paths.push("{start}-hw1-part{n}{due}.pdf")
+  }
+
+  planned = plan_for(weekly + paths, same_weeks)
+  for n, sheet in sheets {
+    item = planned.item_for(paths[n])
+    expect item.timing is :sheet(_, date) and planned.calendar.week_of(date) == sheet.week
+    if sheet.naming is not :by_date { expect item.path.starts_with("week{sheet.week}-") }
+  }
+}
