@@ -39,6 +39,9 @@
 - An assignment with no date of its own was handed out at its week's first lecture, or else a week
   before it was due. One with no number is known by its week, and is named for its new date.
   If that name is taken, it gets -2, -3 and so on.
+- A date on its other files, such as hints, doesn't delay the sheet that has the deadline, or one from
+  an earlier week. A sheet with no date and a later week goes with that week's first lecture, or its
+  Monday if there's none, unless it was due by then.
 - A solution is matched by kind and number, or else by week. One that matches no assignment or several
   has to be included or excluded, as does an exam that's named by week. If included, it's held.
 - A file that names several assignments stops the copy if its deadline is later than the one that

@@ -21,7 +21,8 @@ pub type Assignment {
   pub readonly number: Int?,
   pub readonly week: Int?,
   pub readonly handed_out: Date,
-  pub readonly files: List<File>,  // Its sheets, and then its solutions.
+  pub readonly files: List<File>,            // Its sheets, and then its solutions.
+  pub readonly later_weeks: Map<Int, Date>,  // A day for each week that follows the hand-out's.
 }
   // It never has another assignment's sheet or solution.
   claim every file in @files { @owns_sheet(file.label) or @fits_solution(file.label) }
@@ -43,6 +44,19 @@ pub spec fn Assignment.fits_solution(self, solution: Label) -> Bool {
       (none, some(week)) => week == @week
       (none, none) => solution.kind is not none
     }
+}
+
+// Returns when one of its files came out last term, as far as its name says.
+pub fn Assignment.day_of(self, label: Label) -> Date {
+  if label.date is some(date) { return date }
+  if label.role is :sheet
+      and label.week is some(week)
+      and @later_weeks.get(week) is some(day)
+      and label.deadlines.all(deadline => day < deadline) {
+    day
+  } else {
+    @handed_out
+  }
 }
 
 // Returns the deadlines that any of its files name, earliest first.
@@ -283,9 +297,7 @@ fn Course.add_assignment(edit self, sheets: [File]) {
   }
 
   week = sheets.filter_map(file => file.label.week).min()
-  due = sheets.flat_map(file => file.label.deadlines).min()
-  named_date = sheets.filter_map(file => file.label.date).min()
-  handed_out = named_date else @guess_hand_out(week, due) else {
+  handed_out = @hand_out_day(sheets) else {
     for file in sheets {
       @add_unplaced(file, "nothing says when it was handed out or due")
     }
@@ -294,7 +306,45 @@ fn Course.add_assignment(edit self, sheets: [File]) {
   }
 
   (kind, number, _) = assignment_key(sheets[0].label)
-  @assignments.push(Assignment { kind, number, week, handed_out, files: copy sheets })
+  later_weeks = @later_weeks(sheets, handed_out)
+  @assignments.push(Assignment { kind, number, week, handed_out, files: copy sheets, later_weeks })
+}
+
+// The earliest date may only be that of some hints. So a sheet with no date can overrule it, by
+// having the deadline or an earlier week.
+fn Course.hand_out_day(self, sheets: [File]) -> Date? {
+  due = sheets.flat_map(file => file.label.deadlines).min()
+  week = sheets.filter(file => file.label.date is none).filter_map(file => file.label.week).min()
+  guess = @guess_hand_out(week, due)
+  named = sheets.filter_map(file => file.label.date).min() else return guess
+  guessed = guess else return named
+  has_deadline = due is some(deadline)
+    and sheets.all(file => file.label.date is none or not file.label.deadlines.has(deadline))
+  has_earlier_week = week is not none
+    and guessed < named.monday()
+    and sheets.all(file => file.label.date != named or file.label.week != week)
+  if guessed < named and (has_deadline or has_earlier_week) { guessed } else { named }
+}
+
+fn Course.later_weeks(self, sheets: [File], handed_out: Date) -> Map<Int, Date> {
+  weeks = sheets.filter_map(file => file.label.week)
+  first = weeks.min() else return Map()
+  is_guessed = not sheets.any(file => file.label.date == handed_out)
+  var days = Map<Int, Date>()
+  for week in weeks {
+    if week == first and is_guessed { continue }
+    day = @day_in_week(week) else handed_out.plus_days(7 * (week - first)) else continue
+    if day.monday() > handed_out { days[week] = day }
+  }
+
+  days
+}
+
+// That's its first lecture, or else its Monday, counting on from an earlier week's lecture.
+fn Course.day_in_week(self, week: Int) -> Date? {
+  if @lectures.first_where(lecture => lecture.week == week) is some(first) { return first.date }
+  earlier = try @lectures.last_where(lecture => lecture.week is some(number) and number < week)
+  earlier.date.monday().plus_days(7 * (week - try earlier.week))
 }
 
 // That's the first lecture of its week, or else a week before it was due.

@@ -65,11 +65,8 @@ pub spec fn PlannedAssignment.copies_every_file(self) -> Bool {
 }
 
 spec fn sheet_day(sheet: File, assignment: Assignment) -> Date {
-  if sheet.label.date is some(date) and date > assignment.handed_out {
-    date
-  } else {
-    assignment.handed_out
-  }
+  day = assignment.day_of(sheet.label)
+  if day > assignment.handed_out { day } else { assignment.handed_out }
 }
 
 spec fn keeps_gaps(moved: Map<Date, Date>) -> Bool {
@@ -232,7 +229,7 @@ fn move_milestones(
 
   // An earlier date than the assignment's can only say when a solution was written.
   file_dates = assignment.files
-    .filter_map(file => file.label.date)
+    .map(file => assignment.day_of(file.label))
     .filter(date => date > assignment.handed_out)
   var milestones = file_dates + assignment.deadlines() + [assignment.handed_out]
   milestones.sort()
@@ -269,7 +266,7 @@ fn PlannedAssignment.copy_of(self, file: File, calendar: Calendar, padding: Padd
   }
 
   label = file.label
-  old_day = label.date else @was.handed_out
+  old_day = @was.day_of(label)
   wanted = if old_day > @was.handed_out { new_date(@moved, old_day) } else { @handed_out }
   day = if label.role is :solution { timing.solution_date(wanted, @deadlines) } else { wanted }
   when: Timing = if label.role is :solution { :solution(@name, day) } else { :sheet(@name, day) }
@@ -278,7 +275,8 @@ fn PlannedAssignment.copy_of(self, file: File, calendar: Calendar, padding: Padd
   // one folder. Any other says when the file is released.
   var moved = copy @moved
   if old_day != @was.handed_out and not label.deadlines.has(old_day) { moved[old_day] = day }
-  week = calendar.week_of(if label.week == @was.week { @handed_out } else { day })
+  shares_week = label.week is some(own) and own == @was.week and not @was.later_weeks.has(own)
+  week = calendar.week_of(if shares_week { @handed_out } else { day })
   path = names.rename(file.own.path, week, padding, moved)
   FileCopy { file, item: Item { path, timing: when } }
 }

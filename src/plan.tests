@@ -328,3 +328,13 @@ test "in a calendar like last term's, each sheet keeps its week" (
     if sheet.naming is not :by_date { expect item.path.starts_with("week{sheet.week}-") }
   }
 }
+
+test "files in one week's folder stay together, whatever their dates" {
+  sheets: List<Text> = [
+    "week1/2026-10-12-hw1-due-2026-10-20.pdf", "week1/hw1-code.zip",
+    "week1/2026-10-19-hw1-hints.pdf",
+  ]
+  planned = plan_for(weekly + sheets, same_weeks)
+  expect sheets.all(sheet => planned.item_for(sheet).path.starts_with("week2/"))
+  expect planned.item_for(sheets[1]).timing == planned.item_for(sheets[0]).timing
+}
