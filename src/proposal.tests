@@ -53,3 +53,21 @@ test "a course that's named in any style keeps the rules" (draw: Draw) {
     expectations.expect_rules(drawn, schedule.parse(proposed.plan.schedule().text()))
   }
 }
+
+const first_week: List<Str> = [
+  "week1/2026-10-05-intro.pdf", "week1/hw1-due-2026-10-13.pdf", "week1/hw1-solution.pdf",
+]
+
+test "a later deadline that a solution wouldn't wait for stops the copy, until it's excluded" {
+  notice = each(
+    "hw1-late-submission-due-2026-10-30.pdf",
+    "exams/hw1-resit-2026-10-30.pdf",
+    "week1/late-deadline-2026-10-30.pdf",
+    "week2-hw-extended-to-2026-10-30.pdf",
+    "week1/extension-2026-10-30.pdf",
+    "week1-hw1-late-week4.pdf",
+  )
+  paths = first_week + [notice]
+  expect subjects(proposal_for(paths, "last-deadline 2027-06-01").problems) == [notice]
+  expect proposal_for(paths, "exclude {notice}").problems == []
+}
