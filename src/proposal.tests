@@ -1,6 +1,6 @@
 import ./drawn_course { Draw, DrawnCourse }
 import ./expectations
-import ./helpers { spring_text }
+import ./helpers { day, spring_text }
 import ./schedule
 import ./selection { Selector }
 
@@ -70,4 +70,22 @@ test "a later deadline that a solution wouldn't wait for stops the copy, until i
   paths = first_week + [notice]
   expect subjects(proposal_for(paths, "last-deadline 2027-06-01").problems) == [notice]
   expect proposal_for(paths, "exclude {notice}").problems == []
+}
+
+test "however a late deadline is announced, the solution waits or the lecturer is asked" {
+  subject = each("hw1-", "hw1/", "exams/hw1-", "assignment1-", "hw-", "week1/", "week2-hw-")
+  wording = each("late", "extended-to", "resit", "late-deadline", "late-submissions-until")
+  when =
+    each("2026-10-30", "Fri-2026-10-30", "5pm-2026-10-30", "30-10-2026", "Oct-30", "2026-11-31")
+  notice = "{subject}{wording}-{when}.pdf"
+  proposed = proposal_for(first_week + [notice[..]], "last-deadline 2027-06-01\ninclude *")
+  if proposed.problems.is_empty() {
+    saved = proposed.plan.schedule()
+    solution = try saved.items.first_where(item => item.path.ends_with("solution.pdf"))
+
+    // It's handed out on 12 January, and students had 25 days for it.
+    expect not saved.is_due(solution, day("2027-02-06"))
+  } else {
+    expect subjects(proposed.problems).has(notice)
+  }
 }
