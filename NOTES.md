@@ -7,8 +7,7 @@
   deadline last term. If one is dropped, the assignment stays, and the preview warns if it was under
   way or the next due.
 - **What is a "last deadline"?** Taken to be the latest of the due date, any late deadlines and any
-  extensions. It lasts all day, so a solution comes out the next day at the earliest. A deadline in
-  the name of a file that's left out, such as `hw1-late-submission-due-2026-10-30.pdf`, doesn't count.
+  extensions. It lasts all day, so a solution comes out the next day at the earliest.
 
 ## Rules that must always hold
 1. My lectures stay in the order that I gave them.
@@ -46,7 +45,10 @@
   has to be included or excluded, as does an exam that's named by week. If included, it's held.
 - A file that names several assignments stops the copy if its deadline is later than the one that
   any of their solutions would wait for. Its numbers count as a range, so `hw1-3` includes hw2.
-- An assignment stops the copy if any of its files has it due before it was handed out.
+- So does a later deadline in the name of a file that's left out or held, or of an extension that
+  matches no sheet, such as `week2-essay-extended-to-2026-10-23.pdf`. An excluded file's doesn't count.
+- A deadline that can't be read, such as `due-Oct-30`, `late-week4` or `due-5pm-2026-10-30`, puts its
+  file in serious doubt. A weekday may come before the date. of its files has it due before it was handed out.
 - A solution is held if its assignment has no deadline, or a sheet that comes after the last one,
   until `extend` or the schedule gives it a deadline that follows them all.
 - Two known words that run together are read apart if one means a solution or students' work, as in

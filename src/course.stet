@@ -3,6 +3,7 @@ import time { Date }
 import ./label { Label }
 import ./selection { File, Remark }
 import ./setup { Choices }
+import ./stray_deadlines
 
 pub type Lecture {
   pub readonly date: Date,
@@ -128,7 +129,7 @@ pub fn infer(files: [File], choices: Choices) -> Course {
   }
 
   course.problems += early_deadlines(course.assignments)
-    + missed_deadlines(files, course.assignments)
+    + stray_deadlines.in_course(files, course.assignments)
   course
 }
 
@@ -397,28 +398,6 @@ fn early_deadlines(assignments: [Assignment]) -> List<Remark> {
   assignments
     .filter(assignment => assignment.deadlines().any(date => date < assignment.handed_out))
     .map(assignment => Remark { subject: assignment.files[0].source(), text })
-}
-
-// A file such as hw1-hw2-resit-2026-10-30 belongs to one assignment at most, so the others'
-// solutions wouldn't wait for its deadline.
-fn missed_deadlines(files: [File], assignments: [Assignment]) -> List<Remark> {
-  var missed = List<Remark>()
-  for file in files.filter(each => each.label.names_several) {
-    deadline = file.label.deadlines.max() else continue
-    for assignment in assignments {
-      if assignment.number is some(number)
-          and assignment.deadlines().last() is some(last)
-          and last < deadline
-          and assignment.files.any(each => each.label.role is :solution)
-          and label.may_cover(file.own.path, assignment.kind, number) {
-        text = "the solution to {assignment.kind}{number} wouldn't wait for this deadline; "
-          + "put it in that assignment's name too, or else rename or exclude this"
-        missed.push(Remark { subject: file.source(), text })
-      }
-    }
-  }
-
-  missed
 }
 
 fn Course.add_unplaced(edit self, file: File, reason: Str) {

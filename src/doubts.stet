@@ -8,14 +8,18 @@ pub fn serious(path: Str) -> Text? {
   claim if may_be_secret(words.read_path(path), Label.of(path).role) { result is not none }
 
   names = words.read_path(path)
-  role = Label.of(path).role
-  if secret_word(names, role) is some(word) {
+  label = Label.of(path)
+  if secret_word(names, label.role) is some(word) {
     danger = if word.meaning is :marking | :submission { "students' work" } else { "a solution" }
     return "\"{word.text}\" may mean {danger}"
   }
 
-  if role is :sheet and path.lower_ascii().ends_with(".key") {
+  if label.role is :sheet and path.lower_ascii().ends_with(".key") {
     return "\".key\" may mean a solution"
+  }
+
+  if label.has_unread_deadline and label.role is not :other {
+    return "it may have a deadline that isn't written like hw1-due-2026-10-13"
   }
 
   none

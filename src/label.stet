@@ -14,6 +14,8 @@ pub data Label {
   week: Int?,
   date: Date?,
   deadlines: List<Date>,
+  has_unread_deadline: Bool,
+  is_extension: Bool,  // It has a late deadline, and not the first one.
   // The day of the lecture that this file is from. A solution that was shown in one has it too.
   taught_on: Date?,
   lecture_number: Int?,
@@ -44,6 +46,9 @@ pub fn Label.of(path: Str) -> Label {
     // A lecture's title may have a date in it, and an assignment's folder has its first date.
     date: if role is :sheet | :solution { dates.last() } else { dates.first() },
     deadlines: names.flat_map(name => name.deadlines),
+    has_unread_deadline: names.any(name => name.has_unread_deadline),
+    is_extension: names.any(name => name.has_unread_deadline or not name.deadlines.is_empty())
+      and is_only_late(all_words),
     taught_on: if role is :lecture {
       dates.first()
     } else {
@@ -93,6 +98,12 @@ fn mentions_assignment(name: Name) -> Bool {
 
 fn is_sheet(name: Name) -> Bool {
   not name.deadlines.is_empty() or (mentions_assignment(name) and not name.is_lecture())
+}
+
+// That's true of resit-DATE and late-deadline-DATE, and not of due-DATE-late-DATE.
+fn is_only_late(all_words: [Word]) -> Bool {
+  at = all_words.find_where(word => word.meaning is :deadline) else return true
+  at > 0 and all_words[at - 1].meaning is :late
 }
 
 // In lecture-series-solutions, the word is part of a title. In lecture-solutions and

@@ -4,6 +4,7 @@ import ./course { Assignment }
 import ./plan { Plan }
 import ./selection { Entry, File, Remark, Selection }
 import ./setup { Setup }
+import ./stray_deadlines
 
 pub type Proposal {
   pub readonly plan: Plan,
@@ -46,6 +47,7 @@ pub fn Proposal.new(entries: [Entry], selected: Selection, given: Setup) -> Prop
   last_term = course.infer(selected.files, given.choices)
   planned = Plan(last_term, given.calendar)
   var problems = selected.problems + last_term.problems + planned.misfits()
+  problems += stray_deadlines.in_left_out(selected.left_out, given.choices, last_term.assignments)
   if last_term.lectures.is_empty() {
     text = "none were found; one is named like week01-2026-10-05-intro.pdf"
     problems.push(Remark { subject: "lectures", text })

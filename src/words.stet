@@ -1,6 +1,6 @@
 // What the words in a file's name mean.
 import time { Date }
-import ./names
+import ./names { Token }
 
 pub type Meaning =
   | lecture
@@ -107,6 +107,7 @@ pub data Name {
   week: Int? = none,
   dates: List<Date> = [],
   deadlines: List<Date> = [],
+  has_unread_deadline: Bool = false,
 }
 
 pub fn read_path(path: Str) -> List<Name> {
@@ -116,7 +117,12 @@ pub fn read_path(path: Str) -> List<Name> {
   if not found.any(
     name => name.words.any(word => word.meaning is :assignment(_) | :solution | :deadline)
   ) {
-    for edit name in found { name.dates.append(replace(edit name.deadlines, [])) }
+    for edit name in found {
+      // But something may be in week4/extension-2026-10-30.
+      name.has_unread_deadline = name.words.first()?.meaning is some(:late)
+        and (name.has_unread_deadline or not name.deadlines.is_empty())
+      name.dates.append(replace(edit name.deadlines, []))
+    }
   }
 
   found
@@ -135,11 +141,12 @@ fn without_extension(path: Str) -> Str {
 
 fn read_name(text: Str) -> Name {
   tokens = names.tokens(text)
-  var name = Name {}, previous = ""  // This is the word just before the token, if there's one.
+  var name = Name { has_unread_deadline: has_unread_deadline(tokens) }
+  var previous = ""  // This is the word just before the token, if there's one.
   for token in tokens {
     follows_due = meaning_of(previous, false) is :deadline | :late
     match token {
-      :word("on" | "by" | "to" | "until" | "and" | "date") if follows_due => continue
+      :word(word) if follows_due and fillers.has(word) => continue
       :word(word) if joined(previous, word) is some(whole) => name.replace_last_word(whole, none)
       :word(word) => name.add_word(word, written_name: text)
       :number(digits) if previous != "" and digits.size <= 2 =>
@@ -157,6 +164,42 @@ fn read_name(text: Str) -> Name {
   }
 
   name
+}
+
+// These may come between a word for a deadline and its date.
+const fillers: List<Text> = [
+  "on", "by", "to", "until", "and", "date", "at", "before", "noon", "midnight", "mon", "monday",
+  "tue", "tues", "tuesday", "wed", "wednesday", "thu", "thurs", "thursday", "fri", "friday", "sat",
+  "saturday", "sun", "sunday",
+]
+
+const months: List<Text> = [
+  "january", "february", "march", "april", "may", "june", "july", "august", "september", "october",
+  "november", "december",
+]
+
+// That's true of due-Oct-30, late-week4, due-5pm-2026-10-30 and late-submissions-by-2026-10-30.
+fn has_unread_deadline(tokens: [Token]) -> Bool {
+  var follows_due = false, is_parted = false
+  for token in tokens {
+    match token {
+      :word(word) if fillers.has(word) => {}
+      :word(word) if meaning_of(word, false) is :submission => is_parted = true
+      :word(word) if follows_due and is_month(word) => return true
+      :word(word) => {
+        follows_due = meaning_of(word, false) is :deadline | :late
+        is_parted = false
+      }
+      :date(_) if not is_parted => follows_due = false
+      :date(_) | :number(_) | :week(_) => if follows_due { return true }
+    }
+  }
+
+  false
+}
+
+fn is_month(word: Str) -> Bool {
+  word.size >= 3 and months.any(month => month.starts_with(word))
 }
 
 fn Name.add_word(edit self, text: Str, written_name: Str) {
