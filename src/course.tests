@@ -100,3 +100,9 @@ test "a solution's name can't make its assignment due before it was handed out" 
   course = course_of(["2026-10-12-hw1.pdf", "hw1-solution-due-2026-10-05.pdf"])
   expect course.problems.map(problem => problem.subject) == ["2026-10-12-hw1.pdf"]
 }
+
+test "the solutions to several weeks aren't released with the first" {
+  sheets: List<Str> = ["week1-2026-10-05-hw1.pdf", "week3-2026-10-19-hw2.pdf"]
+  path = "week1-to-week3-solutions.pdf"
+  expect course_of(sheets + [path]).problems.map(problem => problem.subject) == [path]
+}
