@@ -106,3 +106,18 @@ test "the solutions to several weeks aren't released with the first" {
   path = "week1-to-week3-solutions.pdf"
   expect course_of(sheets + [path]).problems.map(problem => problem.subject) == [path]
 }
+
+test "a solution that names a range or a pair is held, however that's written" {
+  sheets: List<Str> = ["week1-2026-10-05-hw1.pdf", "week3-2026-10-19-hw3.pdf"]
+  unit = each("week", "Week ", "w0", "hw")
+  range = "{unit}1{each("-", "&", "-to-", " and ", "-through-", " thru ")}{each("", unit)}3"
+  path = each("*-solutions.pdf", "solutions/*.pdf", "*/answers.pdf").replace("*", range)
+  expect course_of(sheets + [path[..]], "include *").held.size == 1
+}
+
+test "a solution to two kinds of work is held" {
+  sheets: List<Str> = ["week1-2026-10-05-hw1.pdf", "week1-2026-10-05-lab1.pdf"]
+  both = each("week1-hw-and-lab", "hw1-and-lab", "lab-and-hw1")
+  path = "{both}-solutions.pdf"
+  expect course_of(sheets + [path[..]], "include *").held.size == 1
+}
