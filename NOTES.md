@@ -43,6 +43,8 @@
   Monday if there's none, unless it was due by then.
 - A solution is matched by kind and number, or else by week. One that matches no assignment or several
   has to be included or excluded, as does an exam that's named by week. If included, it's held.
+- A solution with no number counts as matching several if its path has more than one week, as
+  `week1-3-solutions.pdf` and `week3/week2-solutions.pdf` do.
 - A file that names several assignments stops the copy if its deadline is later than the one that
   any of their solutions would wait for. Its numbers count as a range, so `hw1-3` includes hw2.
 - So does a later deadline in the name of a file that's left out or held, or of an extension that

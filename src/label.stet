@@ -61,7 +61,9 @@ pub fn Label.of(path: Str) -> Label {
     is_optional: names.any(is_marked_optional),
     kind: if assignment?.meaning is some(:assignment(kind)) { kind } else { none },
     number: assignment?.number,
-    names_several: names_several_assignments(all_words),
+    // A solution with no number is matched by its week.
+    names_several: names_several_assignments(all_words)
+      or (role is :solution and assignment?.number is none and names_several_weeks(names)),
   }
 }
 
@@ -124,10 +126,20 @@ fn assignment_word(all_words: [Word]) -> Word? {
     else named.last()
 }
 
-// That's true of hw1-hw2, hw1-lab1, hw1-2 and hw1-to-3, but hw1-exercise2 is just part of hw1.
+fn names_several_weeks(names: [Name]) -> Bool {
+  names.any(name => name.has_more_weeks) or Set.of(names.filter_map(name => name.week)).size > 1
+}
+
+// That's true of hw1-hw2, hw-and-lab, hw1-2 and hw1-to-3, but hw1-exercise2 is just part of hw1.
 fn names_several_assignments(all_words: [Word]) -> Bool {
   first = assignment_word(all_words) else return false
   for at, word in all_words {
+    if word.meaning is :assignment(_)
+        and all_words.get(at + 1)?.text == "and"
+        and all_words.get(at + 2)?.meaning is some(:assignment(_)) {
+      return true
+    }
+
     if word.number is none or word.meaning is not :assignment(_) | :solution { continue }
     if all_words.get(at + 1) is some(next) and continues_list(next) { return true }
 
@@ -155,7 +167,7 @@ pub fn may_cover(path: Str, kind: Str, number: Int) -> Bool {
 
 fn continues_list(word: Word) -> Bool {
   (word.text.size <= 2 and word.text.to_int() is not none)
-    or (word.text is "and" | "to" and word.number is not none)
+    or (words.joins_list(word.text) and word.number is not none)
 }
 
 // The word has to begin or end the title, and can't be about some part of the lecture.

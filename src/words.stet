@@ -105,6 +105,7 @@ fn Word.new(text: Str, number: Int? = none) -> Word {
 pub data Name {
   words: List<Word> = [],
   week: Int? = none,
+  has_more_weeks: Bool = false,
   dates: List<Date> = [],
   deadlines: List<Date> = [],
   has_unread_deadline: Bool = false,
@@ -141,7 +142,11 @@ fn without_extension(path: Str) -> Str {
 
 fn read_name(text: Str) -> Name {
   tokens = names.tokens(text)
-  var name = Name { has_unread_deadline: has_unread_deadline(tokens) }
+  var name = Name {
+    has_more_weeks: has_more_weeks(tokens),
+    has_unread_deadline: has_unread_deadline(tokens),
+  }
+
   var previous = ""  // This is the word just before the token, if there's one.
   for token in tokens {
     follows_due = meaning_of(previous, false) is :deadline | :late
@@ -164,6 +169,25 @@ fn read_name(text: Str) -> Name {
   }
 
   name
+}
+
+pub fn joins_list(word: Str) -> Bool { word is "and" | "to" | "through" | "thru" }
+
+// That's true of week1-to-week3 and week1-3.
+fn has_more_weeks(tokens: [Token]) -> Bool {
+  var weeks = Set<Int>(), follows_week = false
+  for token in tokens {
+    match token {
+      :word(word) if joins_list(word) => continue
+      :number(digits) if follows_week and digits.size <= 2 => return true
+      :week(week) => weeks.add(week)
+      else => {}
+    }
+
+    follows_week = token is :week(_)
+  }
+
+  weeks.size > 1
 }
 
 // These may come between a word for a deadline and its date.
