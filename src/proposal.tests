@@ -94,3 +94,27 @@ test "two lectures in a dated week's folder aren't quietly made one" {
   paths: List<Str> = ["week1-2026-10-05/2026-10-06-a.pdf", "week1-2026-10-05/2026-10-08-b.pdf"]
   expect subjects(proposal_for(paths).problems) == paths.map(path => "{path}")
 }
+
+test "wherever lectures are filed, each gets a day of its own or the lecturer is asked" {
+  folder = each(
+    "week1",
+    "lectures",
+    "Week 1 (2026-10-05)",
+    "week1-2026-10-05-to-2026-10-09",
+    "2026-09-28 Algorithms/lectures",
+    "lectures-2026-12-20",
+  )
+  paths: List<Text> = ["{folder}/2026-10-05-intro.pdf", "{folder}/2026-10-08-lists.pdf"]
+  proposed = proposal_for(paths.map(path => path[..]), each("", "include *"))
+  if proposed.problems.is_empty() {
+    expect proposed.plan.copies().map(each => "{each.item.path.cut_last('/').1 else ""}")
+      == ["2027-01-12-intro.pdf", "2027-01-14-lists.pdf"]
+  } else {
+    expect folder.contains("2026") and subjects(proposed.problems).has(paths[1])
+  }
+}
+
+test "a lecture's own folder may have files with other dates" {
+  path = each("L05-2026-10-05/notes-2026-10-06.pdf", "week1-2026-10-05/data-2019-01-01.csv")
+  expect proposal_for([path]).problems == []
+}
