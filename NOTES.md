@@ -24,6 +24,8 @@
 - Lectures take the teaching days in turn, so spare days come last. The latest optional ones go first.
 - Files with one date are one lecture. It's optional only if each of their titles begins or ends with
   that word, or the calendar says so.
+- A lecture goes by the first date in its path. Unless that's on a numbered lecture's folder, a file
+  below it with another date that's within a year is in serious doubt.
 - A required lecture with no day, an assignment that runs past `last-deadline`, two copies with one
   name, and lectures whose weeks and dates disagree all stop the copy.
 - Weeks run from Monday, and a week of holidays has a number. Every week in a path is rewritten.

@@ -1,4 +1,5 @@
 // Finds the doubts about a file that are too costly for a pattern such as `include *` to settle.
+import time { Date, days_between }
 import ./label { Label, Role }
 import ./ownership
 import ./words { Meaning, Name, Word }
@@ -22,7 +23,19 @@ pub fn serious(path: Str) -> Text? {
     return "it may have a deadline that isn't written like hw1-due-2026-10-13"
   }
 
+  if label.role is :lecture and label.taught_on is some(day) and has_rival_date(names, day) {
+    return "its date isn't its folder's, so it would be part of the lecture of {day}"
+  }
+
   none
+}
+
+// A folder's date may be when its week or its term began, unless it's one numbered lecture's. A
+// date that's more than a year away is taken for part of a title.
+fn has_rival_date(names: [Name], taught_on: Date) -> Bool {
+  dated = names.filter(name => not name.dates.is_empty())
+  not dated[0].words.any(word => word.meaning is :lecture and word.number is not none)
+    and dated[1..].any(name => 0 < days_between(taught_on, name.dates[0]).abs() <= 365)
 }
 
 fn secret_word(names: [Name], role: Role) -> Word? {

@@ -92,7 +92,7 @@ test "however a late deadline is announced, the solution waits or the lecturer i
 
 test "two lectures in a dated week's folder aren't quietly made one" {
   paths: List<Str> = ["week1-2026-10-05/2026-10-06-a.pdf", "week1-2026-10-05/2026-10-08-b.pdf"]
-  expect subjects(proposal_for(paths).problems) == paths.map(path => "{path}")
+  expect subjects(proposal_for(paths).problems) == [paths[0], paths[1], "lectures"]
 }
 
 test "wherever lectures are filed, each gets a day of its own or the lecturer is asked" {
