@@ -118,3 +118,8 @@ test "a lecture's own folder may have files with other dates" {
   path = each("L05-2026-10-05/notes-2026-10-06.pdf", "week1-2026-10-05/data-2019-01-01.csv")
   expect proposal_for([path]).problems == []
 }
+
+test "a revision lecture isn't left out for having an exam in its title" {
+  review = "lectures/2026-10-21-midterm-review.pdf"
+  expect subjects(proposal_for(["lectures/2026-10-19-trees.pdf", review]).problems) == [review]
+}
