@@ -123,3 +123,14 @@ test "a revision lecture isn't left out for having an exam in its title" {
   review = "lectures/2026-10-21-midterm-review.pdf"
   expect subjects(proposal_for(["lectures/2026-10-19-trees.pdf", review]).problems) == [review]
 }
+
+test "whatever a lecture's title, it's copied or the lecturer is asked" {
+  place = each("week3-", "Week 3/", "lectures/", "slides/", "lecture-", "L05/", "class-")
+  for word in "exam midterm quiz project reading solutions feedback submission late due".words() {
+    for title in ["{word}", "{word}-review", "after-the-{word}"] {
+      path = "{place}2026-10-21-{title}.pdf"
+      proposed = proposal_for(["week3-2026-10-19-trees.pdf", path[..]])
+      expect subjects(proposed.left_out) == []
+    }
+  }
+}
