@@ -44,7 +44,8 @@
   an earlier week. A sheet with no date and a later week goes with that week's first lecture, or its
   Monday if there's none, unless it was due by then.
 - A solution is matched by kind and number, or else by week. One that matches no assignment or several
-  has to be included or excluded, as does an exam that's named by week. If included, it's held.
+  has to be included or excluded, as does an exam that's named by week or filed like a lecture. If
+  included, it's held.
 - A solution with no number counts as matching several if its path has more than one week, as
   `week1-3-solutions.pdf` and `week3/week2-solutions.pdf` do.
 - A file that names several assignments stops the copy if its deadline is later than the one that

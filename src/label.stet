@@ -18,6 +18,7 @@ pub data Label {
   is_extension: Bool,  // It has a late deadline, and not the first one.
   // The day of the lecture that this file is from. A solution that was shown in one has it too.
   taught_on: Date?,
+  is_filed_as_lecture: Bool,  // Its title may still give it another role.
   lecture_number: Int?,
   is_optional: Bool,
   // These name an assignment, as "hw" and 3 do.
@@ -54,6 +55,7 @@ pub fn Label.of(path: Str) -> Label {
     } else {
       names.filter(name => name.is_lecture()).flat_map(name => name.dates).first()
     },
+    is_filed_as_lecture: is_filed_as_lecture(names),
     lecture_number: all_words
       .filter(word => word.meaning is :lecture)
       .filter_map(word => word.number)
@@ -85,13 +87,18 @@ fn role_of(names: [Name]) -> Role {
     :sheet
   } else if has_date and names.any(name => name.says(:reading) and not name.is_lecture()) {
     :material
-  } else if has_date and (has_week or names.any(name => name.is_lecture() or name.says(:slides))) {
+  } else if is_filed_as_lecture(names) {
     :lecture
   } else if has_week or names.any(name => name.is_lecture()) {
     :material
   } else {
     :other
   }
+}
+
+fn is_filed_as_lecture(names: [Name]) -> Bool {
+  names.any(name => not name.dates.is_empty())
+    and names.any(name => name.week is not none or name.is_lecture() or name.says(:slides))
 }
 
 fn mentions_assignment(name: Name) -> Bool {

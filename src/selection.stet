@@ -110,7 +110,8 @@ fn Selector.judge(self, entry: Entry) -> Verdict {
 
   label = Label.of(path)
   is_included = @choices.included.any(pattern => pattern.covers(entry.path))
-  if not is_included and label.role is :other and label.week is none {
+  is_unrelated = label.role is :other and label.week is none and not label.is_filed_as_lecture
+  if is_unrelated and not is_included {
     return :leave_out("not a lecture or an assignment; include it if you want it")
   }
 
