@@ -121,3 +121,10 @@ test "a solution to two kinds of work is held" {
   path = "{both}-solutions.pdf"
   expect course_of(sheets + [path[..]], "include *").held.size == 1
 }
+
+test "a reading that's set before its week's lecture doesn't go with the week before" {
+  course = course_of([
+    "week1-2026-10-08-optional.pdf", "week2-2026-10-12-reading.pdf", "week2-2026-10-13.pdf",
+  ])
+  expect course.lectures.map(lecture => lecture.files.size) == [1, 2]
+}
