@@ -1,4 +1,4 @@
-import ./helpers { day, spring_text }
+import ./helpers { day, days_after, spring_text }
 import ./selection { Entry, Selector }
 
 fn course_of(paths: [Str], lines: Str = "") -> Course {
@@ -127,4 +127,17 @@ test "a reading that's set before its week's lecture doesn't go with the week be
     "week1-2026-10-08-optional.pdf", "week2-2026-10-12-reading.pdf", "week2-2026-10-13.pdf",
   ])
   expect course.lectures.map(lecture => lecture.files.size) == [1, 2]
+}
+
+test "an extra goes with a lecture of its own week, whichever days they're on" {
+  lecture_day = each(0..7)
+  paths: List<Text> = [
+    "week1-{days_after("2026-10-05", lecture_day)}.pdf",
+    "week2-{days_after("2026-10-12", lecture_day)}.pdf",
+  ]
+  for offset in 0..14 {
+    extra = "week{offset / 7 + 1}-{days_after("2026-10-05", offset)}-handout.pdf"
+    course = course_of((paths + [extra]).map(path => path[..]))
+    expect course.lectures[offset / 7].files.size == 2
+  }
 }
