@@ -245,6 +245,13 @@ fn Course.add_material(edit self, file: File) {
 
 fn Course.lecture_for(self, label: Label) -> Size? {
   if label.date is some(date) {
+    // A reading may be set ahead of its week's first lecture.
+    if label.week is some(own_week)
+        and @lectures.find_where(lecture => lecture.week == own_week) is some(first)
+        and date < @lectures[first].date {
+      return first
+    }
+
     return @lectures.find_last_where(lecture => lecture.date <= date)
   }
 
