@@ -134,3 +134,8 @@ test "whatever a lecture's title, it's copied or the lecturer is asked" {
     }
   }
 }
+
+test "a file can't take a folder's name" {
+  proposed = proposal_for(["week1-2026-10-05.pdf", "private/hw1", "hw1/due-2026-10-13.pdf"])
+  expect subjects(proposed.problems) == ["hw1"]
+}
