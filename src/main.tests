@@ -550,3 +550,19 @@ test "a first deadline with last year's date is refused" with scenarios {
       == "rollover: hw1 isn't all handed out until 2027-01-11\n"
   })
 }
+
+test "create copies just what the preview calls ready, however names nest" with scenarios {
+  first = each("hw1", "hw1/code", "hw1/code/data")
+  second = each("hw1", "hw1.pdf", "hw1/code", "hw1/code/data", "hw1/data")
+  paths: List<Text> = [
+    "week1-2026-10-05.pdf",
+    "2026-10-05-hw1.pdf",
+    "private/{first}",
+    "public/{second}",
+  ]
+  with_files(paths.map(path => path[..]), mondays, () => {
+    previewed = run_command("preview old new.txt").exit_code
+    expect run_command("create old new.txt spring").exit_code == previewed
+    if second == "hw1.pdf" { expect previewed == 0 }
+  })
+}
