@@ -27,8 +27,8 @@
 - A lecture goes by the first date in its path. Unless that's on a numbered lecture's folder, a file
   below it with another date that's within a year is in serious doubt.
 - A dated extra goes with the latest lecture up to its date, or its week's first if that came later.
-- A required lecture with no day, an assignment that runs past `last-deadline`, two copies with one
-  name, and lectures whose weeks and dates disagree all stop the copy.
+- A required lecture with no day, an assignment that runs past `last-deadline`, a copy with the name
+  of another or of a folder, and lectures whose weeks and dates disagree all stop the copy.
 - Weeks run from Monday, and a week of holidays has a number. Every week in a path is rewritten.
 - A week's spelling is its word and whatever comes before its number, exactly as written. A lone 0
   isn't a leading zero.

@@ -362,6 +362,22 @@ spec fn PlannedAssignment.ends_by(self, limit: Date) -> Bool {
   if @deadlines.is_empty() { @handed_out <= limit } else { @deadlines.all(date => date <= limit) }
 }
 
+// Returns the copies that would have the name of a folder that another is in.
+pub fn Plan.folder_clashes(self) -> List<Remark> {
+  copies = @copies()
+  var folders = Set<Text>()
+  for each in copies {
+    for at, byte in each.item.path.bytes {
+      if byte == '/' { folders.add(each.item.path[..at]) }
+    }
+  }
+
+  copies.filter(each => folders.has(each.item.path)).map(each => Remark {
+    subject: each.item.path,
+    text: "{each.file.source()} and a folder would share this name; rename or exclude one",
+  })
+}
+
 fn clashes(copies: [FileCopy]) -> List<Remark> {
   claim result.is_empty() == copies.all_distinct(each => each.item.path)
 
