@@ -2,19 +2,30 @@
 
 ## Open questions
 - **How is students' work told from the lecturer's?** The spec gives only names. A file whose name
-  might be a student's stops the copy until the lecturer includes or excludes it.
+  might be a student's stops the copy until the lecturer includes or excludes it. But a dated lecture
+  may have any title, so `week2-2026-10-12-alice.pdf` and `…-tutorial-key.pdf` go out as lectures.
+  The alternative is to ask about every title.
 - **Which lectures does an assignment depend on?** Taken to be all that had been given by its
   deadline last term. If one is dropped, the assignment stays, and the preview warns if it was under
   way or the next due.
 - **What is a "last deadline"?** Taken to be the latest of the due date, any late deadlines and any
   extensions. It lasts all day, so a solution comes out the next day at the earliest.
+- **Should these be asked about?** Each shows in the preview, and doesn't stop the copy.
+  - `2026-10-22-graphs.pdf` has neither a week nor a word such as "lecture", and is left out.
+  - `week3-2026-10-21-project-feedback.pdf` is left out as students' work.
+  - `hw1/model.py` is taken for a solution, so if it's starter code it comes out too late.
+  - `week5-2026-11-02-java-optional.pdf` is taken to be optional, and may be dropped.
+- **Should a folder named for its week's first day be renamed?** Today a lecture in it with another
+  date is in serious doubt, and a sheet with its own date leaves last term's date on the folder.
+- **Should what was kept back last term stay back?** Only names count today. So a file that stayed in
+  private/ is scheduled like any other, and last term's extensions and schedule edits are forgotten.
 
 ## Rules that must always hold
 1. My lectures stay in the order that I gave them.
 2. No lecture lands on a holiday, or on a day when I don't teach.
 3. Only a lecture that I marked optional is dropped, and only if there's no room for it.
 4. Students have had an assignment's lectures before it's due, and have as long for it as before.
-5. Nobody sees a solution until its assignment's last deadline has passed.
+5. Nobody sees a solution until its assignment's last deadline has passed, or before its sheets.
 6. Former students' work is never copied.
 7. None of my files is lost or overwritten, even if a run is cut short.
 8. Among the renamed copies, one week with one spelling is always written one way.
@@ -54,7 +65,8 @@
 - So does a later deadline in the name of a file that's left out or held, or of an extension that
   matches no sheet, such as `week2-essay-extended-to-2026-10-23.pdf`. An excluded file's doesn't count.
 - A deadline that can't be read, such as `due-Oct-30`, `late-week4` or `due-5pm-2026-10-30`, puts its
-  file in serious doubt. A weekday may come before the date. of its files has it due before it was handed out.
+  file in serious doubt. A weekday may come before the date.
+- An assignment stops the copy if any of its files has it due before it was handed out.
 - A solution is held if its assignment has no deadline, or a sheet that comes after the last one,
   until `extend` or the schedule gives it a deadline that follows them all.
 - Two known words that run together are read apart if one means a solution or students' work, as in

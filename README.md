@@ -35,6 +35,7 @@ The exit code is 1 if something needs your attention, and 2 if the command could
     exclude drafts/
 
 Only `term` and `days` are needed. `include` and `exclude` take a path or a pattern, as in .gitignore.
+It runs to the end of the line, so no comment can follow it.
 
 ## How names are read
 
@@ -69,7 +70,8 @@ schedule that `create` writes (see src/promises.stet), and at the calls that cop
 - They keep their order, and only land on teaching days that are in term and aren't holidays. Each of
   a lecture's files is scheduled for its day.
 - One is only dropped if the calendar or all of its own files mark it optional, the calendar doesn't
-  require it, and no teaching day is free.
+  require it, and no teaching day is free. That doesn't cover a file that wasn't recognized as a
+  lecture, so look through the preview's "Not copied".
 
 **Assignments and solutions**
 - An assignment has all the sheets with its kind and number (or week), and every deadline that they
@@ -80,10 +82,11 @@ schedule that `create` writes (see src/promises.stet), and at the calls that cop
 - A sheet or an extra with a word such as `key` or `solved` is only copied if an `include` line gives
   its whole path.
 - A solution that's copied is either held, or tied to the only assignment that its name fits. It isn't
-  due until all of that one's deadlines have passed, and one of them came after all its sheets were out.
+  due until all of that one's deadlines have passed, and is held if a sheet comes after the last.
 - However you edit the schedule, `release` only moves a file that's named like a solution by a
   `solution` line, once the assignment on that line has a deadline and all of them have passed. It
-  believes you about which assignment that is, and about its deadlines.
+  believes you about which assignment that is, and about its deadlines. An exam's answers, such as
+  `midterm-answers.pdf`, aren't covered: they're held at first, but you can give them any line.
 
 **Students' work**
 - No file is copied whose path has a word such as `submission`, `handin` or `roster`, whatever you
@@ -94,7 +97,7 @@ schedule that `create` writes (see src/promises.stet), and at the calls that cop
   Such a file is only copied if an `include` line gives its whole path.
 
 **Your files**
-- `create` copies nothing if a required lecture has no day, work runs past `last-deadline`, two copies
+- `create` copies nothing if a required lecture has no day, work runs past `last-deadline`, two files
   would share a name, or anything else is on the list "to settle".
 - If it succeeds, it has copied every file that was selected, except those of dropped lectures.
 - `release` tries every file that's due, and no other. It never renames one over another, and only
@@ -106,7 +109,9 @@ unless that gives the schedule that it planned.
 **Only tested:**
 - Splitting a name into words, weeks and dates, and the rest of what it means: which dates are
   deadlines, which assignment it names, which lecture an extra goes with, and whether it's in doubt.
-- Noticing names that contradict each other, or a deadline that several assignments share.
+- Working out when a sheet was handed out last term.
+- Noticing names that contradict each other, a file with a folder's name, and a deadline that can't
+  be read or isn't in its own assignment's files.
 - Writing the new dates into the names, and numbering and padding the weeks.
 - Listing the old folder, telling whether it was rolled over, and copying each file's bytes.
 - Reading the calendar, an edited schedule and the clock, and what `extend` saves.
