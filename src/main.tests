@@ -462,7 +462,7 @@ test "in any course, students have just what's due, whatever is extended" (
       expect exit_code == 1 and files_in("spring").is_empty()
     } else {
       expect exit_code == 0
-      saved = schedule.parse(read_file("spring/schedule.txt") else panic("there's no schedule"))
+      saved = schedule_of("spring")
       expectations.expect_rules(drawn, saved)
       live_through_term(drawn, saved, actions)
     }
@@ -565,4 +565,100 @@ test "create copies just what the preview calls ready, however names nest" with 
     expect run_command("create old new.txt spring").exit_code == previewed
     if second == "hw1.pdf" { expect previewed == 0 }
   })
+}
+
+test "files that were held or had no line last term aren't released next term" with scenarios {
+  paths: List<Str> = [
+    "student/week1-2019-10-07-intro.pdf", "private/week1/notes.pdf",
+    "private/week2-2019-10-14-trees.pdf", "private/week2/notes.pdf",
+    "student/2019-10-07-hw1-due-2019-10-14.pdf", "private/hw1-solution.pdf",
+  ]
+  with_files(paths, "term 2020-01-13 to 2020-01-31\ndays Tue\nholiday 2020-01-21\n", () => {
+    write_file(
+      "old/schedule.txt",
+      """
+        release 2019-10-07 week1-2019-10-07-intro.pdf
+        hold week1/notes.pdf
+        release 2019-10-14 week2-2019-10-14-trees.pdf
+        sheet hw1 2019-10-07 2019-10-07-hw1-due-2019-10-14.pdf
+        hold hw1-solution.pdf
+        deadline hw1 2019-10-14
+        deadline hw1 2019-10-18
+        """,
+    )
+    created = """
+      Lectures
+        Mon 2019-10-07 -> Tue 2020-01-14
+          student/week1-2019-10-07-intro.pdf -> week1-2020-01-14-intro.pdf
+          private/week1/notes.pdf -> week1/notes.pdf (kept private, as last term)
+        Mon 2019-10-14 -> Tue 2020-01-28
+          private/week2-2019-10-14-trees.pdf -> week3-2020-01-28-trees.pdf
+          private/week2/notes.pdf -> week3/notes.pdf (kept private, as last term)
+
+      Assignments
+        hw1: out Tue 2020-01-14, due Tue 2020-01-28
+          student/2019-10-07-hw1-due-2019-10-14.pdf -> 2020-01-14-hw1-due-2020-01-28.pdf
+          private/hw1-solution.pdf -> hw1-solution.pdf (kept private, as last term)
+
+      Copied 6 files. They stay private until they're released.
+
+      """
+    expect run_command("create old new.txt spring") == CommandResult { stdout: created }
+
+    set_time("2027-01-08T12:00")
+    released = """
+      released week1-2020-01-14-intro.pdf
+      released week3-2020-01-28-trees.pdf
+      released 2020-01-14-hw1-due-2020-01-28.pdf
+
+      """
+    expect run_command("release spring") == CommandResult { stdout: released }
+  })
+}
+
+test "a sheet that was held last term keeps its solution private too" with scenarios {
+  paths: List<Str> = [
+    "student/week1-2019-10-07-intro.pdf", "student/week2-2019-10-14-trees.pdf",
+    "private/2019-10-07-hw1-due-2019-10-14.pdf", "private/hw1-solution.pdf",
+  ]
+  with_files(paths, "term 2020-01-13 to 2020-01-24\ndays Tue\n", () => {
+    write_file(
+      "old/schedule.txt",
+      """
+        release 2019-10-07 week1-2019-10-07-intro.pdf
+        release 2019-10-14 week2-2019-10-14-trees.pdf
+        hold 2019-10-07-hw1-due-2019-10-14.pdf
+        solution hw1 2019-10-15 hw1-solution.pdf
+        """,
+    )
+    created = """
+      Lectures
+        Mon 2019-10-07 -> Tue 2020-01-14
+          student/week1-2019-10-07-intro.pdf -> week1-2020-01-14-intro.pdf
+        Mon 2019-10-14 -> Tue 2020-01-21
+          student/week2-2019-10-14-trees.pdf -> week2-2020-01-21-trees.pdf
+
+      Assignments
+        hw1: out Tue 2020-01-14, due Tue 2020-01-21
+          private/2019-10-07-hw1-due-2019-10-14.pdf -> 2020-01-14-hw1-due-2020-01-21.pdf (kept private, as last term)
+          private/hw1-solution.pdf -> hw1-solution.pdf (solution, kept private)
+
+      Copied 4 files. They stay private until they're released.
+
+      """
+    expect run_command("create old new.txt spring") == CommandResult { stdout: created }
+    expect schedule_of("spring").deadlines == []
+
+    set_time("2027-01-08T12:00")
+    released = """
+      released week1-2020-01-14-intro.pdf
+      released week2-2020-01-21-trees.pdf
+
+      """
+    expect run_command("release spring") == CommandResult { stdout: released }
+  })
+}
+
+fn schedule_of(folder: Str) -> schedule.Schedule {
+  schedule.parse(read_file("{folder}/schedule.txt") else panic("there's no schedule"))
 }
