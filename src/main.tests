@@ -662,3 +662,93 @@ test "a sheet that was held last term keeps its solution private too" with scena
 fn schedule_of(folder: Str) -> schedule.Schedule {
   schedule.parse(read_file("{folder}/schedule.txt") else panic("there's no schedule"))
 }
+
+table Piece | path: Str                           | assignment: Str? | is_solution: Bool {
+  intro     | "week1-2026-10-05-intro.pdf"        | none             | false
+  trees     | "week2-2026-10-12-trees.pdf"        | none             | false
+  notes     | "week2/notes.pdf"                   | none             | false
+  hw1       | "2026-10-05-hw1-due-2026-10-13.pdf" | "hw1"            | false
+  hints     | "2026-10-12-hw1-hints.pdf"          | "hw1"            | false
+  hw1_key   | "hw1-key.pdf"                       | "hw1"            | true
+  hw1_code  | "solutions/hw1.py"                  | "hw1"            | true
+  hw2       | "week2/hw2-due-2026-10-20.pdf"      | "hw2"            | false
+  hw2_key   | "week3/2026-10-21-hw2-key.pdf"      | "hw2"            | true
+}
+
+type LineEdit = hold | remove | give_day
+data TermDraw { edits: List<(Piece, LineEdit)>, is_released: Bool }
+
+test "just what's kept back stays private, through any edits and three rollovers" (
+  terms: [TermDraw; 3],
+) with scenarios {
+  set_time_limit(120s)
+  with_files(Piece.all.map(piece => piece.path), "", () => {
+    var folder = roll_over("old", 2027), kept = Set<Piece>()
+    for at, term in terms {
+      edits = Map.of_pairs(term.edits)
+      edit_schedule(folder, edits)
+      kept = Set.of(Piece.all.filter(piece => {
+        edits.get(piece).map(change => change is not :give_day) else kept.has(piece)
+      }))
+
+      if term.is_released {
+        set_time("{2027 + at}-12-01T12:00")
+        expect run_command("release {folder}").exit_code == 0
+        for path in files_in("{folder}/student") {
+          expect not kept.has(piece_at("{folder}/student/{path}"))
+        }
+      }
+
+      folder = roll_over(folder, 2028 + at)
+      for sheet in kept.keys().filter(piece => not piece.is_solution) {
+        kept.extend(
+          Piece.all.filter(piece => piece.is_solution and piece.assignment == sheet.assignment)
+        )
+      }
+
+      saved = schedule_of(folder)
+      expect saved.items.size == Piece.all.size
+      for item in saved.items {
+        if kept.has(piece_at("{folder}/private/{item.path}")) {
+          expect item.timing is :hold
+        } else {
+          expect saved.release_date(item) is not none
+        }
+      }
+    }
+  })
+}
+
+// Returns the new folder. A holiday in every other year changes the weeks in its names.
+fn roll_over(from: Str, year: Int) -> Text {
+  write_file("new.txt", "term {year}-02-01 to {year}-10-31\ndays Mon\n")
+  if year % 2 == 0 { add_line("new.txt", "holiday {year}-02-08 to {year}-02-14") }
+  expect run_command("create {from} new.txt {year}").exit_code == 0
+  "{year}"
+}
+
+fn piece_at(path: Str) -> Piece {
+  contents = read_file(path) else panic("there's no {path}")
+  Piece.all.first_where(piece => piece.path == contents) else panic("{path} isn't a copy")
+}
+
+fn edit_schedule(folder: Str, edits: Map<Piece, LineEdit>) {
+  saved = schedule_of(folder)
+  var edited = schedule.Schedule {}
+  for item in saved.items {
+    piece = piece_at("{folder}/private/{item.path}")
+    timing: schedule.Timing = match (edits.get(piece), piece.assignment) {
+      (none, _) => item.timing
+      (some(:remove), _) => continue
+      (some(:hold), _) => :hold
+      (some(:give_day), some(name)) if piece.is_solution => :solution(name, new_date(0))
+      (some(:give_day), some(name)) => :sheet(name, new_date(0))
+      (some(:give_day), none) => :release(new_date(0))
+    }
+
+    edited.items.push(schedule.Item { path: item.path, timing })
+  }
+
+  edited.deadlines = saved.deadlines.filter(line => edited.assignments().has(line.assignment))
+  write_file("{folder}/schedule.txt", edited.text())
+}
