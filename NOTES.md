@@ -17,8 +17,6 @@
   - `week5-2026-11-02-java-optional.pdf` is taken to be optional, and may be dropped.
 - **Should a folder named for its week's first day be renamed?** Today a lecture in it with another
   date is in serious doubt, and a sheet with its own date leaves last term's date on the folder.
-- **Should what was kept back last term stay back?** Only names count today. So a file that stayed in
-  private/ is scheduled like any other, and last term's extensions and schedule edits are forgotten.
 
 ## Rules that must always hold
 1. My lectures stay in the order that I gave them.
@@ -30,6 +28,7 @@
 7. None of my files is lost or overwritten, even if a run is cut short.
 8. Among the renamed copies, one week with one spelling is always written one way.
 9. If none of my weeks had a leading zero, none of the copies' weeks has one.
+10. A file that I kept back stays private, however often I roll the course over, until I give it a day.
 
 ## Other rules
 - Lectures take the teaching days in turn, so spare days come last. The latest optional ones go first.
@@ -74,8 +73,12 @@
   `GradeBook`, `mark-scheme` and `hand in` are each one word. An extension only counts if it's such a
   word, as `.sol` and `.marks` are.
 - `exclude` beats `include`. Hidden files, links and special files are never copied.
-- A leading private/ or public/ is dropped from an old path. So is student/, but only beside a valid
-  schedule.txt. Anywhere else it counts as students' work.
+- A leading private/ or public/ is dropped from an old path. So is student/, but only in a folder
+  that was rolled over. Anywhere else it counts as students' work.
+- A folder was rolled over if it has a valid schedule.txt that lists a file or has our heading.
+- A file that was kept back is judged, placed and renamed like any other. One that's in student/
+  wasn't kept back, whatever its line says.
+- An assignment with nothing but `hold` lines gets no `deadline` lines.
 - The new folder has to be missing or empty. Only its owner can enter private/, and the copies in it
   are as readable as the umask allows.
 - Days go by the machine's clock and time zone, and a file is due from the start of its day.

@@ -20,6 +20,10 @@ Share only student/, and run `release` daily, by hand or from cron. It prints no
 due. To change a file's day, or add a file, edit schedule.txt, which explains itself. Next term, roll
 spring/ over in its turn.
 
+A file in private/ with a `hold` line, or with no line, is *kept back*. At each rollover its copy gets
+a `hold` line, until you give it a day. If it's a sheet, its assignment's solutions get one too. Last
+term's extensions and edited days are forgotten.
+
 The exit code is 1 if something needs your attention, and 2 if the command couldn't be carried out.
 `create` copies nothing while the preview has anything "to settle".
 
@@ -68,7 +72,7 @@ schedule that `create` writes (see src/promises.stet), and at the calls that cop
 
 **Lectures**
 - They keep their order, and only land on teaching days that are in term and aren't holidays. Each of
-  a lecture's files is scheduled for its day.
+  a lecture's files is scheduled for its day, unless it was kept back.
 - One is only dropped if the calendar or all of its own files mark it optional, the calendar doesn't
   require it, and no teaching day is free. That doesn't cover a file that wasn't recognized as a
   lecture, so look through the preview's "Not copied".
@@ -82,7 +86,8 @@ schedule that `create` writes (see src/promises.stet), and at the calls that cop
 - A sheet or an extra with a word such as `key` or `solved` is only copied if an `include` line gives
   its whole path.
 - A solution that's copied is either held, or tied to the only assignment that its name fits. It isn't
-  due until all of that one's deadlines have passed, and is held if a sheet comes after the last.
+  due until all of that one's deadlines have passed, and is held if a sheet comes after the last or
+  was kept back.
 - However you edit the schedule, `release` only moves a file that's named like a solution by a
   `solution` line, once the assignment on that line has a deadline and all of them have passed. It
   believes you about which assignment that is, and about its deadlines. An exam's answers, such as
@@ -97,6 +102,7 @@ schedule that `create` writes (see src/promises.stet), and at the calls that cop
   Such a file is only copied if an `include` line gives its whole path.
 
 **Your files**
+- The copy of a file that was kept back gets a `hold` line and no other, so it never falls due.
 - `create` copies nothing if a required lecture has no day, work runs past `last-deadline`, two files
   would share a name, or anything else is on the list "to settle".
 - If it succeeds, it has copied every file that was selected, except those of dropped lectures.
@@ -113,7 +119,8 @@ unless that gives the schedule that it planned.
 - Noticing names that contradict each other, a file with a folder's name, and a deadline that can't
   be read or isn't in its own assignment's files.
 - Writing the new dates into the names, and numbering and padding the weeks.
-- Listing the old folder, telling whether it was rolled over, and copying each file's bytes.
+- Listing the old folder, telling whether it was rolled over, reading its schedule, and copying each
+  file's bytes.
 - Reading the calendar, an edited schedule and the clock, and what `extend` saves.
 - What `preview` and `status` print, and that a sound course is accepted.
 - Surviving crashes, disk faults and two runs at once.

@@ -75,6 +75,13 @@ pub spec fn Assignment.has_deadline(self, date: Date) -> Bool {
   any file in @files { file.label.deadlines.has(date) }
 }
 
+// A solution can't come out if one of its sheets never does.
+pub fn Assignment.keeps_back(self, file: File) -> Bool {
+  file.was_kept_back
+    or (file.label.role is :solution
+      and @files.any(each => each.label.role is :sheet and each.was_kept_back))
+}
+
 pub data Course {
   lectures: List<Lecture>,
   assignments: List<Assignment> = [],

@@ -3,7 +3,7 @@ import ./selection { Entry, Selector }
 
 fn course_of(paths: [Str], lines: Str = "") -> Course {
   choices = setup.parse(spring_text(lines)).choices
-  selected = Selector { choices, was_rolled_over: false }.select(paths.map(path => Entry { path }))
+  selected = Selector { choices }.select(paths.map(path => Entry { path }))
   expect selected.problems.is_empty()
   infer(selected.files, choices)
 }

@@ -659,6 +659,24 @@ test "a sheet that was held last term keeps its solution private too" with scena
   })
 }
 
+test "a private file stays back if every line was removed from our schedule" with scenarios {
+  with_files(["student/week1-2026-10-05.pdf", "private/week2-2026-10-12.pdf"], mondays, () => {
+    write_file("old/schedule.txt", schedule.Schedule {}.text())
+    expect run_command("create old new.txt spring").exit_code == 0
+    expect schedule_of("spring").items.map(item => item.timing) == [:release(new_date(0)), :hold]
+  })
+}
+
+test "a file outside private/ wasn't kept back, whatever its line" with scenarios {
+  path = each("student/", "public/", "") + "week1-2026-10-05.pdf"
+  line = each("hold week1-2026-10-05.pdf", "hold gone.pdf")
+  with_files([path], mondays, () => {
+    write_file("old/schedule.txt", line)
+    expect run_command("create old new.txt spring").exit_code == 0
+    expect schedule_of("spring").items.map(item => item.timing) == [:release(new_date(0))]
+  })
+}
+
 fn schedule_of(folder: Str) -> schedule.Schedule {
   schedule.parse(read_file("{folder}/schedule.txt") else panic("there's no schedule"))
 }

@@ -17,11 +17,15 @@ pub type PlannedLecture {
 }
   // Only an optional lecture is dropped.
   claim if @place is :dropped { @was.is_optional }
-  // If it has a day, each of its files is copied, and is released on that day.
+  // If it has a day, each of its files is copied, and is released then unless it was kept back.
   claim @copies.size == if @place is :on(_) { @was.files.size } else { 0 }
   claim every i, each in @copies {
-    @was.files.get(i) == each.file and @place is :on(day) and each.item.timing == :release(day)
+    @was.files.get(i) == each.file and @place is :on(day) and each.is_timed_for(day)
   }
+
+spec fn FileCopy.is_timed_for(self, day: Date) -> Bool {
+  if @file.was_kept_back { @item.timing is :hold } else { @item.timing == :release(day) }
+}
 
 pub type PlannedAssignment {
   pub readonly was: Assignment,
@@ -43,9 +47,12 @@ pub type PlannedAssignment {
   claim keeps_gaps(@moved)
   claim every each in @copies { @is_timed_right(each) }
 
-// A solution is tied to its own deadlines. A sheet goes out on the new date of its old day.
+// Unless it's kept back, a solution is tied to its own deadlines, and a sheet goes out on the new
+// date of its old day.
 spec fn PlannedAssignment.is_timed_right(self, each: FileCopy) -> Bool {
-  if each.file.label.role is :solution {
+  if @was.keeps_back(each.file) {
+    each.item.timing is :hold
+  } else if each.file.label.role is :solution {
     each.item.timing is :solution(name, day) and name == @name and @deadlines.all(due => due < day)
   } else {
     each.item.timing is :sheet(name, day)
@@ -59,6 +66,9 @@ pub fn PlannedAssignment.has_final_deadline(self) -> Bool {
   last = @deadlines.max() else return false
   not @copies.any(each => each.item.timing is :sheet(_, day) and day > last)
 }
+
+// The schedule then doesn't name the assignment, and so can't give it a deadline.
+fn PlannedAssignment.is_all_held(self) -> Bool { @copies.all(each => each.item.timing is :hold) }
 
 pub spec fn PlannedAssignment.copies_every_file(self) -> Bool {
   @copies.size == @was.files.size and every i, file in @was.files { @copies[i].file == file }
@@ -167,11 +177,22 @@ fn lecture_copies(
   padding: Padding,
 ) -> List<FileCopy> {
   :on(day) = place else return []
-  lecture.files.map(file => {
-    moved = Map.of_pairs([(file.label.date else lecture.date, day)])
-    path = names.rename(file.own.path, calendar.week_of(day), padding, moved)
-    FileCopy { file, item: Item { path, timing: :release(day) } }
-  })
+  lecture.files.map(file => lecture_copy(file, lecture.date, day, calendar, padding))
+}
+
+fn lecture_copy(
+  file: File,
+  was_on: Date,
+  day: Date,
+  calendar: Calendar,
+  padding: Padding,
+) -> FileCopy {
+  claim result.file == file and result.is_timed_for(day)
+
+  moved = Map.of_pairs([(file.label.date else was_on, day)])
+  path = names.rename(file.own.path, calendar.week_of(day), padding, moved)
+  when: Timing = if file.was_kept_back { :hold } else { :release(day) }
+  FileCopy { file, item: Item { path, timing: when } }
 }
 
 fn plan_assignment(
@@ -269,7 +290,11 @@ fn PlannedAssignment.copy_of(self, file: File, calendar: Calendar, padding: Padd
   old_day = @was.day_of(label)
   wanted = if old_day > @was.handed_out { new_date(@moved, old_day) } else { @handed_out }
   day = if label.role is :solution { timing.solution_date(wanted, @deadlines) } else { wanted }
-  when: Timing = if label.role is :solution { :solution(@name, day) } else { :sheet(@name, day) }
+  when: Timing = match label.role {
+    _ if @was.keeps_back(file) => :hold
+    :solution => :solution(@name, day)
+    else => :sheet(@name, day)
+  }
 
   // A date or a week that the file shared with its assignment is still shared, so that they stay in
   // one folder. Any other says when the file is released.
@@ -292,18 +317,19 @@ pub fn Plan.copies(self) -> List<FileCopy> {
 pub fn Plan.schedule(self) -> Schedule {
   claim @is_scheduled_by(result)
 
-  deadlines = @assignments.flat_map(assignment => {
+  deadlines = @assignments.filter(each => not each.is_all_held()).flat_map(assignment => {
     assignment.deadlines.map(date => Deadline { assignment: assignment.name, date })
   })
 
   Schedule { items: @copies().map(each => each.item), deadlines }
 }
 
-// There's a line for each copy, and each assignment has all of its own deadlines and no others.
+// There's a line for each copy. Each assignment that isn't all held has all of its own deadlines,
+// and none has any others.
 pub spec fn Plan.is_scheduled_by(self, saved: Schedule) -> Bool {
   saved.items == @all_copies().map(each => each.item)
     and (every assignment in @assignments {
-      every date in assignment.deadlines {
+      assignment.is_all_held() or every date in assignment.deadlines {
         saved.deadlines.has(Deadline { assignment: assignment.name, date })
       }
     })

@@ -4,7 +4,7 @@ import ./setup
 
 fn plan_for(paths: [Text], calendar_text: Str) -> Plan {
   given = setup.parse(calendar_text)
-  selector = Selector { choices: given.choices, was_rolled_over: false }
+  selector = Selector { choices: given.choices }
   selected = selector.select(paths.map(path => Entry { path }))
   last_term = course.infer(selected.files, given.choices)
   expect selected.problems + last_term.problems == []

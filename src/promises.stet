@@ -6,15 +6,27 @@ import ./schedule { Deadline, Schedule }
 
 pub spec fn are_kept(planned: Plan, saved: Schedule) -> Bool {
   opaque
-  planned.is_scheduled_by(saved) and every today: Date {
-    lectures_come_out_in_order(planned, saved, today)
-      and lectures_come_out_on_teaching_days(planned, saved, today)
-      and teaching_precedes_deadlines(planned, saved, today)
-      and solutions_wait(planned, saved, today)
+  planned.is_scheduled_by(saved)
+    and kept_back_files_are_held(planned, saved)
+    and every today: Date {
+      lectures_come_out_in_order(planned, saved, today)
+        and lectures_come_out_on_teaching_days(planned, saved, today)
+        and teaching_precedes_deadlines(planned, saved, today)
+        and solutions_wait(planned, saved, today)
+        and sheets_precede_solutions(planned, saved, today)
+    }
+}
+
+// Any line with such a copy's path is a `hold`, so the next rollover will keep it back too.
+spec fn kept_back_files_are_held(planned: Plan, saved: Schedule) -> Bool {
+  every each in planned.all_copies() {
+    every item in saved.items {
+      if each.file.was_kept_back and item.path == each.item.path { item.timing is :hold }
+    }
   }
 }
 
-// Students are never due any file of a lecture before all of the earlier lectures' files.
+// Students are never due any file of a lecture before the earlier lectures are out.
 spec fn lectures_come_out_in_order(planned: Plan, saved: Schedule, today: Date) -> Bool {
   every later in planned.lectures {
     every earlier in planned.lectures {
@@ -31,7 +43,7 @@ spec fn lectures_come_out_on_teaching_days(planned: Plan, saved: Schedule, today
     every each in lecture.copies {
       lecture.place is :on(day)
         and planned.calendar.may_teach_on(day)
-        and saved.allows(each.item, today) == (day <= today)
+        and saved.allows(each.item, today) == (day <= today and not each.file.was_kept_back)
     }
   }
 }
@@ -71,19 +83,52 @@ spec fn is_over(assignment: PlannedAssignment, today: Date) -> Bool {
     }
 }
 
+// Once any solution is due, so are all of its assignment's sheets.
+spec fn sheets_precede_solutions(planned: Plan, saved: Schedule, today: Date) -> Bool {
+  every assignment in planned.assignments {
+    every solution in assignment.copies {
+      every sheet in assignment.copies {
+        if solution.file.label.role is :solution
+            and sheet.file.label.role is :sheet
+            and saved.allows(solution.item, today) {
+          saved.allows(sheet.item, today)
+        }
+      }
+    }
+  }
+}
+
 spec fn is_out(lecture: PlannedLecture, saved: Schedule, today: Date) -> Bool {
-  every each in lecture.copies { saved.allows(each.item, today) }
+  every each in lecture.copies { each.file.was_kept_back or saved.allows(each.item, today) }
 }
 
 pub proof fn follow_from_plan(planned: Plan, saved: Schedule) {
   require planned.fits() and planned.is_scheduled_by(saved)
   claim are_kept(planned, saved)
 
+  prove kept_back_files_are_held(planned, saved)
   prove every today: Date { lectures_come_out_in_order(planned, saved, today) }
   prove every today: Date { lectures_come_out_on_teaching_days(planned, saved, today) }
   prove every today: Date { teaching_precedes_deadlines(planned, saved, today) }
+  prove every today: Date { sheets_precede_solutions(planned, saved, today) } by {
+    no_sheet_is_late(planned, saved, today)
+  }
+
   prove every today: Date { solutions_wait(planned, saved, today) } by {
     no_solution_is_early(planned, saved, today)
+  }
+}
+
+proof fn no_sheet_is_late(planned: Plan, saved: Schedule, today: Date) {
+  require planned.is_scheduled_by(saved)
+  claim sheets_precede_solutions(planned, saved, today)
+
+  prove every assignment in planned.assignments {
+    every each in assignment.copies { planned.all_copies().has(each) }
+  }
+
+  prove every assignment in planned.assignments {
+    every each in assignment.copies { saved.items.has(each.item) }
   }
 }
 

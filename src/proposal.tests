@@ -10,11 +10,7 @@ fn proposal_for(paths: [Str], lines: Str = "") -> Proposal {
 
 fn propose(entries: [Entry], calendar_text: Str) -> Proposal {
   given = setup.parse(calendar_text)
-  Proposal(
-    entries,
-    Selector { choices: given.choices, was_rolled_over: false }.select(entries),
-    given,
-  )
+  Proposal(entries, Selector { choices: given.choices }.select(entries), given)
 }
 
 fn subjects(remarks: [Remark]) -> List<Text> { remarks.map(remark => remark.subject) }

@@ -34,7 +34,8 @@ fn lecture_lines(lecture: PlannedLecture) -> List<Text> {
   }
 
   mark = if lecture.was.is_optional { " (optional)" } else { "" }
-  ["{with_weekday(lecture.was.date)} -> {place}{mark}"] + lecture.copies.map(copy_line)
+  ["{with_weekday(lecture.was.date)} -> {place}{mark}"]
+    + lecture.copies.map(each => copy_line(each))
 }
 
 fn assignment_lines(assignment: PlannedAssignment) -> List<Text> {
@@ -43,11 +44,12 @@ fn assignment_lines(assignment: PlannedAssignment) -> List<Text> {
     heading += ", {if at == 0 { "due" } else { "then" }} {with_weekday(deadline)}"
   }
 
-  [heading] + assignment.copies.map(each => copy_line(each) + release_note(each, assignment))
+  [heading] + assignment.copies.map(each => copy_line(each, release_note(each, assignment)))
 }
 
 fn release_note(each: FileCopy, assignment: PlannedAssignment) -> Text {
   match each.item.timing {
+    :hold => " (solution, kept private)"
     :solution(_, _) if not assignment.has_final_deadline() => " (solution, kept private)"
     :solution(_, day) => " (solution, out {with_weekday(day)})"
     :sheet(_, day) if day != assignment.handed_out => " (out {with_weekday(day)})"
@@ -55,7 +57,10 @@ fn release_note(each: FileCopy, assignment: PlannedAssignment) -> Text {
   }
 }
 
-fn copy_line(each: FileCopy) -> Text { "  {each.file.source()} -> {each.item.path}" }
+fn copy_line(each: FileCopy, usual_note: Str = "") -> Text {
+  note = if each.file.was_kept_back { " (kept private, as last term)" } else { usual_note }
+  "  {each.file.source()} -> {each.item.path}{note}"
+}
 
 fn remark_line(remark: Remark) -> Text { "{remark.subject}: {remark.text}" }
 

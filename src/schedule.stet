@@ -108,6 +108,9 @@ const header = """
 
   """
 
+// This shows that we wrote the file, whatever has become of its other lines.
+pub fn has_our_heading(contents: [u8]) -> Bool { contents.contains(header.cut('\n').0) }
+
 pub fn Schedule.text(self) -> Text {
   var text = "{header}\n"
   for item in @items { text.add(item.line()) }

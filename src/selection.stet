@@ -2,6 +2,7 @@
 import ./doubts
 import ./label { Label, Role }
 import ./ownership { OwnFile }
+import ./schedule { Timing }
 import ./setup { Choices }
 import ./words
 
@@ -21,6 +22,7 @@ pub type File {
   pub readonly own: OwnFile,
   pub readonly label: Label,
   pub readonly is_included: Bool,
+  pub readonly was_kept_back: Bool,  // It was private last term, and had no day.
 }
   claim @label == Label.of(@own.path)
   claim if @label.role is :lecture { @label.taught_on is not none }
@@ -42,8 +44,13 @@ pub data Selection {
   problems: List<Remark> = [],  // Each of these stops the copy.
 }
 
+pub data Selector {
+  choices: Choices,
+  old_timings: Map<Text, Timing>? = none,  // Last term's schedule by path, if we made the folder.
+}
+
 // In a folder that we didn't make, student/ may well hold the students' own work.
-pub data Selector { choices: Choices, was_rolled_over: Bool }
+pub fn Selector.was_rolled_over(self) -> Bool { @old_timings is not none }
 
 type Verdict = accept(File) | enter | leave_out(Text) | ask(Text)
 
@@ -56,6 +63,8 @@ pub fn Selector.select(self, entries: [Entry]) -> Selection {
   claim every file in result.files {
     any entry in entries { @may_copy(entry, file) }
   }
+
+  claim every file in result.files { file.was_kept_back == @had_no_day(file) }
 
   // No file is passed over without a word.
   claim every entry in entries { entry.path.ends_with("/") or result.mentions(entry.path) }
@@ -76,9 +85,15 @@ pub fn Selector.select(self, entries: [Entry]) -> Selection {
 spec fn Selector.may_copy(self, entry: Entry, file: File) -> Bool {
   file.is_at(entry.path)
     and not (entry.is_special or entry.path.ends_with("/"))
-    and (file.shelf is not :student or @was_rolled_over)
+    and (file.shelf is not :student or @was_rolled_over())
     and (@is_singled_out(entry.path)
       or not doubts.may_be_secret(words.read_path(file.own.path), file.label.role))
+}
+
+spec fn Selector.had_no_day(self, file: File) -> Bool {
+  file.shelf is :private
+    and @old_timings is some(timings)
+    and timings.get(file.own.path) is not some(:release(_) | :sheet(_, _) | :solution(_, _))
 }
 
 // The lecturer has written this very path, so a pattern can't have swept the file up unseen.
@@ -94,6 +109,7 @@ spec fn Selection.mentions(self, path: Str) -> Bool {
 
 fn Selector.judge(self, entry: Entry) -> Verdict {
   claim if result is :accept(file) { @may_copy(entry, file) }
+  claim if result is :accept(file) { file.was_kept_back == @had_no_day(file) }
   claim if result is :enter { entry.path.ends_with("/") }
 
   shelf = @shelf_of(entry.path)
@@ -135,7 +151,9 @@ fn Selector.judge(self, entry: Entry) -> Verdict {
     return :ask("it has a control character, or a space at one end; rename or exclude it")
   }
 
-  :accept(File { shelf, own, label, is_included })
+  was_kept_back =
+    shelf is :private and @old_timings is some(timings) and timings.get(path) is none | some(:hold)
+  :accept(File { shelf, own, label, is_included, was_kept_back })
 }
 
 table noun_for(role: Role) -> Str {
@@ -150,7 +168,7 @@ fn Selector.shelf_of(self, path: Str) -> Shelf {
   match path.cut('/') {
     ("private", some(_)) => :private
     ("public", some(_)) => :public
-    ("student", some(_)) if @was_rolled_over => :student
+    ("student", some(_)) if @was_rolled_over() => :student
     else => :top
   }
 }

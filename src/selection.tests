@@ -1,8 +1,8 @@
 import ./helpers { spring_text }
 import ./setup
 
-fn selector(lines: Str, was_rolled_over: Bool = false) -> Selector {
-  Selector { choices: setup.parse(spring_text(lines)).choices, was_rolled_over }
+fn selector(lines: Str, old_timings: Map<Text, Timing>? = none) -> Selector {
+  Selector { choices: setup.parse(spring_text(lines)).choices, old_timings }
 }
 
 fn verdict(path: Str, lines: Str = "") -> Verdict { selector(lines).judge(Entry { path }) }
@@ -37,7 +37,7 @@ test "a name that can't go on a line of the schedule is refused" {
 test "student/ holds the lecturer's files only if we made it" {
   entry = Entry { path: "student/hw1.pdf" }
   expect selector("").judge(entry) is :leave_out("students' work")
-  expect selector("", was_rolled_over: true).judge(entry) is :accept(file)
+  expect selector("", old_timings: Map<Text, Timing>()).judge(entry) is :accept(file)
     and file.own.path == "hw1.pdf"
     and file.source() == entry.path
 }
