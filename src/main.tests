@@ -770,3 +770,33 @@ fn edit_schedule(folder: Str, edits: Map<Piece, LineEdit>) {
   edited.deadlines = saved.deadlines.filter(line => edited.assignments().has(line.assignment))
   write_file("{folder}/schedule.txt", edited.text())
 }
+
+test "a tutorial's key isn't released as a lecture" with scenarios {
+  paths: List<Str> = [
+    "week1-2026-10-05-intro.key", "week1-2026-10-07-relational-model.pdf",
+    "week2-2026-10-12-public-key-ciphers.pdf", "week2-2026-10-14-tutorial.pdf",
+    "week2-2026-10-14-tutorial-key.pdf", "week2-2026-10-14-tutorial-solved-v2.pdf",
+  ]
+  calendar = "term 2027-01-11 to 2027-01-22\ndays Tue Thu\ninclude *\ninclude {paths[2]}\n"
+  with_files(paths, calendar, () => {
+    stdout = """
+      Lectures
+        Mon 2026-10-05 -> Tue 2027-01-12
+          week1-2026-10-05-intro.key -> week1-2027-01-12-intro.key
+        Wed 2026-10-07 -> Thu 2027-01-14
+          week1-2026-10-07-relational-model.pdf -> week1-2027-01-14-relational-model.pdf
+        Mon 2026-10-12 -> Tue 2027-01-19
+          week2-2026-10-12-public-key-ciphers.pdf -> week2-2027-01-19-public-key-ciphers.pdf
+        Wed 2026-10-14 -> Thu 2027-01-21
+          week2-2026-10-14-tutorial.pdf -> week2-2027-01-21-tutorial.pdf
+
+      To settle before copying
+        week2-2026-10-14-tutorial-key.pdf: "key" may mean a solution; rename or exclude it, or include its whole path if it's just your lecture
+        week2-2026-10-14-tutorial-solved-v2.pdf: "solved" may mean a solution; rename or exclude it, or include its whole path if it's just your lecture
+
+      Not ready to copy: 2 things to settle.
+
+      """
+    expect run_command("preview old new.txt") == CommandResult { exit_code: 1, stdout }
+  })
+}
