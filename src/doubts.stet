@@ -68,4 +68,6 @@ pub spec fn may_be_secret(names: [Name], role: Role) -> Bool {
   names.any(name => name.words.any(word => words.says_marked(word.text)))
     or (role is :sheet | :material
       and names.any(name => name.words.any(word => words.says_solution(word.text))))
+    or (role is :lecture
+      and names.any(name => name.words.any(word => word.text is "key" | "solved")))
 }

@@ -107,3 +107,20 @@ test "a telling term is seen however its parts are joined, and whatever comes be
     }
   }
 }
+
+test "a lecture needs its whole path, wherever and however that has key or solved" {
+  word = each("key", "Key", "KEY", "solved", "Solved", "SOLVED")
+  path = each(
+    "week2-2026-10-14-tutorial-*.pdf",
+    "week2-2026-10-14-tutorial3*2.pdf",
+    "*_tutorial_w2_20261014.key",
+    "week2-2026-10-14-tutorial.*.pdf",
+    "lecture-*-2026-10-14",
+    "Week 2 tutorial (*)/2026-10-14.pdf",
+    "L05-2026-10-14-*/code/main.py",
+    "*/lectures/2026-10-14-trees.pdf",
+  ).replace("*", word)
+  expect verdict(path, each("", "include *")) is :ask(text)
+    and text.starts_with("\"{word.lower_ascii()}\" may mean a solution")
+  expect verdict(path, "include {path}") is :accept(file) and file.label.role is :lecture
+}
