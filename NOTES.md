@@ -3,7 +3,7 @@
 ## Open questions
 - **How is students' work told from the lecturer's?** The spec gives only names. A file whose name
   might be a student's stops the copy until the lecturer includes or excludes it. But a dated lecture
-  may have any title, so `week2-2026-10-12-alice.pdf` and `…-tutorial-key.pdf` go out as lectures.
+  may have any title, so `week2-2026-10-12-alice.pdf` goes out as a lecture.
   The alternative is to ask about every title.
 - **Which lectures does an assignment depend on?** Taken to be all that had been given by its
   deadline last term. If one is dropped, the assignment stays, and the preview warns if it was under
@@ -29,6 +29,7 @@
 8. Among the renamed copies, one week with one spelling is always written one way.
 9. If none of my weeks had a leading zero, none of the copies' weeks has one.
 10. A file that I kept back stays private, however often I roll the course over, until I give it a day.
+11. A lecture's file with the word `key` or `solved` is only copied if I included its whole path.
 
 ## Other rules
 - Lectures take the teaching days in turn, so spare days come last. The latest optional ones go first.

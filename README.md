@@ -63,7 +63,9 @@ otherwise it isn't padded.
 | `week4-2026-10-26-feedback-control.pdf`, `week2/key.pdf`, `hw1.key` | in serious doubt: `include` needs its whole path, and a pattern won't do |
 | `syllabus.pdf` | left out, or copied and held if you `include` it |
 
-If a lecture's title has a word such as "project" or "reading", put "lecture" before the title.
+If a lecture's title has a word such as "project" or "reading", put "lecture" before the title. The
+word `key` or `solved` anywhere in a lecture's path puts it in serious doubt, even in
+`public-key-ciphers`. Its `.key` extension doesn't, and nor does `model` or `worked` in its title.
 
 ## What's proved
 
@@ -84,7 +86,7 @@ schedule that `create` writes (see src/promises.stet), and at the calls that cop
   they used to follow. A solution may come out on a holiday.
 - A path with words for both an assignment and a solution is never taken for a sheet or a lecture.
 - A sheet or an extra with a word such as `key` or `solved` is only copied if an `include` line gives
-  its whole path.
+  its whole path. So is a lecture with either of those two.
 - A solution that's copied is either held, or tied to the only assignment that its name fits. It isn't
   due until all of that one's deadlines have passed, and is held if a sheet comes after the last or
   was kept back.

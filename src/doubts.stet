@@ -43,14 +43,15 @@ fn secret_word(names: [Name], role: Role) -> Word? {
 
   for name in names {
     for word in name.words {
-      if hints_at_secret(word.meaning, role, has_title(name)) { return word }
+      may_be_topic = word.text is "model" | "worked" and has_title(name)
+      if hints_at_secret(word.meaning, role, may_be_topic) { return word }
     }
   }
 
   none
 }
 
-table hints_at_secret(meaning: Meaning, role: Role, is_in_title: Bool) -> Bool {
+table hints_at_secret(meaning: Meaning, role: Role, may_be_topic: Bool) -> Bool {
   :marking or :submission              | _                   | _    => true
   _                                    | :solution or :other | _    => false
   :solution_of_assignment              | :lecture            | true => false
@@ -58,7 +59,7 @@ table hints_at_secret(meaning: Meaning, role: Role, is_in_title: Bool) -> Bool {
   _                                    | _                   | _    => false
 }
 
-// That's true of 2026-10-12-public-key-ciphers, and not of 2026-10-12-sheet-key.
+// That's true of 2026-10-12-relational-model, and not of 2026-10-12-sheet-model.
 fn has_title(name: Name) -> Bool {
   name.is_lecture() or (ownership.may_have_title(name) and name.says(:unknown))
 }

@@ -119,6 +119,7 @@ fn DrawnCourse.add_lecture(edit self, at: Size, lecture: LectureDraw) {
   start = "{if lecture.extra is some(:code) { "l{at + 1}+" } else { "" }}{@date(day)}"
   mark = if lecture.mark is :in_titles | :overruled | :on_one_file { "+optional" } else { "" }
   @add("lectures", day, "{start}+public+key+ciphers{mark}", :lecture(at))
+  @choices.add("include {@paths[@paths.size - 1]}\n")
   match lecture.mark {
     :unmarked | :on_one_file => @add("lectures", day, "{start}+demo", :lecture(at), "py")
     :in_titles => @add("lectures", day, "{start}+demo+optional", :lecture(at), "py")

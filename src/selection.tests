@@ -63,14 +63,16 @@ test "what may be an answer key isn't handed out without a question" {
     "week2-2026-10-12-sheet-key.pdf",
     "lectures/2026-10-12/tutorial-key.pdf",
     "week2-2026-10-12-lecture-trees-solutions.pdf",
+    "week2-2026-10-12-public-key-ciphers.pdf",
+    "week2-2026-10-12-sheet-worked.pdf",
     "hw1.key",
   )
   expect verdict(path, each("", "include *")) is :ask(_)
   expect verdict(path, "include {path}") is :accept(_)
 }
 
-test "a lecture's title may have such a word, and its slides may be in Keynote" {
-  title = each("public-key-ciphers.pdf", "lecture-data-model.pdf", "trees.key")
+test "a lecture's title may have model or worked, and its slides may be in Keynote" {
+  title = each("worked-examples.pdf", "lecture-data-model.pdf", "trees.key")
   expect verdict("week2-2026-10-12-{title}") is :accept(_)
 }
 

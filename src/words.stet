@@ -8,7 +8,7 @@ pub type Meaning =
   | reading
   | assignment(kind: Text)
   | solution
-  | solution_of_assignment  // A word such as "key", which means nothing in a lecture's title.
+  | solution_of_assignment  // A word such as "key", which may also be in a lecture's title.
   | deadline
   | late  // This marks a deadline too, but only in an assignment's path.
   | optional
