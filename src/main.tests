@@ -800,3 +800,25 @@ test "a tutorial's key isn't released as a lecture" with scenarios {
     expect run_command("preview old new.txt") == CommandResult { exit_code: 1, stdout }
   })
 }
+
+const half_released: List<Str> = [
+  "student/week1-2026-10-05-intro.pdf", "private/week2-2026-10-12-trees.pdf",
+]
+
+const schedule_advice = "; mend the file, or rename it if this program didn't write it\n"
+
+test "a mistyped line in the old schedule doesn't lose the released lectures" with scenarios {
+  with_files(half_released, "term 2027-01-11 to 2027-01-15\ndays Tue Thu\n", () => {
+    write_file(
+      "old/schedule.txt",
+      """
+        release 2026-10-05 week1-2026-10-05-intro.pdf
+        relaese 2026-10-12 week2-2026-10-12-trees.pdf
+        """,
+    )
+    stderr = "rollover: old/schedule.txt: line 2: "
+      + "expected release, sheet, solution, deadline or hold, not \"relaese\"{schedule_advice}"
+    expect run_command("create old new.txt spring") == CommandResult { exit_code: 2, stderr }
+    expect files_in("spring").is_empty()
+  })
+}
