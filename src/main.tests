@@ -822,3 +822,54 @@ test "a mistyped line in the old schedule doesn't lose the released lectures" wi
     expect files_in("spring").is_empty()
   })
 }
+
+// Either the schedule is refused in the words of `release`, or both lectures are copied.
+fn expect_read_as_by_release() {
+  previewed = run_command("preview old new.txt")
+  created = run_command("create old new.txt spring")
+  released = run_command("release old")
+  if released.exit_code == 2 {
+    refusal = CommandResult { exit_code: 2, stderr: released.stderr.trim_end() + schedule_advice }
+    expect previewed == refusal and created == refusal and files_in("spring").is_empty()
+  } else {
+    expect created.exit_code == 0 and files_in("spring/private").size == 2
+  }
+}
+
+const sound_schedule = """
+  release 2026-10-05 week1-2026-10-05-intro.pdf
+  hold week2-2026-10-12-trees.pdf
+  sheet hw1 2026-10-05 hw1.pdf
+  deadline hw1 2026-10-12
+
+  """
+
+test "whichever byte of the old schedule slips, it's read as release reads it" (at: u8, byte: u8)
+    with scenarios {
+  var slipped = copy sound_schedule.bytes
+  slipped[Int(at) % slipped.size] = byte
+  with_files(half_released, mondays, () => {
+    write_file("old/schedule.txt", slipped)
+    expect_read_as_by_release()
+  })
+}
+
+test "each kind of mistake stops the rollover of a folder that looks like ours" with scenarios {
+  line = each(
+    "hld notes.pdf",
+    "release 2026-02-30 notes.pdf",
+    "hold ../notes.pdf",
+    "hold hw1.pdf",
+    "release 2026-10-12 MarkScheme.pdf",
+    "deadline hw2 2026-10-19",
+  )
+
+  // A student/ that's still empty is easily lost, as it is in git.
+  (shelf, heading) = each(("student", ""), ("private", schedule.Schedule {}.text()))
+  with_files(half_released[1..], mondays, () => {
+    write_file("old/{shelf}/week1-2026-10-05-intro.pdf", "")
+    write_file("old/schedule.txt", "{heading}{sound_schedule}{line}")
+    expect run_command("status old").exit_code == 2
+    expect_read_as_by_release()
+  })
+}
