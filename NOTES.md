@@ -77,6 +77,8 @@
 - A leading private/ or public/ is dropped from an old path. So is student/, but only in a folder
   that was rolled over. Anywhere else it counts as students' work.
 - A folder was rolled over if it has a valid schedule.txt that lists a file or has our heading.
+- A schedule.txt that `release` would refuse, even for being a link or not UTF-8, stops `preview` and
+  `create` if it's beside private/ and student/. If it has our heading, private/ is enough.
 - A file that was kept back is judged, placed and renamed like any other. One that's in student/
   wasn't kept back, whatever its line says.
 - An assignment with nothing but `hold` lines gets no `deadline` lines.

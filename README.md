@@ -22,7 +22,8 @@ spring/ over in its turn.
 
 A file in private/ with a `hold` line, or with no line, is *kept back*. At each rollover its copy gets
 a `hold` line, until you give it a day. If it's a sheet, its assignment's solutions get one too. Last
-term's extensions and edited days are forgotten.
+term's extensions and edited days are forgotten. A mistake in its schedule.txt stops `preview` and
+`create`: mend the file, or rename it if this program didn't write it.
 
 The exit code is 1 if something needs your attention, and 2 if the command couldn't be carried out.
 `create` copies nothing while the preview has anything "to settle".

@@ -98,8 +98,11 @@ pub fn Schedule.assignments(self) -> Set<Text> {
   names
 }
 
+// A later rollover knows our schedules by this line.
+pub const heading = "# When each file moves from private/ to student/. You can edit this."
+
 const header = """
-  # When each file moves from private/ to student/. You can edit this.
+  {heading}
   #   release DATE PATH              moves a file on that day
   #   sheet ASSIGNMENT DATE PATH     does the same for part of an assignment
   #   solution ASSIGNMENT DATE PATH  also waits until all of its deadlines have passed
@@ -107,9 +110,6 @@ const header = """
   #   hold PATH                      keeps a file private
 
   """
-
-// This shows that we wrote the file, whatever has become of its other lines.
-pub fn has_our_heading(contents: [u8]) -> Bool { contents.contains(header.cut('\n').0) }
 
 pub fn Schedule.text(self) -> Text {
   var text = "{header}\n"

@@ -16,11 +16,14 @@ pub fn TermFolder.open(path: Path) -> TermFolder {
 
   folder = io.Folder.open_to_edit(path)
   lock = folder.lock()
-  saved = schedule.parse(folder.read_text(schedule.file_name)) catch Mistake(e) {
+  saved = read_schedule(folder)
+  TermFolder { folder, _lock: lock, schedule: saved }
+}
+
+pub fn read_schedule(folder: io.Folder) -> Schedule {
+  schedule.parse(folder.read_text(schedule.file_name)) catch Mistake(e) {
     fail e.in_file(folder.name_of(schedule.file_name))
   }
-
-  TermFolder { folder, _lock: lock, schedule: saved }
 }
 
 pub fn TermFolder.status(self, today: Date) -> List<status.Row> {

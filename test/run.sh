@@ -61,6 +61,13 @@ expect_exit 1 "$PROGRAM" release new
 expect_text err link.md
 test ! -L new/student/link.md
 
+# A schedule that's a link can't be read, and mustn't be passed over.
+mv new/schedule.txt new/real.txt
+ln -s real.txt new/schedule.txt
+expect_exit 2 "$PROGRAM" create new calendar newer
+expect_text err 'mend the file'
+test ! -e newer
+
 # A far larger course than a real one: 336 lectures and 84 assignments, in 1,176 files.
 mkdir large
 number=0
