@@ -873,3 +873,31 @@ test "each kind of mistake stops the rollover of a folder that looks like ours" 
     expect_read_as_by_release()
   })
 }
+
+test "a lecture with no week stops the copy" with scenarios {
+  paths: List<Str> = [
+    "week1-2026-10-05-intro.pdf", "week2-2026-10-12-trees.pdf", "2026-10-22-graphs.pdf",
+    "2026-10-29/heaps.md", "2026-09-01-timetable.md", "photos/20261005.jpg", "syllabus.md",
+  ]
+  choices = "include *.pdf\ninclude 2026-09-01-timetable.md\nexclude photos/\n"
+  expect_preview(paths, choices, exit_code: 1, output: """
+    Lectures
+      Mon 2026-10-05 -> Tue 2027-01-12
+        week1-2026-10-05-intro.pdf -> week1-2027-01-12-intro.pdf
+      Mon 2026-10-12 -> Thu 2027-01-14
+        week2-2026-10-12-trees.pdf -> week1-2027-01-14-trees.pdf
+
+    Copied, but kept private
+      2026-09-01-timetable.md
+
+    Not copied
+      photos/: excluded
+      syllabus.md: not a lecture or an assignment; include it if you want it
+
+    To settle before copying
+      2026-10-22-graphs.pdf: it has a date, so it may be a lecture; put its week in its name or exclude it, or include its whole path to keep it private
+      2026-10-29/heaps.md: it has a date, so it may be a lecture; put its week in its name or exclude it, or include its whole path to keep it private
+
+    Not ready to copy: 2 things to settle.
+    """)
+}
