@@ -135,3 +135,18 @@ test "a file can't take a folder's name" {
   proposed = proposal_for(["week1-2026-10-05.pdf", "private/hw1", "hw1/due-2026-10-13.pdf"])
   expect subjects(proposed.problems) == ["hw1"]
 }
+
+test "a dated file only goes without a day if the lecturer has chosen that" {
+  date = each("2026-10-22", "2026_10_22", "2026.10.22", "20261022")
+  shape = each("*", "*-graphs.pdf", "Graphs*.pdf", "*/a.md", "talks/*/code/a.py", "quiz-due-*.pdf")
+  path = each("", "private/") + shape.replace("*", date)
+  paths = ["week1-2026-10-05.pdf", path[..]]
+  for lines in ["", "include *"] {
+    expect subjects(proposal_for(paths, lines).problems) == [path]
+  }
+
+  included = proposal_for(paths, "include {path}")
+  expect included.problems == [] and included.plan.held.map(each => each.file.source()) == [path]
+  excluded = proposal_for(paths, "exclude {path}")
+  expect excluded.problems == [] and subjects(excluded.left_out) == [path]
+}
