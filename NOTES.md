@@ -11,7 +11,6 @@
 - **What is a "last deadline"?** Taken to be the latest of the due date, any late deadlines and any
   extensions. It lasts all day, so a solution comes out the next day at the earliest.
 - **Should these be asked about?** Each shows in the preview, and doesn't stop the copy.
-  - `2026-10-22-graphs.pdf` has neither a week nor a word such as "lecture", and is left out.
   - `week3-2026-10-21-project-feedback.pdf` is left out as students' work.
   - `hw1/model.py` is taken for a solution, so if it's starter code it comes out too late.
   - `week5-2026-11-02-java-optional.pdf` is taken to be optional, and may be dropped.

@@ -15,6 +15,10 @@ const week_words: List<Text> = ["week", "wk", "w"]
 
 pub fn tokens(name: Str) -> List<Token> { spans(name).map(span => span.token) }
 
+pub fn dates(path: Str) -> List<Date> {
+  spans(path).filter_map(span => if span.token is :date(date) { date } else { none })
+}
+
 fn spans(name: Str) -> List<Span> {
   var scanner = scan.new(name), found = List<Span>()
   while not scanner.is_at_end() {

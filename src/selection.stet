@@ -1,6 +1,7 @@
 // Chooses which of the old folder's files may be copied.
 import ./doubts
 import ./label { Label, Role }
+import ./names
 import ./ownership { OwnFile }
 import ./schedule { Timing }
 import ./setup { Choices }
@@ -126,13 +127,20 @@ fn Selector.judge(self, entry: Entry) -> Verdict {
 
   label = Label.of(path)
   is_included = @choices.included.any(pattern => pattern.covers(entry.path))
+  is_named = @choices.included.any(pattern => pattern.text == entry.path)
   is_unrelated = label.role is :other and label.week is none and not label.is_filed_as_lecture
+  if is_unrelated and not is_named and not names.dates(path).is_empty() {
+    return :ask(
+      "it has a date, so it may be a lecture; put its week in its name or exclude it, "
+        + "or include its whole path to keep it private"
+    )
+  }
+
   if is_unrelated and not is_included {
     return :leave_out("not a lecture or an assignment; include it if you want it")
   }
 
-  if not @choices.included.any(pattern => pattern.text == entry.path)
-      and doubts.serious(path) is some(doubt) {
+  if not is_named and doubts.serious(path) is some(doubt) {
     return :ask(
       "{doubt}; rename or exclude it, or include its whole path if it's just your "
         + noun_for(label.role)
