@@ -901,3 +901,28 @@ test "a lecture with no week stops the copy" with scenarios {
     Not ready to copy: 2 things to settle.
     """)
 }
+
+test "a date that stays in a name is pointed out" with scenarios {
+  paths: List<Str> = [
+    "week1-2026-10-05-intro.pdf", "week2-2026-10-12-trees.pdf",
+    "week1-2026-10-05/2026-10-07-hw1-due-2026-10-14.pdf", "week2-2026-10-12/2026-10-13-reading.pdf",
+  ]
+  expect_preview(paths, "last-deadline 2027-01-29\n", output: """
+    Lectures
+      Mon 2026-10-05 -> Tue 2027-01-12
+        week1-2026-10-05-intro.pdf -> week1-2027-01-12-intro.pdf
+      Mon 2026-10-12 -> Thu 2027-01-14
+        week2-2026-10-12-trees.pdf -> week1-2027-01-14-trees.pdf
+        week2-2026-10-12/2026-10-13-reading.pdf -> week1-2027-01-14/2026-10-13-reading.pdf
+
+    Assignments
+      hw1: out Thu 2027-01-14, due Thu 2027-01-21
+        week1-2026-10-05/2026-10-07-hw1-due-2026-10-14.pdf -> week1-2026-10-05/2027-01-14-hw1-due-2027-01-21.pdf
+
+    To check
+      week1-2027-01-14/2026-10-13-reading.pdf: 2026-10-13 wasn't changed; rename it if that's last term's date
+      week1-2026-10-05/2027-01-14-hw1-due-2027-01-21.pdf: 2026-10-05 wasn't changed; rename it if that's last term's date
+
+    Ready to copy 4 files.
+    """)
+}
