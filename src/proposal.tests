@@ -150,3 +150,41 @@ test "a dated file only goes without a day if the lecturer has chosen that" {
   excluded = proposal_for(paths, "exclude {path}")
   expect excluded.problems == [] and subjects(excluded.left_out) == [path]
 }
+
+test "each renamed copy that still has an old date gets one warning, after the others" {
+  folder = each("week1", "week1-2026-10-05", "week1-2026-10-06", "week1-2026-10-05-to-2026-10-09")
+  name = each(
+    "notes.pdf",
+    "2026-10-07-reading.pdf",
+    "2026-10-07-reading-for-2026-03-01.pdf",
+    "2026-10-08-hw1-hints.pdf",
+    "hw1-late-2026-10-15.pdf",
+    "2026-08-01-hw1-solution-2026-10-14.pdf",
+  )
+  held = "2026-09-01-timetable.md"
+  paths: List<Text> = [
+    "week1-2026-10-05.pdf",
+    "week1-2026-10-06-hw1-due-2026-10-13.pdf",
+    "{folder}/{name}",
+    "week2-2026-10-13-crash-of-2026-02-02.pdf",
+    held,
+  ]
+  proposed = proposal_for(paths.map(path => path[..]), "include {held}\nexclude alcie")
+  expect proposed.problems == []
+
+  // Every new date is in 2027.
+  renamed = proposed.plan.copies().map(each => each.item.path).filter(path => path != held)
+  expect proposed.warnings[0].subject == "alcie"
+  expect proposed.warnings[1..] == renamed.filter_map(path => {
+    at = try path.find_bytes("2026-")
+    text = "{path[at..at + 10]} wasn't changed; rename it if that's last term's date"
+    Remark { subject: path, text }
+  })
+}
+
+test "a date that's rewritten as the same day gets no warning" {
+  paths: List<Str> = ["week1-2027-01-12.pdf", "2027-01-12-hw1-due-2027-01-15.pdf"]
+  proposed = proposal_for(paths)
+  expect proposed.plan.copies().all(each => each.item.path == each.file.source())
+  expect proposed.warnings == []
+}
