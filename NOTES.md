@@ -14,8 +14,6 @@
   - `week3-2026-10-21-project-feedback.pdf` is left out as students' work.
   - `hw1/model.py` is taken for a solution, so if it's starter code it comes out too late.
   - `week5-2026-11-02-java-optional.pdf` is taken to be optional, and may be dropped.
-- **Should a folder named for its week's first day be renamed?** Today a lecture in it with another
-  date is in serious doubt, and a sheet with its own date leaves last term's date on the folder.
 
 ## Rules that must always hold
 1. My lectures stay in the order that I gave them.
@@ -40,6 +38,9 @@
 - A required lecture with no day, an assignment that runs past `last-deadline`, a copy with the name
   of another or of a folder, and lectures whose weeks and dates disagree all stop the copy.
 - Weeks run from Monday, and a week of holidays has a number. Every week in a path is rewritten.
+- Each copy under Lectures or Assignments with a date that wasn't rewritten gets one warning, which
+  gives the first such date in the form 2026-10-05. These come last under "To check", in the
+  preview's order. A date that moves to the very same day counts as rewritten.
 - A week's spelling is its word and whatever comes before its number, exactly as written. A lone 0
   isn't a leading zero.
 - Files that are left out, are students' work or are "copied, but kept private" have no say in how

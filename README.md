@@ -47,6 +47,10 @@ It runs to the end of the line, so no comment can follow it.
 Folders' names count too. A week is `week03`, `Week 3`, `wk3` or `w3`. A date is `2026-10-05`,
 `2026_10_05`, `2026.10.05` or `20261005`. src/words.stet has all the words.
 
+Name a week's folder by its number alone: `week1/`, and not `week1-2026-10-05/`. A name can't tell
+what such a date means, so it may stay in the copy's name. The preview then warns of it under
+"To check", which doesn't stop the copy. If you rename a copy, change its line in schedule.txt too.
+
 Each spelling of a week (`Week 3`, `week3`, `week-3` and `W3` all differ) is written one way in all
 the renamed copies. If it ever had a leading zero in the path of a lecture (even a dropped one), an
 extra, an assignment or a solution, it's padded to the length of the longest such number, and

@@ -127,3 +127,8 @@ pub fn rename(path: Str, week: Int, padding: Padding, moved: Map<Date, Date>) ->
 
   renamed + path[copied..]
 }
+
+// Returns the first date that `rename` wouldn't rewrite.
+pub fn first_unmoved_date(path: Str, moved: Map<Date, Date>) -> Date? {
+  dates(path).first_where(date => not moved.has(date))
+}

@@ -8,7 +8,11 @@ import ./schedule { Deadline, Item, Schedule, Timing }
 import ./selection { File, Remark }
 import ./timing { Move }
 
-pub data FileCopy { file: File, item: Item }
+pub data FileCopy {
+  file: File,
+  item: Item,
+  unmoved_date: Date? = none,  // The first date that renaming left in its path.
+}
 
 pub type PlannedLecture {
   pub readonly was: Lecture,
@@ -192,7 +196,8 @@ fn lecture_copy(
   moved = Map.of_pairs([(file.label.date else was_on, day)])
   path = names.rename(file.own.path, calendar.week_of(day), padding, moved)
   when: Timing = if file.was_kept_back { :hold } else { :release(day) }
-  FileCopy { file, item: Item { path, timing: when } }
+  unmoved_date = names.first_unmoved_date(file.own.path, moved)
+  FileCopy { file, item: Item { path, timing: when }, unmoved_date }
 }
 
 fn plan_assignment(
@@ -303,7 +308,8 @@ fn PlannedAssignment.copy_of(self, file: File, calendar: Calendar, padding: Padd
   shares_week = label.week is some(own) and own == @was.week and not @was.later_weeks.has(own)
   week = calendar.week_of(if shares_week { @handed_out } else { day })
   path = names.rename(file.own.path, week, padding, moved)
-  FileCopy { file, item: Item { path, timing: when } }
+  unmoved_date = names.first_unmoved_date(file.own.path, moved)
+  FileCopy { file, item: Item { path, timing: when }, unmoved_date }
 }
 
 pub fn Plan.copies(self) -> List<FileCopy> {

@@ -56,7 +56,7 @@ pub fn Proposal.new(entries: [Entry], selected: Selection, given: Setup) -> Prop
 
   Proposal {
     left_out: dropped_files(planned) + selected.left_out,
-    warnings: assignment_warnings(planned) + unused_lines(entries, given),
+    warnings: assignment_warnings(planned) + unused_lines(entries, given) + unmoved_dates(planned),
     plan: planned,
     problems,
   }
@@ -125,4 +125,12 @@ fn unused_lines(entries: [Entry], given: Setup) -> List<Remark> {
   }
 
   warnings
+}
+
+// A name can't tell whether such a date is last term's, or is part of a title.
+fn unmoved_dates(planned: Plan) -> List<Remark> {
+  planned.copies().filter_map(each => Remark {
+    subject: each.item.path,
+    text: "{try each.unmoved_date} wasn't changed; rename it if that's last term's date",
+  })
 }
