@@ -1,20 +1,5 @@
 # Notes
 
-## Open questions
-- **How is students' work told from the lecturer's?** The spec gives only names. A file whose name
-  might be a student's stops the copy until the lecturer includes or excludes it. But a dated lecture
-  may have any title, so `week2-2026-10-12-alice.pdf` goes out as a lecture.
-  The alternative is to ask about every title.
-- **Which lectures does an assignment depend on?** Taken to be all that had been given by its
-  deadline last term. If one is dropped, the assignment stays, and the preview warns if it was under
-  way or the next due.
-- **What is a "last deadline"?** Taken to be the latest of the due date, any late deadlines and any
-  extensions. It lasts all day, so a solution comes out the next day at the earliest.
-- **Should these be asked about?** Each shows in the preview, and doesn't stop the copy.
-  - `week3-2026-10-21-project-feedback.pdf` is left out as students' work.
-  - `hw1/model.py` is taken for a solution, so if it's starter code it comes out too late.
-  - `week5-2026-11-02-java-optional.pdf` is taken to be optional, and may be dropped.
-
 ## Rules that must always hold
 1. My lectures stay in the order that I gave them.
 2. No lecture lands on a holiday, or on a day when I don't teach.
@@ -46,6 +31,10 @@
 - Files that are left out, are students' work or are "copied, but kept private" have no say in how
   weeks are padded, and the last keep their names. Nor has a file that's in doubt or has no place,
   until it's settled. A lecture with no room and a solution with no deadline do count.
+- An assignment depends on all the lectures that had been given by its deadline last term. If one is
+  dropped, the assignment stays, and the preview warns if it was under way or the next due.
+- The last deadline is the latest of the due date, any late deadlines and any extensions. It lasts
+  all day, so a solution comes out the next day at the earliest.
 - Each date of an assignment stays as many days after its lecture as it was, or more to keep the gap
   from its previous date. It then moves past holidays, and past weekends unless it was on one. But
   work is handed out by the next lecture.
@@ -69,6 +58,10 @@
 - An assignment stops the copy if any of its files has it due before it was handed out.
 - A solution is held if its assignment has no deadline, or a sheet that comes after the last one,
   until `extend` or the schedule gives it a deadline that follows them all.
+- A file whose name might be a student's stops the copy until I include or exclude it. A dated
+  lecture's title may have any unknown word, though.
+- A deadline counts as a date in the path of a file that isn't a lecture or an assignment, so that
+  file has to be settled too.
 - Two known words that run together are read apart if one means a solution or students' work, as in
   `hwsolutions`. So are `resubmitted`, `samplesolutions` and a word after initials, as in `TAGrades`.
   `GradeBook`, `mark-scheme` and `hand in` are each one word. An extension only counts if it's such a

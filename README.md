@@ -73,17 +73,36 @@ If a lecture's title has a word such as "project" or "reading", put "lecture" be
 word `key` or `solved` anywhere in a lecture's path puts it in serious doubt, even in
 `public-key-ciphers`. Its `.key` extension doesn't, and nor does `model` or `worked` in its title.
 
+## Limits
+
+These names are misread with no question, so read the preview, and keep `include` patterns narrow.
+
+| A name like | Is taken for | If that's wrong |
+|-|-|-|
+| `week2-2026-10-12-alice.pdf` | a lecture, and goes out to students | `exclude` it |
+| `week3-2026-10-21-project-feedback.pdf` | students' work, and is left out | put "lecture" before its title, and `include` that whole path |
+| `hw1/model.py` | a solution, and waits for the last deadline | rename it, say to `hw1/starter.py` |
+| `week5-2026-11-02-java-optional.pdf` | an optional lecture, and may be dropped | add `required 2026-11-02` to the calendar |
+
+- A student's file that's named just like one of yours can't be recognized, and nor can a solution
+  that's named like a sheet.
+- A `hold` line names no assignment. So if you hold a sheet during term, hold its solutions too: only
+  a rollover does that for you.
+- A schedule.txt that lists no file and has lost its first comment is taken for your own. Nothing in
+  private/ is then kept back, and student/ is left out. So leave that comment in.
+
 ## What's proved
 
-The proofs start from what has been read in each file's name and in the calendar. They end at the
-schedule that `create` writes (see src/promises.stet), and at the calls that copy or move a file.
+The proofs start from what has been read in each file's name, the calendar and the old schedule. They
+end at the schedule that `create` writes (see src/promises.stet), and at the calls that copy or move
+a file.
 
 **Lectures**
 - They keep their order, and only land on teaching days that are in term and aren't holidays. Each of
   a lecture's files is scheduled for its day, unless it was kept back.
 - One is only dropped if the calendar or all of its own files mark it optional, the calendar doesn't
   require it, and no teaching day is free. That doesn't cover a file that wasn't recognized as a
-  lecture, so look through the preview's "Not copied".
+  lecture, so look through the preview's "Not copied". Asking about a dated one is only tested.
 
 **Assignments and solutions**
 - An assignment has all the sheets with its kind and number (or week), and every deadline that they
@@ -126,14 +145,11 @@ unless that gives the schedule that it planned.
 - Working out when a sheet was handed out last term.
 - Noticing names that contradict each other, a file with a folder's name, and a deadline that can't
   be read or isn't in its own assignment's files.
-- Writing the new dates into the names, and numbering and padding the weeks.
-- Listing the old folder, telling whether it was rolled over, reading its schedule, and copying each
-  file's bytes.
+- Writing the new dates into the names, warning of those that stay, and numbering and padding the weeks.
+- Listing the old folder, telling whether it was rolled over and what's in its private/, reading or
+  refusing its schedule, and copying each file's bytes.
 - Reading the calendar, an edited schedule and the clock, and what `extend` saves.
 - What `preview` and `status` print, and that a sound course is accepted.
 - Surviving crashes, disk faults and two runs at once.
 
 The tests include generated courses in many naming styles, which are created, extended and released.
-
-A student's file that's named just like one of yours can't be recognized, and nor can a solution
-that's named like a sheet. So read the preview, and keep `include` patterns narrow.

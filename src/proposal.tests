@@ -188,3 +188,18 @@ test "a date that's rewritten as the same day gets no warning" {
   expect proposed.plan.copies().all(each => each.item.path == each.file.source())
   expect proposed.warnings == []
 }
+
+test "what README.md says to do about each misread name works" {
+  feedback = "week3-2026-10-21-lecture-project-feedback.pdf"
+  paths: List<Str> = [
+    "week2-2026-10-12-alice.pdf",
+    feedback,
+    "week5-2026-11-02-java-optional.pdf",
+    "hw1/due-2026-10-30.pdf",
+    "hw1/starter.py",
+  ]
+  proposed = proposal_for(paths, "exclude *alice*\ninclude {feedback}\nrequired 2026-11-02")
+  expect proposed.problems == [] and subjects(proposed.left_out) == [paths[0]]
+  expect proposed.plan.lectures.map(lecture => lecture.was.is_optional) == [false, false]
+  expect proposed.plan.assignments[0].copies.count(each => each.item.timing is :sheet(_, _)) == 2
+}
