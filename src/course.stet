@@ -125,6 +125,7 @@ pub fn infer(files: [File], choices: Choices) -> Course {
       if i < at or each.label.role is :lecture | :sheet { course.accounts_for(each) }
     }
 
+    // The sheets are all placed by now, and placing other files takes none away.
     invariant have_their_sheets(course.assignments, files)
 
     match file.label.role {
