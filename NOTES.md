@@ -1,5 +1,12 @@
 # Notes
 
+## Open questions
+- If a path has `tutorial` or `seminar` in several names, which must have "lecture" before it? I took
+  the last. So `Lectures and Tutorials/tutorial1.pdf` is a tutorial's, and
+  `tutorials/lecture3-git-tutorial.pdf` isn't.
+- Should `week1/solutions.pdf` be asked about if week 1 has both an assignment and a tutorial? Its
+  path has no word for a tutorial, so it's the assignment's, and doesn't wait for the groups.
+
 ## Rules that must always hold
 1. My lectures stay in the order that I gave them.
 2. No lecture lands on a holiday, or on a day when I don't teach.
@@ -12,6 +19,8 @@
 9. If none of my weeks had a leading zero, none of the copies' weeks has one.
 10. A file that I kept back stays private, however often I roll the course over, until I give it a day.
 11. A lecture's file with the word `key` or `solved` is only copied if I included its whole path.
+12. Every group has every tutorial, in order, never on a holiday or before a lecture that it follows.
+13. Nobody sees a tutorial's solution until every group has met for it.
 
 ## Other rules
 - Lectures take the teaching days in turn, so spare days come last. The latest optional ones go first.
@@ -23,14 +32,14 @@
 - A required lecture with no day, an assignment that runs past `last-deadline`, a copy with the name
   of another or of a folder, and lectures whose weeks and dates disagree all stop the copy.
 - Weeks run from Monday, and a week of holidays has a number. Every week in a path is rewritten.
-- Each copy under Lectures or Assignments with a date that wasn't rewritten gets one warning, which
-  gives the first such date in the form 2026-10-05. These come last under "To check", in the
-  preview's order. A date that moves to the very same day counts as rewritten.
+- Each copy under Lectures, Tutorials or Assignments with a date that wasn't rewritten gets one
+  warning, which gives the first such date in the form 2026-10-05. These come last under "To check",
+  in the preview's order. A date that moves to the very same day counts as rewritten.
 - A week's spelling is its word and whatever comes before its number, exactly as written. A lone 0
   isn't a leading zero.
 - Files that are left out, are students' work or are "copied, but kept private" have no say in how
   weeks are padded, and the last keep their names. Nor has a file that's in doubt or has no place,
-  until it's settled. A lecture with no room and a solution with no deadline do count.
+  until it's settled. A lecture or tutorial with no room and a solution with no deadline do count.
 - An assignment depends on all the lectures that had been given by its deadline last term. If one is
   dropped, the assignment stays, and the preview warns if it was under way or the next due.
 - The last deadline is the latest of the due date, any late deadlines and any extensions. It lasts
@@ -74,11 +83,24 @@
   `create` if it's beside private/ and student/. If it has our heading, private/ is enough.
 - A file that was kept back is judged, placed and renamed like any other. One that's in student/
   wasn't kept back, whatever its line says.
-- An assignment with nothing but `hold` lines gets no `deadline` lines.
+- An assignment or a tutorial with nothing but `hold` lines gets no `deadline` lines.
 - The new folder has to be missing or empty. Only its owner can enter private/, and the copies in it
   are as readable as the umask allows.
 - Days go by the machine's clock and time zone, and a file is due from the start of its day.
 - Any mistake in schedule.txt stops every release. A file that's missing, or whose name is taken in
   student/, is reported and doesn't stop the others. A released file is never taken back.
-- `extend` refuses a date before the last deadline or the last sheet, and an assignment whose solution
-  is already out. It renames nothing.
+- `extend` refuses a date before the last deadline, meeting or sheet, and an assignment or a tutorial
+  whose solution is already out. It renames nothing.
+- A weekday that `tutorials` repeats is one group. It's a mistake if its lines name no day at all.
+- In a tutorial's path, `tutorial` and `seminar` are read as `hw` is. So `tutorialkey` is two words,
+  and `tutorial1-late-2026-10-15` has a deadline.
+- A tutorial has a deadline even if the file that names it is in doubt or is left out, unless that's
+  excluded. One that can't be read only puts its own file in serious doubt.
+- A tutorial's file goes by the latest date in its path. A tutorial's week is its sheets' earliest.
+- A tutorial's solution is matched only by the first that it has of a number, a week and a date, which
+  has to be the old day. With none, it matches every tutorial. If it matches several, it has to be
+  settled, even if all but one of them have deadlines.
+- Of tutorials with one old day, those with no number come first.
+- `last-deadline` doesn't limit tutorials. Their sheets may go out on term's first day even if that's
+  a holiday, and their solutions on any day.
+- A tutorial with no day left gets no warning, even if it's the first after a dropped lecture.
