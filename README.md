@@ -87,7 +87,8 @@ These names are misread with no question, so read the preview, and keep `include
 - A student's file that's named just like one of yours can't be recognized, and nor can a solution
   that's named like a sheet.
 - A `hold` line names no assignment. So if you hold a sheet during term, hold its solutions too: only
-  a rollover does that for you.
+  a rollover does that for you. Once all of its files are held, its `deadline` lines must go, or every
+  release stops.
 - A schedule.txt that lists no file and has lost its first comment is taken for your own. Nothing in
   private/ is then kept back, and student/ is left out. So leave that comment in.
 

@@ -178,6 +178,22 @@ test "a mistake in the schedule stops every release" with scenarios {
   })
 }
 
+test "holding a sheet and its solution stops every release, until their deadlines go"
+    with scenarios {
+  with_spring("2027-02-01T09:00", () => {
+    var edited = schedule_of("spring")
+    for edit item in edited.items {
+      if item.path.contains("hw1") { item.timing = :hold }
+    }
+
+    write_file("spring/schedule.txt", edited.text())
+    expect run_command("release spring").exit_code == 2 and files_in("spring/student").is_empty()
+    edited.deadlines.clear()
+    write_file("spring/schedule.txt", edited.text())
+    expect run_command("release spring").exit_code == 0 and files_in("spring/student").size == 4
+  })
+}
+
 test "a file that can't be moved is reported, and the rest go ahead" with scenarios {
   with_spring("2027-02-01T09:00", () => {
     write_file("spring/student/week1-2027-01-12-intro.md", "corrected")
