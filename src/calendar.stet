@@ -1,4 +1,4 @@
-// The new term's teaching days and holidays.
+// The new term's teaching days, tutorial groups and holidays.
 import time { Date }
 
 pub type Weekday = monday | tuesday | wednesday | thursday | friday | saturday | sunday
@@ -14,7 +14,8 @@ pub data Calendar {
   term: Period,
   weekdays: List<Weekday>,
   holidays: List<Period>,
-  last_deadline: Date,  // No assignment may be due after this day.
+  last_deadline: Date,         // No assignment may be due after this day.
+  groups: List<Weekday> = [],  // A tutorial group is known by the day on which it meets.
 }
 
 pub fn Calendar.is_holiday(self, date: Date) -> Bool { @holidays.any(holiday => holiday.has(date)) }
@@ -36,6 +37,10 @@ pub fn Calendar.teaching_days(self) -> List<Date> {
 
 pub spec fn Calendar.may_teach_on(self, day: Date) -> Bool {
   @term.first <= day <= @term.last and @weekdays.has(weekday_of(day)) and @is_open(day)
+}
+
+pub spec fn Calendar.may_meet_on(self, group: Weekday, day: Date) -> Bool {
+  @term.first <= day <= @term.last and weekday_of(day) == group and @is_open(day)
 }
 
 pub spec fn Calendar.is_open(self, day: Date) -> Bool {

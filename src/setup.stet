@@ -34,11 +34,13 @@ pub fn Pattern.covers(self, path: Str) -> Bool {
 pub fn parse(text: Str) -> Setup {
   var terms = List<Period>(), last_deadlines = List<Date>()
   var weekdays = List<Weekday>(), holidays = List<Period>(), choices = Choices {}
+  var tutorial_lines = List<List<Weekday>>()
   lines.each_line(text, (keyword, rest) => {
     value = without_comment(rest)
     match keyword {
       "term" => terms.push(parse_period(value))
-      "days" => weekdays += value.replace(",", " ").words().map(parse_weekday)
+      "days" => weekdays += parse_weekdays(value)
+      "tutorials" => tutorial_lines.push(parse_weekdays(value))
       "holiday" => holidays.push(parse_period(value))
       "last-deadline" => last_deadlines.push(parse_date(value))
       "optional" => choices.optional.push(parse_date(value))
@@ -55,15 +57,21 @@ pub fn parse(text: Str) -> Setup {
     fail Mistake { message: "it needs a line such as: days Tue Thu" }
   }
 
+  groups = Weekday.all.filter(day => tutorial_lines.any(line => line.has(day)))
+  if groups.is_empty() and not tutorial_lines.is_empty() {
+    fail Mistake { message: "its tutorials need a day for each group, as in: tutorials Wed Fri" }
+  }
+
   if last_deadlines.size > 1 {
     fail Mistake { message: "it has more than one last-deadline" }
   }
 
   last_deadline = last_deadlines.first() else term.last
-  Setup { calendar: Calendar { term, weekdays, holidays, last_deadline }, choices }
+  Setup { calendar: Calendar { term, weekdays, holidays, last_deadline, groups }, choices }
 }
 
-const keywords = "term, days, holiday, last-deadline, optional, required, include or exclude"
+const keywords =
+  "term, days, tutorials, holiday, last-deadline, optional, required, include or exclude"
 
 fn parse_period(text: Str) -> Period {
   (first, last) = match text.words().list() {
@@ -75,6 +83,8 @@ fn parse_period(text: Str) -> Period {
   if last < first { fail Mistake { message: "{last} is before {first}" } }
   Period { first, last }
 }
+
+fn parse_weekdays(text: Str) -> List<Weekday> { text.replace(",", " ").words().map(parse_weekday) }
 
 fn parse_weekday(word: Str) -> Weekday {
   Weekday.all.first_where(day => word.size >= 3 and day.name.starts_with(word.lower_ascii()))

@@ -22,6 +22,15 @@ test "the teaching days may be on several lines" {
   expect parse("term 2027-01-11\ndays Tue\ndays Thu").calendar.weekdays == [:tuesday, :thursday]
 }
 
+test "each weekday of the tutorials is one group" {
+  start = "term 2027-01-11\ndays Tue\n"
+  written = each("Wed Fri", "friday, WED  # Two groups", "Fri\ntutorials Wed Fri")
+  expect parse("{start}tutorials {written}").calendar.groups == [:wednesday, :friday]
+  expect parse(start).calendar.groups == []
+  expect mistake_in("{start}tutorials Wed Fryday").ends_with("not \"Fryday\"")
+  expect mistake_in("{start}tutorials # Wed").ends_with("tutorials Wed Fri")
+}
+
 test "a mistake is reported with its line" {
   expect mistake_in("\nholliday 2027-01-18").starts_with("line 2: expected term, days")
   expect mistake_in("holiday 2027-02-30").ends_with("not \"2027-02-30\"")
