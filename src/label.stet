@@ -1,16 +1,17 @@
 // Works out from a file's path what part it plays in the course.
 import time { Date }
-import ./words { Name, Word }
+import ./words { Name, Vocabulary, Word }
 
 pub type Role =
   | lecture
   | material  // This goes with a lecture, but doesn't show that there was one.
-  | sheet     // This is handed out as part of an assignment.
+  | sheet     // This is handed out as part of an assignment or a tutorial.
   | solution
   | other
 
 pub data Label {
   role: Role,
+  is_tutorial: Bool,
   week: Int?,
   date: Date?,
   deadlines: List<Date>,
@@ -27,25 +28,30 @@ pub data Label {
   names_several: Bool,
 }
 
-pub fn Label.of(path: Str) -> Label {
+pub fn Label.of(path: Str, vocabulary: Vocabulary = :usual) -> Label {
   claim if result.role is :lecture { result.taught_on is not none }
 
   // A path with words for both an assignment and a solution is never a sheet or a lecture.
-  claim if names_a_solution(words.read_path(path)) { result.role is :solution | :other }
+  claim if names_a_solution(words.read_path(path, vocabulary)) { result.role is :solution | :other }
   claim if result.is_optional {
-    words.read_path(path).any(name => name.words.any(word => word.text == "optional"))
+    words.read_path(path, vocabulary).any(name => name.words.any(word => word.text == "optional"))
   }
 
-  names = words.read_path(path)
+  names = words.read_path(path, vocabulary)
   all_words = names.flat_map(name => name.words)
   dates = names.flat_map(name => name.dates)
   role = role_of(names)
   assignment = assignment_word(all_words)
   Label {
     role,
+    is_tutorial: vocabulary is :tutorial,
     week: names.filter_map(name => name.week).first(),
     // A lecture's title may have a date in it, and an assignment's folder has its first date.
-    date: if role is :sheet | :solution { dates.last() } else { dates.first() },
+    date: match role {
+      _ if vocabulary is :tutorial => dates.max()
+      :sheet | :solution => dates.last()
+      else => dates.first()
+    },
     deadlines: names.flat_map(name => name.deadlines),
     has_unread_deadline: names.any(name => name.has_unread_deadline),
     is_extension: names.any(name => name.has_unread_deadline or not name.deadlines.is_empty())

@@ -61,6 +61,17 @@ table meaning_of(word: Str, has_number: Bool) -> Meaning {
   _                                         | _             => :unknown
 }
 
+// A tutorial's path is read like an assignment's. In any other, "tutorial" is an unknown word.
+pub type Vocabulary = usual | tutorial
+
+fn Vocabulary.meaning_of(self, word: Str, has_number: Bool) -> Meaning {
+  if self is :tutorial and word is "tutorial" | "tutorials" | "seminar" | "seminars" {
+    :assignment("tutorial")
+  } else {
+    meaning_of(word, has_number)
+  }
+}
+
 // These are one word, even if a capital or a hyphen parts them. A title may have "hand in" in it,
 // so that isn't taken as surely as "handin" is.
 table joined(first: Str, second: Str) -> Str? {
@@ -97,8 +108,8 @@ pub spec fn says_solution(word: Str) -> Bool {
     | "ans" | "answerkey" | "markscheme" | "key" | "model" | "worked" | "solved"
 }
 
-fn Word.new(text: Str, number: Int? = none) -> Word {
-  Word { text, meaning: meaning_of(text, number is not none), number }
+fn Word.new(text: Str, vocabulary: Vocabulary, number: Int? = none) -> Word {
+  Word { text, meaning: vocabulary.meaning_of(text, number is not none), number }
 }
 
 // What one name in a path says, whether it's a folder's or the file's.
@@ -111,8 +122,8 @@ pub data Name {
   has_unread_deadline: Bool = false,
 }
 
-pub fn read_path(path: Str) -> List<Name> {
-  var found = without_extension(path).split('/').map(read_name)
+pub fn read_path(path: Str, vocabulary: Vocabulary = :usual) -> List<Name> {
+  var found = without_extension(path).split('/').map(text => read_name(text, vocabulary))
 
   // Nothing is due in lecture-field-extension-2026-10-05.
   if not found.any(
@@ -140,7 +151,7 @@ fn without_extension(path: Str) -> Str {
   }
 }
 
-fn read_name(text: Str) -> Name {
+fn read_name(text: Str, vocabulary: Vocabulary = :usual) -> Name {
   tokens = names.tokens(text)
   var name = Name {
     has_more_weeks: has_more_weeks(tokens),
@@ -152,11 +163,12 @@ fn read_name(text: Str) -> Name {
     follows_due = meaning_of(previous, false) is :deadline | :late
     match token {
       :word(word) if follows_due and fillers.has(word) => continue
-      :word(word) if joined(previous, word) is some(whole) => name.replace_last_word(whole, none)
-      :word(word) => name.add_word(word, written_name: text)
+      :word(word) if joined(previous, word) is some(whole) =>
+        name.replace_last_word(Word(whole, vocabulary))
+      :word(word) => name.add_word(word, vocabulary, written_name: text)
       :number(digits) if previous != "" and digits.size <= 2 =>
-        name.replace_last_word(previous, digits.to_int())
-      :number(digits) => name.words.push(Word(digits))
+        name.replace_last_word(Word(previous, vocabulary, digits.to_int()))
+      :number(digits) => name.words.push(Word(digits, vocabulary))
       :week(week) => name.week = name.week else week
       :date(date) if follows_due => {
         name.deadlines.push(date)
@@ -226,12 +238,13 @@ fn is_month(word: Str) -> Bool {
   word.size >= 3 and months.any(month => month.starts_with(word))
 }
 
-fn Name.add_word(edit self, text: Str, written_name: Str) {
-  word = Word(text)
+fn Name.add_word(edit self, text: Str, vocabulary: Vocabulary, written_name: Str) {
+  word = Word(text, vocabulary)
   if word.meaning is :unknown
-      and (split_compound(text) else split_initials(text, written_name)) is some((first, second)) {
-    @words.push(Word(first))
-    @words.push(Word(second))
+      and (split_compound(text, vocabulary) else split_initials(text, written_name))
+        is some((first, second)) {
+    @words.push(Word(first, vocabulary))
+    @words.push(Word(second, vocabulary))
   } else {
     @words.push(word)
   }
@@ -239,13 +252,13 @@ fn Name.add_word(edit self, text: Str, written_name: Str) {
 
 // HWSolutions and resubmissions would otherwise pass for a lecture's title. With most endings, both
 // halves have to be known, so that upgrades and benchmarks stay whole.
-fn split_compound(text: Str) -> (Str, Str)? {
+fn split_compound(text: Str, vocabulary: Vocabulary) -> (Str, Str)? {
   for at in 2..text.size - 1 {
     second = text.slice(at, text.size) else continue
-    ending = meaning_of(second, false)
+    ending = vocabulary.meaning_of(second, false)
     if ending is :unknown { continue }
 
-    match (meaning_of(text[..at], false), ending) {
+    match (vocabulary.meaning_of(text[..at], false), ending) {
       (_, :submission) => return (text[..at], second)
       (:unknown, _) => if ends_in_solution(text[..at], second) { return (text[..at], second) }
       (:assignment(_), :solution_of_assignment) => return (text[..at], second)
@@ -277,9 +290,7 @@ fn split_initials(text: Str, written_name: Str) -> (Str, Str)? {
   none
 }
 
-fn Name.replace_last_word(edit self, text: Str, number: Int?) {
-  @words[@words.size - 1] = Word(text, number)
-}
+fn Name.replace_last_word(edit self, take word: Word) { @words[@words.size - 1] = word }
 
 pub fn Name.says(self, meaning: Meaning) -> Bool { @words.any(word => word.meaning == meaning) }
 

@@ -1,0 +1,54 @@
+// Works out from a file's path whether it's a tutorial's, and which one's.
+import time { Date }
+import ./label { Label }
+import ./words { Word }
+
+// Returns none unless the path is named like a tutorial's.
+pub fn label_of(path: Str) -> Label? {
+  names = words.read_path(path, :tutorial)
+  if names.any(name => name.words.any(names_other_work)) { return none }
+
+  // The innermost name decides, since a folder may be called "Lectures and Tutorials".
+  innermost = try names.last_where(name => name.words.any(names_tutorial))
+  at = try innermost.words.find_where(names_tutorial)
+  if innermost.words[..at].any(word => word.meaning is :lecture) { return none }
+  Label.of(path, :tutorial)
+}
+
+fn names_tutorial(word: Word) -> Bool { word.meaning is :assignment("tutorial") }
+
+fn names_other_work(word: Word) -> Bool {
+  word.meaning is :assignment(_) | :exam and not names_tutorial(word)
+}
+
+// Sheets with the same key are one tutorial's.
+pub type TutorialKey = number(Int) | week(Int) | date(Date) | unknown
+
+pub fn key_of(label: Label) -> TutorialKey {
+  match (label.number, label.week, label.date) {
+    (some(number), _, _) => :number(number)
+    (none, some(week), _) => :week(week)
+    (none, none, some(date)) => :date(date)
+    (none, none, none) => :unknown
+  }
+}
+
+// All that a solution may know a tutorial by.
+pub data Identity { number: Int?, week: Int?, date: Date? }
+
+pub fn Identity.of(sheets: [Label]) -> Identity {
+  Identity {
+    number: sheets.first()?.number,
+    week: sheets.filter_map(sheet => sheet.week).min(),
+    date: sheets.filter_map(sheet => sheet.date).max(),
+  }
+}
+
+pub fn Identity.matches(self, solution: Label) -> Bool {
+  match key_of(solution) {
+    :number(number) => number == @number
+    :week(week) => week == @week
+    :date(date) => date == @date
+    :unknown => true
+  }
+}
