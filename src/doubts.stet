@@ -2,14 +2,16 @@
 import time { Date, days_between }
 import ./label { Label, Role }
 import ./ownership
-import ./words { Meaning, Name, Word }
+import ./words { Meaning, Name, Vocabulary, Word }
 
 // Returns what may be wrong with the file, in words for the lecturer.
-pub fn serious(path: Str) -> Text? {
-  claim if may_be_secret(words.read_path(path), Label.of(path).role) { result is not none }
+pub fn serious(path: Str, vocabulary: Vocabulary) -> Text? {
+  claim if may_be_secret(words.read_path(path, vocabulary), Label.of(path, vocabulary).role) {
+    result is not none
+  }
 
-  names = words.read_path(path)
-  label = Label.of(path)
+  names = words.read_path(path, vocabulary)
+  label = Label.of(path, vocabulary)
   if secret_word(names, label.role) is some(word) {
     danger = if word.meaning is :marking | :submission { "students' work" } else { "a solution" }
     return "\"{word.text}\" may mean {danger}"

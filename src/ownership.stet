@@ -1,11 +1,11 @@
 // Tells the lecturer's files from former students' work, as far as their paths can.
 import ./label { Label }
-import ./words { Name, Word }
+import ./words { Name, Vocabulary, Word }
 
 // A file that the lecturer may copy. Nothing in the calendar file can overrule this.
-pub type OwnFile { pub readonly path: Text }
-  claim not is_students_work(@path)
-  claim shows_no_students_work(words.read_path(@path), is_folder: @path.ends_with("/"))
+pub type OwnFile { pub readonly path: Text, pub readonly vocabulary: Vocabulary }
+  claim not is_students_work(@path, @vocabulary)
+  claim shows_no_students_work(words.read_path(@path, @vocabulary), is_folder: @path.ends_with("/"))
 
 // No name in the path has a word for work that was handed in. One for marked work is only allowed
 // where it could be part of a lecture's title, as in week4-2026-10-26-feedback-control.
@@ -31,20 +31,21 @@ spec fn is_coursework(name: Name) -> Bool {
     or (name.words.any(word => word.meaning is :assignment(_) | :exam) and not says_lecture(name))
 }
 
-pub fn OwnFile.of(path: Str) -> OwnFile? {
-  claim (result is none) == is_students_work(path)
-  claim if result is some(file) { file.path == path }
+pub fn OwnFile.of(path: Str, vocabulary: Vocabulary = :usual) -> OwnFile? {
+  claim (result is none) == is_students_work(path, vocabulary)
+  claim if result is some(file) { file.path == path and file.vocabulary == vocabulary }
 
-  if is_students_work(path) { none } else { OwnFile { path } }
+  if is_students_work(path, vocabulary) { none } else { OwnFile { path, vocabulary } }
 }
 
-pub fn is_students_work(path: Str) -> Bool {
-  claim result or shows_no_students_work(words.read_path(path), is_folder: path.ends_with("/"))
+pub fn is_students_work(path: Str, vocabulary: Vocabulary = :usual) -> Bool {
+  claim result
+    or shows_no_students_work(words.read_path(path, vocabulary), is_folder: path.ends_with("/"))
 
   // A folder such as "Week 4 Feedback control/" may hold lectures, so its files are judged singly.
-  role = Label.of(path).role
+  role = Label.of(path, vocabulary).role
   may_be_lecture = role is :lecture or (role is :material and path.ends_with("/"))
-  words.read_path(path).any(name => {
+  words.read_path(path, vocabulary).any(name => {
     name.says(:submission)
       or (name.says(:marking) and not (may_be_lecture and may_have_title(name)))
   })
@@ -62,9 +63,9 @@ pub fn may_have_title(name: Name) -> Bool {
 
 // Returns a word for which the lecturer has to vouch. Nothing tells hw1-recursion from hw1-alice,
 // so only a dated lecture's title may have words that we don't know.
-pub fn doubtful_word(path: Str) -> Text? {
-  is_lecture = Label.of(path).role is :lecture
-  for name in words.read_path(path) {
+pub fn doubtful_word(path: Str, vocabulary: Vocabulary = :usual) -> Text? {
+  is_lecture = Label.of(path, vocabulary).role is :lecture
+  for name in words.read_path(path, vocabulary) {
     is_title = is_lecture and may_have_title(name)
     for word in name.words {
       if word.meaning is :marking

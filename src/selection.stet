@@ -5,7 +5,8 @@ import ./names
 import ./ownership { OwnFile }
 import ./schedule { Timing }
 import ./setup { Choices }
-import ./words
+import ./tutorial_names { WithDeadlines }
+import ./words { Vocabulary }
 
 // A folder's path ends in a slash. A special file is a link, a pipe or a device.
 pub data Entry { path: Text, is_special: Bool = false }
@@ -25,7 +26,7 @@ pub type File {
   pub readonly is_included: Bool,
   pub readonly was_kept_back: Bool,  // It was private last term, and had no day.
 }
-  claim @label == Label.of(@own.path)
+  claim @label == Label.of(@own.path, @own.vocabulary)
   claim if @label.role is :lecture { @label.taught_on is not none }
 
 pub fn File.source(self) -> Text {
@@ -48,6 +49,7 @@ pub data Selection {
 pub data Selector {
   choices: Choices,
   old_timings: Map<Text, Timing>? = none,  // Last term's schedule by path, if we made the folder.
+  tutorial_paths: Set<Text> = Set(),       // The entries to read as a tutorial's.
 }
 
 // In a folder that we didn't make, student/ may well hold the students' own work.
@@ -57,6 +59,32 @@ type Verdict = accept(File) | enter | leave_out(Text) | ask(Text)
 
 pub fn Selector.should_enter(self, folder: Str) -> Bool {
   @judge(Entry { path: "{folder}/" }) is :enter
+}
+
+// One path can't tell whether it's a tutorial's, since another may give that tutorial a deadline.
+pub fn Selector.find_tutorials(edit self, entries: [Entry]) {
+  named = entries
+    .filter(entry => not @excludes(entry))
+    .filter_map(entry => (entry, try tutorial_names.label_of(entry.path)))
+  @tutorial_paths = Set.of(named.map(((entry, _)) => entry.path))
+
+  var wanted = List<Label>(), left_out = List<Label>()
+  for (entry, label) in named {
+    match @judge(entry) {
+      :accept(_) | :ask(_) => wanted.push(label)
+      :leave_out(_) => left_out.push(label)
+      :enter => {}
+    }
+  }
+
+  with_deadlines = WithDeadlines.among(wanted, left_out)
+  for (entry, label) in named {
+    if with_deadlines.own(label) { _ = @tutorial_paths.swap_remove(entry.path) }
+  }
+}
+
+fn Selector.excludes(self, entry: Entry) -> Bool {
+  @choices.excluded.any(pattern => pattern.covers(entry.path))
 }
 
 pub fn Selector.select(self, entries: [Entry]) -> Selection {
@@ -88,7 +116,10 @@ spec fn Selector.may_copy(self, entry: Entry, file: File) -> Bool {
     and not (entry.is_special or entry.path.ends_with("/"))
     and (file.shelf is not :student or @was_rolled_over())
     and (@is_singled_out(entry.path)
-      or not doubts.may_be_secret(words.read_path(file.own.path), file.label.role))
+      or not doubts.may_be_secret(
+        words.read_path(file.own.path, file.own.vocabulary),
+        file.label.role,
+      ))
 }
 
 spec fn Selector.had_no_day(self, file: File) -> Bool {
@@ -115,9 +146,14 @@ fn Selector.judge(self, entry: Entry) -> Verdict {
 
   shelf = @shelf_of(entry.path)
   path = entry.path.trim_prefix(shelf.prefix)
-  if @choices.excluded.any(pattern => pattern.covers(entry.path)) { return :leave_out("excluded") }
-  own = OwnFile.of(path) else {
-    if not ownership.resembles_lecture(path) { return :leave_out("students' work") }
+  if @excludes(entry) { return :leave_out("excluded") }
+
+  vocabulary: Vocabulary = if @tutorial_paths.has(entry.path) { :tutorial } else { :usual }
+  own = OwnFile.of(path, vocabulary) else {
+    if vocabulary is :tutorial or not ownership.resembles_lecture(path) {
+      return :leave_out("students' work")
+    }
+
     return :ask("it's named like both a lecture and students' work; rename or exclude it")
   }
 
@@ -125,7 +161,8 @@ fn Selector.judge(self, entry: Entry) -> Verdict {
   if entry.is_special { return :leave_out("a link or a special file") }
   if entry.path.ends_with("/") { return :enter }
 
-  label = Label.of(path)
+  label = Label.of(path, vocabulary)
+  noun = noun_for(label.role, vocabulary)
   is_included = @choices.included.any(pattern => pattern.covers(entry.path))
   is_named = @choices.included.any(pattern => pattern.text == entry.path)
   is_unrelated = label.role is :other and label.week is none and not label.is_filed_as_lecture
@@ -140,17 +177,13 @@ fn Selector.judge(self, entry: Entry) -> Verdict {
     return :leave_out("not a lecture or an assignment; include it if you want it")
   }
 
-  if not is_named and doubts.serious(path) is some(doubt) {
-    return :ask(
-      "{doubt}; rename or exclude it, or include its whole path if it's just your "
-        + noun_for(label.role)
-    )
+  if not is_named and doubts.serious(path, vocabulary) is some(doubt) {
+    return :ask("{doubt}; rename or exclude it, or include its whole path if it's just your {noun}")
   }
 
-  if not is_included and ownership.doubtful_word(path) is some(word) {
+  if not is_included and ownership.doubtful_word(path, vocabulary) is some(word) {
     return :ask(
-      "\"{word}\" leaves a doubt; include it if it's your own {noun_for(label.role)}, "
-        + "or else rename or exclude it"
+      "\"{word}\" leaves a doubt; include it if it's your own {noun}, or else rename or exclude it"
     )
   }
 
@@ -164,12 +197,13 @@ fn Selector.judge(self, entry: Entry) -> Verdict {
   :accept(File { shelf, own, label, is_included, was_kept_back })
 }
 
-table noun_for(role: Role) -> Str {
-  :lecture  => "lecture"
-  :material => "extra for a lecture"
-  :sheet    => "assignment"
-  :solution => "solution"
-  :other    => "file"
+table noun_for(role: Role, vocabulary: Vocabulary) -> Str {
+  :lecture  | _         => "lecture"
+  :material | _         => "extra for a lecture"
+  :sheet    | :usual    => "assignment"
+  :sheet    | :tutorial => "tutorial"
+  :solution | _         => "solution"
+  :other    | _         => "file"
 }
 
 fn Selector.shelf_of(self, path: Str) -> Shelf {

@@ -126,3 +126,55 @@ test "a lecture needs its whole path, wherever and however that has key or solve
     and text.starts_with("\"{word.lower_ascii()}\" may mean a solution")
   expect verdict(path, "include {path}") is :accept(file) and file.label.role is :lecture
 }
+
+fn with_tutorials(paths: [Str], lines: Str = "") -> Selector {
+  var found = selector(lines)
+  found.find_tutorials(paths.map(path => Entry { path }))
+  found
+}
+
+fn Verdict.summary(self) -> Text {
+  match self {
+    :accept(file) => "accept {file.label.role}"
+    :enter => "enter"
+    :leave_out(text) => "leave out: {text}"
+    :ask(text) => "ask: {text}"
+  }
+}
+
+test "a tutorial's file is judged just as an assignment's is" {
+  start = each("", "private/", "week1/", "week1-2026-10-08-")
+  for end in [
+    ".pdf", ".key", "-key.pdf", "-worked.pdf", "-alice.pdf", "-alice-answers.pdf", "-feedback.pdf",
+    "marks.csv", "-submission.pdf", "-due-Oct-30.pdf", "/", "-marked/", "/model.py",
+  ] {
+    (path, like) = ("{start}seminar{end}", "{start}hw{end}")
+    for lines in ["", "include *", "include {path}\ninclude {like}"] {
+      expect with_tutorials([path], lines).judge(Entry { path }).summary()
+        == verdict(like, lines).summary().replace("assignment", "tutorial")
+    }
+  }
+}
+
+const two_tutorials: List<Str> = [
+  "week1-2026-10-08-tutorial1.pdf", "tutorial1-key.pdf", "week1-seminar-answers.pdf",
+  "2026-10-08-tutorial-answers.pdf", "week2-tutorial2.pdf", "week1-tutorial2-key.pdf",
+]
+
+test "a deadline on any of a tutorial's files has them all read as usual, unless it's excluded" {
+  notice = each(
+    "tutorial1-due-2026-10-15.pdf",
+    "seminar1-late-2026-10-15.pdf",
+    "week1-tutorial-key-due-2026-10-15.pdf",
+    "tutorial1-due-2026-10-15-marked.pdf",
+    "tutorial1/submissions-due-2026-10-15/",
+  )
+  paths = two_tutorials + [notice]
+  expect with_tutorials(paths).tutorial_paths == Set.of(two_tutorials[4..].map(path => "{path}"))
+  expect with_tutorials(paths, "exclude {notice}").tutorial_paths.size == two_tutorials.size
+}
+
+test "an assignment's deadline isn't that of the tutorial that it's filed under" {
+  paths = two_tutorials + ["tutorial1/hw1-due-2026-10-15.pdf"]
+  expect with_tutorials(paths).tutorial_paths == Set.of(two_tutorials.map(path => "{path}"))
+}

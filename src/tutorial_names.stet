@@ -52,3 +52,36 @@ pub fn Identity.matches(self, solution: Label) -> Bool {
     :unknown => true
   }
 }
+
+// The tutorials that have a deadline. That's work to hand in, so their files are read as usual.
+pub type WithDeadlines { keys: Set<TutorialKey>, all_tutorials: Map<TutorialKey, Identity> }
+
+// A file that's left out may name a deadline, but isn't a sheet for a solution to match.
+pub fn WithDeadlines.among(wanted: [Label], left_out: [Label]) -> WithDeadlines {
+  all_tutorials = identities(wanted)
+  keys = (wanted + left_out)
+    .filter(label => not label.deadlines.is_empty())
+    .flat_map(label => possible_owners(label, all_tutorials))
+  WithDeadlines { keys: Set.of(keys), all_tutorials }
+}
+
+// Returns whether the file could be no other tutorial's.
+pub fn WithDeadlines.own(self, label: Label) -> Bool {
+  possible_owners(label, @all_tutorials).all(key => @keys.has(key))
+}
+
+pub fn identities(labels: [Label]) -> Map<TutorialKey, Identity> {
+  sheets_by_key = labels.filter(label => label.role is :sheet).group_by(key_of)
+  Map.of_pairs(sheets_by_key.map((key, sheets) => (key, Identity.of(sheets))))
+}
+
+fn possible_owners(label: Label, tutorials: Map<TutorialKey, Identity>) -> List<TutorialKey> {
+  var owners = List<TutorialKey>()
+  if label.role is :solution {
+    for key, identity in tutorials {
+      if identity.matches(label) { owners.push(key) }
+    }
+  }
+
+  if owners.is_empty() { [key_of(label)] } else { owners }
+}
