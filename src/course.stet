@@ -1,9 +1,12 @@
-// Infers last term's sequence of lectures and assignments from the names of its files.
+// Infers last term's sequence of lectures, tutorials and assignments from the names of its files.
+part course_tutorials
+
 import time { Date }
 import ./label { Label }
 import ./selection { File, Remark }
 import ./setup { Choices }
 import ./stray_deadlines
+import ./tutorial_names { Identity, key_of }
 
 pub type Lecture {
   pub readonly date: Date,
@@ -30,6 +33,7 @@ pub type Assignment {
 
 pub spec fn Assignment.owns_sheet(self, sheet: Label) -> Bool {
   sheet.role is :sheet
+    and not sheet.is_tutorial
     and (sheet.kind else unnamed_kind) == @kind
     and sheet.number == @number
     and (@number is not none or sheet.week == @week)
@@ -38,6 +42,7 @@ pub spec fn Assignment.owns_sheet(self, sheet: Label) -> Bool {
 // A solution's week may be when it came out, so that only counts if there's no number.
 pub spec fn Assignment.fits_solution(self, solution: Label) -> Bool {
   solution.role is :solution
+    and not solution.is_tutorial
     and not solution.names_several
     and (solution.kind is none or solution.kind == @kind)
     and match (solution.number, solution.week) {
@@ -76,22 +81,24 @@ pub spec fn Assignment.has_deadline(self, date: Date) -> Bool {
 }
 
 // A solution can't come out if one of its sheets never does.
-pub fn Assignment.keeps_back(self, file: File) -> Bool {
+pub fn stays_back(file: File, among: [File]) -> Bool {
   file.was_kept_back
     or (file.label.role is :solution
-      and @files.any(each => each.label.role is :sheet and each.was_kept_back))
+      and among.any(each => each.label.role is :sheet and each.was_kept_back))
 }
 
 pub data Course {
   lectures: List<Lecture>,
+  tutorials: List<Tutorial> = [],
   assignments: List<Assignment> = [],
   held: List<File> = [],  // These were included, but have no place in the sequence.
   problems: List<Remark>,
 }
 
-// Returns the files of its lectures and assignments, which leaves out those that are held.
+// Returns all of its files but those that are held.
 pub fn Course.placed_files(self) -> List<File> {
   @lectures.flat_map(lecture => lecture.files)
+    + @tutorials.flat_map(tutorial => tutorial.files)
     + @assignments.flat_map(assignment => assignment.files)
 }
 
@@ -119,7 +126,10 @@ pub fn infer(files: [File], choices: Choices) -> Course {
     }
   }
 
-  course.add_assignments(files.filter(file => file.label.role is :sheet))
+  sheets = files.filter(file => file.label.role is :sheet)
+  course.add_assignments(sheets.filter(file => not file.label.is_tutorial))
+  course.add_tutorials(sheets.filter(file => file.label.is_tutorial))
+  rivals = course.tutorials_with_deadlines(sheets)
   for at, file in files {
     invariant every i, each in files {
       if i < at or each.label.role is :lecture | :sheet { course.accounts_for(each) }
@@ -131,6 +141,7 @@ pub fn infer(files: [File], choices: Choices) -> Course {
     match file.label.role {
       :lecture | :sheet => {}
       :material => course.add_material(file)
+      :solution if file.label.is_tutorial => course.add_tutorial_solution(file, rivals)
       :solution => course.add_solution(file)
       :other => course.add_unplaced(file, "it may be an exam")
     }
@@ -145,6 +156,7 @@ pub spec fn Course.accounts_for(self, file: File) -> Bool {
   not @problems.is_empty()
     or @held.has(file)
     or (any lecture in @lectures { lecture.files.has(file) })
+    or (any tutorial in @tutorials { tutorial.files.has(file) })
     or any assignment in @assignments { assignment.files.has(file) }
 }
 
@@ -152,6 +164,7 @@ spec fn Course.keeps_files_of(self, earlier: Course) -> Bool {
   @problems.size >= earlier.problems.size
     and earlier.held.all(file => @accounts_for(file))
     and earlier.lectures.all(lecture => lecture.files.all(file => @accounts_for(file)))
+    and earlier.tutorials.all(tutorial => tutorial.files.all(file => @accounts_for(file)))
     and earlier.assignments.all(assignment => assignment.files.all(file => @accounts_for(file)))
 }
 
@@ -283,7 +296,8 @@ fn assignment_key(label: Label) -> (Text, Int?, Int?) {
 }
 
 fn Course.add_assignments(edit self, sheets: [File]) {
-  proved require @assignments.is_empty() and sheets.all(file => file.label.role is :sheet)
+  proved require @assignments.is_empty()
+  proved require sheets.all(file => file.label.role is :sheet and not file.label.is_tutorial)
   claim @keeps_files_of(old self)
   claim every file in sheets { @accounts_for(file) }
   claim have_their_sheets(@assignments, sheets)
@@ -301,7 +315,7 @@ fn Course.add_assignments(edit self, sheets: [File]) {
 }
 
 fn Course.add_assignment(edit self, sheets: [File]) {
-  proved require not sheets.is_empty()
+  proved require not sheets.is_empty() and sheets.all(file => not file.label.is_tutorial)
   proved require every file in sheets {
     file.label.role is :sheet and assignment_key(file.label) == assignment_key(sheets[0].label)
   }
@@ -314,10 +328,7 @@ fn Course.add_assignment(edit self, sheets: [File]) {
 
   week = sheets.filter_map(file => file.label.week).min()
   handed_out = @hand_out_day(sheets) else {
-    for file in sheets {
-      @add_unplaced(file, "nothing says when it was handed out or due")
-    }
-
+    @add_undated(sheets)
     return
   }
 
@@ -371,7 +382,7 @@ fn Course.guess_hand_out(self, week: Int?, due: Date?) -> Date? {
 }
 
 fn Course.add_solution(edit self, file: File) {
-  proved require file.label.role is :solution
+  proved require file.label.role is :solution and not file.label.is_tutorial
   claim @accounts_for(file) and @keeps_files_of(old self)
   claim if are_unambiguous(old @assignments) { are_unambiguous(@assignments) }
   claim @assignments.size == old @assignments.size
@@ -413,6 +424,12 @@ fn early_deadlines(assignments: [Assignment]) -> List<Remark> {
   assignments
     .filter(assignment => assignment.deadlines().any(date => date < assignment.handed_out))
     .map(assignment => Remark { subject: assignment.files[0].source(), text })
+}
+
+fn Course.add_undated(edit self, sheets: [File]) {
+  for file in sheets {
+    @add_unplaced(file, "nothing says when it was handed out or due")
+  }
 }
 
 fn Course.add_unplaced(edit self, file: File, reason: Str) {

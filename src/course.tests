@@ -3,7 +3,10 @@ import ./selection { Entry, Selector }
 
 fn course_of(paths: [Str], lines: Str = "") -> Course {
   choices = setup.parse(spring_text(lines)).choices
-  selected = Selector { choices }.select(paths.map(path => Entry { path }))
+  entries = paths.map(path => Entry { path })
+  var selector = Selector { choices }
+  selector.find_tutorials(entries)
+  selected = selector.select(entries)
   expect selected.problems.is_empty()
   infer(selected.files, choices)
 }
@@ -140,4 +143,54 @@ test "an extra goes with a lecture of its own week, whichever days they're on" {
     course = course_of((paths + [extra]).map(path => path[..]))
     expect course.lectures[offset / 7].files.size == 2
   }
+}
+
+test "a tutorial's old day is its sheets' latest date, or else its week's first lecture" {
+  course = course_of([
+    "week1-2026-10-05.pdf", "week1-2026-10-07.pdf", "week1/seminar1.pdf",
+    "2026-10-06-tutorial2-hints.pdf", "week1-2026-10-08-seminar2.pdf",
+    "2026-10-20-tutorial2-key.pdf",
+  ])
+  expect course.tutorials.map(tutorial => (tutorial.date, tutorial.files.size))
+    == [(day("2026-10-05"), 1), (day("2026-10-08"), 3)]
+  expect course.lectures.size == 2 and course.assignments.is_empty()
+}
+
+test "tutorials are in order of old day, then number" {
+  course = course_of([
+    "2026-10-09-tutorial1.pdf", "2026-10-08-tutorial10.pdf", "2026-10-08-tutorial9.pdf",
+    "2026-10-08-tutorial.pdf",
+  ])
+  expect course.tutorials.map(tutorial => tutorial.number) == [none, 9, 10, 1]
+}
+
+test "a tutorial and an assignment don't take each other's solutions" {
+  ours = each("tutorials/solution1.pdf", "week1-tutorial-key.pdf")
+  theirs = each("solution1.pdf", "week1-solutions.pdf")
+  course = course_of(["week1-2026-10-05-hw1.pdf", "week1-2026-10-05-tutorial1.pdf", ours, theirs])
+  expect course.tutorials[0].files[1..].map(file => file.source()) == [ours]
+  expect course.assignments[0].files[1..].map(file => file.source()) == [theirs]
+}
+
+test "a tutorial's file that can't be placed is a problem, or is held if it's included" {
+  (path, reason) = each(
+    ("tutorial7.pdf", "nothing says when it was handed out or due"),
+    ("week9-tutorial.pdf", "nothing says when it was handed out or due"),
+    ("week2-tutorial7-key.pdf", "no tutorial matches this solution"),
+    ("tutorial1-seminar2-key.pdf", "it solves several tutorials"),
+    ("tutorial1-to-3-key.pdf", "it solves several tutorials"),
+    ("week1-tutorial-key.pdf", "several tutorials match this solution"),
+    ("week2-tutorial-answers.pdf", "several tutorials match this solution"),
+  )
+  paths = [
+    "week1-2026-10-06-tutorial1.pdf",
+    "week1-2026-10-08-tutorial2.pdf",
+    "week2-2026-10-13-tutorial3.pdf",
+    "week2-tutorial4-due-2026-10-30.pdf",
+    path,
+  ]
+  text = "{reason}; rename or exclude it, or include it to keep it private"
+  expect course_of(paths, "include *due*").problems == [Remark { subject: path, text }]
+  included = course_of(paths, "include *")
+  expect included.problems.is_empty() and included.held.map(file => file.source()) == [path]
 }

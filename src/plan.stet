@@ -54,7 +54,7 @@ pub type PlannedAssignment {
 // Unless it's kept back, a solution is tied to its own deadlines, and a sheet goes out on the new
 // date of its old day.
 spec fn PlannedAssignment.is_timed_right(self, each: FileCopy) -> Bool {
-  if @was.keeps_back(each.file) {
+  if course.stays_back(each.file, @was.files) {
     each.item.timing is :hold
   } else if each.file.label.role is :solution {
     each.item.timing is :solution(name, day) and name == @name and @deadlines.all(due => due < day)
@@ -296,7 +296,7 @@ fn PlannedAssignment.copy_of(self, file: File, calendar: Calendar, padding: Padd
   wanted = if old_day > @was.handed_out { new_date(@moved, old_day) } else { @handed_out }
   day = if label.role is :solution { timing.solution_date(wanted, @deadlines) } else { wanted }
   when: Timing = match label.role {
-    _ if @was.keeps_back(file) => :hold
+    _ if course.stays_back(file, @was.files) => :hold
     :solution => :solution(@name, day)
     else => :sheet(@name, day)
   }
