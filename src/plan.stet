@@ -1,8 +1,11 @@
 // Puts last term's course into the new calendar, giving each file its new name and its day.
+part plan_tutorials
+
 import time { Date, days_between }
 import ./calendar { Calendar }
-import ./course { Assignment, Course, Lecture }
+import ./course { Assignment, Course, Lecture, Tutorial }
 import ./fit { Place }
+import ./meetings
 import ./names { Padding }
 import ./schedule { Deadline, Item, Schedule, Timing }
 import ./selection { File, Remark }
@@ -71,8 +74,8 @@ pub fn PlannedAssignment.has_final_deadline(self) -> Bool {
   not @copies.any(each => each.item.timing is :sheet(_, day) and day > last)
 }
 
-// The schedule then doesn't name the assignment, and so can't give it a deadline.
-fn PlannedAssignment.is_all_held(self) -> Bool { @copies.all(each => each.item.timing is :hold) }
+// The schedule then doesn't name their assignment or tutorial, and so can't give it a deadline.
+fn are_all_held(copies: [FileCopy]) -> Bool { copies.all(each => each.item.timing is :hold) }
 
 pub spec fn PlannedAssignment.copies_every_file(self) -> Bool {
   @copies.size == @was.files.size and every i, file in @was.files { @copies[i].file == file }
@@ -94,6 +97,8 @@ spec fn keeps_gaps(moved: Map<Date, Date>) -> Bool {
 pub type Plan {
   pub readonly calendar: Calendar,
   pub readonly lectures: List<PlannedLecture>,
+  pub readonly tutorials: List<PlannedTutorial>,
+  pub readonly tutorials_with_no_room: List<Tutorial>,
   pub readonly assignments: List<PlannedAssignment>,
   pub readonly held: List<FileCopy>,
 }
@@ -163,9 +168,12 @@ pub fn Plan.new(last_term: Course, calendar: Calendar) -> Plan {
     assignments.push(plan_assignment(assignment, assignments, lectures, calendar, padding))
   }
 
+  tutorials = plan_tutorials(last_term.tutorials, assignments, lectures, calendar, padding)
   Plan {
     calendar,
     lectures,
+    tutorials_with_no_room: copy last_term.tutorials[tutorials.size..],
+    tutorials,
     assignments,
     held: last_term.held.map(file => FileCopy {
       file,
@@ -218,7 +226,12 @@ fn plan_assignment(
   handed_out = new_date(moved, was.handed_out)
   var planned = PlannedAssignment {
     was,
-    name: free_name(was, handed_out, earlier),
+    name: free_name(
+      was.kind,
+      was.number,
+      handed_out,
+      name => earlier.any(other => other.name == name),
+    ),
     moved,
     handed_out,
     deadlines: was.deadlines().map(deadline => new_date(moved, deadline)),
@@ -231,11 +244,11 @@ fn plan_assignment(
   planned
 }
 
-// The schedule ties a solution to its deadlines by this name, so no two assignments may share one.
-fn free_name(was: Assignment, handed_out: Date, earlier: [PlannedAssignment]) -> Text {
-  wanted = if was.number is some(number) { "{was.kind}{number}" } else { "{was.kind}-{handed_out}" }
+// The schedule ties a solution to its deadlines by this name, so no two may be the same.
+fn free_name(kind: Str, number: Int?, day: Date, is_taken: fn(Str) -> Bool) -> Text {
+  wanted = if number is some(known) { "{kind}{known}" } else { "{kind}-{day}" }
   var name = copy wanted, count = 1
-  while earlier.any(other => other.name == name) {
+  while is_taken(name) {
     count += 1
     name = "{wanted}-{count}"
   }
@@ -316,6 +329,7 @@ pub fn Plan.copies(self) -> List<FileCopy> {
   claim result == @all_copies()
 
   @lectures.flat_map(lecture => lecture.copies)
+    + @tutorials.flat_map(tutorial => tutorial.copies)
     + @assignments.flat_map(assignment => assignment.copies)
     + @held
 }
@@ -323,11 +337,14 @@ pub fn Plan.copies(self) -> List<FileCopy> {
 pub fn Plan.schedule(self) -> Schedule {
   claim @is_scheduled_by(result)
 
-  deadlines = @assignments.filter(each => not each.is_all_held()).flat_map(assignment => {
+  deadlines = @assignments.filter(each => not are_all_held(each.copies)).flat_map(assignment => {
     assignment.deadlines.map(date => Deadline { assignment: assignment.name, date })
   })
 
-  Schedule { items: @copies().map(each => each.item), deadlines }
+  Schedule {
+    items: @copies().map(each => each.item),
+    deadlines: meeting_lines(@tutorials) + deadlines,
+  }
 }
 
 // There's a line for each copy. Each assignment that isn't all held has all of its own deadlines,
@@ -335,7 +352,7 @@ pub fn Plan.schedule(self) -> Schedule {
 pub spec fn Plan.is_scheduled_by(self, saved: Schedule) -> Bool {
   saved.items == @all_copies().map(each => each.item)
     and (every assignment in @assignments {
-      assignment.is_all_held() or every date in assignment.deadlines {
+      are_all_held(assignment.copies) or every date in assignment.deadlines {
         saved.deadlines.has(Deadline { assignment: assignment.name, date })
       }
     })
@@ -348,6 +365,7 @@ pub spec fn Plan.is_scheduled_by(self, saved: Schedule) -> Bool {
 
 pub spec fn Plan.all_copies(self) -> [FileCopy] {
   @lectures.flat_map(lecture => lecture.copies)
+    + @tutorials.flat_map(tutorial => tutorial.copies)
     + @assignments.flat_map(assignment => assignment.copies)
     + @held
 }

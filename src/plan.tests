@@ -4,8 +4,10 @@ import ./setup
 
 fn plan_for(paths: [Text], calendar_text: Str) -> Plan {
   given = setup.parse(calendar_text)
-  selector = Selector { choices: given.choices }
-  selected = selector.select(paths.map(path => Entry { path }))
+  entries = paths.map(path => Entry { path })
+  var selector = Selector { choices: given.choices }
+  if not given.calendar.groups.is_empty() { selector.find_tutorials(entries) }
+  selected = selector.select(entries)
   last_term = course.infer(selected.files, given.choices)
   expect selected.problems + last_term.problems == []
   Plan(last_term, given.calendar)
@@ -337,4 +339,31 @@ test "files in one week's folder stay together, whatever their dates" {
   planned = plan_for(weekly + sheets, same_weeks)
   expect sheets.all(sheet => planned.item_for(sheet).path.starts_with("week2/"))
   expect planned.item_for(sheets[1]).timing == planned.item_for(sheets[0]).timing
+}
+
+test "a tutorial is named for its earliest meeting, and its solution waits for its last" {
+  paths = weekly + [
+    "2026-10-02-seminar.pdf", "week01/2026-10-08-tutorial1.pdf",
+    "week2/2026-10-08-tutorial1-key.pdf",
+  ]
+  lines = "\ntutorials Wed Fri\nholiday 2027-01-20\nlast-deadline 2027-01-12"
+  expect plan_for(paths, same_weeks + lines).schedule() == schedule.parse("""
+    release 2027-01-11 week01-2027-01-11.pdf
+    release 2027-01-18 week02-2027-01-18.pdf
+    release 2027-01-25 week03-2027-01-25.pdf
+    sheet tutorial-2027-01-13 2027-01-11 2027-01-13-seminar.pdf
+    sheet tutorial1 2027-01-11 week02/2027-01-22-tutorial1.pdf
+    solution tutorial1 2027-01-28 week02/2027-01-22-tutorial1-key.pdf
+    deadline tutorial-2027-01-13 2027-01-13
+    deadline tutorial-2027-01-13 2027-01-15
+    deadline tutorial1 2027-01-22
+    deadline tutorial1 2027-01-27
+    """)
+}
+
+test "once a group runs out of days, no later tutorial has room" {
+  paths = weekly + ["week1-tutorial.pdf", "week2-tutorial.pdf", "week3-tutorial.pdf"]
+  planned = plan_for(paths, spring_text("tutorials Mon Fri\nholiday 2027-02-01"))
+  expect planned.tutorials.size == 1
+  expect planned.tutorials_with_no_room.map(tutorial => tutorial.week) == [2, 3]
 }
