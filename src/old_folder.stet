@@ -10,12 +10,19 @@ import ./term_folder
 pub fn propose(folder: io.Folder, given: Setup) -> Proposal {
   claim never uses files except [files.read]
 
-  selector = Selector { choices: given.choices, old_timings: read_timings(folder) }
-  entries = folder
+  var selector = Selector { choices: given.choices, old_timings: read_timings(folder) }
+
+  // This takes a listing of its own, since it may change which folders are entered.
+  if not given.calendar.groups.is_empty() { selector.find_tutorials(list(folder, selector)) }
+  entries = list(folder, selector)
+  Proposal(entries, selector.select(entries), given)
+}
+
+fn list(folder: io.Folder, selector: Selector) -> List<Entry> {
+  folder
     .walk(enter: below => selector.should_enter(below))
     .filter(found => not (selector.was_rolled_over() and found.name == schedule.file_name))
     .map(entry_for)
-  Proposal(entries, selector.select(entries), given)
 }
 
 fn entry_for(found: io.Entry) -> Entry {

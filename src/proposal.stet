@@ -54,9 +54,17 @@ pub fn Proposal.new(entries: [Entry], selected: Selection, given: Setup) -> Prop
     problems.push(Remark { subject: "lectures", text })
   }
 
+  problems += planned.tutorials_with_no_room.map(tutorial => Remark {
+    subject: "tutorial of {tutorial.date}",
+    text: "a group has no day left for it; lengthen the term, or exclude it",
+  })
+
   Proposal {
     left_out: dropped_files(planned) + selected.left_out,
-    warnings: assignment_warnings(planned) + unused_lines(entries, given) + unmoved_dates(planned),
+    warnings: assignment_warnings(planned)
+      + tutorial_warnings(planned)
+      + unused_lines(entries, given)
+      + unmoved_dates(planned),
     plan: planned,
     problems,
   }
@@ -94,13 +102,23 @@ fn assignment_warnings(planned: Plan) -> List<Remark> {
     next_cutoff = later.map(assignment => cutoff(assignment.was)).min()
     for assignment in later {
       if assignment.was.handed_out <= date or cutoff(assignment.was) == next_cutoff {
-        text = "it may ask about the dropped lecture of {date}"
-        warnings.push(Remark { subject: assignment.name, text })
+        warnings.push(misses_lecture(assignment.name, date))
       }
     }
   }
 
   warnings
+}
+
+fn tutorial_warnings(planned: Plan) -> List<Remark> {
+  planned.lectures.filter(lecture => lecture.place is :dropped).filter_map(lecture => {
+    next = try planned.tutorials.first_where(tutorial => tutorial.was.date >= lecture.was.date)
+    misses_lecture(next.name, lecture.was.date)
+  })
+}
+
+fn misses_lecture(subject: Str, date: Date) -> Remark {
+  Remark { subject, text: "it may ask about the dropped lecture of {date}" }
 }
 
 // Returns the last day whose lecture the assignment may depend on.

@@ -3,7 +3,7 @@ import printf
 import time { Date }
 import unicode
 import zone
-import ./plan { FileCopy, Plan, PlannedAssignment, PlannedLecture }
+import ./plan { FileCopy, Plan, PlannedAssignment, PlannedLecture, PlannedTutorial }
 import ./proposal { Proposal }
 import ./selection { Remark }
 import ./status { Row }
@@ -12,6 +12,7 @@ pub fn preview(proposed: Proposal) -> Text {
   planned = proposed.plan
   [
     section("Lectures", planned.lectures.flat_map(lecture_lines)),
+    section("Tutorials", planned.tutorials.flat_map(tutorial_lines)),
     section("Assignments", planned.assignments.flat_map(assignment_lines)),
     section("Copied, but kept private", planned.held.map(each => each.item.path)),
     section("Spare teaching days", spare_days(planned).map(with_weekday)),
@@ -38,21 +39,31 @@ fn lecture_lines(lecture: PlannedLecture) -> List<Text> {
     + lecture.copies.map(each => copy_line(each))
 }
 
+fn tutorial_lines(tutorial: PlannedTutorial) -> List<Text> {
+  days = tutorial.meetings.sorted().map(with_weekday).join(", ")
+  ["{tutorial.name}: out {with_weekday(tutorial.handed_out)}, meets {days}"]
+    + work_lines(tutorial.copies, tutorial.handed_out, has_final_deadline: true)
+}
+
 fn assignment_lines(assignment: PlannedAssignment) -> List<Text> {
   var heading = "{assignment.name}: out {with_weekday(assignment.handed_out)}"
   for at, deadline in assignment.deadlines {
     heading += ", {if at == 0 { "due" } else { "then" }} {with_weekday(deadline)}"
   }
 
-  [heading] + assignment.copies.map(each => copy_line(each, release_note(each, assignment)))
+  [heading] + work_lines(assignment.copies, assignment.handed_out, assignment.has_final_deadline())
 }
 
-fn release_note(each: FileCopy, assignment: PlannedAssignment) -> Text {
+fn work_lines(copies: [FileCopy], handed_out: Date, has_final_deadline: Bool) -> List<Text> {
+  copies.map(each => copy_line(each, release_note(each, handed_out, has_final_deadline)))
+}
+
+fn release_note(each: FileCopy, handed_out: Date, has_final_deadline: Bool) -> Text {
   match each.item.timing {
     :hold => " (solution, kept private)"
-    :solution(_, _) if not assignment.has_final_deadline() => " (solution, kept private)"
+    :solution(_, _) if not has_final_deadline => " (solution, kept private)"
     :solution(_, day) => " (solution, out {with_weekday(day)})"
-    :sheet(_, day) if day != assignment.handed_out => " (out {with_weekday(day)})"
+    :sheet(_, day) if day != handed_out => " (out {with_weekday(day)})"
     else => ""
   }
 }
