@@ -165,9 +165,9 @@ fn names_several_assignments(all_words: [Word]) -> Bool {
 
 // Returns whether a path that names several assignments may mean this one. Its numbers are taken
 // as a range, since hw1-3 may include hw2.
-pub fn may_cover(path: Str, kind: Str, number: Int) -> Bool {
+pub fn may_cover(path: Str, kind: Str, number: Int, vocabulary: Vocabulary = :usual) -> Bool {
   var kinds = List<Text>(), numbers = List<Int>()
-  for word in words.read_path(path).flat_map(name => name.words) {
+  for word in words.read_path(path, vocabulary).flat_map(name => name.words) {
     if word.meaning is :assignment(named) { kinds.push(named) }
     if word.meaning is not :assignment(_) | :solution and not continues_list(word) { continue }
     if (word.number else word.text.to_int()) is some(named) { numbers.push(named) }

@@ -68,16 +68,16 @@ pub fn Selector.find_tutorials(edit self, entries: [Entry]) {
     .filter_map(entry => (entry, try tutorial_names.label_of(entry.path)))
   @tutorial_paths = Set.of(named.map(((entry, _)) => entry.path))
 
-  var wanted = List<Label>(), left_out = List<Label>()
+  // What's left out may name a deadline, but isn't a sheet for a solution to match.
+  var wanted = List<Label>(), paths_with_deadlines = List<Text>()
   for (entry, label) in named {
-    match @judge(entry) {
-      :accept(_) | :ask(_) => wanted.push(label)
-      :leave_out(_) => left_out.push(label)
-      :enter => {}
-    }
+    verdict = @judge(entry)
+    if verdict is :enter { continue }
+    if verdict is not :leave_out(_) { wanted.push(label) }
+    if not label.deadlines.is_empty() { paths_with_deadlines.push(entry.path) }
   }
 
-  with_deadlines = WithDeadlines.among(wanted, left_out)
+  with_deadlines = WithDeadlines.among(wanted, paths_with_deadlines)
   for (entry, label) in named {
     if with_deadlines.own(label) { _ = @tutorial_paths.swap_remove(entry.path) }
   }

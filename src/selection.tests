@@ -178,3 +178,9 @@ test "an assignment's deadline isn't that of the tutorial that it's filed under"
   paths = two_tutorials + ["tutorial1/hw1-due-2026-10-15.pdf"]
   expect with_tutorials(paths).tutorial_paths == Set.of(two_tutorials.map(path => "{path}"))
 }
+
+test "a deadline for several tutorials counts for each of them" {
+  notice = "{each("tutorial1-2", "tutorial1-seminar2", "tutorials0-to-3")}-due-2026-10-30.pdf"
+  paths = two_tutorials + [notice[..], "tutorial4.pdf"]
+  expect with_tutorials(paths).tutorial_paths.keys() == ["tutorial4.pdf"]
+}

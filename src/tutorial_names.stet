@@ -56,13 +56,21 @@ pub fn Identity.matches(self, solution: Label) -> Bool {
 // The tutorials that have a deadline. That's work to hand in, so their files are read as usual.
 pub type WithDeadlines { keys: Set<TutorialKey>, all_tutorials: Map<TutorialKey, Identity> }
 
-// A file that's left out may name a deadline, but isn't a sheet for a solution to match.
-pub fn WithDeadlines.among(wanted: [Label], left_out: [Label]) -> WithDeadlines {
-  all_tutorials = identities(wanted)
-  keys = (wanted + left_out)
-    .filter(label => not label.deadlines.is_empty())
-    .flat_map(label => possible_owners(label, all_tutorials))
-  WithDeadlines { keys: Set.of(keys), all_tutorials }
+pub fn WithDeadlines.among(files: [Label], paths_with_deadlines: [Text]) -> WithDeadlines {
+  all_tutorials = identities(files)
+  var keys = Set<TutorialKey>()
+  for path in paths_with_deadlines {
+    notice = Label.of(path, :tutorial)
+    keys.extend(possible_owners(notice, all_tutorials))
+    if not notice.names_several { continue }
+    for key, _ in all_tutorials {
+      if key is :number(number) and label.may_cover(path, "tutorial", number, :tutorial) {
+        keys.add(key)
+      }
+    }
+  }
+
+  WithDeadlines { keys, all_tutorials }
 }
 
 // Returns whether the file could be no other tutorial's.
