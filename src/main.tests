@@ -2,6 +2,7 @@
 import sim
 import server/scenarios { CommandResult, read_file, run_command, write_file }
 import ./drawn_course { Draw, DrawnCourse, new_date, tag_of }
+import ./drawn_tutorials { TutorialsDraw }
 import ./expectations
 
 const example = embed "../example/"
@@ -1188,5 +1189,29 @@ test "a tutorial with a deadline is read as if there were no groups" with scenar
     add_line("new.txt", "exclude *due*")
     after = run_command("preview old new.txt")
     expect after.exit_code == 0 and after.stdout.contains("tutorial1-marked/: students' work")
+  })
+}
+
+test "any tutorials get the model's names and days, in any calendar" (draw: TutorialsDraw)
+    with scenarios {
+  set_time_limit(120s)
+  wanted = draw.outcome()
+  with_files(wanted.old_paths.map(path => path[..]), draw.calendar_text(), () => {
+    ran = run_command("create old new.txt spring")
+    if wanted.misfits > 0 {
+      expect ran.exit_code == 1 and files_in("spring").is_empty()
+      expect ran.stdout.contains("Not ready to copy: {wanted.misfits} thing")
+      return
+    }
+
+    expect ran.exit_code == 0
+    saved = schedule_of("spring")
+    expect saved.items.map(item => item.path) == wanted.files.map(file => file.path)
+    for at, item in saved.items {
+      expect saved.release_date(item) == new_date(wanted.files[at].day)
+    }
+
+    expect saved.deadlines
+      == wanted.meetings.map(((name, day)) => Deadline { assignment: name, date: new_date(day) })
   })
 }

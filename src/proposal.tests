@@ -10,7 +10,9 @@ fn proposal_for(paths: [Str], lines: Str = "") -> Proposal {
 
 fn propose(entries: [Entry], calendar_text: Str) -> Proposal {
   given = setup.parse(calendar_text)
-  Proposal(entries, Selector { choices: given.choices }.select(entries), given)
+  var selector = Selector { choices: given.choices }
+  if not given.calendar.groups.is_empty() { selector.find_tutorials(entries) }
+  Proposal(entries, selector.select(entries), given)
 }
 
 fn subjects(remarks: [Remark]) -> List<Text> { remarks.map(remark => remark.subject) }
@@ -202,4 +204,18 @@ test "what README.md says to do about each misread name works" {
   expect proposed.problems == [] and subjects(proposed.left_out) == [paths[0]]
   expect proposed.plan.lectures.map(lecture => lecture.was.is_optional) == [false, false]
   expect proposed.plan.assignments[0].copies.count(each => each.item.timing is :sheet(_, _)) == 2
+}
+
+test "a tutorial's warnings and problems take their places among the others" {
+  paths: List<Str> = [
+    "week1-2026-10-05.pdf", "week2-2026-10-12-optional.pdf", "2026-10-09-tutorial1.pdf",
+    "2026-10-10-tutorial2-hints.pdf", "2026-10-12-tutorial2.pdf", "2026-10-13-tutorial3.pdf",
+    "2026-10-14-tutorial4.pdf", "2026-10-01/2026-10-06-hw1-due-2026-12-30.pdf",
+  ]
+  holidays = ["01-14", "01-26", "01-28", "02-02", "02-04"].map(date => "holiday 2027-{date}\n")
+  proposed = proposal_for(paths, "{holidays.join("")}tutorials Fri\nexclude alcie")
+  expect subjects(proposed.warnings).map(subject => "{subject.first_bytes(10)}")
+    == ["hw1", "tutorial2", "alcie", "2026-10-10", "2026-10-01"]
+  expect subjects(proposed.problems) == ["hw1", "tutorial of 2026-10-14"]
+  expect subjects(proposed.left_out) == [paths[1]]
 }
