@@ -118,6 +118,7 @@ pub fn infer(files: [File], choices: Choices) -> Course {
 
   // A solution is only tied to an assignment if it could be no other's.
   claim are_unambiguous(result.assignments)
+  claim are_ordered_and_unambiguous(result.tutorials)
 
   var course = Course { lectures: find_lectures(files, choices), problems: week_conflicts(files) }
   for date in choices.optional + choices.required {
@@ -427,6 +428,9 @@ fn early_deadlines(assignments: [Assignment]) -> List<Remark> {
 }
 
 fn Course.add_undated(edit self, sheets: [File]) {
+  claim @keeps_files_of(old self)
+  claim every file in sheets { @accounts_for(file) }
+
   for file in sheets {
     @add_unplaced(file, "nothing says when it was handed out or due")
   }

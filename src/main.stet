@@ -30,6 +30,9 @@ claim before new_folder.create(_, _, planned) {
   every lecture in planned.lectures { lecture.place is :on(_) or lecture.was.is_optional }
 }
 
+// Nor unless every group has a day for every tutorial.
+claim before new_folder.create(_, _, planned) { planned.tutorials_with_no_room.is_empty() }
+
 // Nor is anything copied while the preview has something to settle.
 claim before new_folder.create(_, _, planned) {
   last old_folder.propose returned shown

@@ -52,6 +52,10 @@ fn first_day(group: Weekday, ready: Date, previous: Date?, calendar: Calendar) -
   var start: Int = max(ready.day_number(), calendar.term.first.day_number())
   if previous is some(last) { start = max(start, last.day_number() + 1) }
   for number in start..calendar.term.last.day_number() + 1 {
+    invariant every other: Date {
+      if suits(other, group, ready, previous, calendar) { number <= other.day_number() }
+    }
+
     day = Date.from_day_number(number)
     if weekday_of(day) == group and not calendar.is_holiday(day) { return day }
   }

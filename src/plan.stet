@@ -123,6 +123,14 @@ pub type Plan {
   // Each file of an assignment is copied, and no two assignments can be confused in the schedule.
   claim every assignment in @assignments { assignment.copies_every_file() }
   claim @assignments.all_distinct(assignment => assignment.name)
+  // Every group has each tutorial, in order, and never before a lecture that it follows.
+  claim are_met_in_order(@tutorials)
+  claim every each in @tutorials {
+    each.has_every_group(@calendar) and is_ready_on(each.handed_out, each.was, @lectures)
+  }
+  // Nor can a tutorial be confused with another, or with an assignment.
+  claim @tutorials.all_distinct(tutorial => tutorial.name)
+  claim every each in @tutorials { @assignments.all(other => other.name != each.name) }
   claim every each in @held { each.item.timing is :hold }
 
 spec fn is_in_step(moved: Map<Date, Date>, lectures: [PlannedLecture], calendar: Calendar) -> Bool {
@@ -138,7 +146,7 @@ pub fn Plan.new(last_term: Course, calendar: Calendar) -> Plan {
   proved require course.in_order(last_term.lectures)
   claim if succeeds { result.calendar == calendar }
 
-  // Every lecture and assignment is accounted for.
+  // Every lecture, assignment and tutorial is accounted for.
   claim if succeeds { result.lectures.size == last_term.lectures.size }
   claim if succeeds {
     every i, lecture in result.lectures { lecture.was == last_term.lectures[i] }
@@ -147,6 +155,10 @@ pub fn Plan.new(last_term: Course, calendar: Calendar) -> Plan {
   claim if succeeds { result.assignments.size == last_term.assignments.size }
   claim if succeeds {
     every i, assignment in result.assignments { assignment.was == last_term.assignments[i] }
+  }
+
+  claim if succeeds {
+    result.tutorials.map(each => each.was) + result.tutorials_with_no_room == last_term.tutorials
   }
 
   claim if succeeds { result.held.map(each => each.file) == last_term.held }
@@ -246,6 +258,8 @@ fn plan_assignment(
 
 // The schedule ties a solution to its deadlines by this name, so no two may be the same.
 fn free_name(kind: Str, number: Int?, day: Date, is_taken: fn(Str) -> Bool) -> Text {
+  claim not is_taken(result)
+
   wanted = if number is some(known) { "{kind}{known}" } else { "{kind}-{day}" }
   var name = copy wanted, count = 1
   while is_taken(name) {
@@ -337,23 +351,43 @@ pub fn Plan.copies(self) -> List<FileCopy> {
 pub fn Plan.schedule(self) -> Schedule {
   claim @is_scheduled_by(result)
 
-  deadlines = @assignments.filter(each => not are_all_held(each.copies)).flat_map(assignment => {
-    assignment.deadlines.map(date => Deadline { assignment: assignment.name, date })
-  })
-
-  Schedule {
-    items: @copies().map(each => each.item),
-    deadlines: meeting_lines(@tutorials) + deadlines,
+  var deadlines = List<Deadline>()
+  for tutorial in @tutorials { deadlines += tutorial.meeting_lines() }
+  for each in @assignments {
+    deadlines += deadline_lines(each.name, each.deadlines, each.copies)
   }
+
+  Schedule { items: @copies().map(each => each.item), deadlines }
+}
+
+fn deadline_lines(name: Str, dates: [Date], copies: [FileCopy]) -> List<Deadline> {
+  claim are_lines_for(result, name, dates, copies)
+
+  if are_all_held(copies) { [] } else { dates.map(date => Deadline { assignment: name, date }) }
+}
+
+spec fn are_lines_for(lines: [Deadline], name: Str, dates: [Date], copies: [FileCopy]) -> Bool {
+  lines.all(line => line.assignment == name and dates.has(line.date))
+    and (are_all_held(copies) or dates.all(date => lines.has(Deadline { assignment: name, date })))
 }
 
 // There's a line for each copy. Each assignment that isn't all held has all of its own deadlines,
-// and none has any others.
+// and none has any others. A tutorial's are its meetings.
 pub spec fn Plan.is_scheduled_by(self, saved: Schedule) -> Bool {
   saved.items == @all_copies().map(each => each.item)
     and (every assignment in @assignments {
       are_all_held(assignment.copies) or every date in assignment.deadlines {
         saved.deadlines.has(Deadline { assignment: assignment.name, date })
+      }
+    })
+    and (every tutorial in @tutorials {
+      are_all_held(tutorial.copies) or every date in tutorial.meetings {
+        saved.deadlines.has(Deadline { assignment: tutorial.name, date })
+      }
+    })
+    and (every line in saved.deadlines {
+      every tutorial in @tutorials {
+        if tutorial.name == line.assignment { tutorial.meetings.has(line.date) }
       }
     })
     and every line in saved.deadlines {

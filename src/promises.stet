@@ -1,7 +1,7 @@
 // What the schedule of a new folder promises, in terms of the days on which `release` moves files.
 // These follow from the claims on a Plan, but don't depend on how the plan is made.
 import time { Date, days_between }
-import ./plan { FileCopy, Plan, PlannedAssignment, PlannedLecture }
+import ./plan { FileCopy, Plan, PlannedAssignment, PlannedLecture, PlannedTutorial }
 import ./schedule { Deadline, Schedule }
 
 pub spec fn are_kept(planned: Plan, saved: Schedule) -> Bool {
@@ -12,6 +12,7 @@ pub spec fn are_kept(planned: Plan, saved: Schedule) -> Bool {
       lectures_come_out_in_order(planned, saved, today)
         and lectures_come_out_on_teaching_days(planned, saved, today)
         and teaching_precedes_deadlines(planned, saved, today)
+        and groups_come_prepared(planned, saved, today)
         and solutions_wait(planned, saved, today)
         and sheets_precede_solutions(planned, saved, today)
     }
@@ -59,16 +60,38 @@ spec fn teaching_precedes_deadlines(planned: Plan, saved: Schedule, today: Date)
   }
 }
 
+// If a group meets today, the tutorial's sheets and the lectures that it follows are all out.
+spec fn groups_come_prepared(planned: Plan, saved: Schedule, today: Date) -> Bool {
+  every tutorial in planned.tutorials {
+    if tutorial.meetings.has(today) {
+      (every lecture in planned.lectures {
+        if lecture.was.date <= tutorial.was.date { is_out(lecture, saved, today) }
+      })
+        and every each in tutorial.copies {
+          if each.file.label.role is :sheet {
+            each.file.was_kept_back or saved.allows(each.item, today)
+          }
+        }
+    }
+  }
+}
+
 // Whichever line of the schedule has a solution's path, it only falls due once that solution's
-// own assignment is over. So a solution with no assignment never does.
+// own assignment or tutorial is over. So a solution with neither never does.
 spec fn solutions_wait(planned: Plan, saved: Schedule, today: Date) -> Bool {
   every each in planned.all_copies() {
     every item in saved.items {
       if each.file.label.role is :solution
           and item.path == each.item.path
           and saved.allows(item, today) {
-        any assignment in planned.assignments {
-          assignment.was.files.has(each.file) and is_over(assignment, today)
+        if each.file.label.is_tutorial {
+          any tutorial in planned.tutorials {
+            tutorial.was.files.has(each.file) and all_have_met(tutorial, planned, today)
+          }
+        } else {
+          any assignment in planned.assignments {
+            assignment.was.files.has(each.file) and is_over(assignment, today)
+          }
         }
       }
     }
@@ -83,16 +106,23 @@ spec fn is_over(assignment: PlannedAssignment, today: Date) -> Bool {
     }
 }
 
-// Once any solution is due, so are all of its assignment's sheets.
+spec fn all_have_met(tutorial: PlannedTutorial, planned: Plan, today: Date) -> Bool {
+  tutorial.has_every_group(planned.calendar) and tutorial.meetings.all(day => day < today)
+}
+
+// Once any solution is due, so are all the sheets of its assignment or tutorial.
 spec fn sheets_precede_solutions(planned: Plan, saved: Schedule, today: Date) -> Bool {
-  every assignment in planned.assignments {
-    every solution in assignment.copies {
-      every sheet in assignment.copies {
-        if solution.file.label.role is :solution
-            and sheet.file.label.role is :sheet
-            and saved.allows(solution.item, today) {
-          saved.allows(sheet.item, today)
-        }
+  planned.assignments.all(each => sheets_come_first(each.copies, saved, today))
+    and planned.tutorials.all(each => sheets_come_first(each.copies, saved, today))
+}
+
+spec fn sheets_come_first(copies: [FileCopy], saved: Schedule, today: Date) -> Bool {
+  every solution in copies {
+    every sheet in copies {
+      if solution.file.label.role is :solution
+          and sheet.file.label.role is :sheet
+          and saved.allows(solution.item, today) {
+        saved.allows(sheet.item, today)
       }
     }
   }
@@ -110,6 +140,7 @@ pub proof fn follow_from_plan(planned: Plan, saved: Schedule) {
   prove every today: Date { lectures_come_out_in_order(planned, saved, today) }
   prove every today: Date { lectures_come_out_on_teaching_days(planned, saved, today) }
   prove every today: Date { teaching_precedes_deadlines(planned, saved, today) }
+  prove every today: Date { groups_come_prepared(planned, saved, today) }
   prove every today: Date { sheets_precede_solutions(planned, saved, today) } by {
     no_sheet_is_late(planned, saved, today)
   }
@@ -150,9 +181,21 @@ proof fn no_solution_is_early(planned: Plan, saved: Schedule, today: Date) {
     }
   }
 
+  prove every tutorial in planned.tutorials {
+    every each in tutorial.copies {
+      if each.file.label.role is :solution and saved.allows(each.item, today) {
+        tutorial.was.files.has(each.file) and all_have_met(tutorial, planned, today)
+      }
+    }
+  }
+
   prove every each in planned.all_copies() {
     if each.file.label.role is :solution and saved.allows(each.item, today) {
-      any assignment in planned.assignments { assignment.copies.has(each) }
+      if each.file.label.is_tutorial {
+        any tutorial in planned.tutorials { tutorial.copies.has(each) }
+      } else {
+        any assignment in planned.assignments { assignment.copies.has(each) }
+      }
     }
   }
 }

@@ -12,7 +12,7 @@ pub type Proposal {
   pub readonly warnings: List<Remark>,
   pub readonly problems: List<Remark>,  // Each of these stops the copy.
 }
-  claim if @problems.is_empty() { @plan.fits() }
+  claim if @problems.is_empty() { @plan.fits() and @plan.tutorials_with_no_room.is_empty() }
 
 pub fn Proposal.new(entries: [Entry], selected: Selection, given: Setup) -> Proposal {
   claim if succeeds { result.plan.calendar == given.calendar }
@@ -42,6 +42,11 @@ pub fn Proposal.new(entries: [Entry], selected: Selection, given: Setup) -> Prop
   // No solution is tied to one assignment if it could be another's.
   claim if succeeds {
     course.are_unambiguous(result.plan.assignments.map(each => each.was))
+  }
+
+  // The same goes for tutorials, which the groups take in last term's order.
+  claim if succeeds {
+    course.are_ordered_and_unambiguous(result.plan.tutorials.map(each => each.was))
   }
 
   last_term = course.infer(selected.files, given.choices)
