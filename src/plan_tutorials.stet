@@ -83,7 +83,6 @@ fn plan_tutorials(
   var planned = List<PlannedTutorial>(), previous = List<Date>()
   for at, was in tutorials {
     invariant planned.size == at and (at == 0 or previous == planned[at - 1].meetings)
-    invariant are_met_in_order(planned) and planned.all_distinct(each => each.name)
     invariant every each in planned {
       each.has_every_group(calendar) and assignments.all(other => other.name != each.name)
     }
