@@ -86,5 +86,21 @@ expect_exit 0 "$PROGRAM" create large calendar larger
 expect_exit 0 "$PROGRAM" release larger
 test "$(ls larger/student | wc -l)" -eq 1176
 
+# The same with 84 tutorials for three groups. One has a make-up class that's still to come.
+for month in $(seq -w 1 12); do
+  for day in $(seq -w 1 4 28); do
+    : > "large/tutorial-2018-$month-$day.pdf"
+    : > "large/tutorial-2018-$month-$day-key.pdf"
+  done
+done
+echo 'tutorials Mon Wed Fri' >> calendar
+expect_exit 0 "$PROGRAM" create large calendar grouped
+expect_exit 0 "$PROGRAM" extend grouped tutorial-2020-01-13 9999-01-01
+expect_exit 0 "$PROGRAM" release grouped
+test "$(ls grouped/student | wc -l)" -eq 1343
+test "$(ls grouped/private)" = tutorial-2020-01-13-key.pdf
+expect_exit 0 "$PROGRAM" status grouped
+expect_text out 'waiting   Sat 9999-01-02  tutorial-2020-01-13-key.pdf'
+
 expect_exit 0 "$PROGRAM" --help
 expect_text out usage
