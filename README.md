@@ -1,9 +1,9 @@
 # rollover
 
-Copies last term's course into a new calendar. Lectures shift around the holidays, assignments keep
-in step with them, and the copies are renamed to match. During term, it moves each file from a
-private folder to the students' as it falls due. It goes by names alone, so dates inside your
-documents are yours to update.
+Copies last term's course into a new calendar. Lectures shift around the holidays, tutorials and
+assignments keep in step with them, and the copies are renamed to match. During term, it moves each
+file from a private folder to the students' as it falls due. It goes by names alone, so dates inside
+your documents are yours to update.
 
 Build it with `stet release -o out/rollover`, and put that folder on your PATH.
 
@@ -21,7 +21,7 @@ due. To change a file's day, or add a file, edit schedule.txt, which explains it
 spring/ over in its turn.
 
 A file in private/ with a `hold` line, or with no line, is *kept back*. At each rollover its copy gets
-a `hold` line, until you give it a day. If it's a sheet, its assignment's solutions get one too. Last
+a `hold` line, until you give it a day. If it's a sheet, the solutions to it get one too. Last
 term's extensions and edited days are forgotten. A mistake in its schedule.txt stops `preview` and
 `create`: mend the file, or rename it if this program didn't write it.
 
@@ -32,6 +32,7 @@ The exit code is 1 if something needs your attention, and 2 if the command could
 
     term 2027-01-11 to 2027-01-29
     days Tue Thu                      # one lecture on each
+    tutorials Wed Fri                 # one tutorial group on each
     holiday 2027-01-18 to 2027-01-22  # or just one date
     last-deadline 2027-02-05          # if work may be due after term ends
     optional 2026-10-19               # last term's lecture of that day may be dropped
@@ -53,8 +54,8 @@ what such a date means, so it may stay in the copy's name. The preview then warn
 
 Each spelling of a week (`Week 3`, `week3`, `week-3` and `W3` all differ) is written one way in all
 the renamed copies. If it ever had a leading zero in the path of a lecture (even a dropped one), an
-extra, an assignment or a solution, it's padded to the length of the longest such number, and
-otherwise it isn't padded.
+extra, a tutorial, an assignment or a solution, it's padded to the length of the longest such number,
+and otherwise it isn't padded.
 
 | A name like | Is |
 |-|-|
@@ -73,6 +74,34 @@ If a lecture's title has a word such as "project" or "reading", put "lecture" be
 word `key` or `solved` anywhere in a lecture's path puts it in serious doubt, even in
 `public-key-ciphers`. Its `.key` extension doesn't, and nor does `model` or `worked` in its title.
 
+## Tutorials
+
+If the calendar has a `tutorials` line, a file is a tutorial's if its path has `tutorial` or `seminar`,
+or a plural. It's judged as an assignment's is: `tutorial1-key.pdf` is a solution,
+`tutorial1-alice.pdf` is in doubt, and `tutorial1-feedback.pdf` is students' work. But these are read
+as if there were no such line:
+- a path with a word for an assignment or an exam, such as `tutorial1-exercises.pdf` or
+  `tutorials/sheet1.pdf`
+- a name in which "lecture" comes first, such as `lecture-2026-10-19-git-tutorial.pdf`
+- all of a tutorial's files, if any has a deadline
+
+A tutorial is known by its number, else its week, else its date, and solutions are matched in that
+order. Its old day is the latest date on its sheets. It follows the lectures that had been given by
+then, uses no teaching day, and is never dropped.
+
+Every group has every tutorial, in order of old day and then number. It meets on the first of its
+weekdays that's in term, isn't a holiday, is after its previous tutorial and isn't before those
+lectures. So a holiday delays only the group that it hits. If a group has no day left, nothing is
+copied until you lengthen the term or exclude a tutorial.
+
+Sheets go out with the last of those lectures, or else on term's first day. Solutions go out the day
+after the last group's meeting. In the names, the old day becomes the earliest meeting, and each week
+becomes that meeting's week.
+
+The schedule calls it `tutorial1`, or with no number `tutorial-2027-01-15`, and has a `deadline` line
+for each meeting. So `rollover extend spring tutorial1 2027-01-27` delays its solutions for a make-up
+class.
+
 ## Limits
 
 These names are misread with no question, so read the preview, and keep `include` patterns narrow.
@@ -86,6 +115,11 @@ These names are misread with no question, so read the preview, and keep `include
 
 - A student's file that's named just like one of yours can't be recognized, and nor can a solution
   that's named like a sheet.
+- A tutorial with no date on its sheets is guessed to have met on the day of its week's first lecture,
+  so it may now come before that week's other lectures. If it needs them, put its date in a sheet's name.
+- A solution goes by its own path. `week1/solutions.pdf` waits for that week's assignment and not its
+  tutorial, and `tutorial1/solutions.pdf` for the tutorial and not an assignment that's filed there.
+  So name it for the one that it solves.
 - A `hold` line names no assignment. So if you hold a sheet during term, hold its solutions too: only
   a rollover does that for you. Once all of its files are held, its `deadline` lines must go, or every
   release stops.
@@ -105,6 +139,12 @@ a file.
   require it, and no teaching day is free. That doesn't cover a file that wasn't recognized as a
   lecture, so look through the preview's "Not copied". Asking about a dated one is only tested.
 
+**Tutorials**
+- Every group meets for each one, in order of old day, on its own weekday, in term and not on a
+  holiday. The sheets and the remaining lectures that it follows are due by then, unless kept back.
+- A tutorial's solution that's copied is either held, or tied to the only tutorial that its name fits.
+  It isn't due until every group has met for that one, or before its sheets.
+
 **Assignments and solutions**
 - An assignment has all the sheets with its kind and number (or week), and every deadline that they
   or its solutions name.
@@ -113,13 +153,15 @@ a file.
 - A path with words for both an assignment and a solution is never taken for a sheet or a lecture.
 - A sheet or an extra with a word such as `key` or `solved` is only copied if an `include` line gives
   its whole path. So is a lecture with either of those two.
-- A solution that's copied is either held, or tied to the only assignment that its name fits. It isn't
-  due until all of that one's deadlines have passed, and is held if a sheet comes after the last or
-  was kept back.
+- Unless it's a tutorial's, a solution that's copied is either held, or tied to the only assignment
+  that its name fits. It isn't due until all of that one's deadlines have passed, and is held if a
+  sheet comes after the last or was kept back.
 - However you edit the schedule, `release` only moves a file that's named like a solution by a
   `solution` line, once the assignment on that line has a deadline and all of them have passed. It
   believes you about which assignment that is, and about its deadlines. An exam's answers, such as
-  `midterm-answers.pdf`, aren't covered: they're held at first, but you can give them any line.
+  `midterm-answers.pdf`, aren't covered: they're held at first, but you can give them any line. Nor
+  is a tutorial's solution that only says `key`, `model`, `worked` or `solved`, or that's named like
+  `tutorialsol.pdf`, since the schedule doesn't say whether the course has tutorials.
 
 **Students' work**
 - No file is copied whose path has a word such as `submission`, `handin` or `roster`, whatever you
@@ -131,8 +173,8 @@ a file.
 
 **Your files**
 - The copy of a file that was kept back gets a `hold` line and no other, so it never falls due.
-- `create` copies nothing if a required lecture has no day, work runs past `last-deadline`, two files
-  would share a name, or anything else is on the list "to settle".
+- `create` copies nothing if a required lecture or a group's tutorial has no day, work runs past
+  `last-deadline`, two files would share a name, or anything else is on the list "to settle".
 - If it succeeds, it has copied every file that was selected, except those of dropped lectures.
 - `release` tries every file that's due, and no other. It never renames one over another, and only
   removes a name from private/ if it has just seen that same file in student/.
@@ -144,6 +186,8 @@ unless that gives the schedule that it planned.
 - Splitting a name into words, weeks and dates, and the rest of what it means: which dates are
   deadlines, which assignment it names, which lecture an extra goes with, and whether it's in doubt.
 - Working out when a sheet was handed out last term.
+- Telling which files are a tutorial's, gathering its sheets, guessing its old day and ordering those
+  of one day, and that its sheets, meetings and solutions get the very days that are given above.
 - Noticing names that contradict each other, a file with a folder's name, and a deadline that can't
   be read or isn't in its own assignment's files.
 - Writing the new dates into the names, warning of those that stay, and numbering and padding the weeks.
