@@ -1,11 +1,12 @@
 # Notes
 
 ## Open questions
-- If a path has `tutorial` or `seminar` in several names, which must have "lecture" before it? I took
-  the last. So `Lectures and Tutorials/tutorial1.pdf` is a tutorial's, and
-  `tutorials/lecture3-git-tutorial.pdf` isn't.
-- Should `week1/solutions.pdf` be asked about if week 1 has both an assignment and a tutorial? Its
-  path has no word for a tutorial, so it's the assignment's, and doesn't wait for the groups.
+- Should `give` ever move a solution that students could still use? The ticket makes no exception for
+  solutions, but rules 5 and 13 outrank it, so it refuses. It also refuses a solution that's kept back,
+  even by its whole path, since nothing says which deadlines are its own.
+- Does a week "have a tutorial" if only the tutorial's date falls in it, as with
+  `tutorials/2026-10-08.pdf`? I took a tutorial's week from its sheets' names, as other matching does.
+  So `week1/solutions.pdf` isn't asked about then.
 
 ## Rules that must always hold
 1. My lectures stay in the order that I gave them.
@@ -17,10 +18,12 @@
 7. None of my files is lost or overwritten, even if a run is cut short.
 8. Among the renamed copies, one week with one spelling is always written one way.
 9. If none of my weeks had a leading zero, none of the copies' weeks has one.
-10. A file that I kept back stays private, however often I roll the course over, until I give it a day.
+10. A file that I kept back stays private, however often I roll the course over, until I give it a day
+    or `give` that very file.
 11. A lecture's file with the word `key` or `solved` is only copied if I included its whole path.
 12. Every group has every tutorial, in order, never on a holiday or before a lecture that it follows.
 13. Nobody sees a tutorial's solution until every group has met for it.
+14. `give` moves nothing that its PATH doesn't cover.
 
 ## Other rules
 - Lectures take the teaching days in turn, so spare days come last. The latest optional ones go first.
@@ -56,6 +59,8 @@
 - A solution is matched by kind and number, or else by week. One that matches no assignment or several
   has to be included or excluded, as does an exam that's named by week or filed like a lecture. If
   included, it's held.
+- So does a solution with no word for an assignment that matches one by its week alone, if that's a
+  tutorial's week too. A tutorial with a deadline doesn't count, since it's read as an assignment.
 - A solution with no number counts as matching several if its path has more than one week, as
   `week1-3-solutions.pdf` and `week3/week2-solutions.pdf` do.
 - A file that names several assignments stops the copy if its deadline is later than the one that
@@ -91,6 +96,16 @@
   student/, is reported and doesn't stop the others. A released file is never taken back.
 - `extend` refuses a date before the last deadline, meeting or sheet, and an assignment or a tutorial
   whose solution is already out. It renames nothing.
+- `give` moves a solution once its last deadline or meeting has passed and its sheets are in student/,
+  even if its own day is later. `status` then calls it released, and not exposed. Until then `give`
+  reports it, even in a folder, unless it's kept back or already out.
+- `give` refuses a kept-back file that's named like an assignment's or a tutorial's solution. If the
+  schedule has a tutorial, one that's named like a tutorial's solution also keeps the day of its
+  `release` or `sheet` line. An exam's answers are given like any other file.
+- A PATH that ends in a slash only names a folder. It's compared exactly, so `./week2` names nothing.
+- If a path has `tutorial` or `seminar` in several names, the last decides whether "lecture" comes
+  first. So `Lectures and Tutorials/tutorial1.pdf` is a tutorial's, and
+  `tutorials/lecture3-git-tutorial.pdf` isn't.
 - A weekday that `tutorials` repeats is one group. It's a mistake if its lines name no day at all.
 - In a tutorial's path, `tutorial` and `seminar` are read as `hw` is. So `tutorialkey` is two words,
   and `tutorial1-late-2026-10-15` has a deadline.
