@@ -148,8 +148,9 @@ pub fn infer(files: [File], choices: Choices) -> Course {
     }
   }
 
+  undecided = course.held.filter(file => course.may_solve_tutorial(file.label))
   course.problems += early_deadlines(course.assignments)
-    + stray_deadlines.in_course(files, course.assignments)
+    + stray_deadlines.in_course(files, undecided, course.assignments)
   course
 }
 
@@ -404,6 +405,8 @@ fn Course.add_solution(edit self, file: File) {
 
   match matches {
     [_] if file.label.names_several => @add_unplaced(file, "it solves several assignments")
+    [_] if @may_solve_tutorial(file.label) =>
+      @add_unplaced(file, "an assignment and a tutorial both match this solution")
     [at] => @assignments[at].files.push(file)
     [] => @add_unplaced(file, "no assignment matches this solution")
     else => @add_unplaced(file, "several assignments match this solution")

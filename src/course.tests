@@ -166,10 +166,42 @@ test "tutorials are in order of old day, then number" {
 
 test "a tutorial and an assignment don't take each other's solutions" {
   ours = each("tutorials/solution1.pdf", "week1-tutorial-key.pdf")
-  theirs = each("solution1.pdf", "week1-solutions.pdf")
+  theirs = each("solution1.pdf", "week1-solution1.pdf", "week1-hw-solutions.pdf")
   course = course_of(["week1-2026-10-05-hw1.pdf", "week1-2026-10-05-tutorial1.pdf", ours, theirs])
   expect course.tutorials[0].files[1..].map(file => file.source()) == [ours]
   expect course.assignments[0].files[1..].map(file => file.source()) == [theirs]
+}
+
+test "a solution that only says its week is asked about if that week has a tutorial too" {
+  path = each("week1-solutions.pdf", "Week 1/answers.pdf", "solutions/w01-2026-10-09.pdf")
+  tutorial = each("week1-2026-10-08-tutorial1.pdf", "week1/seminar.pdf")
+  paths = ["week1-2026-10-05.pdf", each("week1-hw1.pdf", "week1-lab.pdf"), tutorial, path]
+  text = "an assignment and a tutorial both match this solution; "
+    + "rename or exclude it, or include it to keep it private"
+  expect course_of(paths).problems == [Remark { subject: path, text }]
+  included = course_of(paths, "include *")
+  expect included.problems.is_empty() and included.held.map(file => file.source()) == [path]
+}
+
+test "a week's solution is its assignment's if no tutorial has that week" {
+  other = each("week2-2026-10-12-tutorial1.pdf", "2026-10-08-tutorial1.pdf")
+  course = course_of(["week1-2026-10-05-hw1.pdf", other, "week1-solutions.pdf"])
+  expect course.problems.is_empty() and course.assignments[0].files.size == 2
+}
+
+test "a week's solution that fits no assignment or several is reported as that" {
+  paths: List<Str> = ["week1-2026-10-05-tutorial1.pdf", "week1-solutions.pdf"]
+  expect course_of(paths).problems[0].text.starts_with("no assignment matches")
+  sheets: List<Str> = ["week1-2026-10-05-hw1.pdf", "week1-2026-10-05-lab1.pdf"]
+  expect course_of(paths + sheets).problems[0].text.starts_with("several assignments match")
+}
+
+test "holding a week's solution doesn't lose a later deadline in its name" {
+  paths: List<Str> = ["week1-hw1-due-2026-10-12.pdf", "week1-2026-10-08-tutorial1.pdf"]
+  late = "week1-solutions-resit-2026-10-30.pdf"
+  expect course_of(paths + [late], "include *").problems.is_empty()
+  expect course_of(paths + [late, "hw1-key.pdf"], "include *").problems.map(each => each.subject)
+    == [late]
 }
 
 test "a tutorial's file that can't be placed is a problem, or is held if it's included" {

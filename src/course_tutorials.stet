@@ -103,3 +103,12 @@ fn Course.add_tutorial_solution(edit self, file: File, rivals: [Identity]) {
     else => @add_unplaced(file, "several tutorials match this solution")
   }
 }
+
+// A name such as week1/solutions.pdf says only its week, so it fits that week's tutorial too.
+fn Course.may_solve_tutorial(self, label: Label) -> Bool {
+  label.role is :solution
+    and label.kind is none
+    and label.number is none
+    and label.week is some(week)
+    and @tutorials.any(tutorial => tutorial.week == week)
+}

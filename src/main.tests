@@ -1215,3 +1215,36 @@ test "any tutorials get the model's names and days, in any calendar" (draw: Tuto
       == wanted.meetings.map(((name, day)) => Deadline { assignment: name, date: new_date(day) })
   })
 }
+
+test "a week's solutions may be its assignment's or its tutorial's" with scenarios {
+  paths: List<Str> = [
+    "week1/2026-10-05-intro.pdf", "week1/tutorial1.pdf", "week1/hw1-due-2026-10-06.pdf",
+    "week1/solutions.pdf",
+  ]
+  with_files(paths, "term 2027-01-11 to 2027-01-15\ndays Tue\ntutorials Wed Fri\n", () => {
+    stdout = """
+      Lectures
+        Mon 2026-10-05 -> Tue 2027-01-12
+          week1/2026-10-05-intro.pdf -> week1/2027-01-12-intro.pdf
+
+      Tutorials
+        tutorial1: out Tue 2027-01-12, meets Wed 2027-01-13, Fri 2027-01-15
+          week1/tutorial1.pdf -> week1/tutorial1.pdf
+
+      Assignments
+        hw1: out Tue 2027-01-12, due Wed 2027-01-13
+          week1/hw1-due-2026-10-06.pdf -> week1/hw1-due-2027-01-13.pdf
+
+      To settle before copying
+        week1/solutions.pdf: an assignment and a tutorial both match this solution; rename or exclude it, or include it to keep it private
+
+      Not ready to copy: 1 thing to settle.
+
+      """
+    expect run_command("preview old new.txt") == CommandResult { exit_code: 1, stdout }
+
+    add_line("new.txt", "include week1/solutions.pdf")
+    expect run_command("create old new.txt spring").exit_code == 0
+    expect schedule_of("spring").items.has(schedule.Item { path: paths[3], timing: :hold })
+  })
+}

@@ -5,12 +5,14 @@ import ./label { Label }
 import ./selection { File, Remark }
 import ./setup { Choices }
 
-pub fn in_course(files: [File], assignments: [Assignment]) -> List<Remark> {
+// The undecided files are solutions that are held because they may be a tutorial's.
+pub fn in_course(files: [File], undecided: [File], assignments: [Assignment]) -> List<Remark> {
   extensions = assignments.filter(is_only_extension).flat_map(assignment => assignment.files)
+  strays = extensions + undecided
 
   // A file such as hw1-hw2-resit-2026-10-30 belongs to one assignment at most.
   files
-    .filter(file => file.label.names_several or file.label.role is :other or extensions.has(file))
+    .filter(file => file.label.names_several or file.label.role is :other or strays.has(file))
     .filter_map(file => missed_deadline(file.source(), assignments))
 }
 
