@@ -46,6 +46,13 @@ pub spec fn Schedule.is_closed(self, assignment: Str, today: Date) -> Bool {
     }
 }
 
+pub fn Schedule.has_closed(self, assignment: Str, today: Date) -> Bool {
+  claim result == @is_closed(assignment, today)
+
+  last = @last_deadline(assignment) else return false
+  last < today and (@last_hand_out(assignment) else last) <= last
+}
+
 // Returns none for a file that's held, as a solution is until a deadline follows all of its sheets.
 pub fn Schedule.release_date(self, item: Item) -> Date? {
   match item.timing {

@@ -1,0 +1,44 @@
+// Decides which files the lecturer may give to students ahead of their days.
+import time { Date }
+import ./label { Label }
+import ./schedule { Item, Schedule }
+import ./tutorial_names
+
+// `named` is a file, or a folder with or without a final slash.
+pub fn covers(named: Str, path: Str) -> Bool {
+  path == named or path.starts_with(if named.ends_with("/") { named } else { "{named}/" })
+}
+
+// A kept-back file doesn't go along with its folder.
+pub fn asks_for(named: Str, item: Item) -> Bool {
+  if item.timing is :hold { item.path == named } else { covers(named, item.path) }
+}
+
+// Returns why the schedule doesn't let the file out today, even if the lecturer asks for it.
+pub fn refusal(saved: Schedule, item: Item, today: Date) -> Text? {
+  match item.timing {
+    :solution(assignment, _) if saved.has_closed(assignment, today) => none
+    :solution(assignment, _) => match saved.last_deadline(assignment) {
+      none => "it's a solution, and {assignment} has no deadline yet"
+      some(last) if last >= today => "it's a solution, and {assignment} runs until {last}"
+      some(_) => "it's a solution, and part of {assignment} is handed out after its last deadline"
+    }
+
+    // These lines don't say whose deadlines or meetings to wait for.
+    :hold if Label.of(item.path).role is :solution or may_solve_tutorial(item.path) =>
+      needs_solution_line
+    :release(day) | :sheet(_, day)
+      if day > today and may_solve_tutorial(item.path) and has_tutorials(saved) =>
+        needs_solution_line
+    else => none
+  }
+}
+
+const needs_solution_line = "it's named like a solution, so it needs a solution line"
+
+fn may_solve_tutorial(path: Str) -> Bool { tutorial_names.label_of(path)?.role is some(:solution) }
+
+// If there are none, a name such as seminar-relational-model.pdf is likely to be a lecture's.
+fn has_tutorials(saved: Schedule) -> Bool {
+  saved.assignments().any(name => name.starts_with("tutorial"))
+}
