@@ -13,7 +13,7 @@ import ./proposal { Proposal }
 import ./report
 import ./schedule { Deadline }
 import ./setup
-import ./term_folder { TermFolder }
+import ./term_folder { Outcome, TermFolder }
 
 // Copies last term's course into a new calendar, and releases its files as they fall due.
 type Command =
@@ -21,6 +21,7 @@ type Command =
   | create(from: cli.File, calendar: cli.File, to: cli.File)  // copy it to a new folder
   | status(folder: cli.File)  // show when each file is due
   | release(folder: cli.File)  // give students the files that are due
+  | give(folder: cli.File, path: Text)  // give them a file or a folder now
   | extend(folder: cli.File, assignment: Text, date: Date)  // add a later deadline
 
 Command is cli.Cli
@@ -46,6 +47,7 @@ claim never uses files except [
   new_folder.create,
   TermFolder.open,
   TermFolder.release_due,
+  TermFolder.give,
   TermFolder.extend,
 ]
 
@@ -60,6 +62,7 @@ fn run(command: Command) -> u8 {
     :create(from, calendar, to) => create(from.path(), calendar, to)
     :status(folder) => status(folder.path())
     :release(folder) => release(folder.path())
+    :give(folder, path) => give(folder.path(), path)
     :extend(folder, assignment, date) => extend(folder.path(), Deadline { assignment, date })
   }
 }
@@ -115,8 +118,11 @@ fn status(folder: Path) -> u8 {
   if rows.any(row => row.state.needs_attention) { 1 } else { 0 }
 }
 
-fn release(folder: Path) -> u8 {
-  outcome = TermFolder.open(folder).release_due(today())
+fn release(folder: Path) -> u8 { show_outcome(TermFolder.open(folder).release_due(today())) }
+
+fn give(folder: Path, path: Str) -> u8 { show_outcome(TermFolder.open(folder).give(path, today())) }
+
+fn show_outcome(outcome: Outcome) -> u8 {
   for path in outcome.released {
     Console.print("released {printf.replace_control_chars(path)}")
   }

@@ -1248,3 +1248,167 @@ test "a week's solutions may be its assignment's or its tutorial's" with scenari
     expect schedule_of("spring").items.has(schedule.Item { path: paths[3], timing: :hold })
   })
 }
+
+// Each file that the lines list is in spring/private, and holds its own path. It's 8 January 2027.
+fn with_schedule(lines: Str, scene: fn()) {
+  scenarios.run(main, autostart: false, scene: () => {
+    write_file("spring/schedule.txt", lines)
+    for item in schedule.parse(lines).items { write_file("spring/private/{item.path}", item.path) }
+    set_time("2027-01-08T12:00")
+    scene()
+  })
+}
+
+fn released_lines(paths: [Str]) -> Text { paths.map(path => "released {path}\n").join("") }
+
+test "a folder and a held file are given ahead of their days" with scenarios {
+  lines = """
+    {schedule.heading}
+    release 2099-01-13 week1/2099-01-13-intro.pdf
+    release 2099-01-20 week2/2099-01-20-trees.pdf
+    release 2099-01-20 week2/code/demo.py
+    release 2099-01-22 week2/2099-01-22-heaps.pdf
+    release 2099-05-26 week20/2099-05-26-revision.pdf
+    sheet hw1 2099-01-22 week2/hw1-due-2099-01-29.pdf
+    hold week2/draft.pdf
+    hold syllabus.pdf
+    deadline hw1 2099-01-29
+
+    """
+  with_schedule(lines, () => {
+    write_file("spring/private/week2/jottings.txt", "")
+    given = """
+      released week2/2099-01-20-trees.pdf
+      released week2/code/demo.py
+      released week2/2099-01-22-heaps.pdf
+      released week2/hw1-due-2099-01-29.pdf
+
+      """
+    expect run_command("give spring week2") == CommandResult { stdout: given }
+    expect run_command("give spring week2/") == CommandResult {}
+    expect run_command("give spring syllabus.pdf")
+      == CommandResult { stdout: "released syllabus.pdf\n" }
+
+    stdout = """
+      waiting   Tue 2099-01-13  week1/2099-01-13-intro.pdf
+      released  Tue 2099-01-20  week2/2099-01-20-trees.pdf
+      released  Tue 2099-01-20  week2/code/demo.py
+      released  Thu 2099-01-22  week2/2099-01-22-heaps.pdf
+      released  Thu 2099-01-22  week2/hw1-due-2099-01-29.pdf
+      waiting   Tue 2099-05-26  week20/2099-05-26-revision.pdf
+      held                      week2/draft.pdf
+      released                  syllabus.pdf
+      unlisted                  week2/jottings.txt
+
+      """
+    expect run_command("status spring") == CommandResult { stdout }
+
+    stderr = "rollover: nothing is named week in the schedule, private/ or student/\n"
+    expect run_command("give spring week") == CommandResult { exit_code: 2, stderr }
+    expect read_file("spring/schedule.txt") == lines
+  })
+}
+
+const first_week = """
+  release 2099-01-13 week1/2099-01-13-intro.pdf
+  release 2099-01-15 week1/2099-01-15-lists.pdf
+
+  """
+
+test "a file that can't be given is reported as release reports it" with scenarios {
+  with_schedule(first_week, () => {
+    write_file("spring/student/week1/2099-01-13-intro.pdf", "another file")
+    add_line("spring/schedule.txt", "release 2099-01-15 week1/gone.pdf")
+    ran = run_command("give spring week1/")
+    expect ran.exit_code == 1 and ran.stdout == "released week1/2099-01-15-lists.pdf\n"
+    expect ran.stderr.count("rollover: not released: ") == 2
+    expect read_file("spring/student/week1/2099-01-13-intro.pdf") == "another file"
+    expect files_in("spring/private") == ["week1/2099-01-13-intro.pdf"]
+
+    set_time("2099-02-01T12:00")
+    expect run_command("release spring").stderr == ran.stderr
+  })
+}
+
+test "a mistake in the schedule stops give as it stops release" with scenarios {
+  with_schedule(first_week, () => {
+    write_file(
+      "spring/schedule.txt",
+      first_week.replace("release 2099-01-15", "relaese 2099-01-15"),
+    )
+    ran = run_command("give spring week1/2099-01-13-intro.pdf")
+    expect ran.exit_code == 2 and ran.stderr.contains("relaese")
+    expect ran == run_command("release spring") and files_in("spring/student").is_empty()
+  })
+}
+
+test "a file with no line is given by its own path, and not by its folder's" with scenarios {
+  with_schedule(first_week, () => {
+    write_file("spring/private/notes/old/a.txt", "a")
+    expect run_command("give spring {each("notes", "notes/old/")}") == CommandResult {}
+    expect run_command("give spring notes/old/a.txt").stdout == "released notes/old/a.txt\n"
+    expect run_command("give spring {each("notes", "notes/old/a.txt")}") == CommandResult {}
+    expect files_in("spring/student") == ["notes/old/a.txt"]
+  })
+}
+
+test "a path that isn't written as status shows it names nothing" with scenarios {
+  path =
+    each(".", "/", "./week1", "../schedule.txt", "private/week1", "week1/2099-01-13-intro.pdf/")
+  with_schedule(first_week, () => {
+    ran = run_command("give spring {path}")
+    expect ran.exit_code == 2 and ran.stderr.contains("nothing is named {path} ")
+    expect files_in("spring/student").is_empty()
+  })
+}
+
+test "a solution isn't given until its last deadline or meeting is over" with scenarios {
+  name = each("hw1", "tutorial1")
+  (sheet, key) = ("week2/{name}.pdf", "week2/{name}-key.pdf")
+  lines = """
+    solution {name} 2027-03-01 {key}
+    sheet {name} 2027-01-19 {sheet}
+    deadline {name} 2027-01-22
+    deadline {name} 2027-01-20
+    """
+  with_schedule(lines, () => {
+    stderr = "rollover: not released: \"spring/private/{key}\": "
+      + "it's a solution, and {name} runs until 2027-01-22\n"
+    expect run_command("give spring week2")
+      == CommandResult { exit_code: 1, stdout: released_lines([sheet]), stderr }
+    set_time("2027-01-22T23:58")
+    expect run_command("give spring {key}") == CommandResult { exit_code: 1, stderr }
+    set_time("2027-01-23T00:01")
+    expect run_command("give spring week2") == CommandResult { stdout: released_lines([key]) }
+  })
+}
+
+const closed_homework = """
+  solution hw1 2027-03-01 hw1/key.pdf
+  sheet hw1 2027-01-04 hw1/sheet.pdf
+  deadline hw1 2027-01-07
+
+  """
+
+test "a solution isn't given before its sheets, though it may be given with them" with scenarios {
+  with_schedule(closed_homework, () => {
+    ran = run_command("give spring hw1/key.pdf")
+    expect ran.exit_code == 1 and ran.stderr.ends_with("students don't have hw1/sheet.pdf yet\n")
+    expect run_command("give spring hw1")
+      == CommandResult { stdout: released_lines(["hw1/key.pdf", "hw1/sheet.pdf"]) }
+  })
+}
+
+test "a kept-back solution isn't given, and one that's already out is passed over" with scenarios {
+  path = each("week1/hw1-key.pdf", "week1/tutorial1-key.pdf")
+  with_schedule(each("hold {path}", ""), () => {
+    write_file("spring/private/{path}", "")
+    expect run_command("give spring week1") == CommandResult {}
+    ran = run_command("give spring {path}")
+    expect ran.exit_code == 1 and ran.stderr.ends_with("so it needs a solution line\n")
+    expect files_in("spring/student").is_empty()
+
+    write_file("spring/student/hw2-key.pdf", "")
+    expect run_command("give spring hw2-key.pdf") == CommandResult {}
+  })
+}

@@ -1,6 +1,8 @@
 // The new folder during its term, when files move from private/ to student/.
 import io
+import printf
 import time { Date }
+import ./giving
 import ./label { Label }
 import ./lines { Mistake }
 import ./schedule { Deadline, Item, Schedule }
@@ -27,16 +29,16 @@ pub fn read_schedule(folder: io.Folder) -> Schedule {
 }
 
 pub fn TermFolder.status(self, today: Date) -> List<status.Row> {
-  status.rows(@schedule, @files_in("private"), @files_in("student"), today)
+  status.rows(@schedule, @files_in("private", _ => true), @files_in("student", _ => true), today)
 }
 
-fn TermFolder.files_in(self, name: Str) -> Set<Text> {
+fn TermFolder.files_in(self, name: Str, enter: fn(Str) -> Bool) -> Set<Text> {
   if not @folder.exists(name) { return Set() }
-  entries = @folder.walk(name, enter: _ => true)
+  entries = @folder.walk(name, enter: below => enter(below))
   Set.of(entries.filter(entry => entry.stat.kind is not :folder).map(entry => entry.name))
 }
 
-pub data Outcome { released: List<Text> = [], failures: List<io.Error> = [] }
+pub data Outcome { released: List<Text> = [], failures: List<Text> = [] }
 
 // Moves each file that's due. One that can't be moved doesn't hold up the rest.
 pub fn TermFolder.release_due(self, today: Date) -> Outcome {
@@ -64,7 +66,7 @@ pub fn TermFolder.release_due(self, today: Date) -> Outcome {
   for item in @schedule.items {
     if not @schedule.is_due(item, today) { continue }
     has_moved = move_to_students(@folder, item) catch e {
-      outcome.failures.push(e)
+      outcome.failures.push("{e}")
       continue
     }
 
@@ -73,6 +75,68 @@ pub fn TermFolder.release_due(self, today: Date) -> Outcome {
 
   outcome
 }
+
+// Moves the file or the folder that's named, ahead of its days.
+pub fn TermFolder.give(self, named: Str, today: Date) -> Outcome {
+  wanted = @files_covered_by(named).filter(item => giving.asks_for(named, item))
+
+  // Solutions come last, so that they find their sheets out however the lines are ordered.
+  var moved = Set<Text>(), failures = List<Text>()
+  for item in wanted.sorted_by(item => item.timing is :solution(_, _)) {
+    has_moved = @give_file(item, today) catch e {
+      failures.push("{e}")
+      continue
+    }
+
+    if has_moved { moved.add(item.path) }
+  }
+
+  Outcome { released: wanted.map(item => item.path).filter(path => moved.has(path)), failures }
+}
+
+// A file that has no line is kept back, just as if it had a `hold` line.
+fn TermFolder.files_covered_by(self, named: Str) -> List<Item> {
+  listed = @schedule.items.filter(item => giving.covers(named, item.path))
+  if not listed.is_empty() { return listed }
+
+  var unlisted = Set<Text>()
+  for shelf in ["private", "student"] {
+    found = @files_in(shelf, below => giving.covers(below, named) or giving.covers(named, below))
+    unlisted.add_all(found)
+  }
+
+  unlisted.retain(path => giving.covers(named, path))
+  if unlisted.is_empty() {
+    fail Mistake { message: "nothing is named {named} in the schedule, private/ or student/" }
+  }
+
+  unlisted.map(path => Item { path, timing: :hold })
+}
+
+// Returns false if the file is already out.
+fn TermFolder.give_file(self, item: Item, today: Date) -> Bool {
+  reason = giving.refusal(@schedule, item, today)
+    else @awaited_sheet(item).map(sheet => "it's a solution, and students don't have {sheet} yet")
+    else return move_to_students(@folder, item)
+
+  from = "private/{item.path}"
+  if @is_out(item) and not @folder.exists(from) { return false }
+  fail Mistake { message: "\"{printf.replace_control_chars(@folder.name_of(from))}\": {reason}" }
+}
+
+// A sheet's day may have passed with no run of `release` to move it.
+fn TermFolder.awaited_sheet(self, item: Item) -> Text? {
+  :solution(assignment, _) = item.timing else return none
+  for sheet in @schedule.items {
+    if sheet.timing is :sheet(name, _) and name == assignment and not @is_out(sheet) {
+      return sheet.path
+    }
+  }
+
+  none
+}
+
+fn TermFolder.is_out(self, item: Item) -> Bool { @folder.exists("student/{item.path}") }
 
 // Returns false if an earlier run has moved it. Where a file is says whether it has been released,
 // so there's no other record for a crash to leave out of step.
@@ -151,9 +215,7 @@ pub fn TermFolder.extend(edit self, deadline: Deadline) {
   }
 
   for item in @schedule.items {
-    if item.timing is :solution(solved, _)
-        and solved == name
-        and @folder.exists("student/{item.path}") {
+    if item.timing is :solution(solved, _) and solved == name and @is_out(item) {
       fail Mistake { message: "students already have {item.path}; move it back to private/ first" }
     }
   }
