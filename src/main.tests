@@ -1412,3 +1412,14 @@ test "a kept-back solution isn't given, and one that's already out is passed ove
     expect run_command("give spring hw2-key.pdf") == CommandResult {}
   })
 }
+
+test "status doesn't call a solution exposed if it was safe to give" with scenarios {
+  with_schedule(closed_homework, () => {
+    expect run_command("give spring hw1").exit_code == 0
+    ran = run_command("status spring")
+    expect ran.exit_code == 0 and ran.stdout.ends_with("released  Mon 2027-03-01  hw1/key.pdf\n")
+
+    add_line("spring/schedule.txt", "deadline hw1 2027-01-08")
+    expect run_command("status spring").stdout.ends_with("exposed   Mon 2027-03-01  hw1/key.pdf\n")
+  })
+}

@@ -8,7 +8,7 @@ pub table State | needs_attention: Bool {
   waiting       | false
   held          | false
   unlisted      | false  // It's private, and the schedule doesn't mention it.
-  exposed       | true   // It's a solution that isn't due, but someone has put it in student/.
+  exposed       | true   // It's a solution that students could still use, but it's in student/.
   clash         | true   // It's in both folders.
   missing       | true
 }
@@ -30,13 +30,16 @@ pub fn rows(saved: Schedule, private: Set<Text>, student: Set<Text>, today: Date
 }
 
 fn state_of(saved: Schedule, item: Item, is_private: Bool, is_out: Bool, today: Date) -> State {
-  is_due = saved.is_due(item, today)
-  if is_out and item.timing is :solution(_, _) and not is_due { return :exposed }
+  // Once its assignment has closed, a solution may have been given ahead of its own day.
+  if is_out and item.timing is :solution(name, _) and not saved.has_closed(name, today) {
+    return :exposed
+  }
+
   match (is_private, is_out) {
     (true, true) => :clash
     (false, false) => :missing
     (false, true) => :released
-    (true, false) if is_due => :due
+    (true, false) if saved.is_due(item, today) => :due
     (true, false) => if saved.release_date(item) is none { :held } else { :waiting }
   }
 }
