@@ -1423,3 +1423,124 @@ test "status doesn't call a solution exposed if it was safe to give" with scenar
     expect run_command("status spring").stdout.ends_with("exposed   Mon 2027-03-01  hw1/key.pdf\n")
   })
 }
+
+test "a give that's cut short loses nothing, and the next one finishes it" with scenarios {
+  set_time_limit(120s)
+  with_schedule("{closed_homework}release 2099-01-01 hw1/taken.pdf\nhold hw1/draft.pdf", () => {
+    write_file("spring/student/hw1/taken.pdf", "another file")
+    simulate(() => { _ = run_command("give spring hw1") })
+    if files_in("spring/student").has("hw1/key.pdf") {
+      expect files_in("spring/student").has("hw1/sheet.pdf")
+    }
+
+    expect run_command("give spring hw1").stderr.lines().size == 1
+    expect files_in("spring/private") == ["hw1/draft.pdf", "hw1/taken.pdf"]
+    expect files_in("spring/student") == ["hw1/key.pdf", "hw1/sheet.pdf", "hw1/taken.pdf"]
+    expect read_file("spring/student/hw1/taken.pdf") == "another file"
+    for path in ["student/hw1/key.pdf", "student/hw1/sheet.pdf", "private/hw1/taken.pdf"] {
+      expect read_file("spring/{path}") == path.cut('/').1
+    }
+  })
+}
+
+test "a file with no line isn't lost if giving it is cut short" with scenarios {
+  set_time_limit(120s)
+  with_schedule("", () => {
+    write_file("spring/private/notes/a.txt", "a")
+    simulate(() => { _ = run_command("give spring notes/a.txt") })
+    expect run_command("give spring notes/a.txt").exit_code == 0
+    expect files_in("spring/private").is_empty() and read_file("spring/student/notes/a.txt") == "a"
+  })
+}
+
+test "a give and another command at once act as if one ran after the other" with scenarios {
+  set_time_limit(120s)
+  other = each("give spring hw1/sheet.pdf", "release spring", extend_hw1)
+  with_schedule(closed_homework, () => scenarios.check_concurrent("give spring hw1", other))
+}
+
+// The rows are in the schedule's order, and each lists the paths that cover its file.
+table Gift | path: Str       | folders: Str        | line: Str? {
+  key      | "w2/hw1-key.md" | "w2 w2/"            | "solution hw1 2099-01-01"
+  lecture  | "w2/b.md"       | "w2 w2/"            | "release 2099-01-02"
+  deep     | "w2/c/a.md"     | "w2 w2/ w2/c w2/c/" | "release 2099-01-01"
+  sheet    | "w2/c/hw1.md"   | "w2 w2/ w2/c w2/c/" | "sheet hw1 2027-01-04"
+  longer   | "w20/a.md"      | "w20 w20/"          | "release 2099-01-01"
+  held     | "w2/held.md"    | "w2 w2/"            | "hold"
+  unlisted | "w3/a.md"       | "w3 w3/"            | none
+}
+
+type Whereabouts = private | student | both | neither
+type GiftRequest = file(Gift) | folder(Gift, Days)
+type GiftRequests = List<GiftRequest> where it.size <= 4
+
+test "give does what the model does, wherever the files are" (
+  start: [Whereabouts; 7],
+  is_closed: Bool,
+  requests: GiftRequests,
+) with scenarios {
+  set_time_limit(120s)
+  lines = Gift.all.filter_map(gift => "{try gift.line} {gift.path}\n").join("")
+    + "deadline hw1 2027-01-0{if is_closed { 7 } else { 8 }}\n"
+  with_schedule("", () => {
+    write_file("spring/schedule.txt", lines)
+    var model = start
+    for gift in Gift.all {
+      (private, student) = contents_of(gift, model[Int(gift)])
+      if private is some(text) { write_file("spring/private/{gift.path}", text) }
+      if student is some(text) { write_file("spring/student/{gift.path}", text) }
+    }
+
+    for request in requests {
+      named = match request {
+        :file(gift) => gift.path
+        :folder(gift, which) => {
+          folders = gift.folders.words().list()
+          folders[which % folders.size]
+        }
+      }
+
+      (exit_code, stdout) = give_in_model(edit model, named, is_closed)
+      ran = run_command("give spring {named}")
+      expect (ran.exit_code, ran.stdout) == (exit_code, stdout)
+      expect read_file("spring/schedule.txt") == lines
+      for gift in Gift.all {
+        expect (read_file("spring/private/{gift.path}"), read_file("spring/student/{gift.path}"))
+          == contents_of(gift, model[Int(gift)])
+      }
+    }
+  })
+}
+
+// Returns what its names in private/ and student/ hold.
+fn contents_of(gift: Gift, place: Whereabouts) -> (Text?, Text?) {
+  match place {
+    :private => (gift.path, none)
+    :student => (none, gift.path)
+    :both => (gift.path, "another file")
+    :neither => (none, none)
+  }
+}
+
+fn give_in_model(edit places: [Whereabouts], named: Str, is_closed: Bool) -> (u8, Text) {
+  covered = Gift.all
+    .filter(gift => gift.path == named or gift.folders.words().has(named))
+    .filter(gift => gift.line is not none or places[Int(gift)] is not :neither)
+  if covered.is_empty() { return (2, "") }
+
+  sheet = places[Int(Gift.sheet)]
+  has_sheet = sheet is :student | :both or (sheet is :private and covered.has(:sheet))
+  var exit_code: u8 = 0, stdout = ""
+  for gift in covered {
+    edit place = places[Int(gift)]
+    if place is :student or (gift is :held | :unlisted and gift.path != named) { continue }
+    if place is :private and (gift is not :key or (is_closed and has_sheet)) {
+      place = :student
+      stdout += "released {gift.path}\n"
+    } else {
+      exit_code = 1
+    }
+  }
+
+  (exit_code, stdout)
+}
