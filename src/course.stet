@@ -119,6 +119,7 @@ pub fn infer(files: [File], choices: Choices) -> Course {
   // A solution is only tied to an assignment if it could be no other's.
   claim are_unambiguous(result.assignments)
   claim are_ordered_and_unambiguous(result.tutorials)
+  claim leave_tutorials_their_weeks(result.assignments, result.tutorials)
 
   var course = Course { lectures: find_lectures(files, choices), problems: week_conflicts(files) }
   for date in choices.optional + choices.required {
@@ -387,6 +388,10 @@ fn Course.add_solution(edit self, file: File) {
   proved require file.label.role is :solution and not file.label.is_tutorial
   claim @accounts_for(file) and @keeps_files_of(old self)
   claim if are_unambiguous(old @assignments) { are_unambiguous(@assignments) }
+  claim if leave_tutorials_their_weeks(old @assignments, old @tutorials) {
+    leave_tutorials_their_weeks(@assignments, @tutorials)
+  }
+
   claim @assignments.size == old @assignments.size
   claim every i, now in @assignments {
     was = (old @assignments)[i]

@@ -38,6 +38,17 @@ pub spec fn are_ordered_and_unambiguous(tutorials: [Tutorial]) -> Bool {
   }
 }
 
+// No assignment has a solution that says nothing but a tutorial's week.
+pub spec fn leave_tutorials_their_weeks(assignments: [Assignment], tutorials: [Tutorial]) -> Bool {
+  every assignment in assignments {
+    every file in assignment.files {
+      if file.label.role is :solution and file.label.kind is none and file.label.number is none {
+        every tutorial in tutorials { tutorial.week != file.label.week }
+      }
+    }
+  }
+}
+
 fn Course.add_tutorials(edit self, sheets: [File]) {
   proved require @tutorials.is_empty()
   proved require sheets.all(file => file.label.role is :sheet and file.label.is_tutorial)

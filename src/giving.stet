@@ -6,7 +6,15 @@ import ./tutorial_names
 
 // `named` is a file, or a folder with or without a final slash.
 pub fn covers(named: Str, path: Str) -> Bool {
+  claim result == is_at_or_below(path, named)
+
   path == named or path.starts_with(if named.ends_with("/") { named } else { "{named}/" })
+}
+
+// The path begins with `named`, and that doesn't end partway through a name.
+pub spec fn is_at_or_below(path: Str, named: Str) -> Bool {
+  path.starts_with(named)
+    and (path.size == named.size or named.ends_with("/") or path[named.size] == '/')
 }
 
 // A kept-back file doesn't go along with its folder.
@@ -16,6 +24,17 @@ pub fn asks_for(named: Str, item: Item) -> Bool {
 
 // Returns why the schedule doesn't let the file out today, even if the lecturer asks for it.
 pub fn refusal(saved: Schedule, item: Item, today: Date) -> Text? {
+  claim if result is none and item.timing is :solution(assignment, _) {
+    saved.is_closed(assignment, today)
+  }
+
+  claim if result is none and item.timing is :hold { not is_named_like_solution(item.path) }
+
+  // Nothing else is refused.
+  claim if result is not none {
+    item.timing is :solution(_, _) or is_named_like_solution(item.path)
+  }
+
   match item.timing {
     :solution(assignment, _) if saved.has_closed(assignment, today) => none
     :solution(assignment, _) => match saved.last_deadline(assignment) {
@@ -32,6 +51,11 @@ pub fn refusal(saved: Schedule, item: Item, today: Date) -> Text? {
         needs_solution_line
     else => none
   }
+}
+
+pub spec fn is_named_like_solution(path: Str) -> Bool {
+  Label.of(path).role is :solution
+    or (tutorial_names.label_of(path) is some(label) and label.role is :solution)
 }
 
 const needs_solution_line = "it's named like a solution, so it needs a solution line"

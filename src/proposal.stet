@@ -49,6 +49,14 @@ pub fn Proposal.new(entries: [Entry], selected: Selection, given: Setup) -> Prop
     course.are_ordered_and_unambiguous(result.plan.tutorials.map(each => each.was))
   }
 
+  // Nor is one tied to an assignment by its week alone, if that's a tutorial's week too.
+  claim if succeeds {
+    course.leave_tutorials_their_weeks(
+      result.plan.assignments.map(each => each.was),
+      result.plan.tutorials.map(each => each.was),
+    )
+  }
+
   last_term = course.infer(selected.files, given.choices)
   planned = Plan(last_term, given.calendar)
   var problems =

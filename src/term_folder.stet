@@ -78,6 +78,46 @@ pub fn TermFolder.release_due(self, today: Date) -> Outcome {
 
 // Moves the file or the folder that's named, ahead of its days.
 pub fn TermFolder.give(self, named: Str, today: Date) -> Outcome {
+  // It moves nothing that the path doesn't cover.
+  claim before move_to_students(_, item) { giving.is_at_or_below(item.path, named) }
+
+  // Any other file than the very one that's named has a line that gives it a day.
+  claim before move_to_students(_, item) {
+    item.path == named or (@schedule.items.has(item) and item.timing is not :hold)
+  }
+
+  // A file with a line goes by that line, so a solution can't pass for a file that has none.
+  claim before move_to_students(_, item) {
+    @schedule.items.has(item)
+      or (item.timing is :hold and @schedule.items.all(listed => listed.path != item.path))
+  }
+
+  // A solution never moves while any deadline of its assignment is still to pass.
+  claim before move_to_students(_, item) {
+    if item.timing is :solution(assignment, _) { @schedule.is_closed(assignment, today) }
+  }
+
+  // That covers every file that's named like a solution, even one that was kept back.
+  claim before move_to_students(_, item) {
+    item.timing is :solution(_, _) or Label.of(item.path).role is not :solution
+  }
+
+  claim before move_to_students(_, item) {
+    if item.timing is :hold { not giving.is_named_like_solution(item.path) }
+  }
+
+  // It tries every file in the schedule that was asked for.
+  claim if succeeds {
+    every listed in @schedule.items {
+      if listed.path == named
+          or (giving.is_at_or_below(listed.path, named) and listed.timing is not :hold) {
+        TermFolder.give_file(item: listed) called
+      }
+    }
+  }
+
+  claim never uses files except [files.read, move_to_students]
+
   wanted = @files_covered_by(named).filter(item => giving.asks_for(named, item))
 
   // Solutions come last, so that they find their sheets out however the lines are ordered.
@@ -96,6 +136,12 @@ pub fn TermFolder.give(self, named: Str, today: Date) -> Outcome {
 
 // A file that has no line is kept back, just as if it had a `hold` line.
 fn TermFolder.files_covered_by(self, named: Str) -> List<Item> {
+  claim if succeeds {
+    every item in @schedule.items {
+      if giving.is_at_or_below(item.path, named) { result.has(item) }
+    }
+  }
+
   listed = @schedule.items.filter(item => giving.covers(named, item.path))
   if not listed.is_empty() { return listed }
 
@@ -115,6 +161,11 @@ fn TermFolder.files_covered_by(self, named: Str) -> List<Item> {
 
 // Returns false if the file is already out.
 fn TermFolder.give_file(self, item: Item, today: Date) -> Bool {
+  // Only a solution is refused.
+  claim if item.timing is not :solution(_, _) and not giving.is_named_like_solution(item.path) {
+    move_to_students(item: item) called
+  }
+
   reason = giving.refusal(@schedule, item, today)
     else @awaited_sheet(item).map(sheet => "it's a solution, and students don't have {sheet} yet")
     else return move_to_students(@folder, item)
