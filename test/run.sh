@@ -59,7 +59,22 @@ ln -s ../private/hw1/solution.md new/private/link.md
 echo 'release 2020-01-14 link.md' >> new/schedule.txt
 expect_exit 1 "$PROGRAM" release new
 expect_text err link.md
+expect_exit 1 "$PROGRAM" give new link.md
+expect_text err link.md
 test ! -L new/student/link.md
+
+# Nor can a link in private/ lead `give` to one.
+ln -s hw1 new/private/other
+expect_exit 1 "$PROGRAM" give new other
+expect_exit 2 "$PROGRAM" give new other/solution.md
+test "$(ls new/private/hw1)" = solution.md
+
+# A move that was cut short has left one file with both names.
+echo notes > new/private/notes.md
+ln new/private/notes.md new/student/notes.md
+expect_exit 0 "$PROGRAM" give new notes.md
+expect_text new/student/notes.md notes
+test ! -e new/private/notes.md
 
 # A schedule that's a link can't be read, and mustn't be passed over.
 mv new/schedule.txt new/real.txt
@@ -101,6 +116,16 @@ test "$(ls grouped/student | wc -l)" -eq 1343
 test "$(ls grouped/private)" = tutorial-2020-01-13-key.pdf
 expect_exit 0 "$PROGRAM" status grouped
 expect_text out 'waiting   Sat 9999-01-02  tutorial-2020-01-13-key.pdf'
+
+# As many files are given at once, from one folder.
+mkdir nested
+mv large nested/materials
+expect_exit 0 "$PROGRAM" create nested calendar given
+expect_exit 0 "$PROGRAM" extend given tutorial-2020-01-13 9999-01-01
+expect_exit 1 "$PROGRAM" give given materials
+expect_text err 'tutorial-2020-01-13 runs until 9999-01-01'
+test "$(ls given/student/materials | wc -l)" -eq 1343
+test "$(ls given/private/materials)" = tutorial-2020-01-13-key.pdf
 
 expect_exit 0 "$PROGRAM" --help
 expect_text out usage
