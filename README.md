@@ -15,18 +15,28 @@ Build it with `stet release -o out/rollover`, and put that folder on your PATH.
     rollover status spring                      # what's released, due, waiting or held
     rollover extend spring hw1 2027-02-03       # a later deadline, which the solution waits for
     rollover release spring                     # moves what's due from private/ to student/
+    rollover give spring syllabus.md            # moves a file or a folder now, ahead of its days
 
 Share only student/, and run `release` daily, by hand or from cron. It prints nothing if nothing is
 due. To change a file's day, or add a file, edit schedule.txt, which explains itself. Next term, roll
 spring/ over in its turn.
 
 A file in private/ with a `hold` line, or with no line, is *kept back*. At each rollover its copy gets
-a `hold` line, until you give it a day. If it's a sheet, the solutions to it get one too. Last
-term's extensions and edited days are forgotten. A mistake in its schedule.txt stops `preview` and
-`create`: mend the file, or rename it if this program didn't write it.
+a `hold` line, until you give it a day or `give` it. If it's a sheet, the solutions to it get one too.
+Last term's extensions and edited days are forgotten. A mistake in its schedule.txt stops `preview`
+and `create`: mend the file, or rename it if this program didn't write it.
 
 The exit code is 1 if something needs your attention, and 2 if the command couldn't be carried out.
 `create` copies nothing while the preview has anything "to settle".
+
+## Giving files early
+
+`rollover give spring week2` moves the files in week2/, at any depth, without changing schedule.txt.
+Write the path as `status` shows it. A kept-back file only moves if you name that very file.
+
+A solution isn't given until its last deadline or meeting has passed and its sheets are out. It's
+reported, the other files go ahead, and the exit code is 1. A kept-back file that's named like a
+solution needs a `solution` line first, to say which deadlines are its own.
 
 ## The calendar file
 
@@ -117,9 +127,10 @@ These names are misread with no question, so read the preview, and keep `include
   that's named like a sheet.
 - A tutorial with no date on its sheets is guessed to have met on the day of its week's first lecture,
   so it may now come before that week's other lectures. If it needs them, put its date in a sheet's name.
-- A solution goes by its own path. `week1/solutions.pdf` waits for that week's assignment and not its
-  tutorial, and `tutorial1/solutions.pdf` for the tutorial and not an assignment that's filed there.
-  So name it for the one that it solves.
+- A solution goes by its own path. `tutorial1/solutions.pdf` waits for the tutorial and not an
+  assignment that's filed there. `week1/solutions.pdf` is asked about if both have week 1 in their
+  sheets' paths, but waits just for the assignment if the tutorial has only a date. So name it for the
+  one that it solves.
 - A `hold` line names no assignment. So if you hold a sheet during term, hold its solutions too: only
   a rollover does that for you. Once all of its files are held, its `deadline` lines must go, or every
   release stops.
@@ -156,12 +167,14 @@ a file.
 - Unless it's a tutorial's, a solution that's copied is either held, or tied to the only assignment
   that its name fits. It isn't due until all of that one's deadlines have passed, and is held if a
   sheet comes after the last or was kept back.
-- However you edit the schedule, `release` only moves a file that's named like a solution by a
-  `solution` line, once the assignment on that line has a deadline and all of them have passed. It
-  believes you about which assignment that is, and about its deadlines. An exam's answers, such as
-  `midterm-answers.pdf`, aren't covered: they're held at first, but you can give them any line. Nor
-  is a tutorial's solution that only says `key`, `model`, `worked` or `solved`, or that's named like
-  `tutorialsol.pdf`, since the schedule doesn't say whether the course has tutorials.
+- A solution is never tied to an assignment by its week alone if that's a tutorial's week too.
+- However you edit the schedule, `release` and `give` only move a file that's named like a solution by
+  a `solution` line, once the assignment on that line has a deadline and all of them have passed. They
+  believe you about which assignment that is, and about its deadlines. An exam's answers, such as
+  `midterm-answers.pdf`, aren't covered: they're held at first, but you can `give` them, or give them
+  any line. Nor is a tutorial's solution that you've given a `release` or `sheet` line, if it only says
+  `key`, `model`, `worked` or `solved`, or is named like `tutorialsol.pdf`, since the schedule doesn't
+  say whether the course has tutorials.
 
 **Students' work**
 - No file is copied whose path has a word such as `submission`, `handin` or `roster`, whatever you
@@ -176,8 +189,11 @@ a file.
 - `create` copies nothing if a required lecture or a group's tutorial has no day, work runs past
   `last-deadline`, two files would share a name, or anything else is on the list "to settle".
 - If it succeeds, it has copied every file that was selected, except those of dropped lectures.
-- `release` tries every file that's due, and no other. It never renames one over another, and only
-  removes a name from private/ if it has just seen that same file in student/.
+- `release` tries every file that's due, and no other.
+- `give` moves nothing that its path doesn't cover, and no kept-back file but the very one that you
+  name. It tries every other file there that's in the schedule and isn't a solution or named like one.
+- Neither renames one file over another, and they only remove a name from private/ if they have just
+  seen that same file in student/.
 
 **Checked on every run:** `create` reads its schedule's text back before it copies anything, and stops
 unless that gives the schedule that it planned.
@@ -194,7 +210,9 @@ unless that gives the schedule that it planned.
 - Listing the old folder, telling whether it was rolled over and what's in its private/, reading or
   refusing its schedule, and copying each file's bytes.
 - Reading the calendar, an edited schedule and the clock, and what `extend` saves.
-- What `preview` and `status` print, and that a sound course is accepted.
+- That `give` finds a file with no line, gives a solution once that's safe, and waits until its sheets
+  are in student/.
+- What `preview`, `status` and `give` print, and that a sound course is accepted.
 - Surviving crashes, disk faults and two runs at once.
 
 The tests include generated courses in many naming styles, which are created, extended and released.
