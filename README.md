@@ -141,7 +141,13 @@ These names are misread with no question, so read the preview, and keep `include
 
 The proofs start from what has been read in each file's name, the calendar and the old schedule. They
 end at the schedule that `create` writes (see src/promises.stet), and at the calls that copy or move
-a file.
+a file. Two gaps run through the rules for solutions:
+
+- **Reading whose solution a file is, from its name, is only tested.** A misread one waits for the
+  wrong deadline, as `project-solution-1.pdf` does for hw1's. So check in the preview that each
+  solution is under its own assignment or tutorial. REVIEWS.md has the known cases.
+- **"Due" means that a file's day has come,** and not that it has moved. If `release` can't move a
+  sheet, it reports that, and still moves the solution on its day.
 
 **Lectures**
 - They keep their order, and only land on teaching days that are in term and aren't holidays. Each of
@@ -150,7 +156,7 @@ a file.
   require it, and no teaching day is free. That doesn't cover a file that wasn't recognized as a
   lecture, so look through the preview's "Not copied". Asking about a dated one is only tested.
 
-**Tutorials**
+**Tutorials** (one with a deadline or a word for an assignment counts as an assignment instead)
 - Every group meets for each one, in order of old day, on its own weekday, in term and not on a
   holiday. The sheets and the remaining lectures that it follows are due by then, unless kept back.
 - A tutorial's solution that's copied is either held, or tied to the only tutorial that its name fits.
@@ -167,14 +173,19 @@ a file.
 - Unless it's a tutorial's, a solution that's copied is either held, or tied to the only assignment
   that its name fits. It isn't due until all of that one's deadlines have passed, and is held if a
   sheet comes after the last or was kept back.
-- A solution is never tied to an assignment by its week alone if that's a tutorial's week too.
-- However you edit the schedule, `release` and `give` only move a file that's named like a solution by
-  a `solution` line, once the assignment on that line has a deadline and all of them have passed. They
-  believe you about which assignment that is, and about its deadlines. An exam's answers, such as
-  `midterm-answers.pdf`, aren't covered: they're held at first, but you can `give` them, or give them
-  any line. Nor is a tutorial's solution that you've given a `release` or `sheet` line, if it only says
-  `key`, `model`, `worked` or `solved`, or is named like `tutorialsol.pdf`, since the schedule doesn't
-  say whether the course has tutorials.
+- A solution that names only a week, such as `week1/solutions.pdf`, is never tied to an assignment if
+  that's a tutorial's week too. A tutorial has one week at most: the earliest in its sheets' paths.
+
+**Solutions, however you edit the schedule**
+- `release` and `give` only move a file that's named like a solution if it has a `solution` line. The
+  assignment on that line must have a deadline, and all of its deadlines must have passed.
+- They take the schedule's word for which assignment that is, and for its deadlines. `give` doesn't
+  wait for the day on the `solution` line itself.
+- Two kinds of file aren't covered, so a `release` or `sheet` line can let them out early:
+  - An exam's answers, such as `midterm-answers.pdf`. They're held at first, and `give` treats them
+    like any other file.
+  - A tutorial's solution that's named like `tutorialsol.pdf`, or only says `key`, `model`, `worked`
+    or `solved`.
 
 **Students' work**
 - No file is copied whose path has a word such as `submission`, `handin` or `roster`, whatever you
@@ -202,10 +213,11 @@ unless that gives the schedule that it planned.
 - Splitting a name into words, weeks and dates, and the rest of what it means: which dates are
   deadlines, which assignment it names, which lecture an extra goes with, and whether it's in doubt.
 - Working out when a sheet was handed out last term.
-- Telling which files are a tutorial's, gathering its sheets, guessing its old day and ordering those
-  of one day, and that its sheets, meetings and solutions get the very days that are given above.
+- Telling which files are a tutorial's, gathering its sheets, finding its week and its old day, and
+  ordering tutorials that share a day.
+- That a tutorial's sheets, meetings and solutions get the very days that are given above.
 - Noticing names that contradict each other, a file with a folder's name, and a deadline that can't
-  be read or isn't in its own assignment's files.
+  be read or isn't in its own assignment's files. One in a held solution's name can be missed.
 - Writing the new dates into the names, warning of those that stay, and numbering and padding the weeks.
 - Listing the old folder, telling whether it was rolled over and what's in its private/, reading or
   refusing its schedule, and copying each file's bytes.
