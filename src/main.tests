@@ -1544,3 +1544,45 @@ fn give_in_model(edit places: [Whereabouts], named: Str, is_closed: Bool) -> (u8
 
   (exit_code, stdout)
 }
+
+// The course also has three Monday lectures. `rest` is all that the preview prints after them.
+fn expect_unsettled(paths: [Str], more_lines: Str = "", rest: Str) {
+  lectures: List<Str> = [
+    "week1-2026-10-05-intro.pdf", "week2-2026-10-12-lists.pdf", "week3-2026-10-19-trees.pdf",
+  ]
+  stdout = """
+    Lectures
+      Mon 2026-10-05 -> Mon 2027-01-11
+        week1-2026-10-05-intro.pdf -> week1-2027-01-11-intro.pdf
+      Mon 2026-10-12 -> Mon 2027-01-18
+        week2-2026-10-12-lists.pdf -> week2-2027-01-18-lists.pdf
+      Mon 2026-10-19 -> Mon 2027-01-25
+        week3-2026-10-19-trees.pdf -> week3-2027-01-25-trees.pdf
+
+    {rest}
+
+    """
+  with_files(lectures + paths, "term 2027-01-11 to 2027-01-29\ndays Mon\n{more_lines}", () => {
+    expect run_command("preview old new.txt") == CommandResult { exit_code: 1, stdout }
+  })
+}
+
+test "including my sheet by its name doesn't include a student's file of that name" with scenarios {
+  paths: List<Str> = [
+    "week1/hw1-due-2026-10-09.pdf", "hw1-heaps.pdf", "hw1/alice/hw1-heaps.pdf", "admin/syllabus.md",
+  ]
+  expect_unsettled(paths, "include hw1-heaps.pdf\ninclude syllabus.md\n", rest: """
+    Assignments
+      hw1: out Mon 2027-01-11, due Fri 2027-01-15
+        hw1-heaps.pdf -> hw1-heaps.pdf
+        week1/hw1-due-2026-10-09.pdf -> week1/hw1-due-2027-01-15.pdf
+
+    Copied, but kept private
+      admin/syllabus.md
+
+    To settle before copying
+      hw1/alice/hw1-heaps.pdf: "alice" leaves a doubt; include it if it's your own assignment, or else rename or exclude it
+
+    Not ready to copy: 1 thing to settle.
+    """)
+}
