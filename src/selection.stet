@@ -95,6 +95,15 @@ pub fn Selector.select(self, entries: [Entry]) -> Selection {
 
   claim every file in result.files { file.was_kept_back == @had_no_day(file) }
 
+  // A file in a deeper folder is never included just by the name of one at the top.
+  claim every file in result.files {
+    if file.is_included and file.own.path.has('/') {
+      any pattern in @choices.included {
+        pattern.covers(file.source()) and not @has_at_top(entries, pattern.text)
+      }
+    }
+  }
+
   // No file is passed over without a word.
   claim every entry in entries { entry.path.ends_with("/") or result.mentions(entry.path) }
 
@@ -131,6 +140,12 @@ spec fn Selector.had_no_day(self, file: File) -> Bool {
 // The lecturer has written this very path, so a pattern can't have swept the file up unseen.
 spec fn Selector.is_singled_out(self, path: Str) -> Bool {
   any pattern in @choices.included { pattern.text == path }
+}
+
+spec fn Selector.has_at_top(self, entries: [Entry], name: Str) -> Bool {
+  any entry in entries {
+    entry.path.trim_prefix(@shelf_of(entry.path).prefix) == name and not name.has('/')
+  }
 }
 
 spec fn Selection.mentions(self, path: Str) -> Bool {

@@ -184,3 +184,35 @@ test "a deadline for several tutorials counts for each of them" {
   paths = two_tutorials + [notice[..], "tutorial4.pdf"]
   expect with_tutorials(paths).tutorial_paths.keys() == ["tutorial4.pdf"]
 }
+
+table Spot   | folder: Str    | is_at_top: Bool {
+  top        | ""             | true
+  private    | "private/"     | true
+  public     | "public/"      | true
+  student    | "student/"     | true
+  deeper     | "alice/"       | false
+  deepest    | "hw1/bob/"     | false
+  shelved    | "private/zoe/" | false
+  like_shelf | "hw1/private/" | false
+}
+
+// Each spot has a file of that name. This returns the spots whose files the lines let in.
+fn accepted(spots: [Spot], name: Str, lines: Str) -> List<Spot> {
+  entries = spots.map(spot => Entry { path: spot.folder + name })
+  files = selector(lines, old_timings: Map<Text, Timing>()).select(entries).files
+  spots.filter(spot => files.any(file => file.source() == spot.folder + name))
+}
+
+test "a file's name only includes deeper files if there's none at the top" (spots: List<Spot>) {
+  (name, written) = each(("hw1-heaps.pdf", "hw1-heaps.pdf"), ("hw1 [old].pdf", `hw1 \[old].pdf`))
+  at_top = spots.filter(spot => spot.is_at_top)
+  expect accepted(spots, name, "include {written}")
+    == if at_top.is_empty() { spots } else { at_top }
+
+  // Other patterns reach any folder, and so does a name that's excluded.
+  for pattern in ["hw1*.pdf", "**/{written}"] {
+    expect accepted(spots, name, "include {written}\ninclude {pattern}") == spots
+  }
+
+  expect accepted(spots, name, "include *\nexclude {written}") == []
+}
