@@ -24,6 +24,7 @@
 12. Every group has every tutorial, in order, never on a holiday or before a lecture that it follows.
 13. Nobody sees a tutorial's solution until every group has met for it.
 14. `give` moves nothing that its PATH doesn't cover.
+15. Including my own file by its name never includes another file of that name in a deeper folder.
 
 ## Other rules
 - Lectures take the teaching days in turn, so spare days come last. The latest optional ones go first.
@@ -80,6 +81,8 @@
   `hwsolutions`. So are `resubmitted`, `samplesolutions` and a word after initials, as in `TAGrades`.
   `GradeBook`, `mark-scheme` and `hand in` are each one word. An extension only counts if it's such a
   word, as `.sol` and `.marks` are.
+- A file is only at the course's top, for an `include` of its name, if its folder is entered. So one
+  in an excluded private/, or in a student/ that counts as students' work, isn't.
 - `exclude` beats `include`. Hidden files, links and special files are never copied.
 - A leading private/ or public/ is dropped from an old path. So is student/, but only in a folder
   that was rolled over. Anywhere else it counts as students' work.

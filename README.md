@@ -51,7 +51,9 @@ solution needs a `solution` line first, to say which deadlines are its own.
     exclude drafts/
 
 Only `term` and `days` are needed. `include` and `exclude` take a path or a pattern, as in .gitignore.
-It runs to the end of the line, so no comment can follow it.
+It runs to the end of the line, so no comment can follow it. But an `include` that's just the name of
+a file at the course's top, or directly in private/, public/ or student/, reaches no deeper. So
+`include hw1-heaps.pdf` then leaves `hw1/alice/hw1-heaps.pdf` in doubt.
 
 ## How names are read
 

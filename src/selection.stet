@@ -4,7 +4,7 @@ import ./label { Label, Role }
 import ./names
 import ./ownership { OwnFile }
 import ./schedule { Timing }
-import ./setup { Choices }
+import ./setup { Choices, Pattern }
 import ./tutorial_names { WithDeadlines }
 import ./words { Vocabulary }
 
@@ -58,7 +58,7 @@ pub fn Selector.was_rolled_over(self) -> Bool { @old_timings is not none }
 type Verdict = accept(File) | enter | leave_out(Text) | ask(Text)
 
 pub fn Selector.should_enter(self, folder: Str) -> Bool {
-  @judge(Entry { path: "{folder}/" }) is :enter
+  @judge(Entry { path: "{folder}/" }, deep_patterns: []) is :enter
 }
 
 // One path can't tell whether it's a tutorial's, since another may give that tutorial a deadline.
@@ -69,9 +69,10 @@ pub fn Selector.find_tutorials(edit self, entries: [Entry]) {
   @tutorial_paths = Set.of(named.map(((entry, _)) => entry.path))
 
   // What's left out may name a deadline, but isn't a sheet for a solution to match.
+  deep_patterns = @deep_patterns(entries)
   var wanted = List<Label>(), paths_with_deadlines = List<Text>()
   for (entry, label) in named {
-    verdict = @judge(entry)
+    verdict = @judge(entry, deep_patterns)
     if verdict is :enter { continue }
     if verdict is not :leave_out(_) { wanted.push(label) }
     if not label.deadlines.is_empty() { paths_with_deadlines.push(entry.path) }
@@ -87,6 +88,18 @@ fn Selector.excludes(self, entry: Entry) -> Bool {
   @choices.excluded.any(pattern => pattern.covers(entry.path))
 }
 
+// Returns the `include` lines that reach into folders. One that's just the name of a file at the
+// top means that file, and a student's may have the same name.
+fn Selector.deep_patterns(self, entries: [Entry]) -> List<Pattern> {
+  claim every pattern in result {
+    @choices.included.has(pattern) and not @has_at_top(entries, pattern.text)
+  }
+
+  paths = entries.map(entry => "{entry.path.trim_prefix(@shelf_of(entry.path).prefix)}")
+  top_names = Set.of(paths.filter(path => not path.has('/')))
+  @choices.included.filter(pattern => not pattern.is_one_of(top_names))
+}
+
 pub fn Selector.select(self, entries: [Entry]) -> Selection {
   // What's copied is the very file whose name was judged, and never a link to someone else's.
   claim every file in result.files {
@@ -98,18 +111,17 @@ pub fn Selector.select(self, entries: [Entry]) -> Selection {
   // A file in a deeper folder is never included just by the name of one at the top.
   claim every file in result.files {
     if file.is_included and file.own.path.has('/') {
-      any pattern in @choices.included {
-        pattern.covers(file.source()) and not @has_at_top(entries, pattern.text)
-      }
+      any entry in entries { file.is_at(entry.path) and @reaches(entry.path, entries) }
     }
   }
 
   // No file is passed over without a word.
   claim every entry in entries { entry.path.ends_with("/") or result.mentions(entry.path) }
 
+  deep_patterns = @deep_patterns(entries)
   var selection = Selection {}
   for entry in entries {
-    match @judge(entry) {
+    match @judge(entry, deep_patterns) {
       :accept(file) => selection.files.push(file)
       :enter => {}
       :leave_out(text) => selection.left_out.push(Remark { subject: entry.path, text })
@@ -142,6 +154,10 @@ spec fn Selector.is_singled_out(self, path: Str) -> Bool {
   any pattern in @choices.included { pattern.text == path }
 }
 
+spec fn Selector.reaches(self, path: Str, entries: [Entry]) -> Bool {
+  @choices.included.any(pattern => pattern.covers(path) and not @has_at_top(entries, pattern.text))
+}
+
 spec fn Selector.has_at_top(self, entries: [Entry], name: Str) -> Bool {
   any entry in entries {
     entry.path.trim_prefix(@shelf_of(entry.path).prefix) == name and not name.has('/')
@@ -154,9 +170,13 @@ spec fn Selection.mentions(self, path: Str) -> Bool {
     or @problems.any(remark => remark.subject == path)
 }
 
-fn Selector.judge(self, entry: Entry) -> Verdict {
+fn Selector.judge(self, entry: Entry, deep_patterns: [Pattern]) -> Verdict {
   claim if result is :accept(file) { @may_copy(entry, file) }
   claim if result is :accept(file) { file.was_kept_back == @had_no_day(file) }
+  claim if result is :accept(file) and file.is_included and file.own.path.has('/') {
+    deep_patterns.any(pattern => pattern.covers(entry.path))
+  }
+
   claim if result is :enter { entry.path.ends_with("/") }
 
   shelf = @shelf_of(entry.path)
@@ -178,7 +198,8 @@ fn Selector.judge(self, entry: Entry) -> Verdict {
 
   label = Label.of(path, vocabulary)
   noun = noun_for(label.role, vocabulary)
-  is_included = @choices.included.any(pattern => pattern.covers(entry.path))
+  patterns = if path.has('/') { deep_patterns } else { @choices.included[..] }
+  is_included = patterns.any(pattern => pattern.covers(entry.path))
   is_named = @choices.included.any(pattern => pattern.text == entry.path)
   is_unrelated = label.role is :other and label.week is none and not label.is_filed_as_lecture
   if is_unrelated and not is_named and not names.dates(path).is_empty() {

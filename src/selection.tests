@@ -5,7 +5,9 @@ fn selector(lines: Str, old_timings: Map<Text, Timing>? = none) -> Selector {
   Selector { choices: setup.parse(spring_text(lines)).choices, old_timings }
 }
 
-fn verdict(path: Str, lines: Str = "") -> Verdict { selector(lines).judge(Entry { path }) }
+fn Selector.judge_alone(self, entry: Entry) -> Verdict { @judge(entry, @deep_patterns([entry])) }
+
+fn verdict(path: Str, lines: Str = "") -> Verdict { selector(lines).judge_alone(Entry { path }) }
 
 test "students' work can't be included, and its folder isn't entered" {
   lines = each("", "include *", "include submissions/hw1.pdf")
@@ -27,7 +29,8 @@ test "other files are only copied if they're included" {
 
 test "hidden files and links are left out" {
   expect verdict("hw1/.git/", "include *") is :leave_out("hidden")
-  expect selector("include *").judge(Entry { path: "hw1.pdf", is_special: true }) is :leave_out(_)
+  expect selector("include *").judge_alone(Entry { path: "hw1.pdf", is_special: true })
+    is :leave_out(_)
 }
 
 test "a name that can't go on a line of the schedule is refused" {
@@ -36,8 +39,8 @@ test "a name that can't go on a line of the schedule is refused" {
 
 test "student/ holds the lecturer's files only if we made it" {
   entry = Entry { path: "student/hw1.pdf" }
-  expect selector("").judge(entry) is :leave_out("students' work")
-  expect selector("", old_timings: Map<Text, Timing>()).judge(entry) is :accept(file)
+  expect selector("").judge_alone(entry) is :leave_out("students' work")
+  expect selector("", old_timings: Map<Text, Timing>()).judge_alone(entry) is :accept(file)
     and file.own.path == "hw1.pdf"
     and file.source() == entry.path
 }
@@ -150,7 +153,7 @@ test "a tutorial's file is judged just as an assignment's is" {
   ] {
     (path, like) = ("{start}seminar{end}", "{start}hw{end}")
     for lines in ["", "include *", "include {path}\ninclude {like}"] {
-      expect with_tutorials([path], lines).judge(Entry { path }).summary()
+      expect with_tutorials([path], lines).judge_alone(Entry { path }).summary()
         == verdict(like, lines).summary().replace("assignment", "tutorial")
     }
   }

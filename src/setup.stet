@@ -31,6 +31,11 @@ pub fn Pattern.covers(self, path: Str) -> Bool {
   path == @text or (not path.ends_with("/") and @parsed.matches(path, is_folder: false))
 }
 
+// Returns whether it's just one of these names, perhaps with backslashes to escape some characters.
+pub fn Pattern.is_one_of(self, names: Set<Text>) -> Bool {
+  names.has(@text) or names.has(@text.replace("\\", ""))
+}
+
 pub fn parse(text: Str) -> Setup {
   var terms = List<Period>(), last_deadlines = List<Date>()
   var weekdays = List<Weekday>(), holidays = List<Period>(), choices = Choices {}
