@@ -226,3 +226,9 @@ test "a tutorial's file that can't be placed is a problem, or is held if it's in
   included = course_of(paths, "include *")
   expect included.problems.is_empty() and included.held.map(file => file.source()) == [path]
 }
+
+test "a tutorial's solution isn't taken for that of its week's homework" {
+  path = "week2/tutorial1-solutions.pdf"
+  paths = ["week1/tutorial1-due-2026-10-30.pdf", "week2/hw1-due-2026-10-14.pdf", path]
+  expect course_of(paths, "include *tutorial*").held.map(file => file.source()) == [path]
+}

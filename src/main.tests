@@ -1586,3 +1586,25 @@ test "including my sheet by its name doesn't include a student's file of that na
     Not ready to copy: 1 thing to settle.
     """)
 }
+
+test "a project's solution isn't taken for hw1's by the number after the word" with scenarios {
+  paths: List<Str> = [
+    "week1/hw1-due-2026-10-09.pdf", "week2/project-due-2026-10-23.pdf", "project-solution-1.pdf",
+    "project-solution.pdf", "project/solution1.py", "hw1/solutions/ex2.py",
+  ]
+  expect_unsettled(paths, rest: """
+    Assignments
+      hw1: out Mon 2027-01-11, due Fri 2027-01-15
+        week1/hw1-due-2026-10-09.pdf -> week1/hw1-due-2027-01-15.pdf
+        hw1/solutions/ex2.py -> hw1/solutions/ex2.py (solution, out Sat 2027-01-16)
+      project-2027-01-18: out Mon 2027-01-18, due Fri 2027-01-29
+        week2/project-due-2026-10-23.pdf -> week2/project-due-2027-01-29.pdf
+        project-solution.pdf -> project-solution.pdf (solution, out Sat 2027-01-30)
+
+    To settle before copying
+      project-solution-1.pdf: it may solve other work; rename or exclude it, or include it to keep it private
+      project/solution1.py: it may solve other work; rename or exclude it, or include it to keep it private
+
+    Not ready to copy: 2 things to settle.
+    """)
+}
