@@ -120,6 +120,7 @@ pub fn infer(files: [File], choices: Choices) -> Course {
   claim are_unambiguous(result.assignments)
   claim are_ordered_and_unambiguous(result.tutorials)
   claim leave_tutorials_their_weeks(result.assignments, result.tutorials)
+  claim keep_to_their_kinds(result.assignments, files)
 
   var course = Course { lectures: find_lectures(files, choices), problems: week_conflicts(files) }
   for date in choices.optional + choices.required {
@@ -185,6 +186,23 @@ pub spec fn are_unambiguous(assignments: [Assignment]) -> Bool {
       i == j or every file in assignment.files { not other.fits_solution(file.label) }
     }
   }
+}
+
+// No assignment has a solution that names a kind of work which only other work's sheets name.
+pub spec fn keep_to_their_kinds(assignments: [Assignment], files: [File]) -> Bool {
+  every assignment in assignments {
+    every file in assignment.files {
+      every kind in file.kinds {
+        if file.label.role is :solution and has_sheet_of_kind(files, kind) {
+          has_sheet_of_kind(assignment.files, kind)
+        }
+      }
+    }
+  }
+}
+
+spec fn has_sheet_of_kind(files: [File], kind: Text) -> Bool {
+  any file in files { file.label.role is :sheet and file.kinds.has(kind) }
 }
 
 pub spec fn in_order(lectures: [Lecture]) -> Bool {

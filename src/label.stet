@@ -139,6 +139,14 @@ fn assignment_word(all_words: [Word]) -> Word? {
     else named.last()
 }
 
+// Returns every kind of work that the path names, where its label has just one. Tutorials are a
+// kind, whatever the calendar says.
+pub fn kinds_in(path: Str) -> List<Text> {
+  words.read_path(path, :tutorial)
+    .flat_map(name => name.words)
+    .filter_map(word => if word.meaning is :assignment(kind) { kind } else { none })
+}
+
 fn names_several_weeks(names: [Name]) -> Bool {
   names.any(name => name.has_more_weeks) or Set.of(names.filter_map(name => name.week)).size > 1
 }

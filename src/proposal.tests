@@ -219,3 +219,30 @@ test "a tutorial's warnings and problems take their places among the others" {
   expect subjects(proposed.problems) == ["hw1", "tutorial of 2026-10-14"]
   expect subjects(proposed.left_out) == [paths[1]]
 }
+
+test "a solution is hw1's unless it names a kind that only another sheet does" {
+  (sheet_word, word) = each(
+    ("project", "Projects"),
+    ("lab", "labs"),
+    ("problem-set", "pset"),
+    ("tutorial", "seminar"),
+    ("Seminars", "tutorial"),
+  )
+  other_sheet =
+    each("week3/*-due-2026-10-23.pdf", "*/week3-due-2026-10-23.pdf").replace("*", sheet_word)
+  for shape in ["*-solution-1.pdf", "*/answers1.py", "*/hw1-key.pdf", "week1/hw1/*/solution.pdf"] {
+    path = shape.replace("*", word)
+    lines = "include *\n{each("", "tutorials Fri")}"
+    own_sheet = "week1/hw1-due-2026-10-09.pdf"
+    expect not is_hw1s(path, [own_sheet, other_sheet], lines)
+    if path.contains("hw1") {
+      expect is_hw1s(path, [own_sheet], lines)
+      expect is_hw1s(path, [own_sheet, other_sheet, "hw1/{sheet_word}/data.csv"], lines)
+    }
+  }
+}
+
+fn is_hw1s(solution: Str, sheets: [Str], lines: Str) -> Bool {
+  items = proposal_for([solution] + sheets, lines).plan.schedule().items
+  items.any(item => item.timing is :solution("hw1", _))
+}
