@@ -25,6 +25,7 @@
 13. Nobody sees a tutorial's solution until every group has met for it.
 14. `give` moves nothing that its PATH doesn't cover.
 15. Including my own file by its name never includes another file of that name in a deeper folder.
+16. An assignment never gets a solution that names a kind of work which only other work's sheets name.
 
 ## Other rules
 - Lectures take the teaching days in turn, so spare days come last. The latest optional ones go first.
@@ -62,6 +63,9 @@
   included, it's held.
 - So does a solution with no word for an assignment that matches one by its week alone, if that's a
   tutorial's week too. A tutorial with a deadline doesn't count, since it's read as an assignment.
+- A solution is only said to solve other work if it matches just one assignment. That work's sheets
+  count even if they're held, but not if they're left out or in doubt. With no `tutorials` line, a
+  tutorial's files are only sheets if they have a deadline or a word for an assignment.
 - A solution with no number counts as matching several if its path has more than one week, as
   `week1-3-solutions.pdf` and `week3/week2-solutions.pdf` do.
 - A file that names several assignments stops the copy if its deadline is later than the one that

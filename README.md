@@ -86,6 +86,10 @@ If a lecture's title has a word such as "project" or "reading", put "lecture" be
 word `key` or `solved` anywhere in a lecture's path puts it in serious doubt, even in
 `public-key-ciphers`. Its `.key` extension doesn't, and nor does `model` or `worked` in its title.
 
+A solution isn't tied to an assignment if its path names a kind of work that other work's sheets name,
+and that assignment's don't. So `project-solution-1.pdf` isn't hw1's if you set a project too. It has
+to be settled, and is held if you `include` it. `tutorial` and `seminar` are one kind.
+
 ## Tutorials
 
 If the calendar has a `tutorials` line, a file is a tutorial's if its path has `tutorial` or `seminar`,

@@ -133,6 +133,7 @@ pub fn infer(files: [File], choices: Choices) -> Course {
   course.add_assignments(sheets.filter(file => not file.label.is_tutorial))
   course.add_tutorials(sheets.filter(file => file.label.is_tutorial))
   rivals = course.tutorials_with_deadlines(sheets)
+  sheet_kinds = kinds_of_sheets(files)
   for at, file in files {
     invariant every i, each in files {
       if i < at or each.label.role is :lecture | :sheet { course.accounts_for(each) }
@@ -140,12 +141,13 @@ pub fn infer(files: [File], choices: Choices) -> Course {
 
     // The sheets are all placed by now, and placing other files takes none away.
     invariant have_their_sheets(course.assignments, files)
+    invariant every each in course.assignments { each.keeps_to_its_kinds(sheet_kinds) }
 
     match file.label.role {
       :lecture | :sheet => {}
       :material => course.add_material(file)
       :solution if file.label.is_tutorial => course.add_tutorial_solution(file, rivals)
-      :solution => course.add_solution(file)
+      :solution => course.add_solution(file, sheet_kinds)
       :other => course.add_unplaced(file, "it may be an exam")
     }
   }
@@ -402,12 +404,25 @@ fn Course.guess_hand_out(self, week: Int?, due: Date?) -> Date? {
   if lecture_day is some(day) and day < deadline { day } else { deadline.plus_days(-7) }
 }
 
-fn Course.add_solution(edit self, file: File) {
+fn kinds_of_sheets(files: [File]) -> Set<Text> {
+  claim every kind: Text {
+    if has_sheet_of_kind(files, kind) { result.has(kind) }
+  }
+
+  Set.of(files.filter(file => file.label.role is :sheet).flat_map(file => file.kinds))
+}
+
+// `sheet_kinds` has each kind of work that any sheet of the course names.
+fn Course.add_solution(edit self, file: File, sheet_kinds: Set<Text>) {
   proved require file.label.role is :solution and not file.label.is_tutorial
   claim @accounts_for(file) and @keeps_files_of(old self)
   claim if are_unambiguous(old @assignments) { are_unambiguous(@assignments) }
   claim if leave_tutorials_their_weeks(old @assignments, old @tutorials) {
     leave_tutorials_their_weeks(@assignments, @tutorials)
+  }
+
+  claim if (old @assignments).all(each => each.keeps_to_its_kinds(sheet_kinds)) {
+    @assignments.all(each => each.keeps_to_its_kinds(sheet_kinds))
   }
 
   claim @assignments.size == old @assignments.size
@@ -430,9 +445,23 @@ fn Course.add_solution(edit self, file: File) {
     [_] if file.label.names_several => @add_unplaced(file, "it solves several assignments")
     [_] if @may_solve_tutorial(file.label) =>
       @add_unplaced(file, "an assignment and a tutorial both match this solution")
+    [at] if file.kinds.any(kind => sheet_kinds.has(kind) and not @assignments[at].names(kind)) =>
+      @add_unplaced(file, "it may solve other work")
     [at] => @assignments[at].files.push(file)
     [] => @add_unplaced(file, "no assignment matches this solution")
     else => @add_unplaced(file, "several assignments match this solution")
+  }
+}
+
+fn Assignment.names(self, kind: Text) -> Bool {
+  @files.any(file => file.label.role is :sheet and file.kinds.has(kind))
+}
+
+spec fn Assignment.keeps_to_its_kinds(self, sheet_kinds: Set<Text>) -> Bool {
+  every file in @files {
+    every kind in file.kinds {
+      if file.label.role is :solution and sheet_kinds.has(kind) { has_sheet_of_kind(@files, kind) }
+    }
   }
 }
 

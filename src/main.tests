@@ -1111,7 +1111,9 @@ test "a tutorial's name may be on students' work, or an assignment's solution" w
       Assignments
         hw1: out Tue 2027-01-12, due Tue 2027-01-19
           2026-10-05-hw1-due-2026-10-12.pdf -> 2027-01-12-hw1-due-2027-01-19.pdf
-          tutorial1-hw1-solution.pdf -> tutorial1-hw1-solution.pdf (solution, out Wed 2027-01-20)
+
+      Copied, but kept private
+        tutorial1-hw1-solution.pdf
 
       Not copied
         tutorial1-feedback.pdf: students' work

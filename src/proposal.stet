@@ -44,11 +44,6 @@ pub fn Proposal.new(entries: [Entry], selected: Selection, given: Setup) -> Prop
     course.are_unambiguous(result.plan.assignments.map(each => each.was))
   }
 
-  // Nor if it names a kind of work that only other work's sheets name.
-  claim if succeeds {
-    course.keep_to_their_kinds(result.plan.assignments.map(each => each.was), selected.files)
-  }
-
   // The same goes for tutorials, which the groups take in last term's order.
   claim if succeeds {
     course.are_ordered_and_unambiguous(result.plan.tutorials.map(each => each.was))
@@ -60,6 +55,11 @@ pub fn Proposal.new(entries: [Entry], selected: Selection, given: Setup) -> Prop
       result.plan.assignments.map(each => each.was),
       result.plan.tutorials.map(each => each.was),
     )
+  }
+
+  // Nor if it names a kind of work that only other work's sheets name.
+  claim if succeeds {
+    course.keep_to_their_kinds(result.plan.assignments.map(each => each.was), selected.files)
   }
 
   last_term = course.infer(selected.files, given.choices)
