@@ -1548,7 +1548,7 @@ fn give_in_model(edit places: [Whereabouts], named: Str, is_closed: Bool) -> (u8
 }
 
 // The course also has three Monday lectures. `rest` is all that the preview prints after them.
-fn expect_unsettled(paths: [Str], more_lines: Str = "", rest: Str) {
+fn expect_unsettled(paths: [Str], more_lines: Str = "", in_second_lecture: Str = "", rest: Str) {
   lectures: List<Str> = [
     "week1-2026-10-05-intro.pdf", "week2-2026-10-12-lists.pdf", "week3-2026-10-19-trees.pdf",
   ]
@@ -1558,7 +1558,7 @@ fn expect_unsettled(paths: [Str], more_lines: Str = "", rest: Str) {
         week1-2026-10-05-intro.pdf -> week1-2027-01-11-intro.pdf
       Mon 2026-10-12 -> Mon 2027-01-18
         week2-2026-10-12-lists.pdf -> week2-2027-01-18-lists.pdf
-      Mon 2026-10-19 -> Mon 2027-01-25
+    {in_second_lecture}  Mon 2026-10-19 -> Mon 2027-01-25
         week3-2026-10-19-trees.pdf -> week3-2027-01-25-trees.pdf
 
     {rest}
@@ -1608,5 +1608,24 @@ test "a project's solution isn't taken for hw1's by the number after the word" w
       project/solution1.py: it may solve other work; rename or exclude it, or include it to keep it private
 
     Not ready to copy: 2 things to settle.
+    """)
+}
+
+test "a late deadline isn't taken for a lecture's date" with scenarios {
+  paths: List<Str> = [
+    "week3/questions-due-2026-10-20.pdf", "week3/questions-late-2026-10-23.pdf",
+    "week3/answers.pdf", "week2/lecture-field-extension-2026-10-12.pdf",
+  ]
+  extra = "    {paths[3]} -> week2/lecture-field-extension-2027-01-18.pdf\n"
+  expect_unsettled(paths, "include *\n", in_second_lecture: extra, rest: """
+    Assignments
+      assignment-2027-01-25: out Mon 2027-01-25, due Tue 2027-01-26
+        week3/questions-due-2026-10-20.pdf -> week3/questions-due-2027-01-26.pdf
+        week3/answers.pdf -> week3/answers.pdf (solution, out Wed 2027-01-27)
+
+    To settle before copying
+      week3/questions-late-2026-10-23.pdf: it may have a deadline that isn't written like hw1-due-2026-10-13; rename or exclude it, or include its whole path if it's just your lecture
+
+    Not ready to copy: 1 thing to settle.
     """)
 }
