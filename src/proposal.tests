@@ -246,3 +246,35 @@ fn is_hw1s(solution: Str, sheets: [Str], lines: Str) -> Bool {
   items = proposal_for([solution] + sheets, lines).plan.schedule().items
   items.any(item => item.timing is :solution("hw1", _))
 }
+
+test "a late notice is treated alike, whatever comes before its word for lateness" {
+  (before, after) = each(("week1/", ".pdf"), ("week1-", "/a.pdf"), ("", ".pdf"), ("exams/", ".pdf"))
+  subject = each("questions", "Report", "tutorial1", "sheet-for-alice")
+  for wording in ["late", "extension", "extended-to", "resit"] {
+    for when in ["2026-10-30", "5pm-2026-10-30", "30-10-2026", "Oct-30", "30th-Oct", "week4"] {
+      (first, later) = ("{wording}-{when}", "{subject}-{wording}-{when}")
+      for is_named in [false, true] {
+        expect fate_of("{before}{later}{after}", is_named)
+          == fate_of("{before}{first}{after}", is_named)
+      }
+    }
+  }
+}
+
+// Returns what there is to settle if the first week has this file too.
+fn fate_of(notice: Str, is_named: Bool) -> List<Text> {
+  lines = "last-deadline 2027-06-01\ninclude {if is_named { notice } else { "*" }}"
+  proposal_for(first_week + [notice], lines).problems.map(problem => problem.text)
+}
+
+test "a word for lateness is part of a title if it follows \"lecture\", or no date follows it" {
+  path = each(
+    "week1/lecture-field-extension-2026-10-07.pdf",
+    "L02-field-extension-2026-10-07/slides.pdf",
+    "week1/2026-10-07-field-extension-2.pdf",
+    "week1/2026-10-07-the-late-19th-century.pdf",
+    "week1/on-late-binding-2026-10-07.pdf",
+  )
+  proposed = proposal_for(first_week + [path])
+  expect proposed.problems == [] and proposed.plan.lectures.size == 2
+}
