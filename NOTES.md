@@ -74,6 +74,9 @@
   matches no sheet, such as `week2-essay-extended-to-2026-10-23.pdf`. An excluded file's doesn't count.
 - A deadline that can't be read, such as `due-Oct-30`, `late-week4` or `due-5pm-2026-10-30`, puts its
   file in serious doubt. A weekday may come before the date.
+- In a path with no word for an assignment, a solution or a deadline, a word for lateness counts if
+  it begins a name, or a date follows it and "lecture" doesn't come before it. A month, a week or two
+  numbers in a row count as a date there, and one number doesn't.
 - An assignment stops the copy if any of its files has it due before it was handed out.
 - A solution is held if its assignment has no deadline, or a sheet that comes after the last one,
   until `extend` or the schedule gives it a deadline that follows them all.

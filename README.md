@@ -79,10 +79,11 @@ and otherwise it isn't padded.
 | `submissions/`, `marked/`, `hw1-feedback.pdf`, `grades.csv` | students' work, which no `include` will copy |
 | `hw1-trees.pdf`, `hw1/alice/main.py` | in doubt, until you `include` or `exclude` it |
 | `week4-2026-10-26-feedback-control.pdf`, `week2/key.pdf`, `hw1.key` | in serious doubt: `include` needs its whole path, and a pattern won't do |
+| `week3/questions-late-2026-10-23.pdf` | in serious doubt too, since that may be a deadline: write `due` before the date if it is |
 | `2026-10-22-graphs.pdf`, `photos/20261005.jpg` | perhaps a lecture: put its week in its name, `exclude` it, or `include` its whole path to have it held |
 | `syllabus.pdf` | left out, or copied and held if you `include` it |
 
-If a lecture's title has a word such as "project" or "reading", put "lecture" before the title. The
+If a lecture's title has a word such as "project", "reading" or "extension", put "lecture" before the title. The
 word `key` or `solved` anywhere in a lecture's path puts it in serious doubt, even in
 `public-key-ciphers`. Its `.key` extension doesn't, and nor does `model` or `worked` in its title.
 
@@ -126,6 +127,7 @@ These names are misread with no question, so read the preview, and keep `include
 |-|-|-|
 | `week2-2026-10-12-alice.pdf` | a lecture, and goes out to students | `exclude` it |
 | `week3-2026-10-21-project-feedback.pdf` | students' work, and is left out | put "lecture" before its title, and `include` that whole path |
+| `week3/late-questions-2026-10-23.pdf` | a lecture, since another word parts `late` from the date | rename it, say to `questions-late-due-2026-10-23.pdf` |
 | `hw1/model.py` | a solution, and waits for the last deadline | rename it, say to `hw1/starter.py` |
 | `week5-2026-11-02-java-optional.pdf` | an optional lecture, and may be dropped | add `required 2026-11-02` to the calendar |
 

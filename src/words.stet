@@ -120,6 +120,7 @@ pub data Name {
   dates: List<Date> = [],
   deadlines: List<Date> = [],
   has_unread_deadline: Bool = false,
+  has_date_after_late: Bool = false,
 }
 
 pub fn read_path(path: Str, vocabulary: Vocabulary = :usual) -> List<Name> {
@@ -130,14 +131,21 @@ pub fn read_path(path: Str, vocabulary: Vocabulary = :usual) -> List<Name> {
     name => name.words.any(word => word.meaning is :assignment(_) | :solution | :deadline)
   ) {
     for edit name in found {
-      // But something may be in week4/extension-2026-10-30.
-      name.has_unread_deadline = name.words.first()?.meaning is some(:late)
-        and (name.has_unread_deadline or not name.deadlines.is_empty())
+      // But something may be in week4/extension-2026-10-30 or week4/questions-late-2026-10-30.
+      name.has_unread_deadline =
+        name.may_be_notice() and (name.has_unread_deadline or not name.deadlines.is_empty())
       name.dates.append(replace(edit name.deadlines, []))
     }
   }
 
   found
+}
+
+// A word for lateness begins it, or comes before a date and isn't in a lecture's title.
+fn Name.may_be_notice(self) -> Bool {
+  first = @words.first_where(word => word.meaning is :lecture | :late | :exam)
+  @words.first()?.meaning is some(:late)
+    or (@has_date_after_late and first?.meaning is not some(:lecture))
 }
 
 // An extension says nothing about a file's place in the course, unless it's like .sol or .marks.
@@ -156,6 +164,7 @@ fn read_name(text: Str, vocabulary: Vocabulary = :usual) -> Name {
   var name = Name {
     has_more_weeks: has_more_weeks(tokens),
     has_unread_deadline: has_unread_deadline(tokens),
+    has_date_after_late: has_date_after_late(tokens),
   }
 
   var previous = ""  // This is the word just before the token, if there's one.
@@ -229,6 +238,24 @@ fn has_unread_deadline(tokens: [Token]) -> Bool {
       :date(_) if not is_parted => follows_due = false
       :date(_) | :number(_) | :week(_) => if follows_due { return true }
     }
+  }
+
+  false
+}
+
+// The date may be one that we can't read, as in late-Oct-30, late-30-10 and late-week4. There's
+// none in extension-2 or late-19th-century.
+fn has_date_after_late(tokens: [Token]) -> Bool {
+  late = tokens.find_where(token => token is :word(word) and meaning_of(word, false) is :late)
+    else return false
+  for at in late + 1..tokens.size {
+    is_date = match tokens[at] {
+      :date(_) | :week(_) => true
+      :word(word) => is_month(word)
+      :number(_) => tokens[at - 1] is :number(_)
+    }
+
+    if is_date { return true }
   }
 
   false
