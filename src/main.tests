@@ -1629,3 +1629,24 @@ test "a late deadline isn't taken for a lecture's date" with scenarios {
     Not ready to copy: 1 thing to settle.
     """)
 }
+
+test "a resit in a held solution's name stops the copy" with scenarios {
+  resit = "week1-solutions-resit-2026-10-30.pdf"
+  paths = ["week1-hw1-due-2026-10-09.pdf", "week1-lab1-due-2026-10-09.pdf", "hw1-key.pdf", resit]
+  expect_unsettled(paths, "include {resit}\n", rest: """
+    Assignments
+      hw1: out Mon 2027-01-11, due Fri 2027-01-15
+        week1-hw1-due-2026-10-09.pdf -> week1-hw1-due-2027-01-15.pdf
+        hw1-key.pdf -> hw1-key.pdf (solution, out Sat 2027-01-16)
+      lab1: out Mon 2027-01-11, due Fri 2027-01-15
+        week1-lab1-due-2026-10-09.pdf -> week1-lab1-due-2027-01-15.pdf
+
+    Copied, but kept private
+      week1-solutions-resit-2026-10-30.pdf
+
+    To settle before copying
+      week1-solutions-resit-2026-10-30.pdf: hw1-key.pdf wouldn't wait for this deadline; put it in that assignment's name too, or else rename or exclude this
+
+    Not ready to copy: 1 thing to settle.
+    """)
+}
