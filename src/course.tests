@@ -232,3 +232,28 @@ test "a tutorial's solution isn't taken for that of its week's homework" {
   paths = ["week1/tutorial1-due-2026-10-30.pdf", "week2/hw1-due-2026-10-14.pdf", path]
   expect course_of(paths, "include *tutorial*").held.map(file => file.source()) == [path]
 }
+
+test "whyever a file is held, a later deadline in its name stops the copy" {
+  sheets: List<Str> = [
+    "week1-hw1-due-2026-10-09.pdf", "week1-lab1-due-2026-10-09.pdf", "week2-hw2-due-2026-10-16.pdf",
+    "week2-2026-10-15-tutorial1.pdf", "week3-project-due-2026-10-23.pdf",
+  ]
+  (start, key) = each(
+    ("exams/hw1", "hw1-key.pdf"),
+    ("hw1-hw2-key", "hw2-key.pdf"),
+    ("week1-solutions", "lab1-key.pdf"),
+    ("solution1", "hw1-key.pdf"),
+    ("hw-solutions", "hw2-key.pdf"),
+    ("week2-solutions", "hw2-key.pdf"),
+    ("week9-solutions", "project-key.pdf"),
+    ("project-solution-2", "hw2-key.pdf"),
+    ("project-solution-2", "project-key.pdf"),
+  )
+  for (end, is_later) in [("2026-10-30", true), ("Oct-30", true), ("2026-10-09", false)] {
+    path = "{start}-resit-{end}.pdf"
+    course = course_of(sheets + [key, path[..]], "include {path}")
+    expect course.held.map(file => file.source()) == [path]
+    expect course.problems.map(problem => problem.text.starts_with("{key} wouldn't wait"))
+      == if is_later { [true] } else { [] }
+  }
+}
