@@ -72,6 +72,7 @@
   any of their solutions would wait for. Its numbers count as a range, so `hw1-3` includes hw2.
 - So does a later deadline in the name of a file that's left out or held, or of an extension that
   matches no sheet, such as `week2-essay-extended-to-2026-10-23.pdf`. An excluded file's doesn't count.
+  If it's a solution that may solve other work, that work's solutions have to wait for it too.
 - A deadline that can't be read, such as `due-Oct-30`, `late-week4` or `due-5pm-2026-10-30`, puts its
   file in serious doubt. A weekday may come before the date.
 - In a path with no word for an assignment, a solution or a deadline, a word for lateness counts if

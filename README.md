@@ -225,7 +225,7 @@ unless that gives the schedule that it planned.
   ordering tutorials that share a day.
 - That a tutorial's sheets, meetings and solutions get the very days that are given above.
 - Noticing names that contradict each other, a file with a folder's name, and a deadline that can't
-  be read or isn't in its own assignment's files. One in a held solution's name can be missed.
+  be read or isn't in its own assignment's files.
 - Writing the new dates into the names, warning of those that stay, and numbering and padding the weeks.
 - Listing the old folder, telling whether it was rolled over and what's in its private/, reading or
   refusing its schedule, and copying each file's bytes.

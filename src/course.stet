@@ -152,9 +152,8 @@ pub fn infer(files: [File], choices: Choices) -> Course {
     }
   }
 
-  undecided = course.held.filter(file => course.may_solve_tutorial(file.label))
   course.problems += early_deadlines(course.assignments)
-    + stray_deadlines.in_course(files, undecided, course.assignments)
+    + stray_deadlines.in_course(files, course.held, course.assignments)
   course
 }
 
@@ -453,7 +452,8 @@ fn Course.add_solution(edit self, file: File, sheet_kinds: Set<Text>) {
   }
 }
 
-fn Assignment.names(self, kind: Text) -> Bool {
+// Returns whether any of its sheets names this kind of work.
+pub fn Assignment.names(self, kind: Text) -> Bool {
   @files.any(file => file.label.role is :sheet and file.kinds.has(kind))
 }
 

@@ -5,14 +5,15 @@ import ./label { Label }
 import ./selection { File, Remark }
 import ./setup { Choices }
 
-// The undecided files are solutions that are held because they may be a tutorial's.
-pub fn in_course(files: [File], undecided: [File], assignments: [Assignment]) -> List<Remark> {
+pub fn in_course(files: [File], held: [File], assignments: [Assignment]) -> List<Remark> {
   extensions = assignments.filter(is_only_extension).flat_map(assignment => assignment.files)
-  strays = extensions + undecided
+  strays = Set.of((extensions + held).map(file => file.source()))
 
   // A file such as hw1-hw2-resit-2026-10-30 belongs to one assignment at most.
   files
-    .filter(file => file.label.names_several or file.label.role is :other or strays.has(file))
+    .filter(
+      file => file.label.names_several or file.label.role is :other or strays.has(file.source())
+    )
     .filter_map(file => missed_deadline(file.source(), assignments))
 }
 
@@ -35,7 +36,8 @@ fn missed_deadline(path: Str, assignments: [Assignment]) -> Remark? {
   candidates = assignments.filter(assignment => may_be_for(assignment, notice, path))
   if candidates.any(assignment => accounts_for(assignment, notice)) { return none }
 
-  for assignment in reverse candidates {
+  others = if notice.role is :solution { other_work(path, candidates, assignments) } else { [] }
+  for assignment in reverse others + candidates {
     last = assignment.deadlines().last() else continue
     if (notice.has_unread_deadline or notice.deadlines.any(deadline => deadline > last))
         and assignment.files.first_where(file => file.label.role is :solution) is some(solution) {
@@ -46,6 +48,12 @@ fn missed_deadline(path: Str, assignments: [Assignment]) -> Remark? {
   }
 
   none
+}
+
+// The number in project-solution-1 matches hw1, but its deadline may be the project's.
+fn other_work(solution: Str, matches: [Assignment], assignments: [Assignment]) -> List<Assignment> {
+  kinds = label.kinds_in(solution).filter(kind => matches.any(each => not each.names(kind)))
+  assignments.filter(assignment => kinds.any(kind => assignment.names(kind)))
 }
 
 fn may_be_for(assignment: Assignment, notice: Label, path: Str) -> Bool {
