@@ -1650,3 +1650,29 @@ test "a resit in a held solution's name stops the copy" with scenarios {
     Not ready to copy: 1 thing to settle.
     """)
 }
+
+test "an exam isn't handed out as homework" with scenarios {
+  practice = "week3/hw3-exam-practice-due-2026-10-23.pdf"
+  paths = [
+    "week3/midterm-questions.pdf",
+    practice,
+    "week2/lab-exam.pdf",
+    "week3/midterm-problems.pdf",
+    "week3/midterm-problems-answers.pdf",
+  ]
+  expect_unsettled(paths, "include *\ninclude {practice}\n", rest: """
+    Assignments
+      hw3: out Mon 2027-01-25, due Fri 2027-01-29
+        week3/hw3-exam-practice-due-2026-10-23.pdf -> week3/hw3-exam-practice-due-2027-01-29.pdf
+
+    Copied, but kept private
+      week3/midterm-questions.pdf
+
+    To settle before copying
+      week2/lab-exam.pdf: "exam" may mean an exam; rename or exclude it, or include its whole path if it's just your assignment
+      week3/midterm-problems-answers.pdf: "midterm" may mean an exam; rename or exclude it, or include its whole path if it's just your solution
+      week3/midterm-problems.pdf: "midterm" may mean an exam; rename or exclude it, or include its whole path if it's just your assignment
+
+    Not ready to copy: 3 things to settle.
+    """)
+}
