@@ -6,7 +6,7 @@ import ./words { Meaning, Name, Vocabulary, Word }
 
 // Returns what may be wrong with the file, in words for the lecturer.
 pub fn serious(path: Str, vocabulary: Vocabulary) -> Text? {
-  claim if may_be_secret(words.read_path(path, vocabulary), Label.of(path, vocabulary).role) {
+  claim if needs_whole_path(words.read_path(path, vocabulary), Label.of(path, vocabulary).role) {
     result is not none
   }
 
@@ -66,8 +66,14 @@ fn has_title(name: Name) -> Bool {
   name.is_lecture() or (ownership.may_have_title(name) and name.says(:unknown))
 }
 
+pub spec fn needs_whole_path(names: [Name], role: Role) -> Bool {
+  may_be_secret(names, role)
+    or (role is :sheet | :solution
+      and names.any(name => name.words.any(word => words.says_exam(word.text))))
+}
+
 // It has a word for marked work, or it's to be handed out though it has a word for a solution.
-pub spec fn may_be_secret(names: [Name], role: Role) -> Bool {
+spec fn may_be_secret(names: [Name], role: Role) -> Bool {
   names.any(name => name.words.any(word => words.says_marked(word.text)))
     or (role is :sheet | :material
       and names.any(name => name.words.any(word => words.says_solution(word.text))))

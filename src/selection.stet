@@ -139,7 +139,7 @@ spec fn Selector.may_copy(self, entry: Entry, file: File) -> Bool {
     and not (entry.is_special or entry.path.ends_with("/"))
     and (file.shelf is not :student or @was_rolled_over())
     and (@is_singled_out(entry.path)
-      or not doubts.may_be_secret(
+      or not doubts.needs_whole_path(
         words.read_path(file.own.path, file.own.vocabulary),
         file.label.role,
       ))

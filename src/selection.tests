@@ -219,3 +219,20 @@ test "a file's name only includes deeper files if there's none at the top" (spot
 
   expect accepted(spots, name, "include *\nexclude {written}") == []
 }
+
+test "a sheet or a solution with a word for an exam needs its whole path" {
+  word = each("exam", "Exams", "MIDTERM", "quiz", "quizzes")
+  (shape, noun) = each(
+    ("week3/*-problems.pdf", "assignment"),
+    ("lab2-*-for-midterm.pdf", "assignment"),
+    ("lab-*/week2/data.csv", "assignment"),
+    ("lecture-*-review/hw1.pdf", "assignment"),
+    ("hw1-*-key.pdf", "solution"),
+    ("solutions/*-exercise1.pdf", "solution"),
+  )
+  path = shape.replace("*", word)
+  text = "\"{word.lower_ascii()}\" may mean an exam; "
+    + "rename or exclude it, or include its whole path if it's just your {noun}"
+  expect verdict(path, each("", "include *")).summary() == "ask: {text}"
+  expect verdict(path, "include {path}") is :accept(_)
+}

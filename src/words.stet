@@ -89,9 +89,10 @@ pub type Word { pub readonly text: Text, pub readonly meaning: Meaning, pub read
   claim if says_handed_in(@text) { @meaning is :submission }
   claim if says_marked(@text) { @meaning is :submission | :marking }
   claim if says_solution(@text) { @meaning is :solution | :solution_of_assignment }
+  claim if says_exam(@text) { @meaning is :exam }
   claim if @meaning is :optional { @text == "optional" }
 
-// These three lists are the least that has to be recognized. They're kept apart from the table
+// These four lists are the least that has to be recognized. They're kept apart from the table
 // above, so that the proof fails if the table loses a word.
 pub spec fn says_handed_in(word: Str) -> Bool {
   word is "submission" | "submissions" | "submitted" | "handin" | "handins" | "assignsubmission"
@@ -106,6 +107,10 @@ pub spec fn says_marked(word: Str) -> Bool {
 pub spec fn says_solution(word: Str) -> Bool {
   word is "solution" | "solutions" | "soln" | "solns" | "sol" | "sols" | "answer" | "answers"
     | "ans" | "answerkey" | "markscheme" | "key" | "model" | "worked" | "solved"
+}
+
+pub spec fn says_exam(word: Str) -> Bool {
+  word is "exam" | "exams" | "midterm" | "quiz" | "quizzes"
 }
 
 fn Word.new(text: Str, vocabulary: Vocabulary, number: Int? = none) -> Word {
