@@ -78,6 +78,8 @@
 - In a path with no word for an assignment, a solution or a deadline, a word for lateness counts if
   it begins a name, or a date follows it and "lecture" doesn't come before it. A month, a week or two
   numbers in a row count as a date there, and one number doesn't.
+- A file in serious doubt gets one line, and its whole path settles every such doubt. A word for an
+  exam is only given as the reason if there's no other.
 - An assignment stops the copy if any of its files has it due before it was handed out.
 - A solution is held if its assignment has no deadline, or a sheet that comes after the last one,
   until `extend` or the schedule gives it a deadline that follows them all.

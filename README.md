@@ -79,6 +79,7 @@ and otherwise it isn't padded.
 | `submissions/`, `marked/`, `hw1-feedback.pdf`, `grades.csv` | students' work, which no `include` will copy |
 | `hw1-trees.pdf`, `hw1/alice/main.py` | in doubt, until you `include` or `exclude` it |
 | `week4-2026-10-26-feedback-control.pdf`, `week2/key.pdf`, `hw1.key` | in serious doubt: `include` needs its whole path, and a pattern won't do |
+| `week3/midterm-problems.pdf`, `week2/lab-exam.pdf` | in serious doubt too, since it may be an exam: with its whole path, it goes out as an assignment |
 | `week3/questions-late-2026-10-23.pdf` | in serious doubt too, since that may be a deadline: write `due` before the date if it is |
 | `2026-10-22-graphs.pdf`, `photos/20261005.jpg` | perhaps a lecture: put its week in its name, `exclude` it, or `include` its whole path to have it held |
 | `syllabus.pdf` | left out, or copied and held if you `include` it |

@@ -25,6 +25,10 @@ pub fn serious(path: Str, vocabulary: Vocabulary) -> Text? {
     return "it may have a deadline that isn't written like hw1-due-2026-10-13"
   }
 
+  if label.role is :sheet | :solution and exam_word(names) is some(word) {
+    return "\"{word.text}\" may mean an exam"
+  }
+
   if label.role is :lecture and label.taught_on is some(day) and has_rival_date(names, day) {
     return "its date isn't its folder's, so it would be part of the lecture of {day}"
   }
@@ -38,6 +42,10 @@ fn has_rival_date(names: [Name], taught_on: Date) -> Bool {
   dated = names.filter(name => not name.dates.is_empty())
   not dated[0].words.any(word => word.meaning is :lecture and word.number is not none)
     and dated[1..].any(name => 0 < days_between(taught_on, name.dates[0]).abs() <= 365)
+}
+
+fn exam_word(names: [Name]) -> Word? {
+  names.flat_map(name => name.words).first_where(word => word.meaning is :exam)
 }
 
 fn secret_word(names: [Name], role: Role) -> Word? {
