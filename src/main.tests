@@ -1676,3 +1676,43 @@ test "an exam isn't handed out as homework" with scenarios {
     Not ready to copy: 3 things to settle.
     """)
 }
+
+test "a solution doesn't come out while I hold its sheet" with scenarios {
+  lines = """
+    release 2020-01-13 week1-2020-01-13-intro.pdf
+    hold hw1-due-2020-01-20.pdf
+    solution hw1 2020-01-21 hw1-solution.pdf
+    hold hw2-due-2020-01-27.pdf
+    hold hw2-solution.pdf
+    solution hw3 2020-02-04 hw3-solution.pdf
+    deadline hw1 2020-01-20
+    deadline hw3 2020-02-03
+
+    """
+  with_schedule(lines, () => {
+    add_line("spring/schedule.txt", "hold hw3-due-2020-02-03.pdf")
+    write_file("spring/student/hw3-due-2020-02-03.pdf", "")
+    stderr = "rollover: not released: \"spring/private/hw1-solution.pdf\": "
+      + "it's a solution, and students don't have hw1-due-2020-01-20.pdf yet\n"
+    expect run_command("give spring hw1-solution.pdf") == CommandResult { exit_code: 1, stderr }
+
+    add_line("spring/schedule.txt", "deadline hw2 2020-01-27")
+    released = released_lines(["week1-2020-01-13-intro.pdf", "hw3-solution.pdf"])
+    expect run_command("release spring") == CommandResult { stdout: released }
+    stdout = """
+      released  Mon 2020-01-13  week1-2020-01-13-intro.pdf
+      released  Tue 2020-02-04  hw3-solution.pdf
+      held                      hw1-due-2020-01-20.pdf
+      held                      hw1-solution.pdf
+      held                      hw2-due-2020-01-27.pdf
+      held                      hw2-solution.pdf
+      released                  hw3-due-2020-02-03.pdf
+
+      """
+    expect run_command("status spring") == CommandResult { stdout }
+
+    expect run_command("give spring hw1-due-2020-01-20.pdf").exit_code == 0
+    expect run_command("release spring")
+      == CommandResult { stdout: released_lines(["hw1-solution.pdf"]) }
+  })
+}
