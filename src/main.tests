@@ -1716,3 +1716,45 @@ test "a solution doesn't come out while I hold its sheet" with scenarios {
       == CommandResult { stdout: released_lines(["hw1-solution.pdf"]) }
   })
 }
+
+table Work  | sheet: Str              | solution: Str {
+  hw1       | "week1/Homework 01.pdf" | "solution1.pdf"
+  hw10      | "hw10/starter/ex1.py"   | "hw10-key.pdf"
+  lab1      | "tutorial1/lab1.pdf"    | "lab1/answers.pdf"
+  tutorial1 | "Seminar 1.pdf"         | "tutorial1-key.pdf"
+}
+
+data WorkDraw { holds_sheet: Bool, sheet_place: Whereabouts, holds_solution: Bool }
+
+test "a solution comes out unless it's held, or its own sheet is held in private/" (
+  draws: [WorkDraw; 4],
+  is_given: Bool,
+) with scenarios {
+  set_time_limit(120s)
+  with_schedule("", () => {
+    for work in Work.all { add_closed_work(work, draws[Int(work)]) }
+    rows = run_command("status spring").stdout.lines().map(row => row.words().list().join(" "))
+    if not is_given {
+      expect not run_command("release spring").stderr.contains("solution")
+    }
+
+    for work in Work.all {
+      draw = draws[Int(work)]
+      is_held = draw.holds_solution or (draw.holds_sheet and draw.sheet_place is :private | :both)
+      awaits_sheet = is_given and not draw.holds_sheet and draw.sheet_place is :private | :neither
+      if is_given { _ = run_command("give spring {work.solution}") }
+      expect files_in("spring/student").has(work.solution) == not (is_held or awaits_sheet)
+      expect rows.has("{if is_held { "held" } else { "due Tue 2020-01-21" }} {work.solution}")
+    }
+  })
+}
+
+fn add_closed_work(work: Work, draw: WorkDraw) {
+  sheet = if draw.holds_sheet { "hold" } else { "sheet {work.name} 2020-01-13" }
+  solution = if draw.holds_solution { "hold" } else { "solution {work.name} 2020-01-21" }
+  add_line("spring/schedule.txt", "{solution} {work.solution}\n{sheet} {work.sheet}")
+  add_line("spring/schedule.txt", "deadline {work.name} 2020-01-20")
+  write_file("spring/private/{work.solution}", "")
+  if draw.sheet_place is :private | :both { write_file("spring/private/{work.sheet}", "") }
+  if draw.sheet_place is :student | :both { write_file("spring/student/{work.sheet}", "") }
+}
