@@ -26,6 +26,7 @@
 14. `give` moves nothing that its PATH doesn't cover.
 15. Including my own file by its name never includes another file of that name in a deeper folder.
 16. An assignment never gets a solution that names a kind of work which only other work's sheets name.
+17. Nobody sees a numbered assignment's solution while I hold back its sheet.
 
 ## Other rules
 - Lectures take the teaching days in turn, so spare days come last. The latest optional ones go first.
@@ -107,6 +108,11 @@
 - Days go by the machine's clock and time zone, and a file is due from the start of its day.
 - Any mistake in schedule.txt stops every release. A file that's missing, or whose name is taken in
   student/, is reported and doesn't stop the others. A released file is never taken back.
+- A held file that names several pieces of work belongs to each, so `hw1-3.pdf` is hw2's too. A held
+  sheet keeps back each `solution` line that names its work, or whose file is named for that work.
+- `status` shows such a solution as before if it's already out, or missing. A held sheet that's
+  behind a link counts as being in private/, and any other failure to look for one stops the command.
+- `extend` takes numbered work even if all of its files are held.
 - `extend` refuses a date before the last deadline, meeting or sheet, and an assignment or a tutorial
   whose solution is already out. It renames nothing.
 - `give` moves a solution once its last deadline or meeting has passed and its sheets are in student/,

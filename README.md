@@ -26,6 +26,10 @@ a `hold` line, until you give it a day or `give` it. If it's a sheet, the soluti
 Last term's extensions and edited days are forgotten. A mistake in its schedule.txt stops `preview`
 and `create`: mend the file, or rename it if this program didn't write it.
 
+A file with a `hold` line belongs to the numbered assignment or tutorial that it's named for, such as
+hw1 or tutorial2, whose `deadline` lines may stay. While such a sheet is in private/, its solutions
+stay private too: `release` passes over them, `status` shows them as held, and `give` refuses them.
+
 The exit code is 1 if something needs your attention, and 2 if the command couldn't be carried out.
 `create` copies nothing while the preview has anything "to settle".
 
@@ -140,9 +144,11 @@ These names are misread with no question, so read the preview, and keep `include
   assignment that's filed there. `week1/solutions.pdf` is asked about if both have week 1 in their
   sheets' paths, but waits just for the assignment if the tutorial has only a date. So name it for the
   one that it solves.
-- A `hold` line names no assignment. So if you hold a sheet during term, hold its solutions too: only
-  a rollover does that for you. Once all of its files are held, its `deadline` lines must go, or every
-  release stops.
+- A `hold` line can't be traced to work with no number, such as `week2/project.pdf`. So if you hold
+  such a sheet during term, hold its solutions too: only a rollover does that for you. Once all of its
+  files are held, its `deadline` lines must go, or every release stops. That last goes for a tutorial
+  with a deadline too, since the schedule calls it by a date.
+- Deleting a sheet's line during term doesn't keep its solutions back, so change it to `hold`.
 - A schedule.txt that lists no file and has lost its first comment is taken for your own. Nothing in
   private/ is then kept back, and student/ is left out. So leave that comment in.
 

@@ -171,9 +171,15 @@ fn names_several_assignments(all_words: [Word]) -> Bool {
   false
 }
 
-// Returns whether a path that names several assignments may mean this one. Its numbers are taken
-// as a range, since hw1-3 may include hw2.
+// Returns whether a path that names several assignments may mean this one.
 pub fn may_cover(path: Str, kind: Str, number: Int, vocabulary: Vocabulary = :usual) -> Bool {
+  (kinds, numbers) = covered_by(path, vocabulary)
+  (kinds.is_empty() or kinds.has(kind)) and numbers.has(number)
+}
+
+// Returns the kinds and the numbers that such a path may mean. Its numbers are taken as a range,
+// since hw1-3 may include hw2.
+pub fn covered_by(path: Str, vocabulary: Vocabulary) -> (List<Text>, List<Int>) {
   var kinds = List<Text>(), numbers = List<Int>()
   for word in words.read_path(path, vocabulary).flat_map(name => name.words) {
     if word.meaning is :assignment(named) { kinds.push(named) }
@@ -181,9 +187,8 @@ pub fn may_cover(path: Str, kind: Str, number: Int, vocabulary: Vocabulary = :us
     if (word.number else word.text.to_int()) is some(named) { numbers.push(named) }
   }
 
-  (kinds.is_empty() or kinds.has(kind))
-    and numbers.any(named => named <= number)
-    and numbers.any(named => named >= number)
+  (some(first), some(last)) = (numbers.min(), numbers.max()) else return (kinds, [])
+  (kinds, List.filled_by(last - first + 1, at => first + at))
 }
 
 fn continues_list(word: Word) -> Bool {

@@ -179,8 +179,7 @@ test "a mistake in the schedule stops every release" with scenarios {
   })
 }
 
-test "holding a sheet and its solution stops every release, until their deadlines go"
-    with scenarios {
+test "holding a sheet and its solution leaves their deadlines in force" with scenarios {
   with_spring("2027-02-01T09:00", () => {
     var edited = schedule_of("spring")
     for edit item in edited.items {
@@ -188,10 +187,9 @@ test "holding a sheet and its solution stops every release, until their deadline
     }
 
     write_file("spring/schedule.txt", edited.text())
-    expect run_command("release spring").exit_code == 2 and files_in("spring/student").is_empty()
-    edited.deadlines.clear()
-    write_file("spring/schedule.txt", edited.text())
     expect run_command("release spring").exit_code == 0 and files_in("spring/student").size == 4
+    expect run_command("extend spring hw1 2027-01-28").stderr.ends_with("until 2027-01-29\n")
+    expect run_command("extend spring hw1 2027-02-03").exit_code == 0
   })
 }
 
@@ -1428,7 +1426,7 @@ test "status doesn't call a solution exposed if it was safe to give" with scenar
 
 test "a give that's cut short loses nothing, and the next one finishes it" with scenarios {
   set_time_limit(120s)
-  with_schedule("{closed_homework}release 2099-01-01 hw1/taken.pdf\nhold hw1/draft.pdf", () => {
+  with_schedule("{closed_homework}release 2099-01-01 hw1/taken.pdf\nhold hw1/draft-key.pdf", () => {
     write_file("spring/student/hw1/taken.pdf", "another file")
     simulate(() => { _ = run_command("give spring hw1") })
     if files_in("spring/student").has("hw1/key.pdf") {
@@ -1436,7 +1434,7 @@ test "a give that's cut short loses nothing, and the next one finishes it" with 
     }
 
     expect run_command("give spring hw1").stderr.lines().size == 1
-    expect files_in("spring/private") == ["hw1/draft.pdf", "hw1/taken.pdf"]
+    expect files_in("spring/private") == ["hw1/draft-key.pdf", "hw1/taken.pdf"]
     expect files_in("spring/student") == ["hw1/key.pdf", "hw1/sheet.pdf", "hw1/taken.pdf"]
     expect read_file("spring/student/hw1/taken.pdf") == "another file"
     for path in ["student/hw1/key.pdf", "student/hw1/sheet.pdf", "private/hw1/taken.pdf"] {

@@ -1,5 +1,6 @@
 // The schedule says when each file moves to the student folder. The lecturer may edit it.
 import time { Date }
+import ./holds
 import ./label { Label }
 import ./lines { Mistake, cut_word, parse_date }
 
@@ -105,6 +106,16 @@ pub fn Schedule.assignments(self) -> Set<Text> {
   names
 }
 
+// Returns all that may have a deadline, which includes work whose files are all held.
+pub fn Schedule.all_work(self) -> Set<Text> {
+  var names = @assignments()
+  for item in @items {
+    if item.timing is :hold { names.extend(holds.work_named(item.path)) }
+  }
+
+  names
+}
+
 // A later rollover knows our schedules by this line.
 pub const heading = "# When each file moves from private/ to student/. You can edit this."
 
@@ -171,9 +182,9 @@ pub fn parse(text: Str) -> Schedule {
     }
   })
 
-  assignments = schedule.assignments()
+  all_work = schedule.all_work()
   for deadline in schedule.deadlines {
-    if not assignments.has(deadline.assignment) {
+    if not all_work.has(deadline.assignment) {
       fail Mistake { message: "{deadline.assignment} has a deadline, but no sheet or solution" }
     }
   }

@@ -55,6 +55,11 @@ test "a slip that could release a solution early is refused" {
   expect mistake_in("release 2027-01-01 hw1-answers.pdf").contains("needs a solution line")
 }
 
+test "work with no number still needs a line that names it, to have a deadline" {
+  expect mistake_in("hold week2/project.pdf\ndeadline project-2027-01-18 2027-01-29")
+    == "project-2027-01-18 has a deadline, but no sheet or solution"
+}
+
 test "a path stays inside the folder" {
   path = each("", "../schedule.txt", "/etc/passwd", "hw1/", "./hw1.pdf")
   expect mistake_in("release 2027-01-01 {path}").contains("inside private/")

@@ -1,5 +1,6 @@
 // Compares the schedule with where the files really are.
 import time { Date }
+import ./holds { HeldSheets }
 import ./schedule { Item, Schedule }
 
 pub table State | needs_attention: Bool {
@@ -16,9 +17,19 @@ pub table State | needs_attention: Bool {
 pub data Row { state: State, date: Date?, path: Text }
 
 // Returns the files in order of release, ending with those that have no date.
-pub fn rows(saved: Schedule, private: Set<Text>, student: Set<Text>, today: Date) -> List<Row> {
+pub fn rows(
+  saved: Schedule,
+  held: HeldSheets,
+  private: Set<Text>,
+  student: Set<Text>,
+  today: Date,
+) -> List<Row> {
   var found = saved.items.map(item => {
     state = state_of(saved, item, private.has(item.path), student.has(item.path), today)
+    if state is :due | :waiting and held.awaited_by(item) is not none {
+      return Row { state: :held, date: none, path: item.path }
+    }
+
     Row { state, date: saved.release_date(item), path: item.path }
   })
 

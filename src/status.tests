@@ -13,7 +13,7 @@ test "each state, in order of date" {
     """)
   private: List<Text> = ["b", "d", "e", "g", "h"]
   student: List<Text> = ["a", "b", "f"]
-  found = rows(saved, Set.of(private), Set.of(student), day("2027-01-04"))
+  found = rows(saved, HeldSheets([]), Set.of(private), Set.of(student), day("2027-01-04"))
   expect found.map(row => "{row.path} {row.state.name}").join(", ")
     == "a released, b clash, c missing, d due, e waiting, f exposed, g held, h unlisted"
 }

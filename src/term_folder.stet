@@ -3,13 +3,19 @@ import io
 import printf
 import time { Date }
 import ./giving
+import ./holds { HeldSheets }
 import ./label { Label }
 import ./lines { Mistake }
 import ./schedule { Deadline, Item, Schedule }
 import ./status
 
 // Runs take turns, so the schedule can't gain a deadline while a release is going by it.
-pub type TermFolder { folder: io.Folder, _lock: io.Lock, pub readonly schedule: Schedule }
+pub type TermFolder {
+  folder: io.Folder,
+  _lock: io.Lock,
+  pub readonly schedule: Schedule,
+  held_sheets: HeldSheets,
+}
   claim every item in @schedule.items { item.guards_any_solution() }
 
 pub fn TermFolder.open(path: Path) -> TermFolder {
@@ -19,7 +25,24 @@ pub fn TermFolder.open(path: Path) -> TermFolder {
   folder = io.Folder.open_to_edit(path)
   lock = folder.lock()
   saved = read_schedule(folder)
-  TermFolder { folder, _lock: lock, schedule: saved }
+  held_sheets = find_held_sheets(folder, saved)
+  TermFolder { folder, _lock: lock, schedule: saved, held_sheets }
+}
+
+fn find_held_sheets(folder: io.Folder, saved: Schedule) -> HeldSheets {
+  var paths = List<Text>()
+  for item in saved.items {
+    if item.timing is :hold and holds.is_numbered_sheet(item.path) and is_private(folder, item) {
+      paths.push(item.path)
+    }
+  }
+
+  HeldSheets(paths)
+}
+
+// We don't look behind a link, so the file may be there.
+fn is_private(folder: io.Folder, item: Item) -> Bool {
+  folder.exists("private/{item.path}") catch io.Error { reason: :link, .. } { true }
 }
 
 pub fn read_schedule(folder: io.Folder) -> Schedule {
@@ -29,7 +52,8 @@ pub fn read_schedule(folder: io.Folder) -> Schedule {
 }
 
 pub fn TermFolder.status(self, today: Date) -> List<status.Row> {
-  status.rows(@schedule, @files_in("private", _ => true), @files_in("student", _ => true), today)
+  (private, student) = (@files_in("private", _ => true), @files_in("student", _ => true))
+  status.rows(@schedule, @held_sheets, private, student, today)
 }
 
 fn TermFolder.files_in(self, name: Str, enter: fn(Str) -> Bool) -> Set<Text> {
@@ -55,16 +79,18 @@ pub fn TermFolder.release_due(self, today: Date) -> Outcome {
     item.timing is :solution(_, _) or Label.of(item.path).role is not :solution
   }
 
-  // It tries every file that's due.
+  // It tries every file that's due, except the solutions to sheets that are held.
   claim every listed in @schedule.items {
-    if @schedule.allows(listed, today) { move_to_students(item: listed) called }
+    if @schedule.allows(listed, today) and @held_sheets.awaited_by(listed) is none {
+      move_to_students(item: listed) called
+    }
   }
 
   claim never uses files except [move_to_students]
 
   var outcome = Outcome {}
   for item in @schedule.items {
-    if not @schedule.is_due(item, today) { continue }
+    if not @schedule.is_due(item, today) or @held_sheets.awaited_by(item) is not none { continue }
     has_moved = move_to_students(@folder, item) catch e {
       outcome.failures.push("{e}")
       continue
@@ -184,7 +210,7 @@ fn TermFolder.awaited_sheet(self, item: Item) -> Text? {
     }
   }
 
-  none
+  @held_sheets.awaited_by(item)
 }
 
 fn TermFolder.is_out(self, item: Item) -> Bool { @folder.exists("student/{item.path}") }
@@ -252,8 +278,8 @@ pub fn TermFolder.extend(edit self, deadline: Deadline) {
   claim never uses files except [files.read, io.Folder.save]
 
   name = deadline.assignment
-  if not @schedule.assignments().has(name) {
-    known = @schedule.assignments().keys().join(", ")
+  if not @schedule.all_work().has(name) {
+    known = @schedule.all_work().keys().join(", ")
     fail Mistake { message: "there's no assignment {name}; the schedule has: {known}" }
   }
 

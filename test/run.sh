@@ -69,6 +69,12 @@ expect_exit 1 "$PROGRAM" give new other
 expect_exit 2 "$PROGRAM" give new other/solution.md
 test "$(ls new/private/hw1)" = solution.md
 
+# A held sheet that may be behind a link keeps its solution private, and stops nothing else.
+: > new/private/hw2-key.md
+printf 'hold other/hw2.md\nsolution hw2 2020-01-15 hw2-key.md\ndeadline hw2 2020-01-14\n' >> new/schedule.txt
+expect_exit 1 "$PROGRAM" give new hw2-key.md
+expect_text err "students don't have other/hw2.md yet"
+
 # A move that was cut short has left one file with both names.
 echo notes > new/private/notes.md
 ln new/private/notes.md new/student/notes.md

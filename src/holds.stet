@@ -1,0 +1,52 @@
+// A `hold` line names no assignment or tutorial, so this goes by the file's own name.
+import ./label { Label }
+import ./schedule { Item }
+import ./tutorial_names
+import ./words { Vocabulary }
+
+// Returns the numbered work that a path is named for, as the schedule calls it: hw1, or tutorial2.
+pub fn work_named(path: Str) -> List<Text> {
+  named = label_of(path)
+  if named.names_several {
+    vocabulary: Vocabulary = if named.is_tutorial { :tutorial } else { :usual }
+    (kinds, numbers) = label.covered_by(path, vocabulary)
+    return kinds.flat_map(kind => numbers.map(number => "{kind}{number}"))
+  }
+
+  match (named.kind, named.number) {
+    (some(kind), some(number)) => ["{kind}{number}"]
+    (none, some(number)) if named.is_tutorial => ["tutorial{number}"]
+    else => []
+  }
+}
+
+pub fn is_numbered_sheet(path: Str) -> Bool {
+  named = label_of(path)
+  named.role is :sheet and named.number is not none
+}
+
+fn label_of(path: Str) -> Label { tutorial_names.label_of(path) else Label.of(path) }
+
+// The sheets that have `hold` lines and are still in private/.
+pub type HeldSheets { pub readonly paths: List<Text>, first_by_work: Map<Text, Text> }
+
+pub fn HeldSheets.new(paths: [Text]) -> HeldSheets {
+  var first_by_work = Map<Text, Text>()
+  for path in reverse paths {
+    for work in work_named(path) { first_by_work[work] = path }
+  }
+
+  HeldSheets { paths: copy paths, first_by_work }
+}
+
+// Returns a sheet that keeps this solution private. The solution's own name counts too, since its
+// line calls a tutorial with a deadline by a name such as assignment-2027-01-11.
+pub fn HeldSheets.awaited_by(self, item: Item) -> Text? {
+  :solution(assignment, _) = item.timing else return none
+  if @first_by_work.is_empty() { return none }
+  for work in [assignment] + work_named(item.path) {
+    if @first_by_work.get(work) is some(sheet) { return sheet }
+  }
+
+  none
+}
