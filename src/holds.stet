@@ -29,8 +29,18 @@ fn label_of(path: Str) -> Label { tutorial_names.label_of(path) else Label.of(pa
 
 // The sheets that have `hold` lines and are still in private/.
 pub type HeldSheets { pub readonly paths: List<Text>, first_by_work: Map<Text, Text> }
+  claim every path in @paths {
+    every work in work_named(path) { @first_by_work.has(work) }
+  }
+  claim every work, path in @first_by_work { @paths.has(path) and work_named(path).has(work) }
+
+pub spec fn HeldSheets.have_one_for(self, work: Text) -> Bool {
+  any path in @paths { work_named(path).has(work) }
+}
 
 pub fn HeldSheets.new(paths: [Text]) -> HeldSheets {
+  claim result.paths == paths
+
   var first_by_work = Map<Text, Text>()
   for path in reverse paths {
     for work in work_named(path) { first_by_work[work] = path }
@@ -42,6 +52,14 @@ pub fn HeldSheets.new(paths: [Text]) -> HeldSheets {
 // Returns a sheet that keeps this solution private. The solution's own name counts too, since its
 // line calls a tutorial with a deadline by a name such as assignment-2027-01-11.
 pub fn HeldSheets.awaited_by(self, item: Item) -> Text? {
+  claim if result is none and item.timing is :solution(name, _) { not @have_one_for(name) }
+
+  // Nothing else is kept back.
+  claim if result is not none {
+    item.timing is :solution(name, _)
+      and (@have_one_for(name) or any work in work_named(item.path) { @have_one_for(work) })
+  }
+
   :solution(assignment, _) = item.timing else return none
   if @first_by_work.is_empty() { return none }
   for work in [assignment] + work_named(item.path) {

@@ -19,6 +19,15 @@ pub type TermFolder {
   claim every item in @schedule.items { item.guards_any_solution() }
 
 pub fn TermFolder.open(path: Path) -> TermFolder {
+  // It knows each numbered sheet that has a `hold` line, unless that wasn't found in private/.
+  claim if succeeds {
+    every listed in result.schedule.items {
+      if listed.timing is :hold and holds.is_numbered_sheet(listed.path) {
+        result.held_sheets.paths.has(listed.path) or is_private(item: listed) returned false
+      }
+    }
+  }
+
   claim before io.Folder.read_text(_, _) { io.Folder.lock returned _ }
   claim never uses files except [files.read, io.Folder.open_to_edit, io.Folder.lock]
 
@@ -74,6 +83,11 @@ pub fn TermFolder.release_due(self, today: Date) -> Outcome {
     if item.timing is :solution(assignment, _) { @schedule.is_closed(assignment, today) }
   }
 
+  // Nor does it move while one of that assignment's sheets is held.
+  claim before move_to_students(_, item) {
+    if item.timing is :solution(assignment, _) { not @held_sheets.have_one_for(assignment) }
+  }
+
   // However the schedule was edited, that covers every file that's named like a solution.
   claim before move_to_students(_, item) {
     item.timing is :solution(_, _) or Label.of(item.path).role is not :solution
@@ -121,6 +135,11 @@ pub fn TermFolder.give(self, named: Str, today: Date) -> Outcome {
   // A solution never moves while any deadline of its assignment is still to pass.
   claim before move_to_students(_, item) {
     if item.timing is :solution(assignment, _) { @schedule.is_closed(assignment, today) }
+  }
+
+  // Nor does it move while one of that assignment's sheets is held.
+  claim before move_to_students(_, item) {
+    if item.timing is :solution(assignment, _) { not @held_sheets.have_one_for(assignment) }
   }
 
   // That covers every file that's named like a solution, even one that was kept back.
