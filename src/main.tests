@@ -1570,12 +1570,14 @@ fn expect_unsettled(paths: [Str], more_lines: Str = "", in_second_lecture: Str =
 test "including my sheet by its name doesn't include a student's file of that name" with scenarios {
   paths: List<Str> = [
     "week1/hw1-due-2026-10-09.pdf", "hw1-heaps.pdf", "hw1/alice/hw1-heaps.pdf", "admin/syllabus.md",
+    "hw1-marking-scheme.pdf",
   ]
   expect_unsettled(paths, "include hw1-heaps.pdf\ninclude syllabus.md\n", rest: """
     Assignments
       hw1: out Mon 2027-01-11, due Fri 2027-01-15
         hw1-heaps.pdf -> hw1-heaps.pdf
         week1/hw1-due-2026-10-09.pdf -> week1/hw1-due-2027-01-15.pdf
+        hw1-marking-scheme.pdf -> hw1-marking-scheme.pdf (solution, out Sat 2027-01-16)
 
     Copied, but kept private
       admin/syllabus.md
