@@ -59,3 +59,13 @@ test "initials don't break up a plural or a known word" {
   expect meanings(each("PDFs", "superresolution", "dissolution")) == [:unknown]
   expect meanings("LABsolutions") == [:assignment("lab"), :solution]
 }
+
+test "a marking scheme is read as a mark scheme is, however it's written" {
+  shape = each("hw1-*.pdf", "*/hw1.pdf", "week2-2026-10-12-*2.pdf", "CS*.pdf", "hw1-*-marked.pdf")
+  for (start, ending) in [("mark", "ing"), ("Mark", "ing"), ("MARK", "ING")] {
+    for end in ["-scheme", "_schemes", " Scheme", "Schemes", "scheme", "SCHEME"] {
+      expect meanings(shape.replace("*", "{start}{ending}{end}"))
+        == meanings(shape.replace("*", "{start}{end}"))
+    }
+  }
+}
