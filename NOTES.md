@@ -1,9 +1,9 @@
 # Notes
 
 ## Open questions
-- Should `give` ever move a solution that students could still use? The ticket makes no exception for
-  solutions, but rules 5 and 13 outrank it, so it refuses. It also refuses a solution that's kept back,
-  even by its whole path, since nothing says which deadlines are its own.
+- Should an old schedule be let off if it gives a marking scheme a `release` or `sheet` line? One could
+  be written for `week4-2026-10-26-marking-scheme.pdf` or `hw1-markingscheme.pdf`, if I had included it.
+  It's now refused, as such a line for a mark scheme is, until it's changed to `solution` or `hold`.
 - Does a week "have a tutorial" if only the tutorial's date falls in it, as with
   `tutorials/2026-10-08.pdf`? I took a tutorial's week from its sheets' names, as other matching does.
   So `week1/solutions.pdf` isn't asked about then.
@@ -90,8 +90,8 @@
   file has to be settled too.
 - Two known words that run together are read apart if one means a solution or students' work, as in
   `hwsolutions`. So are `resubmitted`, `samplesolutions` and a word after initials, as in `TAGrades`.
-  `GradeBook`, `mark-scheme` and `hand in` are each one word. An extension only counts if it's such a
-  word, as `.sol` and `.marks` are.
+  `GradeBook`, `mark-scheme`, `marking-scheme` and `hand in` are each one word. An extension only
+  counts if it's such a word, as `.sol` and `.marks` are.
 - A file is only at the course's top, for an `include` of its name, if its folder is entered. So one
   in an excluded private/, or in a student/ that counts as students' work, isn't.
 - `exclude` beats `include`. Hidden files, links and special files are never copied.

@@ -79,7 +79,7 @@ and otherwise it isn't padded.
 | `week2-2026-10-14-history-optional.pdf` | a lecture that may be dropped |
 | `week3/notes.pdf`, `lecture5-code.zip` | an extra, which goes with that lecture |
 | `2026-10-07-hw1-due-2026-10-13-late-2026-10-15.pdf` | an assignment (or `lab2`, `pset3`, `project`…) |
-| `hw1-solution.pdf`, `solutions/hw1.pdf`, `hw1-key.pdf` | its solution |
+| `hw1-solution.pdf`, `solutions/hw1.pdf`, `hw1-key.pdf`, `hw1-marking-scheme.pdf` | its solution |
 | `submissions/`, `marked/`, `hw1-feedback.pdf`, `grades.csv` | students' work, which no `include` will copy |
 | `hw1-trees.pdf`, `hw1/alice/main.py` | in doubt, until you `include` or `exclude` it |
 | `week4-2026-10-26-feedback-control.pdf`, `week2/key.pdf`, `hw1.key` | in serious doubt: `include` needs its whole path, and a pattern won't do |

@@ -40,6 +40,7 @@ table meaning_of(word: Str, has_number: Bool) -> Meaning {
   "solution" or "solutions" or "soln" or "solns" | _        => :solution
   "sol" or "sols" or "answer" or "answers" or "ans" | _     => :solution
   "answerkey" or "markscheme" or "markschemes" | _          => :solution
+  "markingscheme" or "markingschemes"       | _             => :solution
   "key" or "model" or "worked" or "solved"  | _             => :solution_of_assignment
   "due" or "deadline"                       | _             => :deadline
   "late" or "extension" or "extended" or "resit" | _        => :late
@@ -75,13 +76,13 @@ fn Vocabulary.meaning_of(self, word: Str, has_number: Bool) -> Meaning {
 // These are one word, even if a capital or a hyphen parts them. A title may have "hand in" in it,
 // so that isn't taken as surely as "handin" is.
 table joined(first: Str, second: Str) -> Str? {
-  "problem"          | "set" or "sets"       => "problemset"
-  "mark"             | "scheme" or "schemes" => "markscheme"
-  "grade"            | "book"                => "gradebook"
-  "hand" or "handed" | "in" or "ins"         => "hand-in"
-  "turn"             | "it"                  => "turnit"
-  "turnit"           | "in"                  => "turnitin"
-  _                  | _                     => none
+  "problem"           | "set" or "sets"       => "problemset"
+  "mark" or "marking" | "scheme" or "schemes" => "markscheme"
+  "grade"             | "book"                => "gradebook"
+  "hand" or "handed"  | "in" or "ins"         => "hand-in"
+  "turn"              | "it"                  => "turnit"
+  "turnit"            | "in"                  => "turnitin"
+  _                   | _                     => none
 }
 
 // A word and the number that follows it, as in hw3.
