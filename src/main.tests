@@ -1758,3 +1758,31 @@ fn add_closed_work(work: Work, draw: WorkDraw) {
   if draw.sheet_place is :private | :both { write_file("spring/private/{work.sheet}", "") }
   if draw.sheet_place is :student | :both { write_file("spring/student/{work.sheet}", "") }
 }
+
+test "a week has a tutorial that's only known by its date" with scenarios {
+  paths: List<Str> = [
+    "week1/tutorial1-due-2026-10-23.pdf", "week2/hw1-due-2026-10-14.pdf",
+    "week2/tutorial1-solutions.pdf", "hw1-solution.pdf", "tutorials/2026-10-15.pdf",
+    "week2/solutions.pdf",
+  ]
+  expect_unsettled(paths, "tutorials Wed Fri\ninclude tutorial1*\n", rest: """
+    Tutorials
+      tutorial-2027-01-20: out Mon 2027-01-18, meets Wed 2027-01-20, Fri 2027-01-22
+        tutorials/2026-10-15.pdf -> tutorials/2027-01-20.pdf
+
+    Assignments
+      assignment-2027-01-11: out Mon 2027-01-11, due Fri 2027-01-29
+        week1/tutorial1-due-2026-10-23.pdf -> week1/tutorial1-due-2027-01-29.pdf
+      hw1: out Mon 2027-01-18, due Wed 2027-01-20
+        week2/hw1-due-2026-10-14.pdf -> week2/hw1-due-2027-01-20.pdf
+        hw1-solution.pdf -> hw1-solution.pdf (solution, out Thu 2027-01-21)
+
+    Copied, but kept private
+      week2/tutorial1-solutions.pdf
+
+    To settle before copying
+      week2/solutions.pdf: an assignment and a tutorial both match this solution; rename or exclude it, or include it to keep it private
+
+    Not ready to copy: 1 thing to settle.
+    """)
+}
