@@ -119,7 +119,7 @@ pub fn infer(files: [File], choices: Choices) -> Course {
   // A solution is only tied to an assignment if it could be no other's.
   claim are_unambiguous(result.assignments)
   claim are_ordered_and_unambiguous(result.tutorials)
-  claim leave_tutorials_their_weeks(result.assignments, result.tutorials)
+  claim leave_tutorials_their_weeks(result.assignments, result.tutorials, result.lectures)
   claim keep_to_their_kinds(result.assignments, files)
 
   var course = Course { lectures: find_lectures(files, choices), problems: week_conflicts(files) }
@@ -416,8 +416,8 @@ fn Course.add_solution(edit self, file: File, sheet_kinds: Set<Text>) {
   proved require file.label.role is :solution and not file.label.is_tutorial
   claim @accounts_for(file) and @keeps_files_of(old self)
   claim if are_unambiguous(old @assignments) { are_unambiguous(@assignments) }
-  claim if leave_tutorials_their_weeks(old @assignments, old @tutorials) {
-    leave_tutorials_their_weeks(@assignments, @tutorials)
+  claim if leave_tutorials_their_weeks(old @assignments, old @tutorials, old @lectures) {
+    leave_tutorials_their_weeks(@assignments, @tutorials, @lectures)
   }
 
   claim if (old @assignments).all(each => each.keeps_to_its_kinds(sheet_kinds)) {

@@ -257,3 +257,19 @@ test "whyever a file is held, a later deadline in its name stops the copy" {
       == if is_later { [true] } else { [] }
   }
 }
+
+test "a week has the tutorials from the Monday to the Sunday around any of its lectures" {
+  shape = each("tutorials/*.pdf", "week7/tutorial1-*.pdf")
+  lecture_day = each(0..7)
+  for tutorial_day in -1..15 {
+    paths: List<Text> = [
+      "week1-{days_after("2026-10-05", lecture_day)}.pdf",
+      "week2-2026-10-19.pdf",
+      "week1-hw1.pdf",
+      "week1/solutions.pdf",
+      shape.replace("*", "{days_after("2026-10-05", tutorial_day)}"),
+    ]
+    course = course_of(paths.map(path => path[..]))
+    expect course.problems.size == if 0 <= tutorial_day < 7 { 1 } else { 0 }
+  }
+}

@@ -39,13 +39,24 @@ pub spec fn are_ordered_and_unambiguous(tutorials: [Tutorial]) -> Bool {
 }
 
 // No assignment has a solution that says nothing but a tutorial's week.
-pub spec fn leave_tutorials_their_weeks(assignments: [Assignment], tutorials: [Tutorial]) -> Bool {
+pub spec fn leave_tutorials_their_weeks(
+  assignments: [Assignment],
+  tutorials: [Tutorial],
+  lectures: [Lecture],
+) -> Bool {
   every assignment in assignments {
     every file in assignment.files {
       if file.label.role is :solution and file.label.kind is none and file.label.number is none {
-        every tutorial in tutorials { tutorial.week != file.label.week }
+        every tutorial in tutorials { not tutorial.has_week(file.label.week, lectures) }
       }
     }
+  }
+}
+
+// Its sheets name that week, or it met in the same Monday to Sunday as one of that week's lectures.
+spec fn Tutorial.has_week(self, week: Int?, lectures: [Lecture]) -> Bool {
+  @week == week or any lecture in lectures {
+    lecture.week == week and lecture.date.monday() == @date.monday()
   }
 }
 

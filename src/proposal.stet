@@ -54,6 +54,7 @@ pub fn Proposal.new(entries: [Entry], selected: Selection, given: Setup) -> Prop
     course.leave_tutorials_their_weeks(
       result.plan.assignments.map(each => each.was),
       result.plan.tutorials.map(each => each.was),
+      result.plan.lectures.map(each => each.was),
     )
   }
 
