@@ -4,9 +4,6 @@
 - Should an old schedule be let off if it gives a marking scheme a `release` or `sheet` line? One could
   be written for `week4-2026-10-26-marking-scheme.pdf` or `hw1-markingscheme.pdf`, if I had included it.
   It's now refused, as such a line for a mark scheme is, until it's changed to `solution` or `hold`.
-- Does a week "have a tutorial" if only the tutorial's date falls in it, as with
-  `tutorials/2026-10-08.pdf`? I took a tutorial's week from its sheets' names, as other matching does.
-  So `week1/solutions.pdf` isn't asked about then.
 
 ## Rules that must always hold
 1. My lectures stay in the order that I gave them.
@@ -62,8 +59,10 @@
 - A solution is matched by kind and number, or else by week. One that matches no assignment or several
   has to be included or excluded, as does an exam that's named by week or filed like a lecture. If
   included, it's held.
-- So does a solution with no word for an assignment that matches one by its week alone, if that's a
-  tutorial's week too. A tutorial with a deadline doesn't count, since it's read as an assignment.
+- So does a solution with no word for an assignment that matches one by its week alone, if that week
+  has a tutorial too. A tutorial with a deadline doesn't count, since it's read as an assignment.
+- A week has a tutorial if it's that tutorial's week, or the tutorial's old day falls in the same
+  Monday to Sunday as one of its lectures.
 - A solution is only said to solve other work if it matches just one assignment. That work's sheets
   count even if they're held, but not if they're left out or in doubt. With no `tutorials` line, a
   tutorial's files are only sheets if they have a deadline or a word for an assignment.

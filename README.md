@@ -141,9 +141,9 @@ These names are misread with no question, so read the preview, and keep `include
 - A tutorial with no date on its sheets is guessed to have met on the day of its week's first lecture,
   so it may now come before that week's other lectures. If it needs them, put its date in a sheet's name.
 - A solution goes by its own path. `tutorial1/solutions.pdf` waits for the tutorial and not an
-  assignment that's filed there. `week1/solutions.pdf` is asked about if both have week 1 in their
-  sheets' paths, but waits just for the assignment if the tutorial has only a date. So name it for the
-  one that it solves.
+  assignment that's filed there. `week1/solutions.pdf` is asked about if week 1 has both, but each
+  piece of work goes by the earliest week in its sheets' paths. A tutorial also belongs to the week of
+  any lecture in the same Monday to Sunday as its old day. So name a solution for the one that it solves.
 - A `hold` line can't be traced to work with no number, such as `week2/project.pdf`. So if you hold
   such a sheet during term, hold its solutions too: only a rollover does that for you. Once all of its
   files are held, its `deadline` lines must go, or every release stops. That last goes for a tutorial

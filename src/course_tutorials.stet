@@ -128,9 +128,9 @@ fn Course.add_tutorial_solution(edit self, file: File, rivals: [Identity]) {
 
 // A name such as week1/solutions.pdf says only its week, so it fits that week's tutorial too.
 fn Course.may_solve_tutorial(self, label: Label) -> Bool {
-  label.role is :solution
-    and label.kind is none
-    and label.number is none
-    and label.week is some(week)
-    and @tutorials.any(tutorial => tutorial.week == week)
+  if label.kind is not none or label.number is not none { return false }
+  week = label.week else return false
+  mondays =
+    @lectures.filter_map(lecture => if lecture.week == week { lecture.date.monday() } else { none })
+  @tutorials.any(tutorial => tutorial.week == week or mondays.has(tutorial.date.monday()))
 }
