@@ -107,7 +107,15 @@ expect_exit 0 "$PROGRAM" create large calendar larger
 expect_exit 0 "$PROGRAM" release larger
 test "$(ls larger/student | wc -l)" -eq 1176
 
-# The same with 84 tutorials for three groups. One has a make-up class that's still to come.
+# With every sheet held, only the lectures come out.
+expect_exit 0 "$PROGRAM" create large calendar held
+sed 's/^sheet [^ ]* [^ ]* /hold /' larger/schedule.txt > held/schedule.txt
+expect_exit 0 "$PROGRAM" release held
+test "$(ls held/student | wc -l)" -eq 1008
+expect_exit 0 "$PROGRAM" status held
+test "$(grep -c '^held ' out)" -eq 168
+
+# That course with 84 tutorials for three groups. One has a make-up class that's still to come.
 for month in $(seq -w 1 12); do
   for day in $(seq -w 1 4 28); do
     : > "large/tutorial-2018-$month-$day.pdf"
