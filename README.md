@@ -133,6 +133,7 @@ These names are misread with no question, so read the preview, and keep `include
 | `week2-2026-10-12-alice.pdf` | a lecture, and goes out to students | `exclude` it |
 | `week3-2026-10-21-project-feedback.pdf` | students' work, and is left out | put "lecture" before its title, and `include` that whole path |
 | `week3/late-questions-2026-10-23.pdf` | a lecture, since another word parts `late` from the date | rename it, say to `questions-late-due-2026-10-23.pdf` |
+| `week3/final-problems.pdf`, with `include *` | an assignment, since `final` and `test` aren't words for an exam | put `exam` in its name in place of `problems` |
 | `hw1/model.py` | a solution, and waits for the last deadline | rename it, say to `hw1/starter.py` |
 | `week5-2026-11-02-java-optional.pdf` | an optional lecture, and may be dropped | add `required 2026-11-02` to the calendar |
 
@@ -143,11 +144,12 @@ These names are misread with no question, so read the preview, and keep `include
 - A solution goes by its own path. `tutorial1/solutions.pdf` waits for the tutorial and not an
   assignment that's filed there. `week1/solutions.pdf` is asked about if week 1 has both, but each
   piece of work goes by the earliest week in its sheets' paths. A tutorial also belongs to the week of
-  any lecture in the same Monday to Sunday as its old day. So name a solution for the one that it solves.
+  any lecture in the same Monday to Sunday as its old day. So name a solution for the one that it
+  solves.
 - A `hold` line can't be traced to work with no number, such as `week2/project.pdf`. So if you hold
   such a sheet during term, hold its solutions too: only a rollover does that for you. Once all of its
-  files are held, its `deadline` lines must go, or every release stops. That last goes for a tutorial
-  with a deadline too, since the schedule calls it by a date.
+  files are held, its `deadline` lines must go, or every release stops. The schedule calls a tutorial
+  with a deadline by a date, so the same goes for it, except that a solution with its number waits.
 - Deleting a sheet's line during term doesn't keep its solutions back, so change it to `hold`.
 - A schedule.txt that lists no file and has lost its first comment is taken for your own. Nothing in
   private/ is then kept back, and student/ is left out. So leave that comment in.
@@ -159,8 +161,8 @@ end at the schedule that `create` writes (see src/promises.stet), and at the cal
 a file. Two gaps run through the rules for solutions:
 
 - **Reading whose solution a file is, from its name, is only tested.** A misread one waits for the
-  wrong deadline, as `project-solution-1.pdf` does for hw1's. So check in the preview that each
-  solution is under its own assignment or tutorial. REVIEWS.md has the known cases.
+  wrong deadline, as `week4/solution1.pdf` does for hw1's if it solves week 4's exercises. So check in
+  the preview that each solution is under its own assignment or tutorial.
 - **"Due" means that a file's day has come,** and not that it has moved. If `release` can't move a
   sheet, it reports that, and still moves the solution on its day.
 
@@ -184,16 +186,23 @@ a file. Two gaps run through the rules for solutions:
   they used to follow. A solution may come out on a holiday.
 - A path with words for both an assignment and a solution is never taken for a sheet or a lecture.
 - A sheet or an extra with a word such as `key` or `solved` is only copied if an `include` line gives
-  its whole path. So is a lecture with either of those two.
+  its whole path. So is a lecture with either of those two, and a sheet or a solution with a word such
+  as `exam`, `midterm` or `quiz`.
 - Unless it's a tutorial's, a solution that's copied is either held, or tied to the only assignment
   that its name fits. It isn't due until all of that one's deadlines have passed, and is held if a
   sheet comes after the last or was kept back.
+- An assignment never gets a solution that names a kind of work which only other work's sheets name.
+  Sheets that are left out don't count, and finding the kinds in a path is only tested.
 - A solution that names only a week, such as `week1/solutions.pdf`, is never tied to an assignment if
-  that's a tutorial's week too. A tutorial has one week at most: the earliest in its sheets' paths.
+  that week has a tutorial too. It has if it's the earliest week in that tutorial's sheets' paths, or
+  one of its lectures was in the same Monday to Sunday as the tutorial's old day.
 
 **Solutions, however you edit the schedule**
 - `release` and `give` only move a file that's named like a solution if it has a `solution` line. The
   assignment on that line must have a deadline, and all of its deadlines must have passed.
+- They don't move it while a sheet that's named for that assignment's kind and number has a `hold`
+  line, unless they looked for that sheet in private/ and it wasn't there. Reading from a held file's
+  name that it's a sheet, and whose, is only tested.
 - They take the schedule's word for which assignment that is, and for its deadlines. `give` doesn't
   wait for the day on the `solution` line itself.
 - Two kinds of file aren't covered, so a `release` or `sheet` line can let them out early:
@@ -209,13 +218,15 @@ a file. Two gaps run through the rules for solutions:
   One is the student/ of a folder that was rolled over. The other is a word that could be in a dated
   lecture's title, as in `week4-2026-10-26-feedback-control.pdf` or `week4-2026-10-26-grades.csv`.
   Such a file is only copied if an `include` line gives its whole path.
+- If an `include` is just the name of a file that was listed at the course's top, or directly in
+  private/, public/ or student/, it includes nothing in a deeper folder.
 
 **Your files**
 - The copy of a file that was kept back gets a `hold` line and no other, so it never falls due.
 - `create` copies nothing if a required lecture or a group's tutorial has no day, work runs past
   `last-deadline`, two files would share a name, or anything else is on the list "to settle".
 - If it succeeds, it has copied every file that was selected, except those of dropped lectures.
-- `release` tries every file that's due, and no other.
+- `release` tries every file that's due, except the solutions to a held sheet, and no other.
 - `give` moves nothing that its path doesn't cover, and no kept-back file but the very one that you
   name. It tries every other file there that's in the schedule and isn't a solution or named like one.
 - Neither renames one file over another, and they only remove a name from private/ if they have just
