@@ -248,6 +248,7 @@ unless that gives the schedule that it planned.
 - Listing the old folder, telling whether it was rolled over and what's in its private/, reading or
   refusing its schedule, and copying each file's bytes.
 - Reading the calendar, an edited schedule and the clock, and what `extend` saves.
+- That a held sheet's solutions come out once it has left private/.
 - That `give` finds a file with no line, gives a solution once that's safe, and waits until its sheets
   are in student/.
 - What `preview`, `status` and `give` print, and that a sound course is accepted.

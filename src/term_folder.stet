@@ -28,6 +28,14 @@ pub fn TermFolder.open(path: Path) -> TermFolder {
     }
   }
 
+  // No other file keeps a solution back.
+  claim if succeeds {
+    every sheet in result.held_sheets.paths {
+      holds.is_numbered_sheet(sheet)
+        and result.schedule.items.any(item => item.path == sheet and item.timing is :hold)
+    }
+  }
+
   claim before io.Folder.read_text(_, _) { io.Folder.lock returned _ }
   claim never uses files except [files.read, io.Folder.open_to_edit, io.Folder.lock]
 
