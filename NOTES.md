@@ -1,29 +1,25 @@
 # Notes
 
-## Open questions
-- Should an old schedule be let off if it gives a marking scheme a `release` or `sheet` line? One could
-  be written for `week4-2026-10-26-marking-scheme.pdf` or `hw1-markingscheme.pdf`, if I had included it.
-  It's now refused, as such a line for a mark scheme is, until it's changed to `solution` or `hold`.
-
 ## Rules that must always hold
 1. My lectures stay in the order that I gave them.
 2. No lecture lands on a holiday, or on a day when I don't teach.
 3. Only a lecture that I marked optional is dropped, and only if there's no room for it.
 4. Students have had an assignment's lectures before it's due, and have as long for it as before.
-5. Nobody sees a solution until its assignment's last deadline has passed, or before its sheets.
-6. Former students' work is never copied.
-7. None of my files is lost or overwritten, even if a run is cut short.
-8. Among the renamed copies, one week with one spelling is always written one way.
-9. If none of my weeks had a leading zero, none of the copies' weeks has one.
-10. A file that I kept back stays private, however often I roll the course over, until I give it a day
+5. Every group has every tutorial, in order, never on a holiday or before a lecture that it follows.
+6. Nobody sees a solution until its assignment's last deadline has passed, or every group has met for
+   its tutorial. Nor does anyone see it before its sheets, or while I hold back its numbered
+   assignment's sheet.
+7. An assignment never gets a solution that names a kind of work which only other work's sheets name.
+8. A lecture's file with the word `key` or `solved` is only copied if I included its whole path.
+9. Former students' work is never copied.
+10. Including a file at the course's top by its name never includes another file of that name in a
+    deeper folder.
+11. A file that I kept back stays private, however often I roll the course over, until I give it a day
     or `give` that very file.
-11. A lecture's file with the word `key` or `solved` is only copied if I included its whole path.
-12. Every group has every tutorial, in order, never on a holiday or before a lecture that it follows.
-13. Nobody sees a tutorial's solution until every group has met for it.
-14. `give` moves nothing that its PATH doesn't cover.
-15. Including my own file by its name never includes another file of that name in a deeper folder.
-16. An assignment never gets a solution that names a kind of work which only other work's sheets name.
-17. Nobody sees a numbered assignment's solution while I hold back its sheet.
+12. `give` moves nothing that its PATH doesn't cover.
+13. None of my files is lost or overwritten, even if a run is cut short.
+14. Among the renamed copies, one week with one spelling is always written one way, and none has a
+    leading zero if none of my weeks had one.
 
 ## Other rules
 - Lectures take the teaching days in turn, so spare days come last. The latest optional ones go first.
@@ -107,10 +103,12 @@
 - Days go by the machine's clock and time zone, and a file is due from the start of its day.
 - Any mistake in schedule.txt stops every release. A file that's missing, or whose name is taken in
   student/, is reported and doesn't stop the others. A released file is never taken back.
+- A `release` or `sheet` line for a file that's named like a solution is a mistake. That goes for a
+  marking scheme too, even in a schedule that an older version wrote.
 - A held file that names several pieces of work belongs to each, so `hw1-3.pdf` is hw2's too. A held
   sheet keeps back each `solution` line that names its work, or whose file is named for that work.
-- `status` shows such a solution as before if it's already out, or missing. A held sheet that's
-  behind a link counts as being in private/, and any other failure to look for one stops the command.
+- A held sheet that's behind a link counts as being in private/, and any other failure to look for
+  one stops the command.
 - `extend` takes numbered work even if all of its files are held.
 - `extend` refuses a date before the last deadline, meeting or sheet, and an assignment or a tutorial
   whose solution is already out. It renames nothing.
@@ -119,7 +117,7 @@
   reports it, even in a folder, unless it's kept back or already out.
 - `give` refuses a kept-back file that's named like an assignment's or a tutorial's solution. If the
   schedule has a tutorial, one that's named like a tutorial's solution also keeps the day of its
-  `release` or `sheet` line. An exam's answers are given like any other file.
+  `release` or `sheet` line.
 - A PATH that ends in a slash only names a folder. It's compared exactly, so `./week2` names nothing.
 - If a path has `tutorial` or `seminar` in several names, the last decides whether "lecture" comes
   first. So `Lectures and Tutorials/tutorial1.pdf` is a tutorial's, and
