@@ -7,9 +7,14 @@ import ./expectations
 
 const example = embed "../example/"
 
+const create_spring = "create autumn spring.txt spring"
+const extend_hw1 = "extend spring hw1 2027-02-03"
+
+fn with_machine(scene: fn()) { scenarios.run(main, autostart: false, scene: () => scene()) }
+
 // Each file of the old course holds its own path, so that a test can tell where a copy came from.
 fn with_course(scene: fn()) {
-  scenarios.run(main, autostart: false, scene: () => {
+  with_machine(() => {
     for (path, contents) in example {
       write_file(path, if path.starts_with("autumn/") { path.bytes } else { contents })
     }
@@ -18,9 +23,83 @@ fn with_course(scene: fn()) {
   })
 }
 
+// The example has been rolled over to spring/.
+fn with_spring(at: Str, scene: fn()) {
+  with_course(() => {
+    expect run_command(create_spring).exit_code == 0
+    set_time(at)
+    scene()
+  })
+}
+
+// The course is in old/, and the calendar in new.txt. Each old file holds its own path.
+fn with_files(paths: [Str], calendar: Str, scene: fn()) {
+  with_machine(() => {
+    for path in paths { write_file("old/{path}", path) }
+    write_file("new.txt", calendar)
+    scene()
+  })
+}
+
+// Each file that the lines list is in spring/private, and holds its own path. It's 8 January 2027.
+fn with_schedule(lines: Str, scene: fn()) {
+  with_machine(() => {
+    write_file("spring/schedule.txt", lines)
+    for item in schedule.parse(lines).items { write_file("spring/private/{item.path}", item.path) }
+    set_time("2027-01-08T12:00")
+    scene()
+  })
+}
+
+// Sets the machine's clock, in UTC.
+fn set_time(text: Str) {
+  wanted = time.parse("{text}:00Z") else panic("a test has a bad time")
+  scenarios.move_clock(wanted - scenarios.main_host().run_function(() => Clock.now()))
+}
+
 fn add_line(path: Str, line: Str) {
   write_file(path, "{read_file(path) else panic("no such file")}{line}\n")
 }
+
+fn files_in(folder: Str) -> List<Text> {
+  paths = scenarios.main_host().edit_disk(disk => disk.files.keys())
+  paths.filter_map(path => "{try path.strip_prefix("{folder}/")}").sorted()
+}
+
+fn schedule_of(folder: Str) -> schedule.Schedule {
+  schedule.parse(read_file("{folder}/schedule.txt") else panic("there's no schedule"))
+}
+
+fn released_lines(paths: [Str]) -> Text { paths.map(path => "released {path}\n").join("") }
+
+// `output` is all that the command prints, except for the last line break.
+fn expect_output(command: Str, exit_code: u8 = 0, output: Str) {
+  expect run_command(command) == CommandResult { exit_code, stdout: "{output}\n" }
+}
+
+fn expect_preview(paths: [Str], calendar: Str, exit_code: u8 = 0, output: Str) {
+  with_files(paths, calendar, () => expect_output("preview old new.txt", exit_code, output))
+}
+
+const one_week = "term 2027-01-11 to 2027-01-15\ndays Tue Thu\n"
+const mondays = "term 2027-01-11 to 2027-03-19\ndays Mon\n"
+
+// These lectures just fill `three_mondays`, so a preview begins with `three_lectures_moved`.
+const three_lectures: List<Str> = [
+  "week1-2026-10-05-intro.pdf", "week2-2026-10-12-lists.pdf", "week3-2026-10-19-trees.pdf",
+]
+
+const three_mondays = "term 2027-01-11 to 2027-01-29\ndays Mon\n"
+
+const three_lectures_moved = """
+  Lectures
+    Mon 2026-10-05 -> Mon 2027-01-11
+      week1-2026-10-05-intro.pdf -> week1-2027-01-11-intro.pdf
+    Mon 2026-10-12 -> Mon 2027-01-18
+      week2-2026-10-12-lists.pdf -> week2-2027-01-18-lists.pdf
+    Mon 2026-10-19 -> Mon 2027-01-25
+      week3-2026-10-19-trees.pdf -> week3-2027-01-25-trees.pdf
+  """
 
 const example_preview: [u8] = embed "../test/preview.out"
 
@@ -50,13 +129,6 @@ test "input that can't be read" with scenarios {
     expect run_command("preview autumn spring.txt")
       == CommandResult { exit_code: 2, stderr: message }
   })
-}
-
-const create_spring = "create autumn spring.txt spring"
-
-fn files_in(folder: Str) -> List<Text> {
-  paths = scenarios.main_host().edit_disk(disk => disk.files.keys())
-  paths.filter_map(path => "{try path.strip_prefix("{folder}/")}").sorted()
 }
 
 test "the copies are private, and the old folder stays as it was" with scenarios {
@@ -127,20 +199,6 @@ test "the new folder can't be in use, inside the old one or inside a missing one
 test "whatever fails, the new folder is whole or missing" with scenarios {
   set_time_limit(120s)
   with_course(() => scenarios.check_all_or_nothing(create_spring))
-}
-
-// Sets the machine's clock, in UTC.
-fn set_time(text: Str) {
-  wanted = time.parse("{text}:00Z") else panic("a test has a bad time")
-  scenarios.move_clock(wanted - scenarios.main_host().run_function(() => Clock.now()))
-}
-
-fn with_spring(at: Str, scene: fn()) {
-  with_course(() => {
-    expect run_command(create_spring).exit_code == 0
-    set_time(at)
-    scene()
-  })
 }
 
 const solution_released = "released hw1-solution.md\n"
@@ -221,8 +279,6 @@ test "a release that's cut short loses nothing, and the next one finishes it" wi
   })
 }
 
-const extend_hw1 = "extend spring hw1 2027-02-03"
-
 test "an extension holds the solution back" with scenarios {
   with_spring("2027-02-03T12:00", () => {
     expect run_command(extend_hw1).exit_code == 0
@@ -270,7 +326,7 @@ test "status shows what a release would do, without doing it" with scenarios {
   with_spring("2027-01-12T12:00", () => {
     expect run_command("release spring").exit_code == 0
     set_time("2027-01-14T12:00")
-    stdout = """
+    expect_output("status spring", output: """
       released  Tue 2027-01-12  week1-2027-01-12-intro.md
       due       Thu 2027-01-14  week1-2027-01-14-lists.md
       due       Thu 2027-01-14  week1-2027-01-14-hw1-due-2027-01-27-late-2027-01-29.md
@@ -278,9 +334,7 @@ test "status shows what a release would do, without doing it" with scenarios {
       waiting   Thu 2027-01-28  week3-2027-01-28-graphs.md
       waiting   Sat 2027-01-30  hw1-solution.md
       held                      syllabus.md
-
-      """
-    expect run_command("status spring") == CommandResult { stdout }
+      """)
     expect files_in("spring/student").size == 1
   })
 }
@@ -311,25 +365,9 @@ test "a folder that was rolled over can be rolled over again" with scenarios {
   })
 }
 
-// As in with_course, each old file holds its own path.
-fn with_files(paths: [Str], calendar: Str, scene: fn()) {
-  scenarios.run(main, autostart: false, scene: () => {
-    for path in paths { write_file("old/{path}", path) }
-    write_file("new.txt", calendar)
-    scene()
-  })
-}
-
-// Both teaching days of the new term are in week 1.
-fn expect_preview(paths: [Str], more_lines: Str = "", exit_code: u8 = 0, output: Str) {
-  with_files(paths, "term 2027-01-11 to 2027-01-15\ndays Tue Thu\n{more_lines}", () => {
-    expect run_command("preview old new.txt") == CommandResult { exit_code, stdout: "{output}\n" }
-  })
-}
-
 test "weeks 9 and 10 become one folder, with no leading zero" with scenarios {
   paths: List<Str> = ["Week 9/2026-11-23 sorting.pdf", "Week 10/2026-11-30 graphs.pdf"]
-  expect_preview(paths, output: """
+  expect_preview(paths, one_week, output: """
     Lectures
       Mon 2026-11-23 -> Tue 2027-01-12
         Week 9/2026-11-23 sorting.pdf -> Week 1/2027-01-12 sorting.pdf
@@ -345,7 +383,7 @@ test "each spelling of a week has its own padding" with scenarios {
     "Week 9/week09-2026-11-23-sorting.pdf",
     "Week 10/week10-2026-11-30-graphs.pdf",
   ]
-  expect_preview(paths, output: """
+  expect_preview(paths, one_week, output: """
     Lectures
       Mon 2026-11-23 -> Tue 2027-01-12
         Week 9/week09-2026-11-23-sorting.pdf -> Week 1/week01-2027-01-12-sorting.pdf
@@ -361,7 +399,7 @@ test "a dropped lecture's leading zero counts" with scenarios {
     "wk1-2026-09-28-intro.pdf", "wk02-2026-10-05-history-optional.pdf",
     "wk10-2026-11-30-graphs.pdf",
   ]
-  expect_preview(paths, output: """
+  expect_preview(paths, one_week, output: """
     Lectures
       Mon 2026-09-28 -> Tue 2027-01-12
         wk1-2026-09-28-intro.pdf -> wk01-2027-01-12-intro.pdf
@@ -381,7 +419,8 @@ test "week 0, an excluded file and a held one cause no padding" with scenarios {
     "week0-2026-09-21-intro.pdf", "week10-2026-11-30-graphs.pdf", "week03-2026-10-12-draft.pdf",
     "week07-midterm.pdf",
   ]
-  expect_preview(paths, "exclude *-draft.pdf\ninclude week07-midterm.pdf\n", output: """
+  calendar = "{one_week}exclude *-draft.pdf\ninclude week07-midterm.pdf\n"
+  expect_preview(paths, calendar, output: """
     Lectures
       Mon 2026-09-21 -> Tue 2027-01-12
         week0-2026-09-21-intro.pdf -> week1-2027-01-12-intro.pdf
@@ -405,7 +444,7 @@ test "files from weeks 9 and 10 that would share a name stop the copy" with scen
     "Week 10/2026-11-30 graphs.pdf",
     "Week 10/notes.pdf",
   ]
-  expect_preview(paths, exit_code: 1, output: """
+  expect_preview(paths, one_week, exit_code: 1, output: """
     Lectures
       Mon 2026-11-23 -> Tue 2027-01-12
         Week 9/2026-11-23 sorting.pdf -> Week 1/2027-01-12 sorting.pdf
@@ -430,7 +469,7 @@ test "the preview, the copies and the schedule write weeks alike" with scenarios
   ]
   calendar = "term 2020-01-13 to 2020-01-17\ndays Tue Thu\nlast-deadline 2020-01-31\n"
   with_files(paths, calendar, () => {
-    created = """
+    expect_output("create old new.txt spring", output: """
       Lectures
         Mon 2019-11-25 -> Tue 2020-01-14
           Week 9/2019-11-25 sorting.pdf -> Week 1/2020-01-14 sorting.pdf
@@ -443,19 +482,15 @@ test "the preview, the copies and the schedule write weeks alike" with scenarios
           Week 11/hw1 solution.pdf -> Week 2/hw1 solution.pdf (solution, out Fri 2020-01-24)
 
       Copied 4 files. They stay private until they're released.
-
-      """
-    expect run_command("create old new.txt spring") == CommandResult { stdout: created }
+      """)
 
     set_time("2027-01-08T12:00")
-    released = """
+    expect_output("release spring", output: """
       released Week 1/2020-01-14 sorting.pdf
       released Week 1/2020-01-16 graphs.pdf
       released Week 1/hw1 due 2020-01-23.pdf
       released Week 2/hw1 solution.pdf
-
-      """
-    expect run_command("release spring") == CommandResult { stdout: released }
+      """)
     expect read_file("spring/student/Week 2/hw1 solution.pdf") == "Week 11/hw1 solution.pdf"
   })
 }
@@ -538,8 +573,6 @@ fn try_extension(edit model: schedule.Schedule, which: Int, date: Date, released
   if not is_refused { model.deadlines.push(Deadline { assignment, date }) }
 }
 
-const mondays = "term 2027-01-11 to 2027-03-19\ndays Mon\n"
-
 test "a part that's handed out after the last deadline holds the solutions back" with scenarios {
   paths: List<Str> = [
     "week1-2026-10-05.pdf", "2026-10-05-hw1-due-2026-10-13.pdf", "2026-10-19-hw1-part2.pdf",
@@ -601,7 +634,7 @@ test "files that were held or had no line last term aren't released next term" w
         deadline hw1 2019-10-18
         """,
     )
-    created = """
+    expect_output("create old new.txt spring", output: """
       Lectures
         Mon 2019-10-07 -> Tue 2020-01-14
           student/week1-2019-10-07-intro.pdf -> week1-2020-01-14-intro.pdf
@@ -616,18 +649,14 @@ test "files that were held or had no line last term aren't released next term" w
           private/hw1-solution.pdf -> hw1-solution.pdf (kept private, as last term)
 
       Copied 6 files. They stay private until they're released.
-
-      """
-    expect run_command("create old new.txt spring") == CommandResult { stdout: created }
+      """)
 
     set_time("2027-01-08T12:00")
-    released = """
+    expect_output("release spring", output: """
       released week1-2020-01-14-intro.pdf
       released week3-2020-01-28-trees.pdf
       released 2020-01-14-hw1-due-2020-01-28.pdf
-
-      """
-    expect run_command("release spring") == CommandResult { stdout: released }
+      """)
   })
 }
 
@@ -646,7 +675,7 @@ test "a sheet that was held last term keeps its solution private too" with scena
         solution hw1 2019-10-15 hw1-solution.pdf
         """,
     )
-    created = """
+    expect_output("create old new.txt spring", output: """
       Lectures
         Mon 2019-10-07 -> Tue 2020-01-14
           student/week1-2019-10-07-intro.pdf -> week1-2020-01-14-intro.pdf
@@ -659,18 +688,14 @@ test "a sheet that was held last term keeps its solution private too" with scena
           private/hw1-solution.pdf -> hw1-solution.pdf (solution, kept private)
 
       Copied 4 files. They stay private until they're released.
-
-      """
-    expect run_command("create old new.txt spring") == CommandResult { stdout: created }
+      """)
     expect schedule_of("spring").deadlines == []
 
     set_time("2027-01-08T12:00")
-    released = """
+    expect_output("release spring", output: """
       released week1-2020-01-14-intro.pdf
       released week2-2020-01-21-trees.pdf
-
-      """
-    expect run_command("release spring") == CommandResult { stdout: released }
+      """)
   })
 }
 
@@ -690,10 +715,6 @@ test "a file outside private/ wasn't kept back, whatever its line" with scenario
     expect run_command("create old new.txt spring").exit_code == 0
     expect schedule_of("spring").items.map(item => item.timing) == [:release(new_date(0))]
   })
-}
-
-fn schedule_of(folder: Str) -> schedule.Schedule {
-  schedule.parse(read_file("{folder}/schedule.txt") else panic("there's no schedule"))
 }
 
 table Piece | path: Str                           | assignment: Str? | is_solution: Bool {
@@ -793,27 +814,23 @@ test "a tutorial's key isn't released as a lecture" with scenarios {
     "week2-2026-10-14-tutorial-key.pdf", "week2-2026-10-14-tutorial-solved-v2.pdf",
   ]
   calendar = "term 2027-01-11 to 2027-01-22\ndays Tue Thu\ninclude *\ninclude {paths[2]}\n"
-  with_files(paths, calendar, () => {
-    stdout = """
-      Lectures
-        Mon 2026-10-05 -> Tue 2027-01-12
-          week1-2026-10-05-intro.key -> week1-2027-01-12-intro.key
-        Wed 2026-10-07 -> Thu 2027-01-14
-          week1-2026-10-07-relational-model.pdf -> week1-2027-01-14-relational-model.pdf
-        Mon 2026-10-12 -> Tue 2027-01-19
-          week2-2026-10-12-public-key-ciphers.pdf -> week2-2027-01-19-public-key-ciphers.pdf
-        Wed 2026-10-14 -> Thu 2027-01-21
-          week2-2026-10-14-tutorial.pdf -> week2-2027-01-21-tutorial.pdf
+  expect_preview(paths, calendar, exit_code: 1, output: """
+    Lectures
+      Mon 2026-10-05 -> Tue 2027-01-12
+        week1-2026-10-05-intro.key -> week1-2027-01-12-intro.key
+      Wed 2026-10-07 -> Thu 2027-01-14
+        week1-2026-10-07-relational-model.pdf -> week1-2027-01-14-relational-model.pdf
+      Mon 2026-10-12 -> Tue 2027-01-19
+        week2-2026-10-12-public-key-ciphers.pdf -> week2-2027-01-19-public-key-ciphers.pdf
+      Wed 2026-10-14 -> Thu 2027-01-21
+        week2-2026-10-14-tutorial.pdf -> week2-2027-01-21-tutorial.pdf
 
-      To settle before copying
-        week2-2026-10-14-tutorial-key.pdf: "key" may mean a solution; rename or exclude it, or include its whole path if it's just your lecture
-        week2-2026-10-14-tutorial-solved-v2.pdf: "solved" may mean a solution; rename or exclude it, or include its whole path if it's just your lecture
+    To settle before copying
+      week2-2026-10-14-tutorial-key.pdf: "key" may mean a solution; rename or exclude it, or include its whole path if it's just your lecture
+      week2-2026-10-14-tutorial-solved-v2.pdf: "solved" may mean a solution; rename or exclude it, or include its whole path if it's just your lecture
 
-      Not ready to copy: 2 things to settle.
-
-      """
-    expect run_command("preview old new.txt") == CommandResult { exit_code: 1, stdout }
-  })
+    Not ready to copy: 2 things to settle.
+    """)
 }
 
 const half_released: List<Str> = [
@@ -823,7 +840,7 @@ const half_released: List<Str> = [
 const schedule_advice = "; mend the file, or rename it if this program didn't write it\n"
 
 test "a mistyped line in the old schedule doesn't lose the released lectures" with scenarios {
-  with_files(half_released, "term 2027-01-11 to 2027-01-15\ndays Tue Thu\n", () => {
+  with_files(half_released, one_week, () => {
     write_file(
       "old/schedule.txt",
       """
@@ -895,7 +912,7 @@ test "a lecture with no week stops the copy" with scenarios {
     "2026-10-29/heaps.md", "2026-09-01-timetable.md", "photos/20261005.jpg", "syllabus.md",
   ]
   choices = "include *.pdf\ninclude 2026-09-01-timetable.md\nexclude photos/\n"
-  expect_preview(paths, choices, exit_code: 1, output: """
+  expect_preview(paths, one_week + choices, exit_code: 1, output: """
     Lectures
       Mon 2026-10-05 -> Tue 2027-01-12
         week1-2026-10-05-intro.pdf -> week1-2027-01-12-intro.pdf
@@ -922,7 +939,7 @@ test "a date that stays in a name is pointed out" with scenarios {
     "week1-2026-10-05-intro.pdf", "week2-2026-10-12-trees.pdf",
     "week1-2026-10-05/2026-10-07-hw1-due-2026-10-14.pdf", "week2-2026-10-12/2026-10-13-reading.pdf",
   ]
-  expect_preview(paths, "last-deadline 2027-01-29\n", output: """
+  expect_preview(paths, "{one_week}last-deadline 2027-01-29\n", output: """
     Lectures
       Mon 2026-10-05 -> Tue 2027-01-12
         week1-2026-10-05-intro.pdf -> week1-2027-01-12-intro.pdf
@@ -954,36 +971,32 @@ test "tutorials use no teaching days, and their solutions come out" with scenari
     days Tue Thu
     tutorials Fri
     """
-  with_files(paths, calendar, () => {
-    stdout = """
-      Lectures
-        Mon 2026-10-05 -> Tue 2027-01-12
-          week1-2026-10-05-intro.pdf -> week1-2027-01-12-intro.pdf
-        Wed 2026-10-07 -> Thu 2027-01-14
-          week1-2026-10-07-lists.pdf -> week1-2027-01-14-lists.pdf
-        Mon 2026-10-12 -> Tue 2027-01-19
-          week2-2026-10-12-trees.pdf -> week2-2027-01-19-trees.pdf
-        Wed 2026-10-14 -> Thu 2027-01-21
-          week2-2026-10-14-heaps.pdf -> week2-2027-01-21-heaps.pdf
+  expect_preview(paths, calendar, output: """
+    Lectures
+      Mon 2026-10-05 -> Tue 2027-01-12
+        week1-2026-10-05-intro.pdf -> week1-2027-01-12-intro.pdf
+      Wed 2026-10-07 -> Thu 2027-01-14
+        week1-2026-10-07-lists.pdf -> week1-2027-01-14-lists.pdf
+      Mon 2026-10-12 -> Tue 2027-01-19
+        week2-2026-10-12-trees.pdf -> week2-2027-01-19-trees.pdf
+      Wed 2026-10-14 -> Thu 2027-01-21
+        week2-2026-10-14-heaps.pdf -> week2-2027-01-21-heaps.pdf
 
-      Tutorials
-        tutorial1: out Thu 2027-01-14, meets Fri 2027-01-15
-          week1-2026-10-08-tutorial1.pdf -> week1-2027-01-15-tutorial1.pdf
-          tutorial1-solutions.pdf -> tutorial1-solutions.pdf (solution, out Sat 2027-01-16)
-        tutorial2: out Thu 2027-01-21, meets Fri 2027-01-22
-          week2-2026-10-15-tutorial2.pdf -> week2-2027-01-22-tutorial2.pdf
-          tutorial2-key.pdf -> tutorial2-key.pdf (solution, out Sat 2027-01-23)
+    Tutorials
+      tutorial1: out Thu 2027-01-14, meets Fri 2027-01-15
+        week1-2026-10-08-tutorial1.pdf -> week1-2027-01-15-tutorial1.pdf
+        tutorial1-solutions.pdf -> tutorial1-solutions.pdf (solution, out Sat 2027-01-16)
+      tutorial2: out Thu 2027-01-21, meets Fri 2027-01-22
+        week2-2026-10-15-tutorial2.pdf -> week2-2027-01-22-tutorial2.pdf
+        tutorial2-key.pdf -> tutorial2-key.pdf (solution, out Sat 2027-01-23)
 
-      Assignments
-        hw1: out Thu 2027-01-14, due Thu 2027-01-21
-          2026-10-07-hw1-due-2026-10-14.pdf -> 2027-01-14-hw1-due-2027-01-21.pdf
-          hw1-solution.pdf -> hw1-solution.pdf (solution, out Fri 2027-01-22)
+    Assignments
+      hw1: out Thu 2027-01-14, due Thu 2027-01-21
+        2026-10-07-hw1-due-2026-10-14.pdf -> 2027-01-14-hw1-due-2027-01-21.pdf
+        hw1-solution.pdf -> hw1-solution.pdf (solution, out Fri 2027-01-22)
 
-      Ready to copy 10 files.
-
-      """
-    expect run_command("preview old new.txt") == CommandResult { stdout }
-  })
+    Ready to copy 10 files.
+    """)
 }
 
 test "two groups' tutorials are created, extended and released" with scenarios {
@@ -1003,7 +1016,7 @@ test "two groups' tutorials are created, extended and released" with scenarios {
     holiday 2020-01-20
     """
   with_files(paths, calendar, () => {
-    created = """
+    expect_output("create old new.txt spring", output: """
       Lectures
         Mon 2019-10-07 -> Tue 2020-01-14
           Week 01/2019-10-07 intro.pdf -> Week 01/2020-01-14 intro.pdf
@@ -1021,23 +1034,19 @@ test "two groups' tutorials are created, extended and released" with scenarios {
           Week 03/Tutorial 2 solutions.pdf -> Week 02/Tutorial 2 solutions.pdf (solution, out Tue 2020-02-04)
 
       Copied 7 files. They stay private until they're released.
-
-      """
-    expect run_command("create old new.txt spring") == CommandResult { stdout: created }
+      """)
 
     set_time("2027-01-08T12:00")
     expect run_command("extend spring tutorial2 2099-01-05")
       == CommandResult { stdout: "Solutions to tutorial2 stay private until 2099-01-05 is over.\n" }
-    released = """
+    expect_output("release spring", output: """
       released Week 01/2020-01-14 intro.pdf
       released Week 02/2020-01-21 trees.pdf
       released Week 03/Lecture 2020-01-28 git tutorial.pdf
       released Week 01/Seminar 2020-01-15.pdf
       released Week 01/Seminar answers.pdf
       released Week 02/Tutorial 2.pdf
-
-      """
-    expect run_command("release spring") == CommandResult { stdout: released }
+      """)
   })
 }
 
@@ -1053,7 +1062,7 @@ test "a tutorial may miss a dropped lecture, or have no day left" with scenarios
     tutorials Mon Tue
     """
   with_files(paths, calendar, () => {
-    stdout = """
+    expect_output("preview old new.txt", exit_code: 1, output: """
       Lectures
         Mon 2026-10-05 -> Tue 2027-01-12
           week1-2026-10-05-intro.pdf -> week1-2027-01-12-intro.pdf
@@ -1076,9 +1085,7 @@ test "a tutorial may miss a dropped lecture, or have no day left" with scenarios
         tutorial of 2026-10-22: a group has no day left for it; lengthen the term, or exclude it
 
       Not ready to copy: 1 thing to settle.
-
-      """
-    expect run_command("preview old new.txt") == CommandResult { exit_code: 1, stdout }
+      """)
     expect run_command("create old new.txt spring").exit_code == 1 and files_in("spring").is_empty()
   })
 }
@@ -1096,35 +1103,31 @@ test "a tutorial's name may be on students' work, or an assignment's solution" w
     last-deadline 2027-01-22
     include tutorial1-hw1-solution.pdf
     """
-  with_files(paths, calendar, () => {
-    stdout = """
-      Lectures
-        Mon 2026-10-05 -> Tue 2027-01-12
-          week1-2026-10-05-intro.pdf -> week1-2027-01-12-intro.pdf
+  expect_preview(paths, calendar, exit_code: 1, output: """
+    Lectures
+      Mon 2026-10-05 -> Tue 2027-01-12
+        week1-2026-10-05-intro.pdf -> week1-2027-01-12-intro.pdf
 
-      Tutorials
-        tutorial1: out Tue 2027-01-12, meets Wed 2027-01-13
-          week1-2026-10-08-tutorial1.pdf -> week1-2027-01-13-tutorial1.pdf
+    Tutorials
+      tutorial1: out Tue 2027-01-12, meets Wed 2027-01-13
+        week1-2026-10-08-tutorial1.pdf -> week1-2027-01-13-tutorial1.pdf
 
-      Assignments
-        hw1: out Tue 2027-01-12, due Tue 2027-01-19
-          2026-10-05-hw1-due-2026-10-12.pdf -> 2027-01-12-hw1-due-2027-01-19.pdf
+    Assignments
+      hw1: out Tue 2027-01-12, due Tue 2027-01-19
+        2026-10-05-hw1-due-2026-10-12.pdf -> 2027-01-12-hw1-due-2027-01-19.pdf
 
-      Copied, but kept private
-        tutorial1-hw1-solution.pdf
+    Copied, but kept private
+      tutorial1-hw1-solution.pdf
 
-      Not copied
-        tutorial1-feedback.pdf: students' work
+    Not copied
+      tutorial1-feedback.pdf: students' work
 
-      To settle before copying
-        tutorial1-alice.pdf: "alice" leaves a doubt; include it if it's your own tutorial, or else rename or exclude it
-        tutorial7-solutions.pdf: no tutorial matches this solution; rename or exclude it, or include it to keep it private
+    To settle before copying
+      tutorial1-alice.pdf: "alice" leaves a doubt; include it if it's your own tutorial, or else rename or exclude it
+      tutorial7-solutions.pdf: no tutorial matches this solution; rename or exclude it, or include it to keep it private
 
-      Not ready to copy: 2 things to settle.
-
-      """
-    expect run_command("preview old new.txt") == CommandResult { exit_code: 1, stdout }
-  })
+    Not ready to copy: 2 things to settle.
+    """)
 }
 
 test "a tutorial's sheet that was kept back keeps its solution private" with scenarios {
@@ -1146,7 +1149,7 @@ test "a tutorial's sheet that was kept back keeps its solution private" with sce
       deadline tutorial1 2026-10-02
       """
     write_file("old/schedule.txt", old_schedule)
-    stdout = """
+    expect_output("preview old new.txt", output: """
       Lectures
         Mon 2026-10-05 -> Tue 2027-01-12
           student/week1-2026-10-05-intro.pdf -> week1-2027-01-12-intro.pdf
@@ -1162,9 +1165,7 @@ test "a tutorial's sheet that was kept back keeps its solution private" with sce
         Tue 2027-01-19
 
       Ready to copy 4 files.
-
-      """
-    expect run_command("preview old new.txt") == CommandResult { stdout }
+      """)
     expect run_command("create old new.txt spring").exit_code == 0
     expect schedule_of("spring").deadlines.map(line => line.assignment) == ["tutorial1"]
   })
@@ -1222,7 +1223,7 @@ test "a week's solutions may be its assignment's or its tutorial's" with scenari
     "week1/solutions.pdf",
   ]
   with_files(paths, "term 2027-01-11 to 2027-01-15\ndays Tue\ntutorials Wed Fri\n", () => {
-    stdout = """
+    expect_output("preview old new.txt", exit_code: 1, output: """
       Lectures
         Mon 2026-10-05 -> Tue 2027-01-12
           week1/2026-10-05-intro.pdf -> week1/2027-01-12-intro.pdf
@@ -1239,27 +1240,13 @@ test "a week's solutions may be its assignment's or its tutorial's" with scenari
         week1/solutions.pdf: an assignment and a tutorial both match this solution; rename or exclude it, or include it to keep it private
 
       Not ready to copy: 1 thing to settle.
-
-      """
-    expect run_command("preview old new.txt") == CommandResult { exit_code: 1, stdout }
+      """)
 
     add_line("new.txt", "include week1/solutions.pdf")
     expect run_command("create old new.txt spring").exit_code == 0
     expect schedule_of("spring").items.has(schedule.Item { path: paths[3], timing: :hold })
   })
 }
-
-// Each file that the lines list is in spring/private, and holds its own path. It's 8 January 2027.
-fn with_schedule(lines: Str, scene: fn()) {
-  scenarios.run(main, autostart: false, scene: () => {
-    write_file("spring/schedule.txt", lines)
-    for item in schedule.parse(lines).items { write_file("spring/private/{item.path}", item.path) }
-    set_time("2027-01-08T12:00")
-    scene()
-  })
-}
-
-fn released_lines(paths: [Str]) -> Text { paths.map(path => "released {path}\n").join("") }
 
 test "a folder and a held file are given ahead of their days" with scenarios {
   lines = """
@@ -1277,19 +1264,17 @@ test "a folder and a held file are given ahead of their days" with scenarios {
     """
   with_schedule(lines, () => {
     write_file("spring/private/week2/jottings.txt", "")
-    given = """
+    expect_output("give spring week2", output: """
       released week2/2099-01-20-trees.pdf
       released week2/code/demo.py
       released week2/2099-01-22-heaps.pdf
       released week2/hw1-due-2099-01-29.pdf
-
-      """
-    expect run_command("give spring week2") == CommandResult { stdout: given }
+      """)
     expect run_command("give spring week2/") == CommandResult {}
     expect run_command("give spring syllabus.pdf")
       == CommandResult { stdout: "released syllabus.pdf\n" }
 
-    stdout = """
+    expect_output("status spring", output: """
       waiting   Tue 2099-01-13  week1/2099-01-13-intro.pdf
       released  Tue 2099-01-20  week2/2099-01-20-trees.pdf
       released  Tue 2099-01-20  week2/code/demo.py
@@ -1299,9 +1284,7 @@ test "a folder and a held file are given ahead of their days" with scenarios {
       held                      week2/draft.pdf
       released                  syllabus.pdf
       unlisted                  week2/jottings.txt
-
-      """
-    expect run_command("status spring") == CommandResult { stdout }
+      """)
 
     stderr = "rollover: nothing is named week in the schedule, private/ or student/\n"
     expect run_command("give spring week") == CommandResult { exit_code: 2, stderr }
@@ -1545,34 +1528,15 @@ fn give_in_model(edit places: [Whereabouts], named: Str, is_closed: Bool) -> (u8
   (exit_code, stdout)
 }
 
-// The course also has three Monday lectures. `rest` is all that the preview prints after them.
-fn expect_unsettled(paths: [Str], more_lines: Str = "", in_second_lecture: Str = "", rest: Str) {
-  lectures: List<Str> = [
-    "week1-2026-10-05-intro.pdf", "week2-2026-10-12-lists.pdf", "week3-2026-10-19-trees.pdf",
-  ]
-  stdout = """
-    Lectures
-      Mon 2026-10-05 -> Mon 2027-01-11
-        week1-2026-10-05-intro.pdf -> week1-2027-01-11-intro.pdf
-      Mon 2026-10-12 -> Mon 2027-01-18
-        week2-2026-10-12-lists.pdf -> week2-2027-01-18-lists.pdf
-    {in_second_lecture}  Mon 2026-10-19 -> Mon 2027-01-25
-        week3-2026-10-19-trees.pdf -> week3-2027-01-25-trees.pdf
-
-    {rest}
-
-    """
-  with_files(lectures + paths, "term 2027-01-11 to 2027-01-29\ndays Mon\n{more_lines}", () => {
-    expect run_command("preview old new.txt") == CommandResult { exit_code: 1, stdout }
-  })
-}
-
 test "including my sheet by its name doesn't include a student's file of that name" with scenarios {
   paths: List<Str> = [
     "week1/hw1-due-2026-10-09.pdf", "hw1-heaps.pdf", "hw1/alice/hw1-heaps.pdf", "admin/syllabus.md",
     "hw1-marking-scheme.pdf",
   ]
-  expect_unsettled(paths, "include hw1-heaps.pdf\ninclude syllabus.md\n", rest: """
+  calendar = "{three_mondays}include hw1-heaps.pdf\ninclude syllabus.md\n"
+  expect_preview(three_lectures + paths, calendar, exit_code: 1, output: """
+    {three_lectures_moved}
+
     Assignments
       hw1: out Mon 2027-01-11, due Fri 2027-01-15
         hw1-heaps.pdf -> hw1-heaps.pdf
@@ -1594,7 +1558,9 @@ test "a project's solution isn't taken for hw1's by the number after the word" w
     "week1/hw1-due-2026-10-09.pdf", "week2/project-due-2026-10-23.pdf", "project-solution-1.pdf",
     "project-solution.pdf", "project/solution1.py", "hw1/solutions/ex2.py",
   ]
-  expect_unsettled(paths, rest: """
+  expect_preview(three_lectures + paths, three_mondays, exit_code: 1, output: """
+    {three_lectures_moved}
+
     Assignments
       hw1: out Mon 2027-01-11, due Fri 2027-01-15
         week1/hw1-due-2026-10-09.pdf -> week1/hw1-due-2027-01-15.pdf
@@ -1616,8 +1582,16 @@ test "a late deadline isn't taken for a lecture's date" with scenarios {
     "week3/questions-due-2026-10-20.pdf", "week3/questions-late-2026-10-23.pdf",
     "week3/answers.pdf", "week2/lecture-field-extension-2026-10-12.pdf",
   ]
-  extra = "    {paths[3]} -> week2/lecture-field-extension-2027-01-18.pdf\n"
-  expect_unsettled(paths, "include *\n", in_second_lecture: extra, rest: """
+  expect_preview(three_lectures + paths, "{three_mondays}include *\n", exit_code: 1, output: """
+    Lectures
+      Mon 2026-10-05 -> Mon 2027-01-11
+        week1-2026-10-05-intro.pdf -> week1-2027-01-11-intro.pdf
+      Mon 2026-10-12 -> Mon 2027-01-18
+        week2-2026-10-12-lists.pdf -> week2-2027-01-18-lists.pdf
+        week2/lecture-field-extension-2026-10-12.pdf -> week2/lecture-field-extension-2027-01-18.pdf
+      Mon 2026-10-19 -> Mon 2027-01-25
+        week3-2026-10-19-trees.pdf -> week3-2027-01-25-trees.pdf
+
     Assignments
       assignment-2027-01-25: out Mon 2027-01-25, due Tue 2027-01-26
         week3/questions-due-2026-10-20.pdf -> week3/questions-due-2027-01-26.pdf
@@ -1633,7 +1607,10 @@ test "a late deadline isn't taken for a lecture's date" with scenarios {
 test "a resit in a held solution's name stops the copy" with scenarios {
   resit = "week1-solutions-resit-2026-10-30.pdf"
   paths = ["week1-hw1-due-2026-10-09.pdf", "week1-lab1-due-2026-10-09.pdf", "hw1-key.pdf", resit]
-  expect_unsettled(paths, "include {resit}\n", rest: """
+  calendar = "{three_mondays}include {resit}\n"
+  expect_preview(three_lectures + paths, calendar, exit_code: 1, output: """
+    {three_lectures_moved}
+
     Assignments
       hw1: out Mon 2027-01-11, due Fri 2027-01-15
         week1-hw1-due-2026-10-09.pdf -> week1-hw1-due-2027-01-15.pdf
@@ -1660,7 +1637,10 @@ test "an exam isn't handed out as homework" with scenarios {
     "week3/midterm-problems.pdf",
     "week3/midterm-problems-answers.pdf",
   ]
-  expect_unsettled(paths, "include *\ninclude {practice}\n", rest: """
+  calendar = "{three_mondays}include *\ninclude {practice}\n"
+  expect_preview(three_lectures + paths, calendar, exit_code: 1, output: """
+    {three_lectures_moved}
+
     Assignments
       hw3: out Mon 2027-01-25, due Fri 2027-01-29
         week3/hw3-exam-practice-due-2026-10-23.pdf -> week3/hw3-exam-practice-due-2027-01-29.pdf
@@ -1699,7 +1679,7 @@ test "a solution doesn't come out while I hold its sheet" with scenarios {
     add_line("spring/schedule.txt", "deadline hw2 2020-01-27")
     released = released_lines(["week1-2020-01-13-intro.pdf", "hw3-solution.pdf"])
     expect run_command("release spring") == CommandResult { stdout: released }
-    stdout = """
+    expect_output("status spring", output: """
       released  Mon 2020-01-13  week1-2020-01-13-intro.pdf
       released  Tue 2020-02-04  hw3-solution.pdf
       held                      hw1-due-2020-01-20.pdf
@@ -1707,9 +1687,7 @@ test "a solution doesn't come out while I hold its sheet" with scenarios {
       held                      hw2-due-2020-01-27.pdf
       held                      hw2-solution.pdf
       released                  hw3-due-2020-02-03.pdf
-
-      """
-    expect run_command("status spring") == CommandResult { stdout }
+      """)
 
     expect run_command("give spring hw1-due-2020-01-20.pdf").exit_code == 0
     expect run_command("release spring")
@@ -1765,7 +1743,10 @@ test "a week has a tutorial that's only known by its date" with scenarios {
     "week2/tutorial1-solutions.pdf", "hw1-solution.pdf", "tutorials/2026-10-15.pdf",
     "week2/solutions.pdf",
   ]
-  expect_unsettled(paths, "tutorials Wed Fri\ninclude tutorial1*\n", rest: """
+  calendar = "{three_mondays}tutorials Wed Fri\ninclude tutorial1*\n"
+  expect_preview(three_lectures + paths, calendar, exit_code: 1, output: """
+    {three_lectures_moved}
+
     Tutorials
       tutorial-2027-01-20: out Mon 2027-01-18, meets Wed 2027-01-20, Fri 2027-01-22
         tutorials/2026-10-15.pdf -> tutorials/2027-01-20.pdf
