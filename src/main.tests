@@ -7,13 +7,14 @@ import ./expectations
 
 const example = embed "../example/"
 
-const create_spring = "create autumn spring.txt spring"
-const extend_hw1 = "extend spring hw1 2027-02-03"
+pub const create_spring = "create autumn spring.txt spring"
+
+pub const extend_hw1 = "extend spring hw1 2027-02-03"
 
 fn with_machine(scene: fn()) { scenarios.run(main, autostart: false, scene: () => scene()) }
 
 // Each file of the old course holds its own path, so that a test can tell where a copy came from.
-fn with_course(scene: fn()) {
+pub fn with_course(scene: fn()) {
   with_machine(() => {
     for (path, contents) in example {
       write_file(path, if path.starts_with("autumn/") { path.bytes } else { contents })
@@ -24,7 +25,7 @@ fn with_course(scene: fn()) {
 }
 
 // The example has been rolled over to spring/.
-fn with_spring(at: Str, scene: fn()) {
+pub fn with_spring(at: Str, scene: fn()) {
   with_course(() => {
     expect run_command(create_spring).exit_code == 0
     set_time(at)
@@ -33,7 +34,7 @@ fn with_spring(at: Str, scene: fn()) {
 }
 
 // The course is in old/, and the calendar in new.txt. Each old file holds its own path.
-fn with_files(paths: [Str], calendar: Str, scene: fn()) {
+pub fn with_files(paths: [Str], calendar: Str, scene: fn()) {
   with_machine(() => {
     for path in paths { write_file("old/{path}", path) }
     write_file("new.txt", calendar)
@@ -42,7 +43,7 @@ fn with_files(paths: [Str], calendar: Str, scene: fn()) {
 }
 
 // Each file that the lines list is in spring/private, and holds its own path. It's 8 January 2027.
-fn with_schedule(lines: Str, scene: fn()) {
+pub fn with_schedule(lines: Str, scene: fn()) {
   with_machine(() => {
     write_file("spring/schedule.txt", lines)
     for item in schedule.parse(lines).items { write_file("spring/private/{item.path}", item.path) }
@@ -52,46 +53,47 @@ fn with_schedule(lines: Str, scene: fn()) {
 }
 
 // Sets the machine's clock, in UTC.
-fn set_time(text: Str) {
+pub fn set_time(text: Str) {
   wanted = time.parse("{text}:00Z") else panic("a test has a bad time")
   scenarios.move_clock(wanted - scenarios.main_host().run_function(() => Clock.now()))
 }
 
-fn add_line(path: Str, line: Str) {
+pub fn add_line(path: Str, line: Str) {
   write_file(path, "{read_file(path) else panic("no such file")}{line}\n")
 }
 
-fn files_in(folder: Str) -> List<Text> {
+pub fn files_in(folder: Str) -> List<Text> {
   paths = scenarios.main_host().edit_disk(disk => disk.files.keys())
   paths.filter_map(path => "{try path.strip_prefix("{folder}/")}").sorted()
 }
 
-fn schedule_of(folder: Str) -> schedule.Schedule {
+pub fn schedule_of(folder: Str) -> schedule.Schedule {
   schedule.parse(read_file("{folder}/schedule.txt") else panic("there's no schedule"))
 }
 
-fn released_lines(paths: [Str]) -> Text { paths.map(path => "released {path}\n").join("") }
+pub fn released_lines(paths: [Str]) -> Text { paths.map(path => "released {path}\n").join("") }
 
 // `output` is all that the command prints, except for the last line break.
-fn expect_output(command: Str, exit_code: u8 = 0, output: Str) {
+pub fn expect_output(command: Str, exit_code: u8 = 0, output: Str) {
   expect run_command(command) == CommandResult { exit_code, stdout: "{output}\n" }
 }
 
-fn expect_preview(paths: [Str], calendar: Str, exit_code: u8 = 0, output: Str) {
+pub fn expect_preview(paths: [Str], calendar: Str, exit_code: u8 = 0, output: Str) {
   with_files(paths, calendar, () => expect_output("preview old new.txt", exit_code, output))
 }
 
-const one_week = "term 2027-01-11 to 2027-01-15\ndays Tue Thu\n"
-const mondays = "term 2027-01-11 to 2027-03-19\ndays Mon\n"
+pub const one_week = "term 2027-01-11 to 2027-01-15\ndays Tue Thu\n"
+
+pub const mondays = "term 2027-01-11 to 2027-03-19\ndays Mon\n"
 
 // These lectures just fill `three_mondays`, so a preview begins with `three_lectures_moved`.
-const three_lectures: List<Str> = [
+pub const three_lectures: List<Str> = [
   "week1-2026-10-05-intro.pdf", "week2-2026-10-12-lists.pdf", "week3-2026-10-19-trees.pdf",
 ]
 
-const three_mondays = "term 2027-01-11 to 2027-01-29\ndays Mon\n"
+pub const three_mondays = "term 2027-01-11 to 2027-01-29\ndays Mon\n"
 
-const three_lectures_moved = """
+pub const three_lectures_moved = """
   Lectures
     Mon 2026-10-05 -> Mon 2027-01-11
       week1-2026-10-05-intro.pdf -> week1-2027-01-11-intro.pdf
@@ -100,48 +102,6 @@ const three_lectures_moved = """
     Mon 2026-10-19 -> Mon 2027-01-25
       week3-2026-10-19-trees.pdf -> week3-2027-01-25-trees.pdf
   """
-
-const example_preview: [u8] = embed "../test/preview.out"
-
-test "the example's preview" with scenarios {
-  with_course(() => {
-    expect run_command("preview autumn spring.txt")
-      == CommandResult { stdout: example_preview.utf8_lossy() }
-  })
-}
-
-test "a preview says what doesn't fit" with scenarios {
-  with_course(() => {
-    add_line("spring.txt", "holiday 2027-01-28")
-    ran = run_command("preview autumn spring.txt")
-    expect ran.exit_code == 1
-    expect ran.stdout.contains("Mon 2026-10-19 -> no room\n")
-    expect ran.stdout.ends_with("Not ready to copy: 1 thing to settle.\n")
-  })
-}
-
-test "input that can't be read" with scenarios {
-  with_course(() => {
-    expect run_command("preview summer spring.txt")
-      == CommandResult { exit_code: 2, stderr: "rollover: \"summer\": no such file or folder\n" }
-    add_line("spring.txt", "days Funday")
-    message = "rollover: spring.txt: line 6: expected a day such as Tue, not \"Funday\"\n"
-    expect run_command("preview autumn spring.txt")
-      == CommandResult { exit_code: 2, stderr: message }
-  })
-}
-
-test "the copies are private, and the old folder stays as it was" with scenarios {
-  with_course(() => {
-    before = files_in("autumn")
-    expect run_command(create_spring).exit_code == 0
-    expect files_in("spring/private").size == 7 and files_in("spring/student").is_empty()
-    expect read_file("spring/private/week3-2027-01-26-trees.md")
-      == "autumn/week2-2026-10-12-trees.md"
-    expect files_in("autumn") == before
-    for path in before { expect read_file("autumn/{path}") == "autumn/{path}" }
-  })
-}
 
 test "students' work isn't copied, even if everything is included" with scenarios {
   with_course(() => {
@@ -165,40 +125,6 @@ test "a schedule.txt of the lecturer's own doesn't make student/ theirs" with sc
     expect ran.exit_code == 0 and ran.stdout.contains("student/: students' work")
     expect files_in("spring/private").size == 7
   })
-}
-
-test "nothing is copied until a doubtful file is settled" with scenarios {
-  with_course(() => {
-    write_file("autumn/hw1-bob.md", "")
-    expect run_command(create_spring).exit_code == 1 and files_in("spring").is_empty()
-    add_line("spring.txt", "exclude *bob*")
-    expect run_command(create_spring).exit_code == 0 and files_in("spring/private").size == 7
-  })
-}
-
-test "nothing is copied until every required lecture has a day" with scenarios {
-  with_course(() => {
-    add_line("spring.txt", "holiday 2027-01-28")
-    expect run_command(create_spring).exit_code == 1 and files_in("spring").is_empty()
-    add_line("spring.txt", "optional 2026-10-19")
-    expect run_command(create_spring).exit_code == 0 and files_in("spring/private").size == 6
-  })
-}
-
-test "the new folder can't be in use, inside the old one or inside a missing one" with scenarios {
-  with_course(() => {
-    write_file("spring/mine", "mine")
-    expect run_command(create_spring).stderr.contains("already has something in it")
-    expect files_in("spring") == ["mine"]
-    expect run_command("create autumn spring.txt autumn/next").stderr.contains("inside the old")
-    expect run_command("create autumn spring.txt no/such").stderr
-      == "rollover: couldn't create no/such: no such file or folder\n"
-  })
-}
-
-test "whatever fails, the new folder is whole or missing" with scenarios {
-  set_time_limit(120s)
-  with_course(() => scenarios.check_all_or_nothing(create_spring))
 }
 
 const solution_released = "released hw1-solution.md\n"
@@ -365,136 +291,6 @@ test "a folder that was rolled over can be rolled over again" with scenarios {
   })
 }
 
-test "weeks 9 and 10 become one folder, with no leading zero" with scenarios {
-  paths: List<Str> = ["Week 9/2026-11-23 sorting.pdf", "Week 10/2026-11-30 graphs.pdf"]
-  expect_preview(paths, one_week, output: """
-    Lectures
-      Mon 2026-11-23 -> Tue 2027-01-12
-        Week 9/2026-11-23 sorting.pdf -> Week 1/2027-01-12 sorting.pdf
-      Mon 2026-11-30 -> Thu 2027-01-14
-        Week 10/2026-11-30 graphs.pdf -> Week 1/2027-01-14 graphs.pdf
-
-    Ready to copy 2 files.
-    """)
-}
-
-test "each spelling of a week has its own padding" with scenarios {
-  paths: List<Str> = [
-    "Week 9/week09-2026-11-23-sorting.pdf",
-    "Week 10/week10-2026-11-30-graphs.pdf",
-  ]
-  expect_preview(paths, one_week, output: """
-    Lectures
-      Mon 2026-11-23 -> Tue 2027-01-12
-        Week 9/week09-2026-11-23-sorting.pdf -> Week 1/week01-2027-01-12-sorting.pdf
-      Mon 2026-11-30 -> Thu 2027-01-14
-        Week 10/week10-2026-11-30-graphs.pdf -> Week 1/week01-2027-01-14-graphs.pdf
-
-    Ready to copy 2 files.
-    """)
-}
-
-test "a dropped lecture's leading zero counts" with scenarios {
-  paths: List<Str> = [
-    "wk1-2026-09-28-intro.pdf", "wk02-2026-10-05-history-optional.pdf",
-    "wk10-2026-11-30-graphs.pdf",
-  ]
-  expect_preview(paths, one_week, output: """
-    Lectures
-      Mon 2026-09-28 -> Tue 2027-01-12
-        wk1-2026-09-28-intro.pdf -> wk01-2027-01-12-intro.pdf
-      Mon 2026-10-05 -> dropped (optional)
-      Mon 2026-11-30 -> Thu 2027-01-14
-        wk10-2026-11-30-graphs.pdf -> wk01-2027-01-14-graphs.pdf
-
-    Not copied
-      wk02-2026-10-05-history-optional.pdf: its optional lecture no longer fits
-
-    Ready to copy 2 files.
-    """)
-}
-
-test "week 0, an excluded file and a held one cause no padding" with scenarios {
-  paths: List<Str> = [
-    "week0-2026-09-21-intro.pdf", "week10-2026-11-30-graphs.pdf", "week03-2026-10-12-draft.pdf",
-    "week07-midterm.pdf",
-  ]
-  calendar = "{one_week}exclude *-draft.pdf\ninclude week07-midterm.pdf\n"
-  expect_preview(paths, calendar, output: """
-    Lectures
-      Mon 2026-09-21 -> Tue 2027-01-12
-        week0-2026-09-21-intro.pdf -> week1-2027-01-12-intro.pdf
-      Mon 2026-11-30 -> Thu 2027-01-14
-        week10-2026-11-30-graphs.pdf -> week1-2027-01-14-graphs.pdf
-
-    Copied, but kept private
-      week07-midterm.pdf
-
-    Not copied
-      week03-2026-10-12-draft.pdf: excluded
-
-    Ready to copy 3 files.
-    """)
-}
-
-test "files from weeks 9 and 10 that would share a name stop the copy" with scenarios {
-  paths: List<Str> = [
-    "Week 9/2026-11-23 sorting.pdf",
-    "Week 9/notes.pdf",
-    "Week 10/2026-11-30 graphs.pdf",
-    "Week 10/notes.pdf",
-  ]
-  expect_preview(paths, one_week, exit_code: 1, output: """
-    Lectures
-      Mon 2026-11-23 -> Tue 2027-01-12
-        Week 9/2026-11-23 sorting.pdf -> Week 1/2027-01-12 sorting.pdf
-        Week 9/notes.pdf -> Week 1/notes.pdf
-      Mon 2026-11-30 -> Thu 2027-01-14
-        Week 10/2026-11-30 graphs.pdf -> Week 1/2027-01-14 graphs.pdf
-        Week 10/notes.pdf -> Week 1/notes.pdf
-
-    To settle before copying
-      Week 1/notes.pdf: Week 9/notes.pdf and Week 10/notes.pdf would share this name; rename or exclude one
-
-    Not ready to copy: 1 thing to settle.
-    """)
-}
-
-test "the preview, the copies and the schedule write weeks alike" with scenarios {
-  paths: List<Str> = [
-    "Week 9/2019-11-25 sorting.pdf",
-    "Week 10/2019-12-02 graphs.pdf",
-    "Week 10/hw1 due 2019-12-09.pdf",
-    "Week 11/hw1 solution.pdf",
-  ]
-  calendar = "term 2020-01-13 to 2020-01-17\ndays Tue Thu\nlast-deadline 2020-01-31\n"
-  with_files(paths, calendar, () => {
-    expect_output("create old new.txt spring", output: """
-      Lectures
-        Mon 2019-11-25 -> Tue 2020-01-14
-          Week 9/2019-11-25 sorting.pdf -> Week 1/2020-01-14 sorting.pdf
-        Mon 2019-12-02 -> Thu 2020-01-16
-          Week 10/2019-12-02 graphs.pdf -> Week 1/2020-01-16 graphs.pdf
-
-      Assignments
-        hw1: out Thu 2020-01-16, due Thu 2020-01-23
-          Week 10/hw1 due 2019-12-09.pdf -> Week 1/hw1 due 2020-01-23.pdf
-          Week 11/hw1 solution.pdf -> Week 2/hw1 solution.pdf (solution, out Fri 2020-01-24)
-
-      Copied 4 files. They stay private until they're released.
-      """)
-
-    set_time("2027-01-08T12:00")
-    expect_output("release spring", output: """
-      released Week 1/2020-01-14 sorting.pdf
-      released Week 1/2020-01-16 graphs.pdf
-      released Week 1/hw1 due 2020-01-23.pdf
-      released Week 2/hw1 solution.pdf
-      """)
-    expect read_file("spring/student/Week 2/hw1 solution.pdf") == "Week 11/hw1 solution.pdf"
-  })
-}
-
 type Days = Int where 0 <= it <= 20
 type Action = release_after(Days) | extend(which: Days, until_days_ahead: Days)
 type Actions = List<Action> where it.size <= 6
@@ -596,22 +392,6 @@ test "a first deadline with last year's date is refused" with scenarios {
     expect run_command("create old new.txt spring").exit_code == 0
     expect run_command("extend spring hw1 2026-01-20").stderr
       == "rollover: hw1 isn't all handed out until 2027-01-11\n"
-  })
-}
-
-test "create copies just what the preview calls ready, however names nest" with scenarios {
-  first = each("hw1", "hw1/code", "hw1/code/data")
-  second = each("hw1", "hw1.pdf", "hw1/code", "hw1/code/data", "hw1/data")
-  paths: List<Text> = [
-    "week1-2026-10-05.pdf",
-    "2026-10-05-hw1.pdf",
-    "private/{first}",
-    "public/{second}",
-  ]
-  with_files(paths.map(path => path[..]), mondays, () => {
-    previewed = run_command("preview old new.txt").exit_code
-    expect run_command("create old new.txt spring").exit_code == previewed
-    if second == "hw1.pdf" { expect previewed == 0 }
   })
 }
 
@@ -931,31 +711,6 @@ test "a lecture with no week stops the copy" with scenarios {
       2026-10-29/heaps.md: it has a date, so it may be a lecture; put its week in its name or exclude it, or include its whole path to keep it private
 
     Not ready to copy: 2 things to settle.
-    """)
-}
-
-test "a date that stays in a name is pointed out" with scenarios {
-  paths: List<Str> = [
-    "week1-2026-10-05-intro.pdf", "week2-2026-10-12-trees.pdf",
-    "week1-2026-10-05/2026-10-07-hw1-due-2026-10-14.pdf", "week2-2026-10-12/2026-10-13-reading.pdf",
-  ]
-  expect_preview(paths, "{one_week}last-deadline 2027-01-29\n", output: """
-    Lectures
-      Mon 2026-10-05 -> Tue 2027-01-12
-        week1-2026-10-05-intro.pdf -> week1-2027-01-12-intro.pdf
-      Mon 2026-10-12 -> Thu 2027-01-14
-        week2-2026-10-12-trees.pdf -> week1-2027-01-14-trees.pdf
-        week2-2026-10-12/2026-10-13-reading.pdf -> week1-2027-01-14/2026-10-13-reading.pdf
-
-    Assignments
-      hw1: out Thu 2027-01-14, due Thu 2027-01-21
-        week1-2026-10-05/2026-10-07-hw1-due-2026-10-14.pdf -> week1-2026-10-05/2027-01-14-hw1-due-2027-01-21.pdf
-
-    To check
-      week1-2027-01-14/2026-10-13-reading.pdf: 2026-10-13 wasn't changed; rename it if that's last term's date
-      week1-2026-10-05/2027-01-14-hw1-due-2027-01-21.pdf: 2026-10-05 wasn't changed; rename it if that's last term's date
-
-    Ready to copy 4 files.
     """)
 }
 
