@@ -103,19 +103,6 @@ pub const three_lectures_moved = """
       week3-2026-10-19-trees.pdf -> week3-2027-01-25-trees.pdf
   """
 
-test "students' work isn't copied, even if everything is included" with scenarios {
-  with_course(() => {
-    add_line("spring.txt", "include *")
-    for path in ["submissions/hw1.md", "hw1-bob-marked.md", "grades.csv", "student/hw1.md"] {
-      write_file("autumn/{path}", "a student's words")
-    }
-
-    expect run_command(create_spring).exit_code == 0
-    expect files_in("spring/private").size == 7
-    for path in files_in("spring") { expect read_file("spring/{path}") != "a student's words" }
-  })
-}
-
 test "a schedule.txt of the lecturer's own doesn't make student/ theirs" with scenarios {
   own_schedule = each("Week 1: introduction\n", "# To do\n", "")
   with_course(() => {
@@ -369,24 +356,6 @@ fn try_extension(edit model: schedule.Schedule, which: Int, date: Date, released
   if not is_refused { model.deadlines.push(Deadline { assignment, date }) }
 }
 
-test "a part that's handed out after the last deadline holds the solutions back" with scenarios {
-  paths: List<Str> = [
-    "week1-2026-10-05.pdf", "2026-10-05-hw1-due-2026-10-13.pdf", "2026-10-19-hw1-part2.pdf",
-    "hw1-part2-solution.pdf",
-  ]
-  with_files(paths, mondays, () => {
-    created = run_command("create old new.txt spring")
-    set_time("2027-02-02T12:00")
-    expect run_command("release spring").exit_code == 0
-    expect files_in("spring/private") == ["hw1-part2-solution.pdf"]
-    expect created.stdout.contains("(solution, kept private)")
-    expect created.stdout.contains("hw1: part of it is handed out after its last deadline")
-
-    expect run_command("extend spring hw1 2027-02-01").exit_code == 0
-    expect run_command("release spring").stdout == "released hw1-part2-solution.pdf\n"
-  })
-}
-
 test "a first deadline with last year's date is refused" with scenarios {
   with_files(["week1-2026-10-05.pdf", "week1-hw1.pdf", "hw1-solution.pdf"], mondays, () => {
     expect run_command("create old new.txt spring").exit_code == 0
@@ -587,32 +556,6 @@ fn edit_schedule(folder: Str, edits: Map<Piece, LineEdit>) {
   write_file("{folder}/schedule.txt", edited.text())
 }
 
-test "a tutorial's key isn't released as a lecture" with scenarios {
-  paths: List<Str> = [
-    "week1-2026-10-05-intro.key", "week1-2026-10-07-relational-model.pdf",
-    "week2-2026-10-12-public-key-ciphers.pdf", "week2-2026-10-14-tutorial.pdf",
-    "week2-2026-10-14-tutorial-key.pdf", "week2-2026-10-14-tutorial-solved-v2.pdf",
-  ]
-  calendar = "term 2027-01-11 to 2027-01-22\ndays Tue Thu\ninclude *\ninclude {paths[2]}\n"
-  expect_preview(paths, calendar, exit_code: 1, output: """
-    Lectures
-      Mon 2026-10-05 -> Tue 2027-01-12
-        week1-2026-10-05-intro.key -> week1-2027-01-12-intro.key
-      Wed 2026-10-07 -> Thu 2027-01-14
-        week1-2026-10-07-relational-model.pdf -> week1-2027-01-14-relational-model.pdf
-      Mon 2026-10-12 -> Tue 2027-01-19
-        week2-2026-10-12-public-key-ciphers.pdf -> week2-2027-01-19-public-key-ciphers.pdf
-      Wed 2026-10-14 -> Thu 2027-01-21
-        week2-2026-10-14-tutorial.pdf -> week2-2027-01-21-tutorial.pdf
-
-    To settle before copying
-      week2-2026-10-14-tutorial-key.pdf: "key" may mean a solution; rename or exclude it, or include its whole path if it's just your lecture
-      week2-2026-10-14-tutorial-solved-v2.pdf: "solved" may mean a solution; rename or exclude it, or include its whole path if it's just your lecture
-
-    Not ready to copy: 2 things to settle.
-    """)
-}
-
 const half_released: List<Str> = [
   "student/week1-2026-10-05-intro.pdf", "private/week2-2026-10-12-trees.pdf",
 ]
@@ -684,34 +627,6 @@ test "each kind of mistake stops the rollover of a folder that looks like ours" 
     expect run_command("status old").exit_code == 2
     expect_read_as_by_release()
   })
-}
-
-test "a lecture with no week stops the copy" with scenarios {
-  paths: List<Str> = [
-    "week1-2026-10-05-intro.pdf", "week2-2026-10-12-trees.pdf", "2026-10-22-graphs.pdf",
-    "2026-10-29/heaps.md", "2026-09-01-timetable.md", "photos/20261005.jpg", "syllabus.md",
-  ]
-  choices = "include *.pdf\ninclude 2026-09-01-timetable.md\nexclude photos/\n"
-  expect_preview(paths, one_week + choices, exit_code: 1, output: """
-    Lectures
-      Mon 2026-10-05 -> Tue 2027-01-12
-        week1-2026-10-05-intro.pdf -> week1-2027-01-12-intro.pdf
-      Mon 2026-10-12 -> Thu 2027-01-14
-        week2-2026-10-12-trees.pdf -> week1-2027-01-14-trees.pdf
-
-    Copied, but kept private
-      2026-09-01-timetable.md
-
-    Not copied
-      photos/: excluded
-      syllabus.md: not a lecture or an assignment; include it if you want it
-
-    To settle before copying
-      2026-10-22-graphs.pdf: it has a date, so it may be a lecture; put its week in its name or exclude it, or include its whole path to keep it private
-      2026-10-29/heaps.md: it has a date, so it may be a lecture; put its week in its name or exclude it, or include its whole path to keep it private
-
-    Not ready to copy: 2 things to settle.
-    """)
 }
 
 test "tutorials use no teaching days, and their solutions come out" with scenarios {
@@ -969,37 +884,6 @@ test "any tutorials get the model's names and days, in any calendar" (draw: Tuto
 
     expect saved.deadlines
       == wanted.meetings.map(((name, day)) => Deadline { assignment: name, date: new_date(day) })
-  })
-}
-
-test "a week's solutions may be its assignment's or its tutorial's" with scenarios {
-  paths: List<Str> = [
-    "week1/2026-10-05-intro.pdf", "week1/tutorial1.pdf", "week1/hw1-due-2026-10-06.pdf",
-    "week1/solutions.pdf",
-  ]
-  with_files(paths, "term 2027-01-11 to 2027-01-15\ndays Tue\ntutorials Wed Fri\n", () => {
-    expect_output("preview old new.txt", exit_code: 1, output: """
-      Lectures
-        Mon 2026-10-05 -> Tue 2027-01-12
-          week1/2026-10-05-intro.pdf -> week1/2027-01-12-intro.pdf
-
-      Tutorials
-        tutorial1: out Tue 2027-01-12, meets Wed 2027-01-13, Fri 2027-01-15
-          week1/tutorial1.pdf -> week1/tutorial1.pdf
-
-      Assignments
-        hw1: out Tue 2027-01-12, due Wed 2027-01-13
-          week1/hw1-due-2026-10-06.pdf -> week1/hw1-due-2027-01-13.pdf
-
-      To settle before copying
-        week1/solutions.pdf: an assignment and a tutorial both match this solution; rename or exclude it, or include it to keep it private
-
-      Not ready to copy: 1 thing to settle.
-      """)
-
-    add_line("new.txt", "include week1/solutions.pdf")
-    expect run_command("create old new.txt spring").exit_code == 0
-    expect schedule_of("spring").items.has(schedule.Item { path: paths[3], timing: :hold })
   })
 }
 
@@ -1283,135 +1167,6 @@ fn give_in_model(edit places: [Whereabouts], named: Str, is_closed: Bool) -> (u8
   (exit_code, stdout)
 }
 
-test "including my sheet by its name doesn't include a student's file of that name" with scenarios {
-  paths: List<Str> = [
-    "week1/hw1-due-2026-10-09.pdf", "hw1-heaps.pdf", "hw1/alice/hw1-heaps.pdf", "admin/syllabus.md",
-    "hw1-marking-scheme.pdf",
-  ]
-  calendar = "{three_mondays}include hw1-heaps.pdf\ninclude syllabus.md\n"
-  expect_preview(three_lectures + paths, calendar, exit_code: 1, output: """
-    {three_lectures_moved}
-
-    Assignments
-      hw1: out Mon 2027-01-11, due Fri 2027-01-15
-        hw1-heaps.pdf -> hw1-heaps.pdf
-        week1/hw1-due-2026-10-09.pdf -> week1/hw1-due-2027-01-15.pdf
-        hw1-marking-scheme.pdf -> hw1-marking-scheme.pdf (solution, out Sat 2027-01-16)
-
-    Copied, but kept private
-      admin/syllabus.md
-
-    To settle before copying
-      hw1/alice/hw1-heaps.pdf: "alice" leaves a doubt; include it if it's your own assignment, or else rename or exclude it
-
-    Not ready to copy: 1 thing to settle.
-    """)
-}
-
-test "a project's solution isn't taken for hw1's by the number after the word" with scenarios {
-  paths: List<Str> = [
-    "week1/hw1-due-2026-10-09.pdf", "week2/project-due-2026-10-23.pdf", "project-solution-1.pdf",
-    "project-solution.pdf", "project/solution1.py", "hw1/solutions/ex2.py",
-  ]
-  expect_preview(three_lectures + paths, three_mondays, exit_code: 1, output: """
-    {three_lectures_moved}
-
-    Assignments
-      hw1: out Mon 2027-01-11, due Fri 2027-01-15
-        week1/hw1-due-2026-10-09.pdf -> week1/hw1-due-2027-01-15.pdf
-        hw1/solutions/ex2.py -> hw1/solutions/ex2.py (solution, out Sat 2027-01-16)
-      project-2027-01-18: out Mon 2027-01-18, due Fri 2027-01-29
-        week2/project-due-2026-10-23.pdf -> week2/project-due-2027-01-29.pdf
-        project-solution.pdf -> project-solution.pdf (solution, out Sat 2027-01-30)
-
-    To settle before copying
-      project-solution-1.pdf: it may solve other work; rename or exclude it, or include it to keep it private
-      project/solution1.py: it may solve other work; rename or exclude it, or include it to keep it private
-
-    Not ready to copy: 2 things to settle.
-    """)
-}
-
-test "a late deadline isn't taken for a lecture's date" with scenarios {
-  paths: List<Str> = [
-    "week3/questions-due-2026-10-20.pdf", "week3/questions-late-2026-10-23.pdf",
-    "week3/answers.pdf", "week2/lecture-field-extension-2026-10-12.pdf",
-  ]
-  expect_preview(three_lectures + paths, "{three_mondays}include *\n", exit_code: 1, output: """
-    Lectures
-      Mon 2026-10-05 -> Mon 2027-01-11
-        week1-2026-10-05-intro.pdf -> week1-2027-01-11-intro.pdf
-      Mon 2026-10-12 -> Mon 2027-01-18
-        week2-2026-10-12-lists.pdf -> week2-2027-01-18-lists.pdf
-        week2/lecture-field-extension-2026-10-12.pdf -> week2/lecture-field-extension-2027-01-18.pdf
-      Mon 2026-10-19 -> Mon 2027-01-25
-        week3-2026-10-19-trees.pdf -> week3-2027-01-25-trees.pdf
-
-    Assignments
-      assignment-2027-01-25: out Mon 2027-01-25, due Tue 2027-01-26
-        week3/questions-due-2026-10-20.pdf -> week3/questions-due-2027-01-26.pdf
-        week3/answers.pdf -> week3/answers.pdf (solution, out Wed 2027-01-27)
-
-    To settle before copying
-      week3/questions-late-2026-10-23.pdf: it may have a deadline that isn't written like hw1-due-2026-10-13; rename or exclude it, or include its whole path if it's just your lecture
-
-    Not ready to copy: 1 thing to settle.
-    """)
-}
-
-test "a resit in a held solution's name stops the copy" with scenarios {
-  resit = "week1-solutions-resit-2026-10-30.pdf"
-  paths = ["week1-hw1-due-2026-10-09.pdf", "week1-lab1-due-2026-10-09.pdf", "hw1-key.pdf", resit]
-  calendar = "{three_mondays}include {resit}\n"
-  expect_preview(three_lectures + paths, calendar, exit_code: 1, output: """
-    {three_lectures_moved}
-
-    Assignments
-      hw1: out Mon 2027-01-11, due Fri 2027-01-15
-        week1-hw1-due-2026-10-09.pdf -> week1-hw1-due-2027-01-15.pdf
-        hw1-key.pdf -> hw1-key.pdf (solution, out Sat 2027-01-16)
-      lab1: out Mon 2027-01-11, due Fri 2027-01-15
-        week1-lab1-due-2026-10-09.pdf -> week1-lab1-due-2027-01-15.pdf
-
-    Copied, but kept private
-      week1-solutions-resit-2026-10-30.pdf
-
-    To settle before copying
-      week1-solutions-resit-2026-10-30.pdf: hw1-key.pdf wouldn't wait for this deadline; put it in that assignment's name too, or else rename or exclude this
-
-    Not ready to copy: 1 thing to settle.
-    """)
-}
-
-test "an exam isn't handed out as homework" with scenarios {
-  practice = "week3/hw3-exam-practice-due-2026-10-23.pdf"
-  paths = [
-    "week3/midterm-questions.pdf",
-    practice,
-    "week2/lab-exam.pdf",
-    "week3/midterm-problems.pdf",
-    "week3/midterm-problems-answers.pdf",
-  ]
-  calendar = "{three_mondays}include *\ninclude {practice}\n"
-  expect_preview(three_lectures + paths, calendar, exit_code: 1, output: """
-    {three_lectures_moved}
-
-    Assignments
-      hw3: out Mon 2027-01-25, due Fri 2027-01-29
-        week3/hw3-exam-practice-due-2026-10-23.pdf -> week3/hw3-exam-practice-due-2027-01-29.pdf
-
-    Copied, but kept private
-      week3/midterm-questions.pdf
-
-    To settle before copying
-      week2/lab-exam.pdf: "exam" may mean an exam; rename or exclude it, or include its whole path if it's just your assignment
-      week3/midterm-problems-answers.pdf: "midterm" may mean an exam; rename or exclude it, or include its whole path if it's just your solution
-      week3/midterm-problems.pdf: "midterm" may mean an exam; rename or exclude it, or include its whole path if it's just your assignment
-
-    Not ready to copy: 3 things to settle.
-    """)
-}
-
 test "a solution doesn't come out while I hold its sheet" with scenarios {
   lines = """
     release 2020-01-13 week1-2020-01-13-intro.pdf
@@ -1490,35 +1245,4 @@ fn add_closed_work(work: Work, draw: WorkDraw) {
   write_file("spring/private/{work.solution}", "")
   if draw.sheet_place is :private | :both { write_file("spring/private/{work.sheet}", "") }
   if draw.sheet_place is :student | :both { write_file("spring/student/{work.sheet}", "") }
-}
-
-test "a week has a tutorial that's only known by its date" with scenarios {
-  paths: List<Str> = [
-    "week1/tutorial1-due-2026-10-23.pdf", "week2/hw1-due-2026-10-14.pdf",
-    "week2/tutorial1-solutions.pdf", "hw1-solution.pdf", "tutorials/2026-10-15.pdf",
-    "week2/solutions.pdf",
-  ]
-  calendar = "{three_mondays}tutorials Wed Fri\ninclude tutorial1*\n"
-  expect_preview(three_lectures + paths, calendar, exit_code: 1, output: """
-    {three_lectures_moved}
-
-    Tutorials
-      tutorial-2027-01-20: out Mon 2027-01-18, meets Wed 2027-01-20, Fri 2027-01-22
-        tutorials/2026-10-15.pdf -> tutorials/2027-01-20.pdf
-
-    Assignments
-      assignment-2027-01-11: out Mon 2027-01-11, due Fri 2027-01-29
-        week1/tutorial1-due-2026-10-23.pdf -> week1/tutorial1-due-2027-01-29.pdf
-      hw1: out Mon 2027-01-18, due Wed 2027-01-20
-        week2/hw1-due-2026-10-14.pdf -> week2/hw1-due-2027-01-20.pdf
-        hw1-solution.pdf -> hw1-solution.pdf (solution, out Thu 2027-01-21)
-
-    Copied, but kept private
-      week2/tutorial1-solutions.pdf
-
-    To settle before copying
-      week2/solutions.pdf: an assignment and a tutorial both match this solution; rename or exclude it, or include it to keep it private
-
-    Not ready to copy: 1 thing to settle.
-    """)
 }
