@@ -45,6 +45,39 @@ test "including my sheet by its name doesn't include a student's file of that na
     """)
 }
 
+test "a file that has several reasons not to be copied is given the first" with scenarios {
+  paths: List<Str> = [
+    ".grades.csv", ".notes.txt", "hw1-draft-marked.pdf", "hw1.key", "submissions/hw1.pdf",
+    "syllabus.pdf", "week1-2026-10-05-intro.pdf", "week2-2026-10-12-paper-submission.pdf",
+  ]
+  calendar = """
+    term 2027-01-11 to 2027-01-15
+    days Tue
+    include *
+    exclude *draft*
+    """
+  expect_preview(paths, calendar, exit_code: 1, output: """
+    Lectures
+      Mon 2026-10-05 -> Tue 2027-01-12
+        week1-2026-10-05-intro.pdf -> week1-2027-01-12-intro.pdf
+
+    Copied, but kept private
+      syllabus.pdf
+
+    Not copied
+      .grades.csv: students' work
+      .notes.txt: hidden
+      hw1-draft-marked.pdf: excluded
+      submissions/: students' work
+
+    To settle before copying
+      hw1.key: ".key" may mean a solution; rename or exclude it, or include its whole path if it's just your assignment
+      week2-2026-10-12-paper-submission.pdf: it's named like both a lecture and students' work; rename or exclude it
+
+    Not ready to copy: 2 things to settle.
+    """)
+}
+
 // Names that may be misread
 
 test "a lecture with no week stops the copy" with scenarios {
@@ -152,6 +185,35 @@ test "a late deadline isn't taken for a lecture's date" with scenarios {
 
     To settle before copying
       week3/questions-late-2026-10-23.pdf: it may have a deadline that isn't written like hw1-due-2026-10-13; rename or exclude it, or include its whole path if it's just your lecture
+
+    Not ready to copy: 1 thing to settle.
+    """)
+}
+
+test "a date after a word such as late may be a deadline, in doubt or part of a title"
+    with scenarios {
+  paths: List<Str> = [
+    "hw1-key.pdf", "week1/2026-10-05-intro.pdf", "week1/hw1-due-Fri-2026-10-09.pdf",
+    "week1/hw1-late-until-2026-10-13.pdf", "week2/2026-10-12-the-late-19th-century.pdf",
+    "week2/hw2-due-Oct-16.pdf", "week3/2026-10-19-field-extension-2.pdf",
+  ]
+  expect_preview(paths, three_mondays, exit_code: 1, output: """
+    Lectures
+      Mon 2026-10-05 -> Mon 2027-01-11
+        week1/2026-10-05-intro.pdf -> week1/2027-01-11-intro.pdf
+      Mon 2026-10-12 -> Mon 2027-01-18
+        week2/2026-10-12-the-late-19th-century.pdf -> week2/2027-01-18-the-late-19th-century.pdf
+      Mon 2026-10-19 -> Mon 2027-01-25
+        week3/2026-10-19-field-extension-2.pdf -> week3/2027-01-25-field-extension-2.pdf
+
+    Assignments
+      hw1: out Mon 2027-01-11, due Fri 2027-01-15, then Tue 2027-01-19
+        week1/hw1-due-Fri-2026-10-09.pdf -> week1/hw1-due-Fri-2027-01-15.pdf
+        week1/hw1-late-until-2026-10-13.pdf -> week1/hw1-late-until-2027-01-19.pdf
+        hw1-key.pdf -> hw1-key.pdf (solution, out Wed 2027-01-20)
+
+    To settle before copying
+      week2/hw2-due-Oct-16.pdf: it may have a deadline that isn't written like hw1-due-2026-10-13; rename or exclude it, or include its whole path if it's just your assignment
 
     Not ready to copy: 1 thing to settle.
     """)

@@ -1,6 +1,8 @@
 // What `preview` and `create` read and refuse, and what `create` leaves on the disk.
 import server/scenarios { CommandResult, read_file, run_command, write_file }
-import ../main { add_line, create_spring, files_in, mondays, with_course, with_files }
+import ../main {
+  add_line, create_spring, expect_preview, files_in, mondays, with_course, with_files,
+}
 
 const example_preview: [u8] = embed "../../test/preview.out"
 
@@ -19,6 +21,43 @@ test "a preview says what doesn't fit" with scenarios {
     expect ran.stdout.contains("Mon 2026-10-19 -> no room\n")
     expect ran.stdout.ends_with("Not ready to copy: 1 thing to settle.\n")
   })
+}
+
+test "things to settle are listed in a fixed order" with scenarios {
+  paths: List<Str> = [
+    "week1-2026-10-05-intro.pdf", "week2-2026-10-12-trees.pdf", "2026-10-05-hw1-due-2026-10-12.pdf",
+    "2026-10-08-tutorial1.pdf", "hw1-alice.pdf", "hw2-solution.pdf",
+  ]
+  calendar = """
+    term 2027-01-11 to 2027-01-15
+    days Tue
+    tutorials Mon
+    holiday 2026-12-25
+    exclude drafts/
+    """
+  expect_preview(paths, calendar, exit_code: 1, output: """
+    Lectures
+      Mon 2026-10-05 -> Tue 2027-01-12
+        week1-2026-10-05-intro.pdf -> week1-2027-01-12-intro.pdf
+      Mon 2026-10-12 -> no room
+
+    Assignments
+      hw1: out Tue 2027-01-12, due Tue 2027-01-19
+        2026-10-05-hw1-due-2026-10-12.pdf -> 2027-01-12-hw1-due-2027-01-19.pdf
+
+    To check
+      drafts/: this pattern matches nothing
+      2026-12-25: this holiday is outside the term
+
+    To settle before copying
+      hw1-alice.pdf: "alice" leaves a doubt; include it if it's your own assignment, or else rename or exclude it
+      hw2-solution.pdf: no assignment matches this solution; rename or exclude it, or include it to keep it private
+      lecture of 2026-10-12: no teaching day is left for it; add a day, or mark a lecture optional
+      hw1: it would run until 2027-01-19, past 2027-01-15; set a later last-deadline, or exclude it
+      tutorial of 2026-10-08: a group has no day left for it; lengthen the term, or exclude it
+
+    Not ready to copy: 5 things to settle.
+    """)
 }
 
 test "input that can't be read" with scenarios {

@@ -116,6 +116,32 @@ test "a resit in a held solution's name stops the copy" with scenarios {
     """)
 }
 
+test "a resit in the name of a solution to other work counts for that work" with scenarios {
+  paths: List<Str> = [
+    "week1/hw1-due-2026-10-09.pdf", "week2/project-due-2026-10-23.pdf", "project-key.pdf",
+    "project-solution-1-resit-2026-10-30.pdf",
+  ]
+  calendar = "{three_mondays}include project-solution-1-resit-2026-10-30.pdf\n"
+  expect_preview(three_lectures + paths, calendar, exit_code: 1, output: """
+    {three_lectures_moved}
+
+    Assignments
+      hw1: out Mon 2027-01-11, due Fri 2027-01-15
+        week1/hw1-due-2026-10-09.pdf -> week1/hw1-due-2027-01-15.pdf
+      project-2027-01-18: out Mon 2027-01-18, due Fri 2027-01-29
+        week2/project-due-2026-10-23.pdf -> week2/project-due-2027-01-29.pdf
+        project-key.pdf -> project-key.pdf (solution, out Sat 2027-01-30)
+
+    Copied, but kept private
+      project-solution-1-resit-2026-10-30.pdf
+
+    To settle before copying
+      project-solution-1-resit-2026-10-30.pdf: project-key.pdf wouldn't wait for this deadline; put it in that assignment's name too, or else rename or exclude this
+
+    Not ready to copy: 1 thing to settle.
+    """)
+}
+
 test "a part that's handed out after the last deadline holds the solutions back" with scenarios {
   paths: List<Str> = [
     "week1-2026-10-05.pdf", "2026-10-05-hw1-due-2026-10-13.pdf", "2026-10-19-hw1-part2.pdf",
@@ -132,4 +158,29 @@ test "a part that's handed out after the last deadline holds the solutions back"
     expect run_command("extend spring hw1 2027-02-01").exit_code == 0
     expect run_command("release spring").stdout == "released hw1-part2-solution.pdf\n"
   })
+}
+
+test "a solution stays private if no deadline follows all of its sheets" with scenarios {
+  paths: List<Str> = [
+    "2026-10-05-hw1-due-2026-10-09.pdf", "2026-10-13-hw1-part2.pdf", "hw1-solution.pdf",
+    "week3/lab1.pdf", "week3/lab1-answers.pdf",
+  ]
+  expect_preview(three_lectures + paths, three_mondays, output: """
+    {three_lectures_moved}
+
+    Assignments
+      hw1: out Mon 2027-01-11, due Fri 2027-01-15
+        2026-10-05-hw1-due-2026-10-09.pdf -> 2027-01-11-hw1-due-2027-01-15.pdf
+        2026-10-13-hw1-part2.pdf -> 2027-01-19-hw1-part2.pdf (out Tue 2027-01-19)
+        hw1-solution.pdf -> hw1-solution.pdf (solution, kept private)
+      lab1: out Mon 2027-01-25
+        week3/lab1.pdf -> week3/lab1.pdf
+        week3/lab1-answers.pdf -> week3/lab1-answers.pdf (solution, kept private)
+
+    To check
+      hw1: part of it is handed out after its last deadline, so any solution stays private until you give it a later one
+      lab1: it has no deadline, so any solution stays private until you give it one
+
+    Ready to copy 8 files.
+    """)
 }
