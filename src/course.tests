@@ -1,15 +1,5 @@
-import ./helpers { day, days_after, spring_text }
-import ./selection { Entry, Selector }
-
-fn course_of(paths: [Str], lines: Str = "") -> Course {
-  choices = setup.parse(spring_text(lines)).choices
-  entries = paths.map(path => Entry { path })
-  var selector = Selector { choices }
-  selector.find_tutorials(entries)
-  selected = selector.select(entries)
-  expect selected.problems.is_empty()
-  infer(selected.files, choices)
-}
+import ./helpers { day, days_after }
+import ./stages { course_of, course_with_group }
 
 test "lectures are in order of date, and gather their material" {
   course = course_of([
@@ -146,7 +136,7 @@ test "an extra goes with a lecture of its own week, whichever days they're on" {
 }
 
 test "a tutorial's old day is its sheets' latest date, or else its week's first lecture" {
-  course = course_of([
+  course = course_with_group([
     "week1-2026-10-05.pdf", "week1-2026-10-07.pdf", "week1/seminar1.pdf",
     "2026-10-06-tutorial2-hints.pdf", "week1-2026-10-08-seminar2.pdf",
     "2026-10-20-tutorial2-key.pdf",
@@ -157,7 +147,7 @@ test "a tutorial's old day is its sheets' latest date, or else its week's first 
 }
 
 test "tutorials are in order of old day, then number" {
-  course = course_of([
+  course = course_with_group([
     "2026-10-09-tutorial1.pdf", "2026-10-08-tutorial10.pdf", "2026-10-08-tutorial9.pdf",
     "2026-10-08-tutorial.pdf",
   ])
@@ -167,7 +157,8 @@ test "tutorials are in order of old day, then number" {
 test "a tutorial and an assignment don't take each other's solutions" {
   ours = each("tutorials/solution1.pdf", "week1-tutorial-key.pdf")
   theirs = each("solution1.pdf", "week1-solution1.pdf", "week1-hw-solutions.pdf")
-  course = course_of(["week1-2026-10-05-hw1.pdf", "week1-2026-10-05-tutorial1.pdf", ours, theirs])
+  course =
+    course_with_group(["week1-2026-10-05-hw1.pdf", "week1-2026-10-05-tutorial1.pdf", ours, theirs])
   expect course.tutorials[0].files[1..].map(file => file.source()) == [ours]
   expect course.assignments[0].files[1..].map(file => file.source()) == [theirs]
 }
@@ -178,29 +169,30 @@ test "a solution that only says its week is asked about if that week has a tutor
   paths = ["week1-2026-10-05.pdf", each("week1-hw1.pdf", "week1-lab.pdf"), tutorial, path]
   text = "an assignment and a tutorial both match this solution; "
     + "rename or exclude it, or include it to keep it private"
-  expect course_of(paths).problems == [Remark { subject: path, text }]
-  included = course_of(paths, "include *")
+  expect course_with_group(paths).problems == [Remark { subject: path, text }]
+  included = course_with_group(paths, "include *")
   expect included.problems.is_empty() and included.held.map(file => file.source()) == [path]
 }
 
 test "a week's solution is its assignment's if no tutorial has that week" {
   other = each("week2-2026-10-12-tutorial1.pdf", "2026-10-08-tutorial1.pdf")
-  course = course_of(["week1-2026-10-05-hw1.pdf", other, "week1-solutions.pdf"])
+  course = course_with_group(["week1-2026-10-05-hw1.pdf", other, "week1-solutions.pdf"])
   expect course.problems.is_empty() and course.assignments[0].files.size == 2
 }
 
 test "a week's solution that fits no assignment or several is reported as that" {
   paths: List<Str> = ["week1-2026-10-05-tutorial1.pdf", "week1-solutions.pdf"]
-  expect course_of(paths).problems[0].text.starts_with("no assignment matches")
+  expect course_with_group(paths).problems[0].text.starts_with("no assignment matches")
   sheets: List<Str> = ["week1-2026-10-05-hw1.pdf", "week1-2026-10-05-lab1.pdf"]
-  expect course_of(paths + sheets).problems[0].text.starts_with("several assignments match")
+  expect course_with_group(paths + sheets).problems[0].text.starts_with("several assignments match")
 }
 
 test "holding a week's solution doesn't lose a later deadline in its name" {
   paths: List<Str> = ["week1-hw1-due-2026-10-12.pdf", "week1-2026-10-08-tutorial1.pdf"]
   late = "week1-solutions-resit-2026-10-30.pdf"
-  expect course_of(paths + [late], "include *").problems.is_empty()
-  expect course_of(paths + [late, "hw1-key.pdf"], "include *").problems.map(each => each.subject)
+  expect course_with_group(paths + [late], "include *").problems.is_empty()
+  expect course_with_group(paths + [late, "hw1-key.pdf"], "include *").problems
+      .map(each => each.subject)
     == [late]
 }
 
@@ -222,15 +214,15 @@ test "a tutorial's file that can't be placed is a problem, or is held if it's in
     path,
   ]
   text = "{reason}; rename or exclude it, or include it to keep it private"
-  expect course_of(paths, "include *due*").problems == [Remark { subject: path, text }]
-  included = course_of(paths, "include *")
+  expect course_with_group(paths, "include *due*").problems == [Remark { subject: path, text }]
+  included = course_with_group(paths, "include *")
   expect included.problems.is_empty() and included.held.map(file => file.source()) == [path]
 }
 
 test "a tutorial's solution isn't taken for that of its week's homework" {
   path = "week2/tutorial1-solutions.pdf"
   paths = ["week1/tutorial1-due-2026-10-30.pdf", "week2/hw1-due-2026-10-14.pdf", path]
-  expect course_of(paths, "include *tutorial*").held.map(file => file.source()) == [path]
+  expect course_with_group(paths, "include *tutorial*").held.map(file => file.source()) == [path]
 }
 
 test "whyever a file is held, a later deadline in its name stops the copy" {
@@ -251,7 +243,7 @@ test "whyever a file is held, a later deadline in its name stops the copy" {
   )
   for (end, is_later) in [("2026-10-30", true), ("Oct-30", true), ("2026-10-09", false)] {
     path = "{start}-resit-{end}.pdf"
-    course = course_of(sheets + [key, path[..]], "include {path}")
+    course = course_with_group(sheets + [key, path[..]], "include {path}")
     expect course.held.map(file => file.source()) == [path]
     expect course.problems.map(problem => problem.text.starts_with("{key} wouldn't wait"))
       == if is_later { [true] } else { [] }
@@ -269,7 +261,7 @@ test "a week has the tutorials from the Monday to the Sunday around any of its l
       "week1/solutions.pdf",
       shape.replace("*", "{days_after("2026-10-05", tutorial_day)}"),
     ]
-    course = course_of(paths.map(path => path[..]))
+    course = course_with_group(paths.map(path => path[..]))
     expect course.problems.size == if 0 <= tutorial_day < 7 { 1 } else { 0 }
   }
 }

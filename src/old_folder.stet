@@ -10,12 +10,9 @@ import ./term_folder
 pub fn propose(folder: io.Folder, given: Setup) -> Proposal {
   claim never uses files except [files.read]
 
-  var selector = Selector { choices: given.choices, old_timings: read_timings(folder) }
-
-  // This takes a listing of its own, since it may change which folders are entered.
-  if not given.calendar.groups.is_empty() { selector.find_tutorials(list(folder, selector)) }
-  entries = list(folder, selector)
-  Proposal(entries, selector.select(entries), given)
+  (entries, selected) =
+    selection.choose(given, read_timings(folder), selector => list(folder, selector))
+  Proposal(entries, selected, given)
 }
 
 fn list(folder: io.Folder, selector: Selector) -> List<Entry> {

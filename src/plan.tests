@@ -1,17 +1,5 @@
-import ./helpers { day, days_after, spring_text }
-import ./selection { Entry, Selector }
-import ./setup
-
-fn plan_for(paths: [Text], calendar_text: Str) -> Plan {
-  given = setup.parse(calendar_text)
-  entries = paths.map(path => Entry { path })
-  var selector = Selector { choices: given.choices }
-  if not given.calendar.groups.is_empty() { selector.find_tutorials(entries) }
-  selected = selector.select(entries)
-  last_term = course.infer(selected.files, given.choices)
-  expect selected.problems + last_term.problems == []
-  Plan(last_term, given.calendar)
-}
+import ./helpers { day, days_after }
+import ./stages { plan_for }
 
 const weekly: List<Text> = ["week1-2026-10-05.pdf", "week2-2026-10-12.pdf", "week3-2026-10-19.pdf"]
 
@@ -23,7 +11,7 @@ test "each file gets its new name and its day" {
     "2026-08-01-hw1-answers.pdf",
     "syllabus.pdf",
   ]
-  expect plan_for(paths, spring_text("include syllabus.pdf")).schedule() == schedule.parse("""
+  expect plan_for(paths, "include syllabus.pdf").schedule() == schedule.parse("""
     release 2027-01-12 week1-2027-01-12.pdf
     release 2027-01-14 week1-2027-01-14.pdf
     release 2027-01-26 week3-2027-01-26.pdf
@@ -38,13 +26,13 @@ test "each file gets its new name and its day" {
 
 test "a later part of an assignment comes out later, and doesn't delay the first" {
   paths = weekly + ["2026-10-05-hw1-due-2026-10-20.pdf", "2026-10-12-hw1-hints.pdf"]
-  saved = plan_for(paths, spring_text()).schedule()
+  saved = plan_for(paths).schedule()
   expect saved.release_date(try saved.item_named("2027-01-12-hw1-due")) == day("2027-01-12")
   expect saved.release_date(try saved.item_named("2027-01-25-hw1-hints")) == day("2027-01-25")
 }
 
 fn misfits_of(paths: [Text], lines: Str = "") -> List<Text> {
-  plan_for(paths, spring_text(lines)).misfits().map(misfit => misfit.subject)
+  plan_for(paths, lines).misfits().map(misfit => misfit.subject)
 }
 
 test "a required lecture with no day doesn't fit" {
@@ -66,7 +54,7 @@ test "assignments with no number keep their own deadlines, even if they now shar
     "week1-2026-10-09-lab.pdf", "week1-lab-key.pdf", "week2-2026-10-12-lab-due-2026-10-19.pdf",
     "week2-lab-answers.pdf",
   ]
-  saved = plan_for(paths, spring_text()).schedule()
+  saved = plan_for(paths).schedule()
   expect saved.assignments().keys() == ["lab-2027-01-14", "lab-2027-01-14-2"]
   expect saved.release_date(try saved.item_named("week1-lab-key")) is none
   expect saved.release_date(try saved.item_named("week1-lab-answers")) == day("2027-01-27")
@@ -110,7 +98,7 @@ test "any course keeps the spec's rules in any calendar" (
     }
   }
 
-  planned = plan_for(paths.sorted(), text + "last-deadline 2030-01-01")
+  planned = plan_for(paths.sorted(), "last-deadline 2030-01-01", calendar: text)
   fits = lectures.count(lecture => not lecture.is_optional) <= open_days.size
   expect planned.misfits().is_empty() == fits
   if not fits { return }
@@ -177,6 +165,7 @@ data Style { spelling: Spelling, zeros: Zeros? }
 
 // Its week is written twice: as its folder's name, and at the start of its own.
 data WeeklyFile { part: Part, week: OldWeek, styles: [Style; 2] }
+
 type WeeklyFiles = List<WeeklyFile> where it.size <= 8
 
 fn WeeklyFile.digits(self, style: Style) -> Text { "0".repeat(style.zeros else 0) + "{@week}" }
@@ -212,7 +201,7 @@ fn weekly_plan(files: [WeeklyFile], term_weeks: TermWeeks) -> Plan {
     text += "holiday 2027-01-18 to {days_after("2027-01-11", 7 * term_weeks - 8)}\n"
   }
 
-  plan_for(paths, text + "include *midterm*\nexclude *draft*")
+  plan_for(paths, "include *midterm*\nexclude *draft*", calendar: text)
 }
 
 // A week in a renamed copy's path. `week` is when the copy is released.
@@ -281,19 +270,19 @@ test "dated hints don't delay a sheet that has no date" {
     ("week1-hw1.pdf", "2027-01-11"),
     ("hw1-due-2026-10-20.pdf", "2027-01-19"),
   )
-  planned = plan_for(weekly + [sheet, "2026-10-19-hw1-hints.pdf"], same_weeks)
+  planned = plan_for(weekly + [sheet, "2026-10-19-hw1-hints.pdf"], calendar: same_weeks)
   expect planned.item_for(sheet).timing == :sheet("hw1", day(handed_out))
 }
 
 test "a sheet from a later week isn't moved to its assignment's first" {
   later = "week3/exercise1-due-2026-10-23.pdf"
-  planned = plan_for(weekly + ["week1/exercise1-due-2026-10-09.pdf", later], same_weeks)
+  planned = plan_for(weekly + ["week1/exercise1-due-2026-10-09.pdf", later], calendar: same_weeks)
   expect planned.item_for(later).path == "week3/exercise1-due-2027-01-29.pdf"
   expect planned.item_for(later).timing == :sheet("exercise1", day("2027-01-25"))
 }
 
 // Like `weekly`, this has a lecture every Monday.
-const same_weeks = "term 2027-01-11 to 2027-03-19\ndays Mon"
+const same_weeks = "term 2027-01-11 to 2027-03-19\ndays Mon\n"
 
 fn Plan.item_for(self, source: Str) -> Item {
   @copies().first_where(each => each.file.source() == source)?.item else panic("{source} is lost")
@@ -323,7 +312,7 @@ test "in a calendar like last term's, each sheet keeps its week" (
     paths.push("{start}-hw1-part{n}{due}.pdf")
   }
 
-  planned = plan_for(weekly + paths, same_weeks)
+  planned = plan_for(weekly + paths, calendar: same_weeks)
   for n, sheet in sheets {
     item = planned.item_for(paths[n])
     expect item.timing is :sheet(_, date) and planned.calendar.week_of(date) == sheet.week
@@ -336,7 +325,7 @@ test "files in one week's folder stay together, whatever their dates" {
     "week1/2026-10-12-hw1-due-2026-10-20.pdf", "week1/hw1-code.zip",
     "week1/2026-10-19-hw1-hints.pdf",
   ]
-  planned = plan_for(weekly + sheets, same_weeks)
+  planned = plan_for(weekly + sheets, calendar: same_weeks)
   expect sheets.all(sheet => planned.item_for(sheet).path.starts_with("week2/"))
   expect planned.item_for(sheets[1]).timing == planned.item_for(sheets[0]).timing
 }
@@ -346,8 +335,8 @@ test "a tutorial is named for its earliest meeting, and its solution waits for i
     "2026-10-02-seminar.pdf", "week01/2026-10-08-tutorial1.pdf",
     "week2/2026-10-08-tutorial1-key.pdf",
   ]
-  lines = "\ntutorials Wed Fri\nholiday 2027-01-20\nlast-deadline 2027-01-12"
-  expect plan_for(paths, same_weeks + lines).schedule() == schedule.parse("""
+  lines = "tutorials Wed Fri\nholiday 2027-01-20\nlast-deadline 2027-01-12"
+  expect plan_for(paths, lines, same_weeks).schedule() == schedule.parse("""
     release 2027-01-11 week01-2027-01-11.pdf
     release 2027-01-18 week02-2027-01-18.pdf
     release 2027-01-25 week03-2027-01-25.pdf
@@ -363,7 +352,7 @@ test "a tutorial is named for its earliest meeting, and its solution waits for i
 
 test "once a group runs out of days, no later tutorial has room" {
   paths = weekly + ["week1-tutorial.pdf", "week2-tutorial.pdf", "week3-tutorial.pdf"]
-  planned = plan_for(paths, spring_text("tutorials Mon Fri\nholiday 2027-02-01"))
+  planned = plan_for(paths, "tutorials Mon Fri\nholiday 2027-02-01")
   expect planned.tutorials.size == 1
   expect planned.tutorials_with_no_room.map(tutorial => tutorial.week) == [2, 3]
 }

@@ -1,19 +1,8 @@
 import ./drawn_course { Draw, DrawnCourse }
 import ./expectations
-import ./helpers { day, spring_text }
+import ./helpers { day }
 import ./schedule
-import ./selection { Selector }
-
-fn proposal_for(paths: [Str], lines: Str = "") -> Proposal {
-  propose(paths.map(path => Entry { path }), spring_text(lines))
-}
-
-fn propose(entries: [Entry], calendar_text: Str) -> Proposal {
-  given = setup.parse(calendar_text)
-  var selector = Selector { choices: given.choices }
-  if not given.calendar.groups.is_empty() { selector.find_tutorials(entries) }
-  Proposal(entries, selector.select(entries), given)
-}
+import ./stages { proposal_for }
 
 fn subjects(remarks: [Remark]) -> List<Text> { remarks.map(remark => remark.subject) }
 
@@ -42,7 +31,8 @@ test "problems from every stage are gathered" {
 
 test "a course that's named in any style keeps the rules" (draw: Draw) {
   drawn = DrawnCourse(draw)
-  proposed = propose(drawn.paths.sorted().map(path => Entry { path }), drawn.calendar_text())
+  proposed =
+    proposal_for(drawn.paths.sorted().map(path => path[..]), calendar: drawn.calendar_text())
   shortfall = max(-expectations.spare_days(drawn), 0)
   problems = subjects(proposed.problems)
   expect problems.count(subject => subject.starts_with("lecture of ")) == shortfall

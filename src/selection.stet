@@ -4,7 +4,7 @@ import ./label { Label, Role, kinds_in }
 import ./names
 import ./ownership { OwnFile }
 import ./schedule { Timing }
-import ./setup { Choices, Pattern }
+import ./setup { Choices, Pattern, Setup }
 import ./tutorial_names { WithDeadlines }
 import ./words { Vocabulary }
 
@@ -48,6 +48,22 @@ pub data Selection {
   problems: List<Remark> = [],  // Each of these stops the copy.
 }
 
+// Returns the old folder's entries, and what's to become of them. `list` finds the entries, going
+// into just the folders that the selector would enter.
+pub fn choose<E>(
+  given: Setup,
+  take old_timings: Map<Text, Timing>?,
+  list: fn(Selector) -> List<Entry> fails E,
+) -> (List<Entry>, Selection) {
+  var selector = Selector { choices: given.choices, old_timings }
+
+  // This takes a listing of its own, since it may change which folders are entered.
+  if not given.calendar.groups.is_empty() { selector.find_tutorials(list(selector)) }
+  entries = list(selector)
+  selected = selector.select(entries)
+  (entries, selected)
+}
+
 pub data Selector {
   choices: Choices,
   old_timings: Map<Text, Timing>? = none,  // Last term's schedule by path, if we made the folder.
@@ -64,7 +80,7 @@ pub fn Selector.should_enter(self, folder: Str) -> Bool {
 }
 
 // One path can't tell whether it's a tutorial's, since another may give that tutorial a deadline.
-pub fn Selector.find_tutorials(edit self, entries: [Entry]) {
+fn Selector.find_tutorials(edit self, entries: [Entry]) {
   named = entries
     .filter(entry => not @excludes(entry))
     .filter_map(entry => (entry, try tutorial_names.label_of(entry.path)))
@@ -102,7 +118,7 @@ fn Selector.deep_patterns(self, entries: [Entry]) -> List<Pattern> {
   @choices.included.filter(pattern => not pattern.is_one_of(top_names))
 }
 
-pub fn Selector.select(self, entries: [Entry]) -> Selection {
+fn Selector.select(self, entries: [Entry]) -> Selection {
   // What's copied is the very file whose name was judged, and never a link to someone else's.
   claim every file in result.files {
     any entry in entries { @may_copy(entry, file) }
