@@ -193,7 +193,7 @@ pub spec fn are_unambiguous(assignments: [Assignment]) -> Bool {
 pub spec fn keep_to_their_kinds(assignments: [Assignment], files: [File]) -> Bool {
   every assignment in assignments {
     every file in assignment.files {
-      every kind in file.kinds {
+      every kind in file.label.kinds {
         if file.label.role is :solution and has_sheet_of_kind(files, kind) {
           has_sheet_of_kind(assignment.files, kind)
         }
@@ -203,7 +203,7 @@ pub spec fn keep_to_their_kinds(assignments: [Assignment], files: [File]) -> Boo
 }
 
 spec fn has_sheet_of_kind(files: [File], kind: Text) -> Bool {
-  any file in files { file.label.role is :sheet and file.kinds.has(kind) }
+  any file in files { file.label.role is :sheet and file.label.kinds.has(kind) }
 }
 
 pub spec fn in_order(lectures: [Lecture]) -> Bool {
@@ -408,7 +408,7 @@ fn kinds_of_sheets(files: [File]) -> Set<Text> {
     if has_sheet_of_kind(files, kind) { result.has(kind) }
   }
 
-  Set.of(files.filter(file => file.label.role is :sheet).flat_map(file => file.kinds))
+  Set.of(files.filter(file => file.label.role is :sheet).flat_map(file => file.label.kinds))
 }
 
 // `sheet_kinds` has each kind of work that any sheet of the course names.
@@ -444,8 +444,9 @@ fn Course.add_solution(edit self, file: File, sheet_kinds: Set<Text>) {
     [_] if file.label.names_several => @add_unplaced(file, "it solves several assignments")
     [_] if @may_solve_tutorial(file.label) =>
       @add_unplaced(file, "an assignment and a tutorial both match this solution")
-    [at] if file.kinds.any(kind => sheet_kinds.has(kind) and not @assignments[at].names(kind)) =>
-      @add_unplaced(file, "it may solve other work")
+    [at]
+      if file.label.kinds.any(kind => sheet_kinds.has(kind) and not @assignments[at].names(kind)) =>
+        @add_unplaced(file, "it may solve other work")
     [at] => @assignments[at].files.push(file)
     [] => @add_unplaced(file, "no assignment matches this solution")
     else => @add_unplaced(file, "several assignments match this solution")
@@ -454,12 +455,12 @@ fn Course.add_solution(edit self, file: File, sheet_kinds: Set<Text>) {
 
 // Returns whether any of its sheets names this kind of work.
 pub fn Assignment.names(self, kind: Text) -> Bool {
-  @files.any(file => file.label.role is :sheet and file.kinds.has(kind))
+  @files.any(file => file.label.role is :sheet and file.label.kinds.has(kind))
 }
 
 spec fn Assignment.keeps_to_its_kinds(self, sheet_kinds: Set<Text>) -> Bool {
   every file in @files {
-    every kind in file.kinds {
+    every kind in file.label.kinds {
       if file.label.role is :solution and sheet_kinds.has(kind) { has_sheet_of_kind(@files, kind) }
     }
   }

@@ -26,6 +26,7 @@ pub data Label {
   kind: Text?,
   number: Int?,
   names_several: Bool,
+  kinds: List<Text>,  // Every kind of work that the path names, where `kind` is just one.
 }
 
 pub fn Label.of(path: Str, vocabulary: Vocabulary = :usual) -> Label {
@@ -67,11 +68,12 @@ pub fn Label.of(path: Str, vocabulary: Vocabulary = :usual) -> Label {
       .filter_map(word => word.number)
       .first(),
     is_optional: names.any(is_marked_optional),
-    kind: if assignment?.meaning is some(:assignment(kind)) { kind } else { none },
+    kind: if assignment is some(word) { kind_of(word) } else { none },
     number: assignment?.number,
     // A solution with no number is matched by its week.
     names_several: names_several_assignments(all_words)
       or (role is :solution and assignment?.number is none and names_several_weeks(names)),
+    kinds: kinds_named(path, vocabulary, all_words),
   }
 }
 
@@ -80,7 +82,7 @@ spec fn names_a_solution(names: [Name]) -> Bool {
     and names.any(name => name.words.any(word => words.says_solution(word.text)))
 }
 
-fn role_of(names: [Name]) -> Role {
+pub fn role_of(names: [Name]) -> Role {
   has_week = names.any(name => name.week is not none)
   has_date = names.any(name => not name.dates.is_empty())
   if names.any(
@@ -139,12 +141,17 @@ fn assignment_word(all_words: [Word]) -> Word? {
     else named.last()
 }
 
-// Returns every kind of work that the path names, where its label has just one. Tutorials are a
-// kind, whatever the calendar says.
-pub fn kinds_in(path: Str) -> List<Text> {
-  words.read_path(path, :tutorial)
-    .flat_map(name => name.words)
-    .filter_map(word => if word.meaning is :assignment(kind) { kind } else { none })
+// Tutorials are a kind whatever the calendar says, so the path may have to be read again for them.
+fn kinds_named(path: Str, vocabulary: Vocabulary, all_words: [Word]) -> List<Text> {
+  if vocabulary is :usual and words.may_name_tutorial(path) {
+    words.read_path(path, :tutorial).flat_map(name => name.words.filter_map(kind_of))
+  } else {
+    all_words.filter_map(kind_of)
+  }
+}
+
+fn kind_of(word: Word) -> Text? {
+  if word.meaning is :assignment(kind) { kind } else { none }
 }
 
 fn names_several_weeks(names: [Name]) -> Bool {

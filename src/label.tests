@@ -53,6 +53,17 @@ test "each word for an assignment makes a sheet of its own kind" {
   }
 }
 
+test "a label has every kind of work in its path, even if it isn't read as a tutorial's" {
+  (path, kinds) = each(
+    ("project/hw1/ex2-key.pdf", "project hw exercise"),
+    ("SEMINARS/lab1.pdf", "tutorial lab"),
+    ("week1/TutorialKey.pdf", "tutorial"),
+    ("hw1-solsseminar.pdf", "hw tutorial"),
+    ("week1/tutors.pdf", ""),
+  )
+  expect Label.of(path, each(Vocabulary.all)).kinds.join(" ") == kinds
+}
+
 test "a file of an assignment goes by its own date, and not its folder's" {
   expect Label.of("2026-10-05-hw1/2026-10-09-{each("hints", "key")}.pdf").date == day("2026-10-09")
 }

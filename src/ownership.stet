@@ -43,9 +43,10 @@ pub fn is_students_work(path: Str, vocabulary: Vocabulary = :usual) -> Bool {
     or shows_no_students_work(words.read_path(path, vocabulary), is_folder: path.ends_with("/"))
 
   // A folder such as "Week 4 Feedback control/" may hold lectures, so its files are judged singly.
-  role = Label.of(path, vocabulary).role
+  names = words.read_path(path, vocabulary)
+  role = label.role_of(names)
   may_be_lecture = role is :lecture or (role is :material and path.ends_with("/"))
-  words.read_path(path, vocabulary).any(name => {
+  names.any(name => {
     name.says(:submission)
       or (name.says(:marking) and not (may_be_lecture and may_have_title(name)))
   })
@@ -64,8 +65,9 @@ pub fn may_have_title(name: Name) -> Bool {
 // Returns a word for which the lecturer has to vouch. Nothing tells hw1-recursion from hw1-alice,
 // so only a dated lecture's title may have words that we don't know.
 pub fn doubtful_word(path: Str, vocabulary: Vocabulary = :usual) -> Text? {
-  is_lecture = Label.of(path, vocabulary).role is :lecture
-  for name in words.read_path(path, vocabulary) {
+  names = words.read_path(path, vocabulary)
+  is_lecture = label.role_of(names) is :lecture
+  for name in names {
     is_title = is_lecture and may_have_title(name)
     for word in name.words {
       if word.meaning is :marking

@@ -1,6 +1,6 @@
 // Chooses which of the old folder's files may be copied.
 import ./doubts
-import ./label { Label, Role, kinds_in }
+import ./label { Label, Role }
 import ./names
 import ./ownership { OwnFile }
 import ./schedule { Timing }
@@ -23,12 +23,10 @@ pub type File {
   pub readonly shelf: Shelf,
   pub readonly own: OwnFile,
   pub readonly label: Label,
-  pub readonly kinds: List<Text>,  // All the kinds of work that its path names.
   pub readonly is_included: Bool,
   pub readonly was_kept_back: Bool,  // It was private last term, and had no day.
 }
   claim @label == Label.of(@own.path, @own.vocabulary)
-  claim @kinds == kinds_in(@own.path)
   claim if @label.role is :lecture { @label.taught_on is not none }
 
 pub fn File.source(self) -> Text {
@@ -248,7 +246,7 @@ fn Selector.judge(self, entry: Entry, deep_patterns: [Pattern]) -> Verdict {
 
   was_kept_back =
     shelf is :private and @old_timings is some(timings) and timings.get(path) is none | some(:hold)
-  :accept(File { shelf, own, label, kinds: kinds_in(path), is_included, was_kept_back })
+  :accept(File { shelf, own, label, is_included, was_kept_back })
 }
 
 table noun_for(role: Role, vocabulary: Vocabulary) -> Str {

@@ -36,7 +36,7 @@ fn missed_deadline(path: Str, assignments: [Assignment]) -> Remark? {
   candidates = assignments.filter(assignment => may_be_for(assignment, notice, path))
   if candidates.any(assignment => accounts_for(assignment, notice)) { return none }
 
-  others = if notice.role is :solution { other_work(path, candidates, assignments) } else { [] }
+  others = if notice.role is :solution { other_work(notice, candidates, assignments) } else { [] }
   for assignment in reverse others + candidates {
     last = assignment.deadlines().last() else continue
     if (notice.has_unread_deadline or notice.deadlines.any(deadline => deadline > last))
@@ -51,8 +51,12 @@ fn missed_deadline(path: Str, assignments: [Assignment]) -> Remark? {
 }
 
 // The number in project-solution-1 matches hw1, but its deadline may be the project's.
-fn other_work(solution: Str, matches: [Assignment], assignments: [Assignment]) -> List<Assignment> {
-  kinds = label.kinds_in(solution).filter(kind => matches.any(each => not each.names(kind)))
+fn other_work(
+  solution: Label,
+  matches: [Assignment],
+  assignments: [Assignment],
+) -> List<Assignment> {
+  kinds = solution.kinds.filter(kind => matches.any(each => not each.names(kind)))
   assignments.filter(assignment => kinds.any(kind => assignment.names(kind)))
 }
 

@@ -73,6 +73,12 @@ fn Vocabulary.meaning_of(self, word: Str, has_number: Bool) -> Meaning {
   }
 }
 
+// If this is false, the path reads the same in both vocabularies.
+pub fn may_name_tutorial(path: Str) -> Bool {
+  small = path.lower_ascii()
+  small.contains("tutorial") or small.contains("seminar")
+}
+
 // These are one word, even if a capital or a hyphen parts them. A title may have "hand in" in it,
 // so that isn't taken as surely as "handin" is.
 table joined(first: Str, second: Str) -> Str? {
