@@ -1,5 +1,5 @@
 // Infers last term's sequence of lectures, tutorials and assignments from the names of its files.
-part course_tutorials
+part course_solutions, course_tutorials
 
 import time { Date }
 import ./label { Label }
@@ -37,19 +37,6 @@ pub spec fn Assignment.owns_sheet(self, sheet: Label) -> Bool {
     and (sheet.kind else unnamed_kind) == @kind
     and sheet.number == @number
     and (@number is not none or sheet.week == @week)
-}
-
-// A solution's week may be when it came out, so that only counts if there's no number.
-pub spec fn Assignment.fits_solution(self, solution: Label) -> Bool {
-  solution.role is :solution
-    and not solution.is_tutorial
-    and not solution.names_several
-    and (solution.kind is none or solution.kind == @kind)
-    and match (solution.number, solution.week) {
-      (some(number), _) => number == @number
-      (none, some(week)) => week == @week
-      (none, none) => solution.kind is not none
-    }
 }
 
 // Returns when one of its files came out last term, as far as its name says.
@@ -93,6 +80,7 @@ pub data Course {
   assignments: List<Assignment> = [],
   held: List<File> = [],  // These were included, but have no place in the sequence.
   problems: List<Remark>,
+  sheet_kinds: Set<Text>,  // Each kind of work that any sheet names, even one that's held.
 }
 
 // Returns all of its files but those that are held.
@@ -122,7 +110,12 @@ pub fn infer(files: [File], choices: Choices) -> Course {
   claim leave_tutorials_their_weeks(result.assignments, result.tutorials, result.lectures)
   claim keep_to_their_kinds(result.assignments, files)
 
-  var course = Course { lectures: find_lectures(files, choices), problems: week_conflicts(files) }
+  var course = Course {
+    lectures: find_lectures(files, choices),
+    problems: week_conflicts(files),
+    sheet_kinds: kinds_of_sheets(files),
+  }
+
   for date in choices.optional + choices.required {
     if not course.lectures.any(lecture => lecture.date == date) {
       course.report("{date}", "the calendar marks a lecture on this day, but none was found")
@@ -133,7 +126,6 @@ pub fn infer(files: [File], choices: Choices) -> Course {
   course.add_assignments(sheets.filter(file => not file.label.is_tutorial))
   course.add_tutorials(sheets.filter(file => file.label.is_tutorial))
   rivals = course.tutorials_with_deadlines(sheets)
-  sheet_kinds = kinds_of_sheets(files)
   for at, file in files {
     invariant every i, each in files {
       if i < at or each.label.role is :lecture | :sheet { course.accounts_for(each) }
@@ -141,19 +133,18 @@ pub fn infer(files: [File], choices: Choices) -> Course {
 
     // The sheets are all placed by now, and placing other files takes none away.
     invariant have_their_sheets(course.assignments, files)
-    invariant every each in course.assignments { each.keeps_to_its_kinds(sheet_kinds) }
+    invariant every each in course.assignments { each.keeps_to_its_kinds(course.sheet_kinds) }
 
     match file.label.role {
       :lecture | :sheet => {}
       :material => course.add_material(file)
       :solution if file.label.is_tutorial => course.add_tutorial_solution(file, rivals)
-      :solution => course.add_solution(file, sheet_kinds)
+      :solution => course.add_solution(file)
       :other => course.add_unplaced(file, "it may be an exam")
     }
   }
 
-  course.problems += early_deadlines(course.assignments)
-    + stray_deadlines.in_course(files, course.held, course.assignments)
+  course.problems += early_deadlines(course.assignments) + stray_deadlines.in_course(files, course)
   course
 }
 
@@ -179,31 +170,6 @@ pub spec fn have_their_sheets(assignments: [Assignment], files: [File]) -> Bool 
       if assignment.owns_sheet(file.label) { assignment.files.has(file) }
     }
   }
-}
-
-pub spec fn are_unambiguous(assignments: [Assignment]) -> Bool {
-  every i, assignment in assignments {
-    every j, other in assignments {
-      i == j or every file in assignment.files { not other.fits_solution(file.label) }
-    }
-  }
-}
-
-// No assignment has a solution that names a kind of work which only other work's sheets name.
-pub spec fn keep_to_their_kinds(assignments: [Assignment], files: [File]) -> Bool {
-  every assignment in assignments {
-    every file in assignment.files {
-      every kind in file.label.kinds {
-        if file.label.role is :solution and has_sheet_of_kind(files, kind) {
-          has_sheet_of_kind(assignment.files, kind)
-        }
-      }
-    }
-  }
-}
-
-spec fn has_sheet_of_kind(files: [File], kind: Text) -> Bool {
-  any file in files { file.label.role is :sheet and file.label.kinds.has(kind) }
 }
 
 pub spec fn in_order(lectures: [Lecture]) -> Bool {
@@ -401,79 +367,6 @@ fn Course.guess_hand_out(self, week: Int?, due: Date?) -> Date? {
   lecture_day = @lectures.first_where(lecture => week is not none and lecture.week == week)?.date
   deadline = due else return lecture_day
   if lecture_day is some(day) and day < deadline { day } else { deadline.plus_days(-7) }
-}
-
-fn kinds_of_sheets(files: [File]) -> Set<Text> {
-  claim every kind: Text {
-    if has_sheet_of_kind(files, kind) { result.has(kind) }
-  }
-
-  Set.of(files.filter(file => file.label.role is :sheet).flat_map(file => file.label.kinds))
-}
-
-// `sheet_kinds` has each kind of work that any sheet of the course names.
-fn Course.add_solution(edit self, file: File, sheet_kinds: Set<Text>) {
-  proved require file.label.role is :solution and not file.label.is_tutorial
-  claim @accounts_for(file) and @keeps_files_of(old self)
-  claim if are_unambiguous(old @assignments) { are_unambiguous(@assignments) }
-  claim if leave_tutorials_their_weeks(old @assignments, old @tutorials, old @lectures) {
-    leave_tutorials_their_weeks(@assignments, @tutorials, @lectures)
-  }
-
-  claim if (old @assignments).all(each => each.keeps_to_its_kinds(sheet_kinds)) {
-    @assignments.all(each => each.keeps_to_its_kinds(sheet_kinds))
-  }
-
-  claim @assignments.size == old @assignments.size
-  claim every i, now in @assignments {
-    was = (old @assignments)[i]
-    (now.kind, now.number, now.week) == (was.kind, was.number, was.week)
-      and was.files.all(each => now.files.has(each))
-  }
-
-  var matches = List<Size>()
-  for at, assignment in @assignments {
-    invariant every i in 0..at {
-      if @assignments[i].fits_solution(file.label) { matches.has(i) }
-    }
-
-    if may_solve(file.label, assignment) { matches.push(at) }
-  }
-
-  match matches {
-    [_] if file.label.names_several => @add_unplaced(file, "it solves several assignments")
-    [_] if @may_solve_tutorial(file.label) =>
-      @add_unplaced(file, "an assignment and a tutorial both match this solution")
-    [at]
-      if file.label.kinds.any(kind => sheet_kinds.has(kind) and not @assignments[at].names(kind)) =>
-        @add_unplaced(file, "it may solve other work")
-    [at] => @assignments[at].files.push(file)
-    [] => @add_unplaced(file, "no assignment matches this solution")
-    else => @add_unplaced(file, "several assignments match this solution")
-  }
-}
-
-// Returns whether any of its sheets names this kind of work.
-pub fn Assignment.names(self, kind: Text) -> Bool {
-  @files.any(file => file.label.role is :sheet and file.label.kinds.has(kind))
-}
-
-spec fn Assignment.keeps_to_its_kinds(self, sheet_kinds: Set<Text>) -> Bool {
-  every file in @files {
-    every kind in file.label.kinds {
-      if file.label.role is :solution and sheet_kinds.has(kind) { has_sheet_of_kind(@files, kind) }
-    }
-  }
-}
-
-fn may_solve(solution: Label, assignment: Assignment) -> Bool {
-  if solution.kind is some(kind) and kind != assignment.kind { return false }
-  if solution.number is not none { return solution.number == assignment.number }
-  if solution.week is not none {
-    solution.week == assignment.week
-  } else {
-    solution.kind is not none
-  }
 }
 
 fn early_deadlines(assignments: [Assignment]) -> List<Remark> {

@@ -44,10 +44,10 @@ pub fn refusal(saved: Schedule, item: Item, today: Date) -> Text? {
     }
 
     // These lines don't say whose deadlines or meetings to wait for.
-    :hold if Label.of(item.path).role is :solution or may_solve_tutorial(item.path) =>
+    :hold if Label.of(item.path).role is :solution or is_named_like_tutorials_solution(item.path) =>
       needs_solution_line
     :release(day) | :sheet(_, day)
-      if day > today and may_solve_tutorial(item.path) and has_tutorials(saved) =>
+      if day > today and is_named_like_tutorials_solution(item.path) and has_tutorials(saved) =>
         needs_solution_line
     else => none
   }
@@ -60,7 +60,9 @@ pub spec fn is_named_like_solution(path: Str) -> Bool {
 
 const needs_solution_line = "it's named like a solution, so it needs a solution line"
 
-fn may_solve_tutorial(path: Str) -> Bool { tutorial_names.label_of(path)?.role is some(:solution) }
+fn is_named_like_tutorials_solution(path: Str) -> Bool {
+  tutorial_names.label_of(path)?.role is some(:solution)
+}
 
 // If there are none, a name such as seminar-relational-model.pdf is likely to be a lecture's.
 fn has_tutorials(saved: Schedule) -> Bool {

@@ -67,7 +67,7 @@ pub fn Proposal.new(entries: [Entry], selected: Selection, given: Setup) -> Prop
   planned = Plan(last_term, given.calendar)
   var problems =
     selected.problems + last_term.problems + planned.misfits() + planned.folder_clashes()
-  problems += stray_deadlines.in_left_out(selected.left_out, given.choices, last_term.assignments)
+  problems += stray_deadlines.in_left_out(selected.left_out, given.choices, last_term)
   if last_term.lectures.is_empty() {
     text = "none were found; one is named like week01-2026-10-05-intro.pdf"
     problems.push(Remark { subject: "lectures", text })

@@ -1,42 +1,40 @@
 // An assignment only has the deadlines that its own files name. This finds one in another file's
 // name that may be meant for it, and that its solution wouldn't wait for.
-import ./course { Assignment }
+import ./course { Assignment, Course }
 import ./label { Label }
 import ./selection { File, Remark }
 import ./setup { Choices }
 
-pub fn in_course(files: [File], held: [File], assignments: [Assignment]) -> List<Remark> {
-  extensions = assignments.filter(is_only_extension).flat_map(assignment => assignment.files)
-  strays = Set.of((extensions + held).map(file => file.source()))
+pub fn in_course(files: [File], last_term: Course) -> List<Remark> {
+  extensions =
+    last_term.assignments.filter(is_only_extension).flat_map(assignment => assignment.files)
+  strays = Set.of((extensions + last_term.held).map(file => file.source()))
 
   // A file such as hw1-hw2-resit-2026-10-30 belongs to one assignment at most.
   files
     .filter(
       file => file.label.names_several or file.label.role is :other or strays.has(file.source())
     )
-    .filter_map(file => missed_deadline(file.source(), assignments))
+    .filter_map(file => missed_deadline(file.source(), last_term))
 }
 
 // By excluding a file, the lecturer says that its deadline doesn't count.
-pub fn in_left_out(
-  left_out: [Remark],
-  choices: Choices,
-  assignments: [Assignment],
-) -> List<Remark> {
+pub fn in_left_out(left_out: [Remark], choices: Choices, last_term: Course) -> List<Remark> {
   left_out
     .filter(each => not choices.excluded.any(pattern => pattern.covers(each.subject)))
-    .filter_map(each => missed_deadline(each.subject, assignments))
+    .filter_map(each => missed_deadline(each.subject, last_term))
 }
 
-fn missed_deadline(path: Str, assignments: [Assignment]) -> Remark? {
+fn missed_deadline(path: Str, last_term: Course) -> Remark? {
   notice = Label.of(path)
   if notice.deadlines.is_empty() and not notice.has_unread_deadline { return none }
 
   // A marked copy of a sheet only repeats that sheet's deadlines.
-  candidates = assignments.filter(assignment => may_be_for(assignment, notice, path))
+  candidates = last_term.assignments.filter(assignment => may_be_for(assignment, notice, path))
   if candidates.any(assignment => accounts_for(assignment, notice)) { return none }
 
-  others = if notice.role is :solution { other_work(notice, candidates, assignments) } else { [] }
+  // The number in project-solution-1 matches hw1, but its deadline may be the project's.
+  others = if notice.role is :solution { last_term.other_work(notice, candidates) } else { [] }
   for assignment in reverse others + candidates {
     last = assignment.deadlines().last() else continue
     if (notice.has_unread_deadline or notice.deadlines.any(deadline => deadline > last))
@@ -48,16 +46,6 @@ fn missed_deadline(path: Str, assignments: [Assignment]) -> Remark? {
   }
 
   none
-}
-
-// The number in project-solution-1 matches hw1, but its deadline may be the project's.
-fn other_work(
-  solution: Label,
-  matches: [Assignment],
-  assignments: [Assignment],
-) -> List<Assignment> {
-  kinds = solution.kinds.filter(kind => matches.any(each => not each.names(kind)))
-  assignments.filter(assignment => kinds.any(kind => assignment.names(kind)))
 }
 
 fn may_be_for(assignment: Assignment, notice: Label, path: Str) -> Bool {
