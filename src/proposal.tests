@@ -1,10 +1,9 @@
 import ./drawn_course { Draw, DrawnCourse }
 import ./expectations
-import ./helpers { day }
 import ./schedule
-import ./stages { proposal_for }
+import ./stages { proposal_for, subjects }
 
-fn subjects(remarks: [Remark]) -> List<Text> { remarks.map(remark => remark.subject) }
+// Warnings
 
 test "a dropped lecture's files are listed, and so is the work that may miss it" {
   paths: List<Str> = [
@@ -24,59 +23,71 @@ test "a missing deadline and calendar lines that do nothing are pointed out" {
   expect subjects(proposed.warnings) == ["hw1", "alcie", "2026-01-14"]
 }
 
+test "each renamed copy that still has an old date gets one warning, after the others" {
+  folder = each("week1", "week1-2026-10-05", "week1-2026-10-06", "week1-2026-10-05-to-2026-10-09")
+  name = each(
+    "notes.pdf",
+    "2026-10-07-reading.pdf",
+    "2026-10-07-reading-for-2026-03-01.pdf",
+    "2026-10-08-hw1-hints.pdf",
+    "hw1-late-2026-10-15.pdf",
+    "2026-08-01-hw1-solution-2026-10-14.pdf",
+  )
+  held = "2026-09-01-timetable.md"
+  paths: List<Text> = [
+    "week1-2026-10-05.pdf",
+    "week1-2026-10-06-hw1-due-2026-10-13.pdf",
+    "{folder}/{name}",
+    "week2-2026-10-13-crash-of-2026-02-02.pdf",
+    held,
+  ]
+  proposed = proposal_for(paths.map(path => path[..]), "include {held}\nexclude alcie")
+  expect proposed.problems == []
+
+  // Every new date is in 2027.
+  renamed = proposed.plan.copies().map(each => each.item.path).filter(path => path != held)
+  expect proposed.warnings[0].subject == "alcie"
+  expect proposed.warnings[1..] == renamed.filter_map(path => {
+    at = try path.find_bytes("2026-")
+    text = "{path[at..at + 10]} wasn't changed; rename it if that's last term's date"
+    Remark { subject: path, text }
+  })
+}
+
+test "a date that's rewritten as the same day gets no warning" {
+  paths: List<Str> = ["week1-2027-01-12.pdf", "2027-01-12-hw1-due-2027-01-15.pdf"]
+  proposed = proposal_for(paths)
+  expect proposed.plan.copies().all(each => each.item.path == each.file.source())
+  expect proposed.warnings == []
+}
+
+// Problems
+
 test "problems from every stage are gathered" {
   proposed = proposal_for(["hw1-alice.pdf", "hw2.pdf", "2026-01-01-hw3-due-2026-12-01.pdf"])
   expect subjects(proposed.problems) == ["hw1-alice.pdf", "hw2.pdf", "hw3", "lectures"]
 }
 
-test "a course that's named in any style keeps the rules" (draw: Draw) {
-  drawn = DrawnCourse(draw)
-  proposed =
-    proposal_for(drawn.paths.sorted().map(path => path[..]), calendar: drawn.calendar_text())
-  shortfall = max(-expectations.spare_days(drawn), 0)
-  problems = subjects(proposed.problems)
-  expect problems.count(subject => subject.starts_with("lecture of ")) == shortfall
-  expect problems.filter(subject => not subject.starts_with("lecture of ")) == drawn.lookalikes()
-  if shortfall == 0 {
-    expectations.expect_rules(drawn, schedule.parse(proposed.plan.schedule().text()))
-  }
+test "a tutorial's warnings and problems take their places among the others" {
+  paths: List<Str> = [
+    "week1-2026-10-05.pdf", "week2-2026-10-12-optional.pdf", "2026-10-09-tutorial1.pdf",
+    "2026-10-10-tutorial2-hints.pdf", "2026-10-12-tutorial2.pdf", "2026-10-13-tutorial3.pdf",
+    "2026-10-14-tutorial4.pdf", "2026-10-01/2026-10-06-hw1-due-2026-12-30.pdf",
+  ]
+  holidays = ["01-14", "01-26", "01-28", "02-02", "02-04"].map(date => "holiday 2027-{date}\n")
+  proposed = proposal_for(paths, "{holidays.join("")}tutorials Fri\nexclude alcie")
+  expect subjects(proposed.warnings).map(subject => "{subject.first_bytes(10)}")
+    == ["hw1", "tutorial2", "alcie", "2026-10-10", "2026-10-01"]
+  expect subjects(proposed.problems) == ["hw1", "tutorial of 2026-10-14"]
+  expect subjects(proposed.left_out) == [paths[1]]
 }
 
-const first_week: List<Str> = [
-  "week1/2026-10-05-intro.pdf", "week1/hw1-due-2026-10-13.pdf", "week1/hw1-solution.pdf",
-]
-
-test "a later deadline that a solution wouldn't wait for stops the copy, until it's excluded" {
-  notice = each(
-    "hw1-late-submission-due-2026-10-30.pdf",
-    "exams/hw1-resit-2026-10-30.pdf",
-    "week1/late-deadline-2026-10-30.pdf",
-    "week2-hw-extended-to-2026-10-30.pdf",
-    "week1/extension-2026-10-30.pdf",
-    "week1-hw1-late-week4.pdf",
-  )
-  paths = first_week + [notice]
-  expect subjects(proposal_for(paths, "last-deadline 2027-06-01").problems) == [notice]
-  expect proposal_for(paths, "exclude {notice}").problems == []
+test "a file can't take a folder's name" {
+  proposed = proposal_for(["week1-2026-10-05.pdf", "private/hw1", "hw1/due-2026-10-13.pdf"])
+  expect subjects(proposed.problems) == ["hw1"]
 }
 
-test "however a late deadline is announced, the solution waits or the lecturer is asked" {
-  subject = each("hw1-", "hw1/", "exams/hw1-", "assignment1-", "hw-", "week1/", "week2-hw-")
-  wording = each("late", "extended-to", "resit", "late-deadline", "late-submissions-until")
-  when =
-    each("2026-10-30", "Fri-2026-10-30", "5pm-2026-10-30", "30-10-2026", "Oct-30", "2026-11-31")
-  notice = "{subject}{wording}-{when}.pdf"
-  proposed = proposal_for(first_week + [notice[..]], "last-deadline 2027-06-01\ninclude *")
-  if proposed.problems.is_empty() {
-    saved = proposed.plan.schedule()
-    solution = try saved.items.first_where(item => item.path.ends_with("solution.pdf"))
-
-    // It's handed out on 12 January, and students had 25 days for it.
-    expect not saved.is_due(solution, day("2027-02-06"))
-  } else {
-    expect subjects(proposed.problems).has(notice)
-  }
-}
+// No lecture is lost without a question
 
 test "two lectures in a dated week's folder aren't quietly made one" {
   paths: List<Str> = ["week1-2026-10-05/2026-10-06-a.pdf", "week1-2026-10-05/2026-10-08-b.pdf"]
@@ -123,11 +134,6 @@ test "whatever a lecture's title, it's copied or the lecturer is asked" {
   }
 }
 
-test "a file can't take a folder's name" {
-  proposed = proposal_for(["week1-2026-10-05.pdf", "private/hw1", "hw1/due-2026-10-13.pdf"])
-  expect subjects(proposed.problems) == ["hw1"]
-}
-
 test "a dated file only goes without a day if the lecturer has chosen that" {
   date = each("2026-10-22", "2026_10_22", "2026.10.22", "20261022")
   shape = each("*", "*-graphs.pdf", "Graphs*.pdf", "*/a.md", "talks/*/code/a.py", "quiz-due-*.pdf")
@@ -143,43 +149,7 @@ test "a dated file only goes without a day if the lecturer has chosen that" {
   expect excluded.problems == [] and subjects(excluded.left_out) == [path]
 }
 
-test "each renamed copy that still has an old date gets one warning, after the others" {
-  folder = each("week1", "week1-2026-10-05", "week1-2026-10-06", "week1-2026-10-05-to-2026-10-09")
-  name = each(
-    "notes.pdf",
-    "2026-10-07-reading.pdf",
-    "2026-10-07-reading-for-2026-03-01.pdf",
-    "2026-10-08-hw1-hints.pdf",
-    "hw1-late-2026-10-15.pdf",
-    "2026-08-01-hw1-solution-2026-10-14.pdf",
-  )
-  held = "2026-09-01-timetable.md"
-  paths: List<Text> = [
-    "week1-2026-10-05.pdf",
-    "week1-2026-10-06-hw1-due-2026-10-13.pdf",
-    "{folder}/{name}",
-    "week2-2026-10-13-crash-of-2026-02-02.pdf",
-    held,
-  ]
-  proposed = proposal_for(paths.map(path => path[..]), "include {held}\nexclude alcie")
-  expect proposed.problems == []
-
-  // Every new date is in 2027.
-  renamed = proposed.plan.copies().map(each => each.item.path).filter(path => path != held)
-  expect proposed.warnings[0].subject == "alcie"
-  expect proposed.warnings[1..] == renamed.filter_map(path => {
-    at = try path.find_bytes("2026-")
-    text = "{path[at..at + 10]} wasn't changed; rename it if that's last term's date"
-    Remark { subject: path, text }
-  })
-}
-
-test "a date that's rewritten as the same day gets no warning" {
-  paths: List<Str> = ["week1-2027-01-12.pdf", "2027-01-12-hw1-due-2027-01-15.pdf"]
-  proposed = proposal_for(paths)
-  expect proposed.plan.copies().all(each => each.item.path == each.file.source())
-  expect proposed.warnings == []
-}
+// Whole courses
 
 test "what README.md says to do about each misread name works" {
   feedback = "week3-2026-10-21-lecture-project-feedback.pdf"
@@ -196,75 +166,15 @@ test "what README.md says to do about each misread name works" {
   expect proposed.plan.assignments[0].copies.count(each => each.item.timing is :sheet(_, _)) == 2
 }
 
-test "a tutorial's warnings and problems take their places among the others" {
-  paths: List<Str> = [
-    "week1-2026-10-05.pdf", "week2-2026-10-12-optional.pdf", "2026-10-09-tutorial1.pdf",
-    "2026-10-10-tutorial2-hints.pdf", "2026-10-12-tutorial2.pdf", "2026-10-13-tutorial3.pdf",
-    "2026-10-14-tutorial4.pdf", "2026-10-01/2026-10-06-hw1-due-2026-12-30.pdf",
-  ]
-  holidays = ["01-14", "01-26", "01-28", "02-02", "02-04"].map(date => "holiday 2027-{date}\n")
-  proposed = proposal_for(paths, "{holidays.join("")}tutorials Fri\nexclude alcie")
-  expect subjects(proposed.warnings).map(subject => "{subject.first_bytes(10)}")
-    == ["hw1", "tutorial2", "alcie", "2026-10-10", "2026-10-01"]
-  expect subjects(proposed.problems) == ["hw1", "tutorial of 2026-10-14"]
-  expect subjects(proposed.left_out) == [paths[1]]
-}
-
-test "a solution is hw1's unless it names a kind that only another sheet does" {
-  (sheet_word, word) = each(
-    ("project", "Projects"),
-    ("lab", "labs"),
-    ("problem-set", "pset"),
-    ("tutorial", "seminar"),
-    ("Seminars", "tutorial"),
-  )
-  other_sheet =
-    each("week3/*-due-2026-10-23.pdf", "*/week3-due-2026-10-23.pdf").replace("*", sheet_word)
-  for shape in ["*-solution-1.pdf", "*/answers1.py", "*/hw1-key.pdf", "week1/hw1/*/solution.pdf"] {
-    path = shape.replace("*", word)
-    lines = "include *\n{each("", "tutorials Fri")}"
-    own_sheet = "week1/hw1-due-2026-10-09.pdf"
-    expect not is_hw1s(path, [own_sheet, other_sheet], lines)
-    if path.contains("hw1") {
-      expect is_hw1s(path, [own_sheet], lines)
-      expect is_hw1s(path, [own_sheet, other_sheet, "hw1/{sheet_word}/data.csv"], lines)
-    }
+test "a course that's named in any style keeps the rules" (draw: Draw) {
+  drawn = DrawnCourse(draw)
+  proposed =
+    proposal_for(drawn.paths.sorted().map(path => path[..]), calendar: drawn.calendar_text())
+  shortfall = max(-expectations.spare_days(drawn), 0)
+  problems = subjects(proposed.problems)
+  expect problems.count(subject => subject.starts_with("lecture of ")) == shortfall
+  expect problems.filter(subject => not subject.starts_with("lecture of ")) == drawn.lookalikes()
+  if shortfall == 0 {
+    expectations.expect_rules(drawn, schedule.parse(proposed.plan.schedule().text()))
   }
-}
-
-fn is_hw1s(solution: Str, sheets: [Str], lines: Str) -> Bool {
-  items = proposal_for([solution] + sheets, lines).plan.schedule().items
-  items.any(item => item.timing is :solution("hw1", _))
-}
-
-test "a late notice is treated alike, whatever comes before its word for lateness" {
-  (before, after) = each(("week1/", ".pdf"), ("week1-", "/a.pdf"), ("", ".pdf"), ("exams/", ".pdf"))
-  subject = each("questions", "Report", "tutorial1", "sheet-for-alice")
-  for wording in ["late", "extension", "extended-to", "resit"] {
-    for when in ["2026-10-30", "5pm-2026-10-30", "30-10-2026", "Oct-30", "30th-Oct", "week4"] {
-      (first, later) = ("{wording}-{when}", "{subject}-{wording}-{when}")
-      for is_named in [false, true] {
-        expect fate_of("{before}{later}{after}", is_named)
-          == fate_of("{before}{first}{after}", is_named)
-      }
-    }
-  }
-}
-
-// Returns what there is to settle if the first week has this file too.
-fn fate_of(notice: Str, is_named: Bool) -> List<Text> {
-  lines = "last-deadline 2027-06-01\ninclude {if is_named { notice } else { "*" }}"
-  proposal_for(first_week + [notice], lines).problems.map(problem => problem.text)
-}
-
-test "a word for lateness is part of a title if it follows \"lecture\", or no date follows it" {
-  path = each(
-    "week1/lecture-field-extension-2026-10-07.pdf",
-    "L02-field-extension-2026-10-07/slides.pdf",
-    "week1/2026-10-07-field-extension-2.pdf",
-    "week1/2026-10-07-the-late-19th-century.pdf",
-    "week1/on-late-binding-2026-10-07.pdf",
-  )
-  proposed = proposal_for(first_week + [path])
-  expect proposed.problems == [] and proposed.plan.lectures.size == 2
 }

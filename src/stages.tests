@@ -4,7 +4,7 @@ import ./course { Course }
 import ./helpers { spring_text }
 import ./plan { Plan }
 import ./proposal { Proposal }
-import ./selection { Entry, Selection }
+import ./selection { Entry, Remark, Selection }
 import ./setup { Setup }
 
 fn choose(paths: [Str], given: Setup) -> (List<Entry>, Selection) {
@@ -35,3 +35,5 @@ pub fn proposal_for(paths: [Str], lines: Str = "", calendar: Str = spring_text()
   (entries, selected) = choose(paths, given)
   Proposal(entries, selected, given)
 }
+
+pub fn subjects(remarks: [Remark]) -> List<Text> { remarks.map(remark => remark.subject) }
