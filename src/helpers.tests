@@ -23,3 +23,5 @@ pub fn spring() -> Calendar {
 pub fn spring_text(more: Str = "") -> Text {
   "term 2027-01-11 to 2027-02-05\ndays Tue Thu\nholiday 2027-01-18 to 2027-01-22\n{more}"
 }
+
+pub fn autumn(days: Int) -> Date { days_after("2026-01-05", days) }

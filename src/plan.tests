@@ -1,7 +1,24 @@
-import ./helpers { day, days_after }
+import ./helpers { autumn, day, days_after }
 import ./stages { plan_for }
 
 const weekly: List<Text> = ["week1-2026-10-05.pdf", "week2-2026-10-12.pdf", "week3-2026-10-19.pdf"]
+
+// Like `weekly`, this has a lecture every Monday.
+const same_weeks = "term 2027-01-11 to 2027-03-19\ndays Mon\n"
+
+fn Plan.item_for(self, source: Str) -> Item {
+  @copies().first_where(each => each.file.source() == source)?.item else panic("{source} is lost")
+}
+
+fn Schedule.item_named(self, start: Str) -> Item? {
+  @items.first_where(item => item.path.starts_with(start))
+}
+
+fn misfits_of(paths: [Text], lines: Str = "") -> List<Text> {
+  plan_for(paths, lines).misfits().map(misfit => misfit.subject)
+}
+
+// Names and days
 
 test "each file gets its new name and its day" {
   paths = weekly + [
@@ -24,6 +41,39 @@ test "each file gets its new name and its day" {
     """)
 }
 
+test "assignments with no number keep their own deadlines, even if they now share a day" {
+  paths = weekly + [
+    "week1-2026-10-09-lab.pdf", "week1-lab-key.pdf", "week2-2026-10-12-lab-due-2026-10-19.pdf",
+    "week2-lab-answers.pdf",
+  ]
+  saved = plan_for(paths).schedule()
+  expect saved.assignments().keys() == ["lab-2027-01-14", "lab-2027-01-14-2"]
+  expect saved.release_date(try saved.item_named("week1-lab-key")) is none
+  expect saved.release_date(try saved.item_named("week1-lab-answers")) == day("2027-01-27")
+}
+
+test "a tutorial is named for its earliest meeting, and its solution waits for its last" {
+  paths = weekly + [
+    "2026-10-02-seminar.pdf", "week01/2026-10-08-tutorial1.pdf",
+    "week2/2026-10-08-tutorial1-key.pdf",
+  ]
+  lines = "tutorials Wed Fri\nholiday 2027-01-20\nlast-deadline 2027-01-12"
+  expect plan_for(paths, lines, same_weeks).schedule() == schedule.parse("""
+    release 2027-01-11 week01-2027-01-11.pdf
+    release 2027-01-18 week02-2027-01-18.pdf
+    release 2027-01-25 week03-2027-01-25.pdf
+    sheet tutorial-2027-01-13 2027-01-11 2027-01-13-seminar.pdf
+    sheet tutorial1 2027-01-11 week02/2027-01-22-tutorial1.pdf
+    solution tutorial1 2027-01-28 week02/2027-01-22-tutorial1-key.pdf
+    deadline tutorial-2027-01-13 2027-01-13
+    deadline tutorial-2027-01-13 2027-01-15
+    deadline tutorial1 2027-01-22
+    deadline tutorial1 2027-01-27
+    """)
+}
+
+// Assignments with several sheets
+
 test "a later part of an assignment comes out later, and doesn't delay the first" {
   paths = weekly + ["2026-10-05-hw1-due-2026-10-20.pdf", "2026-10-12-hw1-hints.pdf"]
   saved = plan_for(paths).schedule()
@@ -31,9 +81,66 @@ test "a later part of an assignment comes out later, and doesn't delay the first
   expect saved.release_date(try saved.item_named("2027-01-25-hw1-hints")) == day("2027-01-25")
 }
 
-fn misfits_of(paths: [Text], lines: Str = "") -> List<Text> {
-  plan_for(paths, lines).misfits().map(misfit => misfit.subject)
+test "dated hints don't delay a sheet that has no date" {
+  (sheet, handed_out) = each(
+    ("week1-hw1-due-2026-10-20.pdf", "2027-01-11"),
+    ("week1-hw1.pdf", "2027-01-11"),
+    ("hw1-due-2026-10-20.pdf", "2027-01-19"),
+  )
+  planned = plan_for(weekly + [sheet, "2026-10-19-hw1-hints.pdf"], calendar: same_weeks)
+  expect planned.item_for(sheet).timing == :sheet("hw1", day(handed_out))
 }
+
+test "a sheet from a later week isn't moved to its assignment's first" {
+  later = "week3/exercise1-due-2026-10-23.pdf"
+  planned = plan_for(weekly + ["week1/exercise1-due-2026-10-09.pdf", later], calendar: same_weeks)
+  expect planned.item_for(later).path == "week3/exercise1-due-2027-01-29.pdf"
+  expect planned.item_for(later).timing == :sheet("exercise1", day("2027-01-25"))
+}
+
+test "files in one week's folder stay together, whatever their dates" {
+  sheets: List<Text> = [
+    "week1/2026-10-12-hw1-due-2026-10-20.pdf", "week1/hw1-code.zip",
+    "week1/2026-10-19-hw1-hints.pdf",
+  ]
+  planned = plan_for(weekly + sheets, calendar: same_weeks)
+  expect sheets.all(sheet => planned.item_for(sheet).path.starts_with("week2/"))
+  expect planned.item_for(sheets[1]).timing == planned.item_for(sheets[0]).timing
+}
+
+type SheetWeek = Int where 1 <= it <= 5  // The last two have no lecture.
+type SheetNaming = by_week | by_date | by_both
+data SheetDraw { week: SheetWeek, naming: SheetNaming }
+type SheetDraws = List<SheetDraw> where it.size <= 5
+
+test "in a calendar like last term's, each sheet keeps its week" (
+  first: SheetNaming,
+  has_deadline: Bool,
+  others: SheetDraws,
+) {
+  sheets = [SheetDraw { week: 1, naming: first }] + others
+  var paths = List<Text>()
+  for n, sheet in sheets {
+    date = days_after("2026-10-06", 7 * (sheet.week - 1))
+    start = match sheet.naming {
+      :by_week => "week{sheet.week}"
+      :by_date => "{date}"
+      :by_both => "week{sheet.week}-{date}"
+    }
+
+    due = if n == 0 and has_deadline { "-due-2026-11-20" } else { "" }
+    paths.push("{start}-hw1-part{n}{due}.pdf")
+  }
+
+  planned = plan_for(weekly + paths, calendar: same_weeks)
+  for n, sheet in sheets {
+    item = planned.item_for(paths[n])
+    expect item.timing is :sheet(_, date) and planned.calendar.week_of(date) == sheet.week
+    if sheet.naming is not :by_date { expect item.path.starts_with("week{sheet.week}-") }
+  }
+}
+
+// What doesn't fit
 
 test "a required lecture with no day doesn't fit" {
   expect misfits_of(weekly, "holiday 2027-01-25 to 2027-02-05") == ["lecture of 2026-10-19"]
@@ -49,23 +156,19 @@ test "two files can't take the same name" {
   expect misfits_of(weekly + ["week1/notes.pdf", "week2/notes.pdf"]) == ["week1/notes.pdf"]
 }
 
-test "assignments with no number keep their own deadlines, even if they now share a day" {
-  paths = weekly + [
-    "week1-2026-10-09-lab.pdf", "week1-lab-key.pdf", "week2-2026-10-12-lab-due-2026-10-19.pdf",
-    "week2-lab-answers.pdf",
-  ]
-  saved = plan_for(paths).schedule()
-  expect saved.assignments().keys() == ["lab-2027-01-14", "lab-2027-01-14-2"]
-  expect saved.release_date(try saved.item_named("week1-lab-key")) is none
-  expect saved.release_date(try saved.item_named("week1-lab-answers")) == day("2027-01-27")
+test "once a group runs out of days, no later tutorial has room" {
+  paths = weekly + ["week1-tutorial.pdf", "week2-tutorial.pdf", "week3-tutorial.pdf"]
+  planned = plan_for(paths, "tutorials Mon Fri\nholiday 2027-02-01")
+  expect planned.tutorials.size == 1
+  expect planned.tutorials_with_no_room.map(tutorial => tutorial.week) == [2, 3]
 }
+
+// Whole courses
 
 type Days = Int where 0 <= it <= 20
 data OldHomework { set_after: Days, due_after: Days, late_after: Days, solved_after: Days }
 data OldLecture { gap: Days, is_optional: Bool, homework: OldHomework? }
 type OldLectures = List<OldLecture> where it.size <= 12
-
-fn autumn(days: Int) -> Date { days_after("2026-01-05", days) }
 
 // This goes from the old names to the saved schedule, and judges by the generated facts alone.
 test "any course keeps the spec's rules in any calendar" (
@@ -133,226 +236,4 @@ test "any course keeps the spec's rules in any calendar" (
     solution = try saved.item_named("solution{n}-")
     expect not saved.is_due(solution, late) and saved.is_due(solution, day("2030-01-01"))
   }
-}
-
-fn Schedule.item_named(self, start: Str) -> Item? {
-  @items.first_where(item => item.path.starts_with(start))
-}
-
-table Spelling | text: Str {
-  spaced       | "Week "
-  capital      | "Week"
-  small        | "week"
-  dashed       | "week-"
-  letter       | "W"
-}
-
-table Part         | counts_for_padding: Bool {
-  lecture          | true
-  optional_lecture | true
-  extra            | true
-  sheet            | true
-  solution         | true
-  held             | false
-  excluded         | false
-  students_work    | false
-}
-
-type Zeros = Int where 1 <= it <= 2
-type OldWeek = Int where 0 <= it <= 12
-type TermWeeks = Int where 1 <= it <= 12
-data Style { spelling: Spelling, zeros: Zeros? }
-
-// Its week is written twice: as its folder's name, and at the start of its own.
-data WeeklyFile { part: Part, week: OldWeek, styles: [Style; 2] }
-
-type WeeklyFiles = List<WeeklyFile> where it.size <= 8
-
-fn WeeklyFile.digits(self, style: Style) -> Text { "0".repeat(style.zeros else 0) + "{@week}" }
-
-fn WeeklyFile.path(self, n: Int) -> Text {
-  date = autumn(7 * @week + n % 7)
-  rest = match @part {
-    :lecture => "{date}-intro"
-    :optional_lecture => "{date}-optional"
-    :extra => "reading-{date}"
-    :sheet => "lab{n}-{date}"
-    :solution => "hw{n}-solution"
-    :held => "midterm"
-    :excluded => "{date}-draft"
-    :students_work => "hw{n}-submission"
-  }
-
-  weeks = @styles.map(style => "{style.spelling.text}{@digits(style)}")
-  "{weeks[0]}/{weeks[1]}_{rest}-v{n}.pdf"
-}
-
-// Only the term's first and last weeks have lectures, so the new weeks may be long or short, and
-// some lectures may get no day.
-fn weekly_plan(files: [WeeklyFile], term_weeks: TermWeeks) -> Plan {
-  var paths: List<Text> = ["lecture-{autumn(0)}.pdf"]
-  for n, file in files {
-    paths.push(file.path(n))
-    if file.part is :solution { paths.push("hw{n}-due-{autumn(7 * file.week + 6)}.pdf") }
-  }
-
-  var text = "term 2027-01-11 to {days_after("2027-01-11", 7 * term_weeks - 1)}\ndays Tue Thu\n"
-  if term_weeks > 2 {
-    text += "holiday 2027-01-18 to {days_after("2027-01-11", 7 * term_weeks - 8)}\n"
-  }
-
-  plan_for(paths, "include *midterm*\nexclude *draft*", calendar: text)
-}
-
-// A week in a renamed copy's path. `week` is when the copy is released.
-data NewWeek { spelling: Spelling, digits: Text, week: Int }
-
-fn new_weeks(files: [WeeklyFile], term_weeks: TermWeeks) -> List<NewWeek> {
-  planned = weekly_plan(files, term_weeks)
-  var found = List<NewWeek>()
-  for n, file in files {
-    item = planned.copies().first_where(each => each.file.source() == file.path(n))?.item
-    if file.part is :held { expect item?.path == file.path(n) }
-    some(Item { path, timing: :release(date) | :sheet(_, date) | :solution(_, date) }) =
-      item else continue
-
-    for at, written in path.cut('_').0.split('/').list() {
-      spelling = file.styles[at].spelling
-      digits = written.strip_prefix(spelling.text) else panic("{path} has lost its spelling")
-      found.push(NewWeek { spelling, digits, week: planned.calendar.week_of(date) })
-    }
-  }
-
-  found
-}
-
-// Returns the old weeks with a leading zero, from the files that count.
-fn padded_weeks(files: [WeeklyFile]) -> List<(Spelling, Text)> {
-  files.filter(file => file.part.counts_for_padding).flat_map(file => {
-    file.styles
-      .filter(style => style.zeros is not none)
-      .map(style => (style.spelling, file.digits(style)))
-  })
-}
-
-test "a new week is as long as the longest padded old week with its spelling" (
-  files: WeeklyFiles,
-  term_weeks: TermWeeks,
-) {
-  for new in new_weeks(files, term_weeks) {
-    models = padded_weeks(files).filter(((spelling, _)) => spelling == new.spelling)
-    width = models.map(((_, digits)) => digits.size).max() else 0
-    expect new.digits == "{new.week}".pad_start(width, '0')
-  }
-}
-
-test "one week with one spelling is always written one way" (
-  files: WeeklyFiles,
-  term_weeks: TermWeeks,
-) {
-  for _, alike in new_weeks(files, term_weeks).group_by(new => (new.spelling, new.week)) {
-    for new in alike { expect new.digits == alike[0].digits }
-  }
-}
-
-test "a course with no leading zeros gets none" (files: WeeklyFiles, term_weeks: TermWeeks) {
-  var unpadded = copy files
-  for edit file in unpadded {
-    for edit style in file.styles { style.zeros = none }
-  }
-
-  for new in new_weeks(unpadded, term_weeks) { expect not new.digits.starts_with("0") }
-}
-
-test "dated hints don't delay a sheet that has no date" {
-  (sheet, handed_out) = each(
-    ("week1-hw1-due-2026-10-20.pdf", "2027-01-11"),
-    ("week1-hw1.pdf", "2027-01-11"),
-    ("hw1-due-2026-10-20.pdf", "2027-01-19"),
-  )
-  planned = plan_for(weekly + [sheet, "2026-10-19-hw1-hints.pdf"], calendar: same_weeks)
-  expect planned.item_for(sheet).timing == :sheet("hw1", day(handed_out))
-}
-
-test "a sheet from a later week isn't moved to its assignment's first" {
-  later = "week3/exercise1-due-2026-10-23.pdf"
-  planned = plan_for(weekly + ["week1/exercise1-due-2026-10-09.pdf", later], calendar: same_weeks)
-  expect planned.item_for(later).path == "week3/exercise1-due-2027-01-29.pdf"
-  expect planned.item_for(later).timing == :sheet("exercise1", day("2027-01-25"))
-}
-
-// Like `weekly`, this has a lecture every Monday.
-const same_weeks = "term 2027-01-11 to 2027-03-19\ndays Mon\n"
-
-fn Plan.item_for(self, source: Str) -> Item {
-  @copies().first_where(each => each.file.source() == source)?.item else panic("{source} is lost")
-}
-
-type SheetWeek = Int where 1 <= it <= 5  // The last two have no lecture.
-type SheetNaming = by_week | by_date | by_both
-data SheetDraw { week: SheetWeek, naming: SheetNaming }
-type SheetDraws = List<SheetDraw> where it.size <= 5
-
-test "in a calendar like last term's, each sheet keeps its week" (
-  first: SheetNaming,
-  has_deadline: Bool,
-  others: SheetDraws,
-) {
-  sheets = [SheetDraw { week: 1, naming: first }] + others
-  var paths = List<Text>()
-  for n, sheet in sheets {
-    date = days_after("2026-10-06", 7 * (sheet.week - 1))
-    start = match sheet.naming {
-      :by_week => "week{sheet.week}"
-      :by_date => "{date}"
-      :by_both => "week{sheet.week}-{date}"
-    }
-
-    due = if n == 0 and has_deadline { "-due-2026-11-20" } else { "" }
-    paths.push("{start}-hw1-part{n}{due}.pdf")
-  }
-
-  planned = plan_for(weekly + paths, calendar: same_weeks)
-  for n, sheet in sheets {
-    item = planned.item_for(paths[n])
-    expect item.timing is :sheet(_, date) and planned.calendar.week_of(date) == sheet.week
-    if sheet.naming is not :by_date { expect item.path.starts_with("week{sheet.week}-") }
-  }
-}
-
-test "files in one week's folder stay together, whatever their dates" {
-  sheets: List<Text> = [
-    "week1/2026-10-12-hw1-due-2026-10-20.pdf", "week1/hw1-code.zip",
-    "week1/2026-10-19-hw1-hints.pdf",
-  ]
-  planned = plan_for(weekly + sheets, calendar: same_weeks)
-  expect sheets.all(sheet => planned.item_for(sheet).path.starts_with("week2/"))
-  expect planned.item_for(sheets[1]).timing == planned.item_for(sheets[0]).timing
-}
-
-test "a tutorial is named for its earliest meeting, and its solution waits for its last" {
-  paths = weekly + [
-    "2026-10-02-seminar.pdf", "week01/2026-10-08-tutorial1.pdf",
-    "week2/2026-10-08-tutorial1-key.pdf",
-  ]
-  lines = "tutorials Wed Fri\nholiday 2027-01-20\nlast-deadline 2027-01-12"
-  expect plan_for(paths, lines, same_weeks).schedule() == schedule.parse("""
-    release 2027-01-11 week01-2027-01-11.pdf
-    release 2027-01-18 week02-2027-01-18.pdf
-    release 2027-01-25 week03-2027-01-25.pdf
-    sheet tutorial-2027-01-13 2027-01-11 2027-01-13-seminar.pdf
-    sheet tutorial1 2027-01-11 week02/2027-01-22-tutorial1.pdf
-    solution tutorial1 2027-01-28 week02/2027-01-22-tutorial1-key.pdf
-    deadline tutorial-2027-01-13 2027-01-13
-    deadline tutorial-2027-01-13 2027-01-15
-    deadline tutorial1 2027-01-22
-    deadline tutorial1 2027-01-27
-    """)
-}
-
-test "once a group runs out of days, no later tutorial has room" {
-  paths = weekly + ["week1-tutorial.pdf", "week2-tutorial.pdf", "week3-tutorial.pdf"]
-  planned = plan_for(paths, "tutorials Mon Fri\nholiday 2027-02-01")
-  expect planned.tutorials.size == 1
-  expect planned.tutorials_with_no_room.map(tutorial => tutorial.week) == [2, 3]
 }
