@@ -1,4 +1,6 @@
 // What the words in a file's name mean.
+part words_deadlines
+
 import time { Date }
 import ./names { Token }
 
@@ -131,33 +133,15 @@ pub data Name {
   has_more_weeks: Bool = false,
   dates: List<Date> = [],
   deadlines: List<Date> = [],
-  has_unread_deadline: Bool = false,
-  has_date_after_late: Bool = false,
+  has_unread_deadline: Bool = false,  // It may give a deadline that isn't among those.
 }
 
 pub fn read_path(path: Str, vocabulary: Vocabulary = :usual) -> List<Name> {
-  var found = without_extension(path).split('/').map(text => read_name(text, vocabulary))
-
-  // Nothing is due in lecture-field-extension-2026-10-05.
-  if not found.any(
-    name => name.words.any(word => word.meaning is :assignment(_) | :solution | :deadline)
-  ) {
-    for edit name in found {
-      // But something may be in week4/extension-2026-10-30 or week4/questions-late-2026-10-30.
-      name.has_unread_deadline =
-        name.may_be_notice() and (name.has_unread_deadline or not name.deadlines.is_empty())
-      name.dates.append(replace(edit name.deadlines, []))
-    }
-  }
-
+  drafts = without_extension(path).split('/').map(text => read_name(text, vocabulary))
+  is_coursework = drafts.any(draft => draft.name.shows_coursework())
+  var found = List<Name>()
+  for draft in take drafts { found.push(draft.finish(is_coursework)) }
   found
-}
-
-// A word for lateness begins it, or comes before a date and isn't in a lecture's title.
-fn Name.may_be_notice(self) -> Bool {
-  first = @words.first_where(word => word.meaning is :lecture | :late | :exam)
-  @words.first()?.meaning is some(:late)
-    or (@has_date_after_late and first?.meaning is not some(:lecture))
 }
 
 // An extension says nothing about a file's place in the course, unless it's like .sol or .marks.
@@ -171,19 +155,17 @@ fn without_extension(path: Str) -> Str {
   }
 }
 
-fn read_name(text: Str, vocabulary: Vocabulary = :usual) -> Name {
-  tokens = names.tokens(text)
-  var name = Name {
-    has_more_weeks: has_more_weeks(tokens),
-    has_unread_deadline: has_unread_deadline(tokens),
-    has_date_after_late: has_date_after_late(tokens),
-  }
+// A name, apart from the dates that its cues take. What those are depends on the whole path.
+type Draft { name: Name, cues: List<Cue> }
 
+fn read_name(text: Str, vocabulary: Vocabulary) -> Draft {
+  tokens = names.tokens(text)
+  var name = Name { has_more_weeks: has_more_weeks(tokens) }, cues = List<Cue>()
   var previous = ""  // This is the word just before the token, if there's one.
-  for token in tokens {
-    follows_due = meaning_of(previous, false) is :deadline | :late
+  var next = 0
+  while tokens.get(next) is some(token) {
+    next += 1
     match token {
-      :word(word) if follows_due and fillers.has(word) => continue
       :word(word) if joined(previous, word) is some(whole) =>
         name.replace_last_word(Word(whole, vocabulary))
       :word(word) => name.add_word(word, vocabulary, written_name: text)
@@ -191,17 +173,18 @@ fn read_name(text: Str, vocabulary: Vocabulary = :usual) -> Name {
         name.replace_last_word(Word(previous, vocabulary, digits.to_int()))
       :number(digits) => name.words.push(Word(digits, vocabulary))
       :week(week) => name.week = name.week else week
-      :date(date) if follows_due => {
-        name.deadlines.push(date)
-        continue  // Another deadline may follow.
-      }
       :date(date) => name.dates.push(date)
     }
 
     previous = if token is :word(_) { name.words[name.words.size - 1].text } else { "" }
+    if token is :word(written) and is_cue(previous) {
+      cue = Cue(written, tokens[next..])
+      next += cue.tokens_taken
+      cues.push(cue)
+    }
   }
 
-  name
+  Draft { name, cues }
 }
 
 pub fn joins_list(word: Str) -> Bool { word is "and" | "to" | "through" | "thru" }
@@ -221,60 +204,6 @@ fn has_more_weeks(tokens: [Token]) -> Bool {
   }
 
   weeks.size > 1
-}
-
-// These may come between a word for a deadline and its date.
-const fillers: List<Text> = [
-  "on", "by", "to", "until", "and", "date", "at", "before", "noon", "midnight", "mon", "monday",
-  "tue", "tues", "tuesday", "wed", "wednesday", "thu", "thurs", "thursday", "fri", "friday", "sat",
-  "saturday", "sun", "sunday",
-]
-
-const months: List<Text> = [
-  "january", "february", "march", "april", "may", "june", "july", "august", "september", "october",
-  "november", "december",
-]
-
-// That's true of due-Oct-30, late-week4, due-5pm-2026-10-30 and late-submissions-by-2026-10-30.
-fn has_unread_deadline(tokens: [Token]) -> Bool {
-  var follows_due = false, is_parted = false
-  for token in tokens {
-    match token {
-      :word(word) if fillers.has(word) => {}
-      :word(word) if meaning_of(word, false) is :submission => is_parted = true
-      :word(word) if follows_due and is_month(word) => return true
-      :word(word) => {
-        follows_due = meaning_of(word, false) is :deadline | :late
-        is_parted = false
-      }
-      :date(_) if not is_parted => follows_due = false
-      :date(_) | :number(_) | :week(_) => if follows_due { return true }
-    }
-  }
-
-  false
-}
-
-// The date may be one that we can't read, as in late-Oct-30, late-30-10 and late-week4. There's
-// none in extension-2 or late-19th-century.
-fn has_date_after_late(tokens: [Token]) -> Bool {
-  late = tokens.find_where(token => token is :word(word) and meaning_of(word, false) is :late)
-    else return false
-  for at in late + 1..tokens.size {
-    is_date = match tokens[at] {
-      :date(_) | :week(_) => true
-      :word(word) => is_month(word)
-      :number(_) => tokens[at - 1] is :number(_)
-    }
-
-    if is_date { return true }
-  }
-
-  false
-}
-
-fn is_month(word: Str) -> Bool {
-  word.size >= 3 and months.any(month => month.starts_with(word))
 }
 
 fn Name.add_word(edit self, text: Str, vocabulary: Vocabulary, written_name: Str) {
