@@ -73,8 +73,9 @@ pub fn Selector.was_rolled_over(self) -> Bool { @old_timings is not none }
 
 type Verdict = accept(File) | enter | leave_out(Text) | ask(Text)
 
+// No `include` line has a say in this, since a folder's files are judged one by one.
 pub fn Selector.should_enter(self, folder: Str) -> Bool {
-  @judge(Entry { path: "{folder}/" }, deep_patterns: []) is :enter
+  @screen(Entry { path: "{folder}/" }) is :passed(_)
 }
 
 // One path can't tell whether it's a tutorial's, since another may give that tutorial a deadline.
@@ -195,58 +196,108 @@ fn Selector.judge(self, entry: Entry, deep_patterns: [Pattern]) -> Verdict {
 
   claim if result is :enter { entry.path.ends_with("/") }
 
-  shelf = @shelf_of(entry.path)
-  path = entry.path.trim_prefix(shelf.prefix)
-  if @excludes(entry) { return :leave_out("excluded") }
-
-  vocabulary: Vocabulary = if @tutorial_paths.has(entry.path) { :tutorial } else { :usual }
-  own = OwnFile.of(path, vocabulary) else {
-    if vocabulary is :tutorial or not ownership.resembles_lecture(path) {
-      return :leave_out("students' work")
-    }
-
-    return :ask("it's named like both a lecture and students' work; rename or exclude it")
+  // This comes first, so that no `include` can let in students' work.
+  own = match @screen(entry) {
+    :passed(own) => own
+    :stopped(verdict) => return verdict
   }
 
-  if path.split('/').any(name => name.starts_with(".")) { return :leave_out("hidden") }
-  if entry.is_special { return :leave_out("a link or a special file") }
   if entry.path.ends_with("/") { return :enter }
 
-  label = Label.of(path, vocabulary)
-  noun = noun_for(label.role, vocabulary)
-  patterns = if path.has('/') { deep_patterns } else { @choices.included[..] }
-  is_included = patterns.any(pattern => pattern.covers(entry.path))
-  is_named = @choices.included.any(pattern => pattern.text == entry.path)
+  label = Label.of(own.path, own.vocabulary)
+  inclusion = @inclusion_of(entry, own, deep_patterns)
+  if objection_to(own, label, inclusion) is some(verdict) { return verdict }
+
+  shelf = @shelf_of(entry.path)
+  :accept(File {
+    shelf,
+    own,
+    label,
+    is_included: inclusion is not :not_included,
+    was_kept_back: @was_kept_back(shelf, own.path),
+  })
+}
+
+type Screening = passed(OwnFile) | stopped(Verdict)
+
+// Stops the files and folders that can't be copied, whatever is included.
+fn Selector.screen(self, entry: Entry) -> Screening {
+  // Excluding settles any question, even the one below.
+  if @excludes(entry) { return :stopped(:leave_out("excluded")) }
+
+  // If students' work is hidden or is a link too, that it's theirs is the reason to give.
+  path = entry.path.trim_prefix(@shelf_of(entry.path).prefix)
+  vocabulary: Vocabulary = if @tutorial_paths.has(entry.path) { :tutorial } else { :usual }
+  own = OwnFile.of(path, vocabulary) else return :stopped(students_work_verdict(path, vocabulary))
+
+  if path.split('/').any(name => name.starts_with(".")) { return :stopped(:leave_out("hidden")) }
+  if entry.is_special { return :stopped(:leave_out("a link or a special file")) }
+  :passed(own)
+}
+
+// It's never copied, but a lecture mustn't be lost without a question.
+fn students_work_verdict(path: Str, vocabulary: Vocabulary) -> Verdict {
+  if vocabulary is :usual and ownership.resembles_lecture(path) {
+    :ask("it's named like both a lecture and students' work; rename or exclude it")
+  } else {
+    :leave_out("students' work")
+  }
+}
+
+// A pattern may sweep a file up unseen, so it settles fewer doubts than the file's whole path does.
+type Inclusion = not_included | by_pattern | by_whole_path
+
+fn Selector.inclusion_of(self, entry: Entry, own: OwnFile, deep_patterns: [Pattern]) -> Inclusion {
+  patterns = if own.path.has('/') { deep_patterns } else { @choices.included[..] }
+  if not patterns.any(pattern => pattern.covers(entry.path)) { return :not_included }
+  if patterns.any(pattern => pattern.text == entry.path) { :by_whole_path } else { :by_pattern }
+}
+
+// Returns why one of the lecturer's own files isn't to be copied as things stand. It gets only the
+// first reason that applies.
+fn objection_to(own: OwnFile, label: Label, inclusion: Inclusion) -> Verdict? {
+  // A dated file may be a lecture, so it's asked about before it can be left out as unrelated.
   is_unrelated = label.role is :other and label.week is none and not label.is_filed_as_lecture
-  if is_unrelated and not is_named and not names.dates(path).is_empty() {
+  if is_unrelated and inclusion is not :by_whole_path and not names.dates(own.path).is_empty() {
     return :ask(
       "it has a date, so it may be a lecture; put its week in its name or exclude it, "
         + "or include its whole path to keep it private"
     )
   }
 
-  if is_unrelated and not is_included {
+  // The questions below aren't worth asking about a file that nobody wants.
+  if is_unrelated and inclusion is :not_included {
     return :leave_out("not a lecture or an assignment; include it if you want it")
   }
 
-  if not is_named and doubts.serious(path, vocabulary) is some(doubt) {
+  // A serious doubt comes before a lesser one, since the whole path that it asks for settles both.
+  noun = noun_for(label.role, own.vocabulary)
+  if inclusion is not :by_whole_path and doubts.serious(own.path, own.vocabulary) is some(doubt) {
     return :ask("{doubt}; rename or exclude it, or include its whole path if it's just your {noun}")
   }
 
-  if not is_included and ownership.doubtful_word(path, vocabulary) is some(word) {
+  if inclusion is :not_included
+      and ownership.doubtful_word(own.path, own.vocabulary) is some(word) {
     return :ask(
       "\"{word}\" leaves a doubt; include it if it's your own {noun}, or else rename or exclude it"
     )
   }
 
-  // The schedule has a line for each file, and has to give its path back exactly.
-  if path != path.trim() or path.bytes.any(byte => byte < ' ' or byte == 0x7f) {
+  // This only matters for a file that would be copied.
+  if not fits_on_a_line(own.path) {
     return :ask("it has a control character, or a space at one end; rename or exclude it")
   }
 
-  was_kept_back =
-    shelf is :private and @old_timings is some(timings) and timings.get(path) is none | some(:hold)
-  :accept(File { shelf, own, label, is_included, was_kept_back })
+  none
+}
+
+// The schedule has a line for each file, and has to give its path back exactly.
+fn fits_on_a_line(path: Str) -> Bool {
+  path == path.trim() and not path.bytes.any(byte => byte < ' ' or byte == 0x7f)
+}
+
+fn Selector.was_kept_back(self, shelf: Shelf, path: Str) -> Bool {
+  shelf is :private and @old_timings is some(timings) and timings.get(path) is none | some(:hold)
 }
 
 table noun_for(role: Role, vocabulary: Vocabulary) -> Str {
