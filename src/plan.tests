@@ -234,6 +234,7 @@ test "any course keeps the spec's rules in any calendar" (
     }
 
     solution = try saved.item_named("solution{n}-")
-    expect not saved.is_due(solution, late) and saved.is_due(solution, day("2030-01-01"))
+    expect not saved.day_has_come(solution, late)
+      and saved.day_has_come(solution, day("2030-01-01"))
   }
 }

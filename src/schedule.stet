@@ -16,11 +16,12 @@ pub data Item { path: Text, timing: Timing }
 pub data Deadline { assignment: Text, date: Date }
 pub data Schedule { items: List<Item> = [], deadlines: List<Deadline> = [] }
 
-pub fn Schedule.is_due(self, item: Item, today: Date) -> Bool {
+// A solution may still have to wait for a held sheet, so ask `due.is_due` before moving a file.
+pub fn Schedule.day_has_come(self, item: Item, today: Date) -> Bool {
   // Nobody who can still hand in an assignment sees its solution.
   claim if result and item.timing is :solution(assignment, _) { @is_closed(assignment, today) }
 
-  // A file waits for its day, and nothing else keeps it back.
+  // The schedule keeps no file back for longer than its lines say.
   claim result == @allows(item, today)
 
   @release_date(item) is some(date) and date <= today

@@ -14,7 +14,7 @@ const sample = """
 
 fn due_on(today: Str) -> List<Text> {
   schedule = parse(sample)
-  schedule.items.filter(item => schedule.is_due(item, day(today))).map(item => item.path)
+  schedule.items.filter(item => schedule.day_has_come(item, day(today))).map(item => item.path)
 }
 
 fn mistake_in(line: Str) -> Text {

@@ -1,5 +1,6 @@
 // Compares the schedule with where the files really are.
 import time { Date }
+import ./due
 import ./holds { HeldSheets }
 import ./schedule { Item, Schedule }
 
@@ -24,14 +25,9 @@ pub fn rows(
   student: Set<Text>,
   today: Date,
 ) -> List<Row> {
-  var found = saved.items.map(item => {
-    state = state_of(saved, item, private.has(item.path), student.has(item.path), today)
-    if state is :due | :waiting and held.awaited_by(item) is not none {
-      return Row { state: :held, date: none, path: item.path }
-    }
-
-    Row { state, date: saved.release_date(item), path: item.path }
-  })
+  var found = saved.items.map(
+    item => row_for(saved, held, item, private.has(item.path), student.has(item.path), today)
+  )
 
   for path in private.difference(Set.of(saved.items.map(item => item.path))) {
     found.push(Row { state: :unlisted, date: none, path })
@@ -40,17 +36,31 @@ pub fn rows(
   found.sorted_by(row => row.date?.day_number() else Int.max_value())
 }
 
-fn state_of(saved: Schedule, item: Item, is_private: Bool, is_out: Bool, today: Date) -> State {
-  // Once its assignment has closed, a solution may have been given ahead of its own day.
-  if is_out and item.timing is :solution(name, _) and not saved.has_closed(name, today) {
-    return :exposed
-  }
-
-  match (is_private, is_out) {
+fn row_for(
+  saved: Schedule,
+  held: HeldSheets,
+  item: Item,
+  is_private: Bool,
+  is_out: Bool,
+  today: Date,
+) -> Row {
+  state: State = match (is_private, is_out) {
+    // Once its assignment has closed, a solution may have been given ahead of its own day.
+    (_, true) if item.timing is :solution(name, _) and not saved.has_closed(name, today) => :exposed
     (true, true) => :clash
     (false, false) => :missing
     (false, true) => :released
-    (true, false) if saved.is_due(item, today) => :due
-    (true, false) => if saved.release_date(item) is none { :held } else { :waiting }
+    (true, false) => return private_row(item.path, due.first_day(saved, held, item), today)
   }
+
+  Row { state, date: saved.release_date(item), path: item.path }
+}
+
+fn private_row(path: Str, first_day: Date?, today: Date) -> Row {
+  state: State = match first_day {
+    none => :held
+    some(day) => if day <= today { :due } else { :waiting }
+  }
+
+  Row { state, date: first_day, path }
 }

@@ -88,7 +88,7 @@ test "however a late deadline is announced, the solution waits or the lecturer i
     solution = try saved.items.first_where(item => item.path.ends_with("solution.pdf"))
 
     // It's handed out on 12 January, and students had 25 days for it.
-    expect not saved.is_due(solution, day("2027-02-06"))
+    expect not saved.day_has_come(solution, day("2027-02-06"))
   } else {
     expect subjects(proposed.problems).has(notice)
   }

@@ -2,6 +2,7 @@
 import io
 import printf
 import time { Date }
+import ./due
 import ./giving
 import ./holds { HeldSheets }
 import ./label { Label }
@@ -81,10 +82,11 @@ fn TermFolder.files_in(self, name: Str, enter: fn(Str) -> Bool) -> Set<Text> {
 
 pub data Outcome { released: List<Text> = [], failures: List<Text> = [] }
 
-// Moves each file that's due. One that can't be moved doesn't hold up the rest.
+// Moves each file whose day has come, except the solutions to sheets that are held. One that can't
+// be moved doesn't hold up the rest.
 pub fn TermFolder.release_due(self, today: Date) -> Outcome {
-  // A file only moves once it's due.
-  claim before move_to_students(_, item) { @schedule.is_due(item, today) }
+  // A file only moves once its day has come.
+  claim before move_to_students(_, item) { @schedule.day_has_come(item, today) }
 
   // A solution never moves while any deadline of its assignment is still to pass.
   claim before move_to_students(_, item) {
@@ -101,7 +103,7 @@ pub fn TermFolder.release_due(self, today: Date) -> Outcome {
     item.timing is :solution(_, _) or Label.of(item.path).role is not :solution
   }
 
-  // It tries every file that's due, except the solutions to sheets that are held.
+  // It tries every file whose day has come, except the solutions to sheets that are held.
   claim every listed in @schedule.items {
     if @schedule.allows(listed, today) and @held_sheets.awaited_by(listed) is none {
       move_to_students(item: listed) called
@@ -112,7 +114,7 @@ pub fn TermFolder.release_due(self, today: Date) -> Outcome {
 
   var outcome = Outcome {}
   for item in @schedule.items {
-    if not @schedule.is_due(item, today) or @held_sheets.awaited_by(item) is not none { continue }
+    if not due.is_due(@schedule, @held_sheets, item, today) { continue }
     has_moved = move_to_students(@folder, item) catch e {
       outcome.failures.push("{e}")
       continue
