@@ -1,5 +1,6 @@
 // Decides which files the lecturer may give to students ahead of their days.
 import time { Date }
+import ./holds { HeldSheets }
 import ./label { Label }
 import ./schedule { Item, Schedule }
 import ./tutorial_names
@@ -22,25 +23,34 @@ pub fn asks_for(named: Str, item: Item) -> Bool {
   if item.timing is :hold { item.path == named } else { covers(named, item.path) }
 }
 
-// Returns why the schedule doesn't let the file out today, even if the lecturer asks for it.
-pub fn refusal(saved: Schedule, item: Item, today: Date) -> Text? {
-  claim if result is none and item.timing is :solution(assignment, _) {
-    saved.is_closed(assignment, today)
+// Returns why the file can't go out today, even if the lecturer asks for it. `is_out` says whether
+// students have a sheet.
+pub fn refusal<E>(
+  saved: Schedule,
+  held: HeldSheets,
+  item: Item,
+  today: Date,
+  is_out: fn(Item) -> Bool fails E,
+) -> Text? {
+  claim if succeeds and result is none and item.timing is :solution(assignment, _) {
+    saved.is_closed(assignment, today) and not held.have_one_for(assignment)
   }
 
-  claim if result is none and item.timing is :hold { not is_named_like_solution(item.path) }
+  claim if succeeds and result is none and item.timing is :hold {
+    not is_named_like_solution(item.path)
+  }
 
   // Nothing else is refused.
-  claim if result is not none {
-    item.timing is :solution(_, _) or is_named_like_solution(item.path)
+  claim if item.timing is not :solution(_, _) and not is_named_like_solution(item.path) {
+    succeeds and result is none
   }
 
   match item.timing {
-    :solution(assignment, _) if saved.has_closed(assignment, today) => none
-    :solution(assignment, _) => match saved.last_deadline(assignment) {
-      none => "it's a solution, and {assignment} has no deadline yet"
-      some(last) if last >= today => "it's a solution, and {assignment} runs until {last}"
-      some(_) => "it's a solution, and part of {assignment} is handed out after its last deadline"
+    :solution(assignment, _) if not saved.has_closed(assignment, today) =>
+      "it's a solution, and {why_open(saved, assignment, today)}"
+    :solution(assignment, _) => {
+      sheet = try (sheet_not_out(saved, assignment, is_out) else held.awaited_by(item))
+      "it's a solution, and students don't have {sheet} yet"
     }
 
     // These lines don't say whose deadlines or meetings to wait for.
@@ -51,6 +61,25 @@ pub fn refusal(saved: Schedule, item: Item, today: Date) -> Text? {
         needs_solution_line
     else => none
   }
+}
+
+fn why_open(saved: Schedule, assignment: Str, today: Date) -> Text {
+  match saved.last_deadline(assignment) {
+    none => "{assignment} has no deadline yet"
+    some(last) if last >= today => "{assignment} runs until {last}"
+    some(_) => "part of {assignment} is handed out after its last deadline"
+  }
+}
+
+// A sheet's day may have passed with no run of `release` to move it.
+fn sheet_not_out<E>(saved: Schedule, assignment: Str, is_out: fn(Item) -> Bool fails E) -> Text? {
+  for item in saved.items {
+    if item.timing is :sheet(name, _) and name == assignment and not is_out(item) {
+      return item.path
+    }
+  }
+
+  none
 }
 
 pub spec fn is_named_like_solution(path: Str) -> Bool {

@@ -16,10 +16,17 @@ test "a kept-back file is only asked for by its own path" {
   expect asks_for("week2/a.pdf", held) and not asks_for(each("week2", "week2/"), held)
 }
 
-// This is about the first of the lines, on 20 January.
-fn refusal_of(lines: Str) -> Text? {
+// This is about the first of the lines, on 20 January. Every sheet is out but those listed.
+fn refusal_of(lines: Str, private_sheets: [Str] = [], held_sheets: [Text] = []) -> Text? {
   saved = schedule.parse(lines)
-  refusal(saved, saved.items[0], day("2027-01-20"))
+  today = day("2027-01-20")
+  refusal(
+    saved,
+    HeldSheets(held_sheets),
+    saved.items[0],
+    today,
+    sheet => not private_sheets.has(sheet.path),
+  )
 }
 
 test "a solution waits for its last deadline, but not for its own day" {
@@ -32,6 +39,18 @@ test "a solution waits for its last deadline, but not for its own day" {
     == "it's a solution, and hw1 runs until 2027-01-20"
   expect refusal_of("{closed}sheet hw1 2027-01-20 b.pdf")
     == "it's a solution, and part of hw1 is handed out after its last deadline"
+}
+
+test "a solution is refused for its deadline, else a sheet that isn't out, else a held one" {
+  lines = "solution hw1 2027-01-01 a.pdf\nsheet hw1 2027-01-04 b.pdf\nhold hw1.pdf\n"
+  expect refusal_of("{lines}deadline hw1 2027-01-20", ["b.pdf"], ["hw1.pdf"])
+    == "it's a solution, and hw1 runs until 2027-01-20"
+
+  closed = "{lines}deadline hw1 2027-01-19"
+  expect refusal_of(closed, ["b.pdf"], ["hw1.pdf"])
+    == "it's a solution, and students don't have b.pdf yet"
+  expect refusal_of(closed, [], ["hw1.pdf"])
+    == "it's a solution, and students don't have hw1.pdf yet"
 }
 
 test "a kept-back solution needs a solution line" {

@@ -221,25 +221,12 @@ fn TermFolder.give_file(self, item: Item, today: Date) -> Bool {
     move_to_students(item: item) called
   }
 
-  reason = giving.refusal(@schedule, item, today)
-    else @awaited_sheet(item).map(sheet => "it's a solution, and students don't have {sheet} yet")
+  reason = giving.refusal(@schedule, @held_sheets, item, today, sheet => @is_out(sheet))
     else return move_to_students(@folder, item)
 
   from = "private/{item.path}"
   if @is_out(item) and not @folder.exists(from) { return false }
   fail Mistake { message: "\"{printf.replace_control_chars(@folder.name_of(from))}\": {reason}" }
-}
-
-// A sheet's day may have passed with no run of `release` to move it.
-fn TermFolder.awaited_sheet(self, item: Item) -> Text? {
-  :solution(assignment, _) = item.timing else return none
-  for sheet in @schedule.items {
-    if sheet.timing is :sheet(name, _) and name == assignment and not @is_out(sheet) {
-      return sheet.path
-    }
-  }
-
-  @held_sheets.awaited_by(item)
 }
 
 fn TermFolder.is_out(self, item: Item) -> Bool { @folder.exists("student/{item.path}") }
