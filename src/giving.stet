@@ -95,5 +95,5 @@ fn is_named_like_tutorials_solution(path: Str) -> Bool {
 
 // If there are none, a name such as seminar-relational-model.pdf is likely to be a lecture's.
 fn has_tutorials(saved: Schedule) -> Bool {
-  saved.assignments().any(name => name.starts_with("tutorial"))
+  saved.scheduled_work().any(name => name.starts_with("tutorial"))
 }

@@ -47,7 +47,7 @@ test "assignments with no number keep their own deadlines, even if they now shar
     "week2-lab-answers.pdf",
   ]
   saved = plan_for(paths).schedule()
-  expect saved.assignments().keys() == ["lab-2027-01-14", "lab-2027-01-14-2"]
+  expect saved.scheduled_work().keys() == ["lab-2027-01-14", "lab-2027-01-14-2"]
   expect saved.release_date(try saved.item_named("week1-lab-key")) is none
   expect saved.release_date(try saved.item_named("week1-lab-answers")) == day("2027-01-27")
 }

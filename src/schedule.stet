@@ -98,7 +98,8 @@ pub fn Schedule.last_hand_out(self, assignment: Str) -> Date? {
   last
 }
 
-pub fn Schedule.assignments(self) -> Set<Text> {
+// Returns the assignments and tutorials that a `sheet` or `solution` line names.
+pub fn Schedule.scheduled_work(self) -> Set<Text> {
   var names = Set<Text>()
   for item in @items {
     if item.timing is :sheet(name, _) | :solution(name, _) { names.add(name) }
@@ -108,8 +109,8 @@ pub fn Schedule.assignments(self) -> Set<Text> {
 }
 
 // Returns all that may have a deadline, which includes work whose files are all held.
-pub fn Schedule.all_work(self) -> Set<Text> {
-  var names = @assignments()
+pub fn Schedule.scheduled_or_held_work(self) -> Set<Text> {
+  var names = @scheduled_work()
   for item in @items {
     if item.timing is :hold { names.extend(holds.work_named(item.path)) }
   }
@@ -183,9 +184,9 @@ pub fn parse(text: Str) -> Schedule {
     }
   })
 
-  all_work = schedule.all_work()
+  known_work = schedule.scheduled_or_held_work()
   for deadline in schedule.deadlines {
-    if not all_work.has(deadline.assignment) {
+    if not known_work.has(deadline.assignment) {
       fail Mistake { message: "{deadline.assignment} has a deadline, but no sheet or solution" }
     }
   }

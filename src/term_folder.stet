@@ -294,8 +294,8 @@ pub fn TermFolder.extend(edit self, deadline: Deadline) {
   claim never uses files except [files.read, io.Folder.save]
 
   name = deadline.assignment
-  if not @schedule.all_work().has(name) {
-    known = @schedule.all_work().keys().join(", ")
+  if not @schedule.scheduled_or_held_work().has(name) {
+    known = @schedule.scheduled_or_held_work().keys().join(", ")
     fail Mistake { message: "there's no assignment {name}; the schedule has: {known}" }
   }
 

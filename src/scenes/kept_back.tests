@@ -233,6 +233,6 @@ fn edit_schedule(folder: Str, edits: Map<Piece, LineEdit>) {
     edited.items.push(schedule.Item { path: item.path, timing })
   }
 
-  edited.deadlines = saved.deadlines.filter(line => edited.assignments().has(line.assignment))
+  edited.deadlines = saved.deadlines.filter(line => edited.scheduled_work().has(line.assignment))
   write_file("{folder}/schedule.txt", edited.text())
 }
