@@ -214,10 +214,8 @@ fn lecture_copy(
   claim result.file == file and result.is_timed_for(day)
 
   moved = Map.of_pairs([(file.label.date else was_on, day)])
-  path = names.rename(file.own.path, calendar.week_of(day), padding, moved)
   when: Timing = if file.was_kept_back { :hold } else { :release(day) }
-  unmoved_date = names.first_unmoved_date(file.own.path, moved)
-  FileCopy { file, item: Item { path, timing: when }, unmoved_date }
+  renamed_copy(file, when, calendar.week_of(day), padding, moved)
 }
 
 fn plan_assignment(
@@ -322,11 +320,6 @@ fn PlannedAssignment.copy_of(self, file: File, calendar: Calendar, padding: Padd
   old_day = @was.day_of(label)
   wanted = if old_day > @was.handed_out { new_date(@moved, old_day) } else { @handed_out }
   day = if label.role is :solution { timing.solution_date(wanted, @deadlines) } else { wanted }
-  when: Timing = match label.role {
-    _ if course.stays_back(file, @was.files) => :hold
-    :solution => :solution(@name, day)
-    else => :sheet(@name, day)
-  }
 
   // A date or a week that the file shared with its assignment is still shared, so that they stay in
   // one folder. Any other says when the file is released.
@@ -334,9 +327,31 @@ fn PlannedAssignment.copy_of(self, file: File, calendar: Calendar, padding: Padd
   if old_day != @was.handed_out and not label.deadlines.has(old_day) { moved[old_day] = day }
   shares_week = label.week is some(own) and own == @was.week and not @was.later_weeks.has(own)
   week = calendar.week_of(if shares_week { @handed_out } else { day })
-  path = names.rename(file.own.path, week, padding, moved)
-  unmoved_date = names.first_unmoved_date(file.own.path, moved)
-  FileCopy { file, item: Item { path, timing: when }, unmoved_date }
+  renamed_copy(file, work_timing(file, @was.files, @name, day), week, padding, moved)
+}
+
+// Returns the timing of one of an assignment's or a tutorial's files.
+fn work_timing(file: File, among: [File], name: Str, day: Date) -> Timing {
+  match file.label.role {
+    _ if course.stays_back(file, among) => :hold
+    :solution => :solution(name, day)
+    else => :sheet(name, day)
+  }
+}
+
+// `moved` has the new date for each of the old ones that are to be rewritten.
+fn renamed_copy(
+  file: File,
+  take when: Timing,
+  week: Int,
+  padding: Padding,
+  moved: Map<Date, Date>,
+) -> FileCopy {
+  FileCopy {
+    file,
+    item: Item { path: names.rename(file.own.path, week, padding, moved), timing: when },
+    unmoved_date: names.first_unmoved_date(file.own.path, moved),
+  }
 }
 
 pub fn Plan.copies(self) -> List<FileCopy> {

@@ -139,15 +139,8 @@ fn tutorial_copies(
   week = calendar.week_of(earliest(days))
   moved = Map.of_pairs([(was.date, earliest(days))])
   was.files.map(file => {
-    when: Timing = match file.label.role {
-      _ if course.stays_back(file, was.files) => :hold
-      :solution => :solution(name, solved)
-      else => :sheet(name, handed_out)
-    }
-
-    path = names.rename(file.own.path, week, padding, moved)
-    unmoved_date = names.first_unmoved_date(file.own.path, moved)
-    FileCopy { file, item: Item { path, timing: when }, unmoved_date }
+    day = if file.label.role is :solution { solved } else { handed_out }
+    renamed_copy(file, work_timing(file, was.files, name, day), week, padding, moved)
   })
 }
 
