@@ -82,6 +82,22 @@ test "a tutorial's warnings and problems take their places among the others" {
   expect subjects(proposed.left_out) == [paths[1]]
 }
 
+test "misfits keep their places among the other problems" {
+  paths: List<Str> = [
+    "2026-10-05-hw1-due-2026-12-30.pdf", "hw1-key.pdf", "hw1-marked-late-2026-12-31.pdf",
+    "private/hw1", "hw1/code.py", "public/hw1/code.py", "2026-10-08-tutorial1.pdf",
+  ]
+  proposed = proposal_for(paths, "tutorials Fri", "term 2027-01-11 to 2027-01-14\ndays Tue\n")
+  expect proposed.problems.map(problem => (problem.subject, "{problem.text.first_bytes(12)}")) == [
+    ("hw1", "it would run"),
+    ("hw1/code.py", "hw1/code.py "),
+    ("hw1", "private/hw1 "),
+    ("hw1-marked-late-2026-12-31.pdf", "hw1-key.pdf "),
+    ("lectures", "none were fo"),
+    ("tutorial of 2026-10-08", "a group has "),
+  ]
+}
+
 test "a file can't take a folder's name" {
   proposed = proposal_for(["week1-2026-10-05.pdf", "private/hw1", "hw1/due-2026-10-13.pdf"])
   expect subjects(proposed.problems) == ["hw1"]
