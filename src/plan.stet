@@ -1,5 +1,5 @@
 // Puts last term's course into the new calendar, giving each file its new name and its day.
-part plan_tutorials
+part plan_misfits, plan_tutorials
 
 import time { Date, days_between }
 import ./calendar { Calendar }
@@ -417,82 +417,4 @@ pub spec fn Plan.all_copies(self) -> [FileCopy] {
     + @tutorials.flat_map(tutorial => tutorial.copies)
     + @assignments.flat_map(assignment => assignment.copies)
     + @held
-}
-
-// Returns what doesn't fit, and so stops the copy.
-pub fn Plan.misfits(self) -> List<Remark> {
-  claim result.is_empty() == @fits()
-
-  var misfits = List<Remark>()
-  for at, lecture in @lectures {
-    invariant misfits.is_empty() == @lectures[..at].all(each => each.place is not :no_room)
-
-    if lecture.place is :no_room {
-      text = "no teaching day is left for it; add a day, or mark a lecture optional"
-      misfits.push(Remark { subject: "lecture of {lecture.was.date}", text })
-    }
-  }
-
-  limit = @calendar.last_deadline
-  spec has_room = misfits.is_empty()
-  for at, assignment in @assignments {
-    invariant misfits.is_empty()
-      == (has_room and @assignments[..at].all(each => each.ends_by(limit)))
-
-    end = assignment.deadlines.max() else assignment.handed_out
-    if end > limit {
-      text = "it would run until {end}, past {limit}; set a later last-deadline, or exclude it"
-      misfits.push(Remark { subject: assignment.name, text })
-    }
-  }
-
-  misfits + clashes(@copies())
-}
-
-// No lecture is waiting for a day, no work runs on too long, and no copy would replace another.
-pub spec fn Plan.fits(self) -> Bool {
-  limit = @calendar.last_deadline
-  @lectures.all(lecture => lecture.place is not :no_room)
-    and @assignments.all(assignment => assignment.ends_by(limit))
-    and @all_copies().all_distinct(each => each.item.path)
-}
-
-spec fn PlannedAssignment.ends_by(self, limit: Date) -> Bool {
-  if @deadlines.is_empty() { @handed_out <= limit } else { @deadlines.all(date => date <= limit) }
-}
-
-// Returns the copies that would have the name of a folder that another is in.
-pub fn Plan.folder_clashes(self) -> List<Remark> {
-  copies = @copies()
-  var folders = Set<Text>()
-  for each in copies {
-    for at, byte in each.item.path.bytes {
-      if byte == '/' { folders.add(each.item.path[..at]) }
-    }
-  }
-
-  copies.filter(each => folders.has(each.item.path)).map(each => Remark {
-    subject: each.item.path,
-    text: "{each.file.source()} and a folder would share this name; rename or exclude one",
-  })
-}
-
-fn clashes(copies: [FileCopy]) -> List<Remark> {
-  claim result.is_empty() == copies.all_distinct(each => each.item.path)
-
-  var found = List<Remark>()
-  groups = copies.group_by(each => each.item.path)
-  for path, group in groups {
-    if group.size > 1 {
-      sources = group.map(each => each.file.source()).join(" and ")
-      found.push(Remark {
-        subject: path,
-        text: "{sources} would share this name; rename or exclude one",
-      })
-    }
-  }
-
-  prove found.is_empty() == every _, group in groups { group.size <= 1 }
-
-  found
 }

@@ -14,8 +14,12 @@ fn Schedule.item_named(self, start: Str) -> Item? {
   @items.first_where(item => item.path.starts_with(start))
 }
 
+fn Misfits.all(self) -> List<Remark> {
+  @lectures + @assignments + @shared_names + @folder_names + @tutorials
+}
+
 fn misfits_of(paths: [Text], lines: Str = "") -> List<Text> {
-  plan_for(paths, lines).misfits().map(misfit => misfit.subject)
+  plan_for(paths, lines).misfits().all().map(misfit => misfit.subject)
 }
 
 // Names and days
@@ -203,7 +207,7 @@ test "any course keeps the spec's rules in any calendar" (
 
   planned = plan_for(paths.sorted(), "last-deadline 2030-01-01", calendar: text)
   fits = lectures.count(lecture => not lecture.is_optional) <= open_days.size
-  expect planned.misfits().is_empty() == fits
+  expect planned.misfits().all().is_empty() == fits
   if not fits { return }
 
   saved = schedule.parse(planned.schedule().text())

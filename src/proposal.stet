@@ -1,6 +1,6 @@
 // A whole rollover: the plan, and all that the lecturer should know before it's carried out.
 import time { Date }
-import ./course { Assignment }
+import ./course { Assignment, Course }
 import ./plan { Plan }
 import ./selection { Entry, File, Remark, Selection }
 import ./setup { Setup }
@@ -65,19 +65,16 @@ pub fn Proposal.new(entries: [Entry], selected: Selection, given: Setup) -> Prop
 
   last_term = course.infer(selected.files, given.choices)
   planned = Plan(last_term, given.calendar)
-  var problems =
-    selected.problems + last_term.problems + planned.misfits() + planned.folder_clashes()
-  problems += stray_deadlines.in_left_out(selected.left_out, given.choices, last_term)
-  if last_term.lectures.is_empty() {
-    text = "none were found; one is named like week01-2026-10-05-intro.pdf"
-    problems.push(Remark { subject: "lectures", text })
-  }
-
-  problems += planned.tutorials_with_no_room.map(tutorial => Remark {
-    subject: "tutorial of {tutorial.date}",
-    text: "a group has no day left for it; lengthen the term, or exclude it",
-  })
-
+  misfits = planned.misfits()
+  problems = selected.problems
+    + last_term.problems
+    + misfits.lectures
+    + misfits.assignments
+    + misfits.shared_names
+    + misfits.folder_names
+    + stray_deadlines.in_left_out(selected.left_out, given.choices, last_term)
+    + missing_lectures(last_term)
+    + misfits.tutorials
   Proposal {
     left_out: dropped_files(planned) + selected.left_out,
     warnings: assignment_warnings(planned)
@@ -92,6 +89,11 @@ pub fn Proposal.new(entries: [Entry], selected: Selection, given: Setup) -> Prop
 spec fn is_copied_or_dropped(file: File, planned: Plan) -> Bool {
   planned.all_copies().any(each => each.file == file)
     or planned.lectures.any(lecture => lecture.place is :dropped and lecture.was.files.has(file))
+}
+
+fn missing_lectures(last_term: Course) -> List<Remark> {
+  text = "none were found; one is named like week01-2026-10-05-intro.pdf"
+  if last_term.lectures.is_empty() { [Remark { subject: "lectures", text }] } else { [] }
 }
 
 fn dropped_files(planned: Plan) -> List<Remark> {
