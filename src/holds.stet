@@ -1,12 +1,12 @@
 // A `hold` line names no assignment or tutorial, so this goes by the file's own name.
-import ./label { Label }
+import ./label
 import ./schedule { Item }
 import ./tutorial_names
 import ./words { Vocabulary }
 
 // Returns the numbered work that a path is named for, as the schedule calls it: hw1, or tutorial2.
 pub fn work_named(path: Str) -> List<Text> {
-  named = label_of(path)
+  named = tutorial_names.label_of_any(path)
   if named.names_several {
     vocabulary: Vocabulary = if named.is_tutorial { :tutorial } else { :usual }
     (kinds, numbers) = label.covered_by(path, vocabulary)
@@ -21,11 +21,9 @@ pub fn work_named(path: Str) -> List<Text> {
 }
 
 pub fn is_numbered_sheet(path: Str) -> Bool {
-  named = label_of(path)
+  named = tutorial_names.label_of_any(path)
   named.role is :sheet and named.number is not none
 }
-
-fn label_of(path: Str) -> Label { tutorial_names.label_of(path) else Label.of(path) }
 
 // The sheets that have `hold` lines and are still in private/.
 pub type HeldSheets { pub readonly paths: List<Text>, first_by_work: Map<Text, Text> }

@@ -39,6 +39,17 @@ pub fn Label.of(path: Str, vocabulary: Vocabulary = :usual) -> Label {
   }
 
   names = words.read_path(path, vocabulary)
+
+  // Tutorials are a kind whatever the calendar says, so the path may have to be read again.
+  if vocabulary is :usual and words.may_name_tutorial(path) {
+    Label.of_names(names, vocabulary, as_tutorial: words.read_path(path, :tutorial))
+  } else {
+    Label.of_names(names, vocabulary, as_tutorial: names)
+  }
+}
+
+// This is for a path that has already been read, both in its own vocabulary and as a tutorial's.
+pub fn Label.of_names(names: [Name], vocabulary: Vocabulary, as_tutorial: [Name]) -> Label {
   all_words = names.flat_map(name => name.words)
   dates = names.flat_map(name => name.dates)
   role = role_of(names)
@@ -73,7 +84,7 @@ pub fn Label.of(path: Str, vocabulary: Vocabulary = :usual) -> Label {
     // A solution with no number is matched by its week.
     names_several: names_several_assignments(all_words)
       or (role is :solution and assignment?.number is none and names_several_weeks(names)),
-    kinds: kinds_named(path, vocabulary, all_words),
+    kinds: as_tutorial.flat_map(name => name.words.filter_map(kind_of)),
   }
 }
 
@@ -139,15 +150,6 @@ fn assignment_word(all_words: [Word]) -> Word? {
   named.first_where(word => word.number is not none)
     else all_words.first_where(word => word.meaning is :solution and word.number is not none)
     else named.last()
-}
-
-// Tutorials are a kind whatever the calendar says, so the path may have to be read again for them.
-fn kinds_named(path: Str, vocabulary: Vocabulary, all_words: [Word]) -> List<Text> {
-  if vocabulary is :usual and words.may_name_tutorial(path) {
-    words.read_path(path, :tutorial).flat_map(name => name.words.filter_map(kind_of))
-  } else {
-    all_words.filter_map(kind_of)
-  }
 }
 
 fn kind_of(word: Word) -> Text? {

@@ -64,6 +64,9 @@ fn eat_token(edit scanner: scan.Scanner, rest: Str) -> Token? {
 
 // Reads 2026-10-05, 2026_10_05, 2026.10.05 or 20261005, and returns its text too.
 fn leading_date(text: Str) -> (Date, Str)? {
+  // This is tried at every token and every mark between them, so it gives up early.
+  if not (try text.get(0)).is_digit() { return none }
+
   separator = date_separator(text)
   written = try text.slice(0, 8 + 2 * separator.size)
   if text.get(written.size) is some(next) and next.is_digit() { return none }

@@ -3,6 +3,7 @@ import time { Date }
 import ./holds
 import ./label { Label }
 import ./lines { Mistake, cut_word, parse_date }
+import ./words
 
 pub const file_name = "schedule.txt"
 
@@ -217,7 +218,8 @@ fn parse_item(keyword: Str, fields: Str) -> Item {
     fail Mistake { message: "expected the path of a file inside private/" }
   }
 
-  if item.timing is :release(_) | :sheet(_, _) and Label.of(item.path).role is :solution {
+  if item.timing is :release(_) | :sheet(_, _)
+      and label.role_of(words.read_path(item.path)) is :solution {
     fail Mistake { message: "{item.path} is named like a solution, so it needs a solution line" }
   }
 

@@ -1,18 +1,31 @@
 // Works out from a file's path whether it's a tutorial's, and which one's.
 import time { Date }
 import ./label { Label }
-import ./words { Word }
+import ./words { Name, Word }
 
 // Returns none unless the path is named like a tutorial's.
 pub fn label_of(path: Str) -> Label? {
   names = words.read_path(path, :tutorial)
-  if names.any(name => name.words.any(names_other_work)) { return none }
+  if is_tutorial(names) { Label.of_names(names, :tutorial, as_tutorial: names) } else { none }
+}
+
+// Any other path gets its usual label.
+pub fn label_of_any(path: Str) -> Label {
+  names = words.read_path(path, :tutorial)
+  if is_tutorial(names) {
+    Label.of_names(names, :tutorial, as_tutorial: names)
+  } else {
+    Label.of_names(words.read_path(path), :usual, as_tutorial: names)
+  }
+}
+
+fn is_tutorial(names: [Name]) -> Bool {
+  if names.any(name => name.words.any(names_other_work)) { return false }
 
   // The innermost name decides, since a folder may be called "Lectures and Tutorials".
-  innermost = try names.last_where(name => name.words.any(names_tutorial))
-  at = try innermost.words.find_where(names_tutorial)
-  if innermost.words[..at].any(word => word.meaning is :lecture) { return none }
-  Label.of(path, :tutorial)
+  innermost = names.last_where(name => name.words.any(names_tutorial)) else return false
+  first = innermost.words.first_where(word => word.meaning is :lecture or names_tutorial(word))
+  first?.meaning is not some(:lecture)
 }
 
 fn names_tutorial(word: Word) -> Bool { word.meaning is :assignment("tutorial") }

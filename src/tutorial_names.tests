@@ -7,7 +7,7 @@ test "each word for a tutorial means the same, in a folder's name or the file's"
   shape = each("*2.pdf", "week1/* 02/notes.pdf", "lectures/2026-10-08-*2.pdf", "*2-lecture3.pdf")
   label = labeled(shape.replace("*", word))
   expect label.is_tutorial and label.role == :sheet and label.number == 2
-  expect label.taught_on is none
+  expect label.taught_on is none and label_of_any(shape.replace("*", word)) == label
 }
 
 test "a word for a solution is seen as it is beside an assignment's" {
@@ -24,7 +24,7 @@ test "an assignment, an exam or a lecture's title isn't a tutorial" {
     "tutorials/L05-seminar/notes.pdf",
     "week1-2026-10-05-tutors.pdf",
   )
-  expect label_of(path) is none
+  expect label_of(path) is none and label_of_any(path) == Label.of(path)
 }
 
 test "a tutorial is known by its number, else its week, else its latest date" {
