@@ -1,7 +1,7 @@
 // Decides which files the lecturer may give to students ahead of their days.
 import time { Date }
 import ./holds { HeldSheets }
-import ./label { Label }
+import ./label
 import ./schedule { Item, Schedule }
 import ./tutorial_names
 
@@ -54,7 +54,7 @@ pub fn refusal<E>(
     }
 
     // These lines don't say whose deadlines or meetings to wait for.
-    :hold if Label.of(item.path).role is :solution or is_named_like_tutorials_solution(item.path) =>
+    :hold if label.role_at(item.path) is :solution or is_named_like_tutorials_solution(item.path) =>
       needs_solution_line
     :release(day) | :sheet(_, day)
       if day > today and is_named_like_tutorials_solution(item.path) and has_tutorials(saved) =>
@@ -83,8 +83,8 @@ fn sheet_not_out<E>(saved: Schedule, assignment: Str, is_out: fn(Item) -> Bool f
 }
 
 pub spec fn is_named_like_solution(path: Str) -> Bool {
-  Label.of(path).role is :solution
-    or (tutorial_names.label_of(path) is some(label) and label.role is :solution)
+  label.role_at(path) is :solution
+    or (tutorial_names.label_of(path) is some(named) and named.role is :solution)
 }
 
 const needs_solution_line = "it's named like a solution, so it needs a solution line"

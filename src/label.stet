@@ -30,6 +30,7 @@ pub data Label {
 }
 
 pub fn Label.of(path: Str, vocabulary: Vocabulary = :usual) -> Label {
+  claim if vocabulary is :usual { result.role == role_at(path) }
   claim if result.role is :lecture { result.taught_on is not none }
 
   // A path with words for both an assignment and a solution is never a sheet or a lecture.
@@ -50,6 +51,12 @@ pub fn Label.of(path: Str, vocabulary: Vocabulary = :usual) -> Label {
 
 // This is for a path that has already been read, both in its own vocabulary and as a tutorial's.
 pub fn Label.of_names(names: [Name], vocabulary: Vocabulary, as_tutorial: [Name]) -> Label {
+  claim result.role == role_of(names)
+  claim if result.role is :lecture { result.taught_on is not none }
+  claim if result.is_optional {
+    names.any(name => name.words.any(word => word.text == "optional"))
+  }
+
   all_words = names.flat_map(name => name.words)
   dates = names.flat_map(name => name.dates)
   role = role_of(names)
@@ -92,6 +99,9 @@ spec fn names_a_solution(names: [Name]) -> Bool {
   names.any(name => name.words.any(word => word.meaning is :assignment(_)))
     and names.any(name => name.words.any(word => words.says_solution(word.text)))
 }
+
+// This is quicker than making the path's whole label.
+pub fn role_at(path: Str) -> Role { role_of(words.read_path(path)) }
 
 pub fn role_of(names: [Name]) -> Role {
   has_week = names.any(name => name.week is not none)

@@ -1,9 +1,8 @@
 // The schedule says when each file moves to the student folder. The lecturer may edit it.
 import time { Date }
 import ./holds
-import ./label { Label }
+import ./label
 import ./lines { Mistake, cut_word, parse_date }
-import ./words
 
 pub const file_name = "schedule.txt"
 
@@ -196,7 +195,7 @@ pub fn parse(text: Str) -> Schedule {
 }
 
 pub spec fn Item.guards_any_solution(self) -> Bool {
-  @timing is :solution(_, _) | :hold or Label.of(@path).role is not :solution
+  @timing is :solution(_, _) | :hold or label.role_at(@path) is not :solution
 }
 
 fn parse_item(keyword: Str, fields: Str) -> Item {
@@ -218,8 +217,7 @@ fn parse_item(keyword: Str, fields: Str) -> Item {
     fail Mistake { message: "expected the path of a file inside private/" }
   }
 
-  if item.timing is :release(_) | :sheet(_, _)
-      and label.role_of(words.read_path(item.path)) is :solution {
+  if item.timing is :release(_) | :sheet(_, _) and label.role_at(item.path) is :solution {
     fail Mistake { message: "{item.path} is named like a solution, so it needs a solution line" }
   }
 

@@ -250,12 +250,19 @@ type Inclusion = not_included | by_pattern | by_whole_path
 fn Selector.inclusion_of(self, entry: Entry, own: OwnFile, deep_patterns: [Pattern]) -> Inclusion {
   patterns = if own.path.has('/') { deep_patterns } else { @choices.included[..] }
   if not patterns.any(pattern => pattern.covers(entry.path)) { return :not_included }
-  if patterns.any(pattern => pattern.text == entry.path) { :by_whole_path } else { :by_pattern }
+  is_spelled_out = @choices.included.any(pattern => pattern.text == entry.path)
+  if is_spelled_out { :by_whole_path } else { :by_pattern }
 }
 
 // Returns why one of the lecturer's own files isn't to be copied as things stand. It gets only the
 // first reason that applies.
 fn objection_to(own: OwnFile, label: Label, inclusion: Inclusion) -> Verdict? {
+  proved require label == Label.of(own.path, own.vocabulary)
+  claim result is none | some(:leave_out(_) | :ask(_))
+  claim if result is none and inclusion is not :by_whole_path {
+    not doubts.needs_whole_path(words.read_path(own.path, own.vocabulary), label.role)
+  }
+
   // A dated file may be a lecture, so it's asked about before it can be left out as unrelated.
   is_unrelated = label.role is :other and label.week is none and not label.is_filed_as_lecture
   if is_unrelated and inclusion is not :by_whole_path and not names.dates(own.path).is_empty() {

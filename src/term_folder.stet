@@ -5,7 +5,7 @@ import time { Date }
 import ./due
 import ./giving
 import ./holds { HeldSheets }
-import ./label { Label }
+import ./label
 import ./lines { Mistake }
 import ./schedule { Deadline, Item, Schedule }
 import ./status
@@ -100,7 +100,7 @@ pub fn TermFolder.release_due(self, today: Date) -> Outcome {
 
   // However the schedule was edited, that covers every file that's named like a solution.
   claim before move_to_students(_, item) {
-    item.timing is :solution(_, _) or Label.of(item.path).role is not :solution
+    item.timing is :solution(_, _) or label.role_at(item.path) is not :solution
   }
 
   // It tries every file whose day has come, except the solutions to sheets that are held.
@@ -154,7 +154,7 @@ pub fn TermFolder.give(self, named: Str, today: Date) -> Outcome {
 
   // That covers every file that's named like a solution, even one that was kept back.
   claim before move_to_students(_, item) {
-    item.timing is :solution(_, _) or Label.of(item.path).role is not :solution
+    item.timing is :solution(_, _) or label.role_at(item.path) is not :solution
   }
 
   claim before move_to_students(_, item) {
