@@ -126,33 +126,68 @@ class.
 
 ## Limits
 
-These names are misread with no question, so read the preview, and keep `include` patterns narrow.
+The program asks no question in most of these cases, so read the preview, and keep `include` patterns
+narrow. It can't recognize a student's file that's named just like one of yours, or a solution that's
+named like a sheet.
 
-| A name like | Is taken for | If that's wrong |
-|-|-|-|
-| `week2-2026-10-12-alice.pdf` | a lecture, and goes out to students | `exclude` it |
-| `week3-2026-10-21-project-feedback.pdf` | students' work, and is left out | put "lecture" before its title, and `include` that whole path |
-| `week3/late-questions-2026-10-23.pdf` | a lecture, since another word parts `late` from the date | rename it, say to `questions-late-due-2026-10-23.pdf` |
-| `week3/final-problems.pdf`, with `include *` | an assignment, since `final` and `test` aren't words for an exam | put `exam` in its name in place of `problems` |
-| `hw1/model.py` | a solution, and waits for the last deadline | rename it, say to `hw1/starter.py` |
-| `week5-2026-11-02-java-optional.pdf` | an optional lecture, and may be dropped | add `required 2026-11-02` to the calendar |
+### A solution can come out early
 
-- A student's file that's named just like one of yours can't be recognized, and nor can a solution
-  that's named like a sheet.
-- A tutorial with no date on its sheets is guessed to have met on the day of its week's first lecture,
-  so it may now come before that week's other lectures. If it needs them, put its date in a sheet's name.
-- A solution goes by its own path. `tutorial1/solutions.pdf` waits for the tutorial and not an
-  assignment that's filed there. `week1/solutions.pdf` is asked about if week 1 has both, but each
-  piece of work goes by the earliest week in its sheets' paths. A tutorial also belongs to the week of
-  any lecture in the same Monday to Sunday as its old day. So name a solution for the one that it
-  solves.
-- A `hold` line can't be traced to work with no number, such as `week2/project.pdf`. So if you hold
-  such a sheet during term, hold its solutions too: only a rollover does that for you. Once all of its
-  files are held, its `deadline` lines must go, or every release stops. The schedule calls a tutorial
-  with a deadline by a date, so the same goes for it, except that a solution with its number waits.
-- Deleting a sheet's line during term doesn't keep its solutions back, so change it to `hold`.
-- A schedule.txt that lists no file and has lost its first comment is taken for your own. Nothing in
-  private/ is then kept back, and student/ is left out. So leave that comment in.
+- `week2/solutions.pdf` can be tied to the wrong work if the right work has a file in an earlier week.
+  Name its work, as in `project1-solutions.pdf`.
+- Renaming can move `week2/solutions.pdf` to another week, and the next rollover then ties it to that
+  week's assignment. Name its work here too.
+- `week4/solution1.pdf` waits only for hw1, and `tutorial1/solutions.pdf` only for that tutorial,
+  whatever they really solve. Again, name their work.
+- A backup such as `hw1.sol~` or `hw1.key~` goes out with the questions, as do `hw1.ans1` and
+  `hw1.sol2`. Add `exclude *~`, and put `solution` in the others' names.
+- If a tutorial has a deadline, `week1/tutorial1-2026-10-05-worked.pdf` goes out as a lecture, and so
+  does a student's dated file. Write `solution` for `worked`, and exclude the student's.
+- A word for a solution can be missed if it runs into the next, as in `solvedhw1` or
+  `hw1solutionsv2`. Put a hyphen between the words.
+- A `solution` line that you wrote is forgotten at the next rollover, so `hw1/code.py` goes out with
+  the questions. Put `solution` in the file's name.
+- A deadline is forgotten at the next rollover if the file that named it was deleted. Keep that file,
+  or add the deadline again with `extend`.
+- `week3/late-questions-2026-10-23.pdf` is taken for a lecture, so no solution waits for its date.
+  Rename it `questions-late-due-2026-10-23.pdf`.
+- Holding a sheet with no number during term, or deleting any sheet's line, doesn't keep its solutions
+  back. Give them `hold` lines too. If that leaves work with no number wholly held, remove its
+  `deadline` lines, or every release stops.
+
+### Other files can reach students
+
+- If your own file is in a folder, `include hw1-heaps.pdf` also includes `hw1/alice/hw1-heaps.pdf`.
+  Write its whole path instead.
+- `week2-2026-10-12-alice.pdf` is taken for a lecture. Exclude it if it's a student's.
+- With `include *`, `week3/final-problems.pdf` goes out as an assignment, since `final` and `test`
+  aren't words for an exam. Write `exam` in place of `problems`.
+- A schedule.txt that lists no file and has lost its first comment is taken for your own, so nothing
+  in private/ is kept back, and student/ is left out. Leave that comment in.
+
+### Teaching can be moved, renamed or left out
+
+- A date from years ago, as in `week1/data-2019-03-01.csv`, is taken for a day of last term, and can
+  add a lecture or reorder the tutorials. Write it another way, such as `March-2019`.
+- A tutorial with no date is guessed to have met at its week's first lecture. It can then come before
+  that week's others, or slip by a week at every rollover. Put its date in a sheet's name.
+- Numbered tutorials that have deadlines but no weeks become one assignment, and go out together. Put
+  each one's week in its files' names.
+- A word such as `W3C` or `w2v` is rewritten as if it were a week. Spell it another way, or rename the
+  copy and change its line in schedule.txt.
+- A student/ that's a link is left out as students' work. Put the real folder back before you roll it
+  over.
+- `week3-2026-10-21-project-feedback.pdf` is left out as students' work. Put "lecture" before its
+  title, and include that whole path.
+- `week5-2026-11-02-java-optional.pdf` is taken for an optional lecture. Add `required 2026-11-02`.
+- `hw1/model.py` is taken for a solution. Rename it `hw1/starter.py` if it isn't one.
+
+### During term
+
+- Under a umask of 077, `release` makes folders that students can't enter. Run `umask 022` first.
+- `give` takes minutes on an assignment with thousands of sheets and solutions. Leave the solutions
+  to `release`, which takes seconds.
+- `give` can't find a path as `status` shows it if the name has an invisible character or isn't
+  UTF-8. Give its folder instead, or rename the file and change its line.
 
 ## What's proved
 

@@ -1,5 +1,6 @@
 import ./drawn_course { Draw, DrawnCourse }
 import ./expectations
+import ./helpers { day }
 import ./schedule
 import ./stages { proposal_for, subjects }
 
@@ -180,6 +181,24 @@ test "what README.md says to do about each misread name works" {
   expect proposed.problems == [] and subjects(proposed.left_out) == [paths[0]]
   expect proposed.plan.lectures.map(lecture => lecture.was.is_optional) == [false, false]
   expect proposed.plan.assignments[0].copies.count(each => each.item.timing is :sheet(_, _)) == 2
+}
+
+test "what README.md says to do about each solution that would be early works" {
+  (solution, others) = each(
+    ("week2/project1-solutions.pdf", "week2/project1-due-2026-10-30.pdf week1/project1-brief.pdf"),
+    ("hw1-solution.sol2", "week1/hw1-due-2026-10-30.pdf"),
+    ("week1-2026-10-05-solved-hw1.pdf", "week1/hw1-due-2026-10-30.pdf"),
+    ("hw1-solutions-v2.pdf", "week1/hw1-due-2026-10-30.pdf"),
+    ("week1/tutorial1-2026-10-05-solution.pdf", "week1/tutorial1-due-2026-10-30.pdf"),
+  )
+  paths = ["week1-2026-10-05.pdf", "week2/lab1-due-2026-10-14.pdf", "hw1.sol~", solution]
+  lines = "tutorials Fri\nlast-deadline 2027-06-01\ninclude *tutorial*\nexclude *~"
+  proposed = proposal_for(others.words().list() + paths, lines)
+  expect proposed.problems == [] and subjects(proposed.left_out) == ["hw1.sol~"]
+
+  // Its work is handed out on 12 January, and students had 25 days for it.
+  copied = try proposed.plan.copies().first_where(each => each.file.source() == solution)
+  expect copied.item.timing is :solution(_, out) and out > day("2027-02-06")
 }
 
 test "a course that's named in any style keeps the rules" (draw: Draw) {
