@@ -34,8 +34,9 @@
 - Each copy under Lectures, Tutorials or Assignments with a date that wasn't rewritten gets one
   warning, which gives the first such date in the form 2026-10-05. These come last under "To check",
   in the preview's order. A date that moves to the very same day counts as rewritten.
-- A week's spelling is its word and whatever comes before its number, exactly as written. A lone 0
-  isn't a leading zero.
+- A week's spelling is its word and whatever comes before its number, exactly as written. If it ever
+  had a leading zero in the path of a lecture (even a dropped one), an extra, a tutorial, an assignment
+  or a solution, it's padded to the length of the longest such number. A lone 0 isn't a leading zero.
 - Files that are left out, are students' work or are "copied, but kept private" have no say in how
   weeks are padded, and the last keep their names. Nor has a file that's in doubt or has no place,
   until it's settled. A lecture or tutorial with no room and a solution with no deadline do count.
@@ -56,11 +57,11 @@
   has to be included or excluded, as does an exam that's named by week or filed like a lecture. If
   included, it's held.
 - So does a solution with no word for an assignment that matches one by its week alone, if that week
-  has a tutorial too. A tutorial with a deadline doesn't count, since it's read as an assignment.
-- A week has a tutorial if it's that tutorial's week, or the tutorial's old day falls in the same
-  Monday to Sunday as one of its lectures.
-- A solution is only said to solve other work if it matches just one assignment. That work's sheets
-  count even if they're held, but not if they're left out or in doubt. With no `tutorials` line, a
+  has a tutorial too. It has if it's that tutorial's week, or the tutorial's old day falls in the same
+  Monday to Sunday as one of its lectures. A tutorial with a deadline doesn't count.
+- So does a solution that matches just one assignment, but names a kind of work that only other work's
+  sheets name, as `project-solution-1.pdf` may. Those sheets count even if they're held, but not if
+  they're left out or in doubt. `tutorial` and `seminar` are one kind. With no `tutorials` line, a
   tutorial's files are only sheets if they have a deadline or a word for an assignment.
 - A solution with no number counts as matching several if its path has more than one week, as
   `week1-3-solutions.pdf` and `week3/week2-solutions.pdf` do.
@@ -107,6 +108,8 @@
   marking scheme too, even in a schedule that an older version wrote.
 - A held file that names several pieces of work belongs to each, so `hw1-3.pdf` is hw2's too. A held
   sheet keeps back each `solution` line that names its work, or whose file is named for that work.
+- The schedule calls a tutorial with a deadline by a date, so a `hold` line can't be traced to it,
+  except that a solution with its number waits.
 - A held sheet that's behind a link counts as being in private/, and any other failure to look for
   one stops the command.
 - `extend` takes numbered work even if all of its files are held.
@@ -127,11 +130,15 @@
   and `tutorial1-late-2026-10-15` has a deadline.
 - A tutorial has a deadline even if the file that names it is in doubt or is left out, unless that's
   excluded. One that can't be read only puts its own file in serious doubt.
-- A tutorial's file goes by the latest date in its path. A tutorial's week is its sheets' earliest.
+- A tutorial is known by its number, else its week, else its date. Its old day is the latest date in
+  its sheets' paths. Its week is their earliest, as an assignment's is.
 - A tutorial's solution is matched only by the first that it has of a number, a week and a date, which
   has to be the old day. With none, it matches every tutorial. If it matches several, it has to be
   settled, even if all but one of them have deadlines.
-- Of tutorials with one old day, those with no number come first.
-- `last-deadline` doesn't limit tutorials. Their sheets may go out on term's first day even if that's
-  a holiday, and their solutions on any day.
+- Groups take the tutorials in order of old day and then number, and those with no number come first.
+  A group meets on the first of its weekdays that's in term, isn't a holiday, is after its previous
+  tutorial and isn't before the lectures that had been given by the old day.
+- In a tutorial's names, the old day becomes the earliest meeting, and each week becomes its week.
+- `last-deadline` doesn't limit tutorials. If one follows no lecture, its sheets go out on term's first
+  day, even if that's a holiday. Any solution may come out on a holiday.
 - A tutorial with no day left gets no warning, even if it's the first after a dropped lecture.

@@ -1,7 +1,10 @@
 // Helpers for the tests in scenes/, which run the real main on a simulated machine.
 import server/scenarios { CommandResult, read_file, run_command, write_file }
 
-const example = embed "../example/"
+// Trying the example leaves a new folder in example/, so these name just what comes with it.
+const autumn = embed "../example/autumn/"
+const spring_calendar: [u8] = embed "../example/spring.txt"
+const winter_calendar: [u8] = embed "../example/winter.txt"
 
 pub const create_spring = "create autumn spring.txt spring"
 
@@ -12,10 +15,9 @@ fn with_machine(scene: fn()) { scenarios.run(main, autostart: false, scene: () =
 // Each file of the old course holds its own path, so that a test can tell where a copy came from.
 pub fn with_course(scene: fn()) {
   with_machine(() => {
-    for (path, contents) in example {
-      write_file(path, if path.starts_with("autumn/") { path.bytes } else { contents })
-    }
-
+    for (path, _) in autumn { write_file("autumn/{path}", "autumn/{path}") }
+    write_file("spring.txt", spring_calendar)
+    write_file("winter.txt", winter_calendar)
     scene()
   })
 }
