@@ -28,8 +28,7 @@
 - A lecture goes by the first date in its path. Unless that's on a numbered lecture's folder, a file
   below it with another date that's within a year is in serious doubt.
 - A dated extra goes with the latest lecture up to its date, or its week's first if that came later.
-- A required lecture with no day, an assignment that runs past `last-deadline`, a copy with the name
-  of another or of a folder, and lectures whose weeks and dates disagree all stop the copy.
+- A copy with the name of a folder stops the copy, and so do lectures whose weeks and dates disagree.
 - Weeks run from Monday, and a week of holidays has a number. Every week in a path is rewritten.
 - Each copy under Lectures, Tutorials or Assignments with a date that wasn't rewritten gets one
   warning, which gives the first such date in the form 2026-10-05. These come last under "To check",
@@ -80,8 +79,6 @@
 - An assignment stops the copy if any of its files has it due before it was handed out.
 - A solution is held if its assignment has no deadline, or a sheet that comes after the last one,
   until `extend` or the schedule gives it a deadline that follows them all.
-- A file whose name might be a student's stops the copy until I include or exclude it. A dated
-  lecture's title may have any unknown word, though.
 - A deadline counts as a date in the path of a file that isn't a lecture or an assignment, so that
   file has to be settled too.
 - Two known words that run together are read apart if one means a solution or students' work, as in
@@ -90,7 +87,7 @@
   counts if it's such a word, as `.sol` and `.marks` are.
 - A file is only at the course's top, for an `include` of its name, if its folder is entered. So one
   in an excluded private/, or in a student/ that counts as students' work, isn't.
-- `exclude` beats `include`. Hidden files, links and special files are never copied.
+- `exclude` beats `include`. Hidden files and special files are never copied.
 - A leading private/ or public/ is dropped from an old path. So is student/, but only in a folder
   that was rolled over. Anywhere else it counts as students' work.
 - A folder was rolled over if it has a valid schedule.txt that lists a file or has our heading.
@@ -112,15 +109,13 @@
   except that a solution with its number waits.
 - A held sheet that's behind a link counts as being in private/, and any other failure to look for
   one stops the command.
-- `extend` takes numbered work even if all of its files are held.
 - `extend` refuses a date before the last deadline, meeting or sheet, and an assignment or a tutorial
-  whose solution is already out. It renames nothing.
-- `give` moves a solution once its last deadline or meeting has passed and its sheets are in student/,
-  even if its own day is later. `status` then calls it released, and not exposed. Until then `give`
-  reports it, even in a folder, unless it's kept back or already out.
-- `give` refuses a kept-back file that's named like an assignment's or a tutorial's solution. If the
-  schedule has a tutorial, one that's named like a tutorial's solution also keeps the day of its
-  `release` or `sheet` line.
+  whose solution is already out. It takes numbered work even if all of its files are held, and renames
+  nothing.
+- `give` doesn't wait for a solution's own day, and `status` then calls it released, and not exposed.
+  It reports one that it refuses, even in a folder, unless that's kept back or already out.
+- If the schedule has a tutorial, `give` does wait for the day on the `release` or `sheet` line of a
+  file that's named like a tutorial's solution.
 - A PATH that ends in a slash only names a folder. It's compared exactly, so `./week2` names nothing.
 - If a path has `tutorial` or `seminar` in several names, the last decides whether "lecture" comes
   first. So `Lectures and Tutorials/tutorial1.pdf` is a tutorial's, and
@@ -130,15 +125,16 @@
   and `tutorial1-late-2026-10-15` has a deadline.
 - A tutorial has a deadline even if the file that names it is in doubt or is left out, unless that's
   excluded. One that can't be read only puts its own file in serious doubt.
-- A tutorial is known by its number, else its week, else its date. Its old day is the latest date in
-  its sheets' paths. Its week is their earliest, as an assignment's is.
+- A tutorial is known by its number, else its week, else its date. Each of its files goes by the latest
+  date in its path. Its old day is its sheets' latest, and its week their earliest, as an assignment's is.
 - A tutorial's solution is matched only by the first that it has of a number, a week and a date, which
   has to be the old day. With none, it matches every tutorial. If it matches several, it has to be
   settled, even if all but one of them have deadlines.
 - Groups take the tutorials in order of old day and then number, and those with no number come first.
   A group meets on the first of its weekdays that's in term, isn't a holiday, is after its previous
   tutorial and isn't before the lectures that had been given by the old day.
-- In a tutorial's names, the old day becomes the earliest meeting, and each week becomes its week.
+- In a tutorial's names, the old day becomes the earliest meeting, and each week becomes that
+  meeting's.
 - `last-deadline` doesn't limit tutorials. If one follows no lecture, its sheets go out on term's first
   day, even if that's a holiday. Any solution may come out on a holiday.
 - A tutorial with no day left gets no warning, even if it's the first after a dropped lecture.

@@ -150,8 +150,8 @@ These rules are proved:
   `worked` or `solved`.
 - **Students' work** isn't copied, whatever you include, if its path has a word such as `submission`
   or `handin`, and nor is a file that was listed as a link. The same goes for a word such as `student`,
-  `marked` or `feedback`, except in the student/ of a folder that was rolled over, or if it could be
-  in a dated lecture's title and you include the whole path.
+  `marked` or `feedback`, unless it could be in a dated lecture's title and you include the whole
+  path. In a folder that was rolled over, student/ doesn't count as part of the path.
 - An `include` of just the name of a file at the course's top includes nothing in a deeper folder.
 - The copy of a file that was **kept back** gets a `hold` line and no other.
 - **`create`** copies nothing if a required lecture or a group's tutorial has no day, work runs past
