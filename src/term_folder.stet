@@ -197,6 +197,8 @@ fn TermFolder.files_covered_by(self, named: Str) -> List<Item> {
     }
   }
 
+  claim if succeeds { result.all(item => item.guards_any_solution()) }
+
   listed = @schedule.items.filter(item => giving.covers(named, item.path))
   if not listed.is_empty() { return listed }
 
